@@ -1,0 +1,37 @@
+// The plan's unit of time is the calendar month, since nobody can say on which day a coat will fit.
+import time { Date }
+
+// A count of months from January of the year 0.
+pub type Month = Int
+
+pub fn month_of(date: Date) -> Month { date.year * 12 + date.month - 1 }
+
+pub fn year_of(month: Month) -> Int { month.floor_div(12) }
+
+// Returns 1 for January and 12 for December.
+pub fn month_in_year(month: Month) -> Int {
+  claim 1 <= result <= 12
+
+  month.floor_mod(12) + 1
+}
+
+// A run of months, which includes both of its ends.
+pub data Span { first: Month, last: Month } where first <= last
+
+pub fn Span.length(self) -> Int { @last - @first + 1 }
+
+pub fn Span.has(self, month: Month) -> Bool { @first <= month <= @last }
+
+// Returns the unbroken runs of months that pass a test, in order.
+pub fn runs_where(first: Month, last: Month, passes: fn(Month) -> Bool) -> List<Span> {
+  var runs = List<Span>()
+  var month = first
+  while month <= last {
+    start = month
+    while month <= last and passes(month) { month += 1 }
+    if month > start { runs.push(Span { first: start, last: month - 1 }) }
+    month += 1
+  }
+
+  runs
+}
