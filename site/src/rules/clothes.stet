@@ -1,0 +1,61 @@
+// The things that are passed around.
+import time { Date }
+import ./family { ChildId, HouseholdId }
+import ./seasons { Season }
+import ./sizes { ClothesSize }
+
+pub type ItemId = distinct Int
+
+// A child can use any number of sweaters, but a second snowsuit would only stay in the closet.
+pub table Kind | label: Str    | usual_season: Season | is_one_enough: Bool {
+  snowsuit     | "Snowsuit"    | :winter              | true
+  coat         | "Winter coat" | :winter              | true
+  sweater      | "Sweater"     | :winter              | false
+  raincoat     | "Raincoat"    | :mild                | true
+  swimsuit     | "Swimsuit"    | :summer              | true
+  shorts       | "Shorts"      | :summer              | false
+  top          | "Top"         | :all_year            | false
+  pants        | "Pants"       | :all_year            | false
+  dress        | "Dress"       | :all_year            | false
+  sleepsuit    | "Sleepsuit"   | :all_year            | false
+}
+
+pub const usual_needs: List<Kind> = [:coat, :raincoat, :swimsuit]
+
+pub type Color =
+  | red
+  | orange
+  | yellow
+  | green
+  | teal
+  | blue
+  | navy
+  | purple
+  | pink
+  | brown
+  | cream
+  | gray
+
+// A loan is something that its owner wants back, by a date or else when everyone has outgrown it.
+pub type Terms = gift | loan(back_by: Date?)
+
+// `child` is the one who was handed the item, if it was handed to anyone in particular.
+pub data Place { household: HouseholdId, child: ChildId? = none }
+
+pub data Item {
+  key id: ItemId,
+  name: Text,
+  kind: Kind,
+  color: Color,
+  size: ClothesSize,
+  season: Season,
+  owner: HouseholdId,
+  terms: Terms,
+  first_place: Place,  // Where it was when it was entered. Its handovers say where it is now.
+}
+
+pub fn Item.is_wanted_back(self) -> Bool { @terms is :loan(_) }
+
+pub fn Item.back_by(self) -> Date? {
+  if @terms is :loan(date) { date } else { none }
+}

@@ -1,0 +1,34 @@
+// The people in the register.
+import time { Date }
+import ./clothes { Kind }
+import ./growth { Growth, Height }
+import ./seasons { Climate }
+
+pub type HouseholdId = distinct Int
+pub type ChildId = distinct Int
+pub type GatheringId = distinct Int
+
+pub data Household { key id: HouseholdId, name: Text, climate: Climate }
+
+pub data Child {
+  key id: ChildId,
+  name: Text,
+  born: Date,
+  household: HouseholdId,
+  needs: List<Kind>,  // What the child is said to lack when the plan doesn't provide it.
+  heights: List<Height> = [],
+}
+
+// The projection follows the height with the latest date, whichever was entered last.
+pub fn Child.growth(self) -> Growth {
+  claim result.born == @born
+  claim (result.latest is none) == @heights.is_empty()
+  claim if result.latest is some(latest) {
+    @heights.has(latest)
+      and every height in @heights { height.on.day_number() <= latest.on.day_number() }
+  }
+
+  Growth { born: @born, latest: @heights.max_by(height => height.on.day_number()) }
+}
+
+pub data Gathering { key id: GatheringId, name: Text, on: Date, guests: List<HouseholdId> }

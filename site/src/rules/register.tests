@@ -1,0 +1,49 @@
+import ./helpers { ada, ben, child, day, leeds, oslo, red_snowsuit, small_family, today }
+
+fn height(on: Str, millimeters: growth.Millimeters) -> Height {
+  Height { on: day(on), millimeters }
+}
+
+test "the projection follows the latest height, and a second one for a day corrects the first" {
+  var register = small_family()
+  register.measure(ada, height("2026-12-01", 590), today)
+  register.measure(ada, height("2026-12-01", 950), today)
+  register.measure(ada, height("2026-03-01", 880), today)
+  expect register.children[ada].heights == [height("2026-03-01", 880), height("2026-12-01", 950)]
+  expect register.children[ada].growth().latest == height("2026-12-01", 950)
+
+  register.forget_height(ada, day("2026-12-01"))
+  expect register.children[ada].growth().latest == height("2026-03-01", 880)
+}
+
+test "a height is from between the child's birth and today" {
+  var register = small_family()
+  expect register.measure(ada, height("2024-01-14", 500), today) fails :measured_before_birth
+  expect register.measure(ada, height("2027-01-09", 950), today) fails :measured_in_future
+  register.measure(ada, height("2024-01-15", 500), today)
+  expect register.save_child(child(ada, "Ada", "2024-01-16", oslo)) fails :measured_before_birth
+}
+
+test "renaming a child keeps their heights" {
+  var register = small_family()
+  register.measure(ada, height("2026-12-01", 950), today)
+  register.save_child(child(ada, "Adaline", "2024-01-15", oslo))
+  expect register.children[ada].name == "Adaline" and register.children[ada].heights.size == 1
+}
+
+test "a household can be removed only when it has no children and no clothes" {
+  var register = small_family()
+  expect register.remove_household(leeds) fails :household_in_use
+  register.remove_child(ben)
+  register.remove_household(leeds)
+  expect register.save_item(Item { ..red_snowsuit(), owner: leeds }) fails :missing
+
+  register.remove_child(ada)
+  expect register.remove_household(oslo) fails :household_in_use
+}
+
+test "a register reads back from JSON, unless it names a household that isn't there" {
+  text = json.encode(small_family())
+  expect json.try_decode<Register>(text) == small_family()
+  expect json.try_decode<Register>(text.replace(`"owner":1`, `"owner":9`)) is none
+}
