@@ -2,21 +2,30 @@
 // afresh from these facts, and can't write to them.
 import json { Json }
 import time { Date }
-import ./clothes { Item, ItemId }
+import ./clothes { Item, ItemId, Place }
 import ./family { Child, ChildId, Gathering, GatheringId, Household, HouseholdId }
 import ./growth { Height }
+import ./handovers { Destination, Handover }
 
 pub type Refusal =
   | missing  // Something that the change names has been removed, perhaps in another tab.
   | household_in_use
   | measured_before_birth
   | measured_in_future
+  | already_there
+  | wanted_back
+
+// The family's say in who gets an item.
+pub type Answer = promised | declined
+pub data Wish { item: ItemId, child: ChildId, answer: Answer }
 
 pub type Register {
   pub readonly households: Map<HouseholdId, Household> = Map(),
   pub readonly children: Map<ChildId, Child> = Map(),
   pub readonly items: Map<ItemId, Item> = Map(),
   pub readonly gatherings: Map<GatheringId, Gathering> = Map(),
+  pub readonly wishes: List<Wish> = [],
+  pub readonly handovers: List<Handover> = [],
 }
   claim every id, household in @households { household.id == id }
   claim every id, child in @children { child.id == id and @households.has(child.household) }
@@ -24,6 +33,11 @@ pub type Register {
     item.id == id and @households.has(item.owner) and @households.has(item.first_place.household)
   }
   claim every id, gathering in @gatherings { gathering.id == id }
+  claim every handover in @handovers {
+    if handover.to is :place(place) { @households.has(place.household) }
+  }
+  // Only recording a handover touches the handovers, and that adds one at the end.
+  claim every method except [hand_over] { identical(@handovers, old @handovers) }
 
 pub Register is Json
 
@@ -38,12 +52,14 @@ pub fn Register.save_household(edit self, household: Household) {
   @households[household.id] = household
 }
 
-pub fn Register.remove_household(edit self, id: HouseholdId) {
-  if @children.any((_, child) => child.household == id)
-      or @items.any((_, item) => item.owner == id or item.first_place.household == id) {
-    fail Refusal.household_in_use
-  }
+fn Register.is_in_use(self, id: HouseholdId) -> Bool {
+  @children.any((_, child) => child.household == id)
+    or @items.any((_, item) => item.owner == id or item.first_place.household == id)
+    or @handovers.any(handover => handover.to is :place(place) and place.household == id)
+}
 
+pub fn Register.remove_household(edit self, id: HouseholdId) {
+  if @is_in_use(id) { fail Refusal.household_in_use }
   _ = @households.swap_remove(id)
 }
 
@@ -55,7 +71,10 @@ pub fn Register.save_child(edit self, child: Child) {
   @children[child.id] = Child { ..child, heights }
 }
 
-pub fn Register.remove_child(edit self, id: ChildId) { _ = @children.swap_remove(id) }
+pub fn Register.remove_child(edit self, id: ChildId) {
+  _ = @children.swap_remove(id)
+  @wishes.retain(wish => wish.child != id)
+}
 
 // A second height for the same day corrects the first.
 pub fn Register.measure(edit self, id: ChildId, height: Height, today: Date) {
@@ -82,10 +101,91 @@ pub fn Register.save_item(edit self, item: Item) {
   @items[item.id] = item
 }
 
-pub fn Register.remove_item(edit self, id: ItemId) { _ = @items.swap_remove(id) }
+pub fn Register.remove_item(edit self, id: ItemId) {
+  _ = @items.swap_remove(id)
+  @wishes.retain(wish => wish.item != id)
+}
 
 pub fn Register.save_gathering(edit self, gathering: Gathering) {
   @gatherings[gathering.id] = gathering
 }
 
 pub fn Register.remove_gathering(edit self, id: GatheringId) { _ = @gatherings.swap_remove(id) }
+
+pub fn Register.answer(self, item: ItemId, child: ChildId) -> Answer? {
+  @wishes.first_where(wish => wish.item == item and wish.child == child)?.answer
+}
+
+pub fn Register.set_answer(edit self, item: ItemId, child: ChildId, answer: Answer?) {
+  if not @items.has(item) or not @children.has(child) { fail Refusal.missing }
+  @wishes.retain(wish => wish.item != item or wish.child != child)
+  if answer is some(given) { @wishes.push(Wish { item, child, answer: given }) }
+}
+
+pub fn Register.history(self, item: ItemId) -> List<Handover> {
+  @handovers.filter(handover => handover.item == item)
+}
+
+// Where an item is now, which only a handover changes.
+pub fn Register.whereabouts(self, item: Item) -> Destination {
+  @handovers.last_where(handover => handover.item == item.id)?.to else :place(item.first_place)
+}
+
+pub fn Register.describe(self, destination: Destination) -> Text {
+  match destination {
+    :place(place) => {
+      household = @household(place.household)
+      if place.child is some(id) and @children.get(id) is some(child) {
+        "{child.name} ({household.name})"
+      } else {
+        household.name
+      }
+    }
+    :given_away => "Given away"
+    :worn_out => "Worn out or lost"
+  }
+}
+
+// A handover is a fact, so it's recorded whether or not the plan proposed it.
+pub fn Register.hand_over(
+  edit self,
+  id: ItemId,
+  to: Destination,
+  on: Date,
+  gathering: GatheringId? = none,
+) {
+  claim if fails { identical(self, old self) }
+  claim if succeeds {
+    @handovers.last() is some(added)
+      and identical(@handovers, old @handovers + [added])
+      and added.item == id
+      and added.to == to
+      and added.on == on
+  }
+
+  claim if to is :given_away and (old @items).get(id) is some(lent) and lent.terms is :loan(_) {
+    fails
+  }
+
+  item = copy (@items.get(id) else fail Refusal.missing)
+  from = @whereabouts(item)
+  if to == from { fail Refusal.already_there }
+  if to is :given_away and item.is_wanted_back() { fail Refusal.wanted_back }
+  if to is :place(place) and not @households.has(place.household) { fail Refusal.missing }
+
+  (from_name, to_name) = (@describe(from), @describe(to))
+  @handovers.push(Handover {
+    on,
+    item: id,
+    to,
+    gathering,
+    item_name: item.name,
+    from_name,
+    to_name,
+  })
+
+  // A child who takes something has evidently stopped turning it down.
+  if to.as_place()?.child is some(child) {
+    @wishes.retain(wish => wish != Wish { item: id, child, answer: :declined })
+  }
+}

@@ -1,4 +1,4 @@
-import ./helpers { ada, ben, child, day, leeds, oslo, red_snowsuit, small_family, today }
+import ./helpers { ada, ben, child, day, leeds, oslo, red_snowsuit, small_family, snowsuit, today }
 
 fn height(on: Str, millimeters: growth.Millimeters) -> Height {
   Height { on: day(on), millimeters }
@@ -46,4 +46,42 @@ test "a register reads back from JSON, unless it names a household that isn't th
   text = json.encode(small_family())
   expect json.try_decode<Register>(text) == small_family()
   expect json.try_decode<Register>(text.replace(`"owner":1`, `"owner":9`)) is none
+}
+
+const to_ben = Destination.place(Place { household: leeds, child: ben })
+
+test "a handover moves an item, and can't be recorded twice" {
+  var register = small_family()
+  register.hand_over(snowsuit, to_ben, today)
+  expect register.whereabouts(red_snowsuit()) == to_ben
+  expect register.hand_over(snowsuit, to_ben, today) fails :already_there
+  expect register.handovers.map(it => (it.from_name, it.to_name)) == [("Oslo", "Ben (Leeds)")]
+}
+
+test "a loan can wear out, but can't be given away" {
+  var register = small_family()
+  register.save_item(Item { ..red_snowsuit(), terms: :loan(none) })
+  expect register.hand_over(snowsuit, :given_away, today) fails :wanted_back
+  register.hand_over(snowsuit, :worn_out, today)
+  expect register.whereabouts(red_snowsuit()) == :worn_out
+}
+
+test "a handover outlasts the child and the item, and holds on to its household" {
+  var register = small_family()
+  register.hand_over(snowsuit, to_ben, today)
+  recorded = copy register.handovers
+  register.remove_child(ben)
+  expect register.describe(register.whereabouts(red_snowsuit())) == "Leeds"
+  register.remove_item(snowsuit)
+  expect register.remove_household(leeds) fails :household_in_use
+  expect register.handovers == recorded
+}
+
+test "a new answer replaces the last, and taking an item ends a refusal of it" {
+  var register = small_family()
+  register.set_answer(snowsuit, ben, :promised)
+  register.set_answer(snowsuit, ben, :declined)
+  expect register.answer(snowsuit, ben) == :declined and register.answer(snowsuit, ada) is none
+  register.hand_over(snowsuit, to_ben, today)
+  expect register.answer(snowsuit, ben) is none
 }

@@ -26,7 +26,7 @@ table is_worn_in_north(season: Season, month_in_year: Int) -> Bool {
 pub fn Season.is_on(self, climate: Climate, month: Month) -> Bool {
   match climate {
     :northern => is_worn_in_north(self, month_in_year(month))
-    :southern => is_worn_in_north(self, month_in_year(month + 6))
+    :southern => is_worn_in_north(self, (month_in_year(month) + 5) % 12 + 1)  // Six months on.
     :tropical => self is :summer | :all_year
   }
 }

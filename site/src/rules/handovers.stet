@@ -1,0 +1,21 @@
+// What really happened to an item, as opposed to what the plan proposes.
+import time { Date }
+import ./clothes { ItemId, Place }
+import ./family { GatheringId }
+
+pub type Destination = place(Place) | given_away | worn_out
+
+// The names are those of the day, so that a later renaming or removal doesn't rewrite the record.
+pub data Handover {
+  on: Date,
+  item: ItemId,
+  to: Destination,
+  gathering: GatheringId?,
+  item_name: Text,
+  from_name: Text,
+  to_name: Text,
+}
+
+pub fn Destination.as_place(self) -> Place? {
+  if self is :place(place) { place } else { none }
+}
