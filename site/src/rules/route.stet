@@ -1,0 +1,128 @@
+// The line of children who will wear one item. The planner can propose whatever it likes, but a
+// route only takes a turn that keeps the rules below.
+import ./clothes { Item }
+import ./family { ChildId, HouseholdId }
+import ./growth { Growth }
+import ./months { Month, Span, month_of }
+import ./register { Register }
+import ./seasons { Climate }
+import ./sizes
+
+// What the plan needs to know about a child.
+pub data Wearer {
+  key id: ChildId,
+  name: Text,
+  household: HouseholdId,
+  climate: Climate,
+  growth: Growth,
+}
+
+// Returns every child in the register, eldest first.
+pub fn wearers_in(register: Register) -> List<Wearer> {
+  claim result.size == register.children.size
+  claim every wearer in result {
+    register.children.get(wearer.id) is some(child)
+      and wearer.household == child.household
+      and wearer.climate == register.households.get(child.household)?.climate
+      and wearer.growth == child.growth()
+  }
+
+  var wearers = List<Wearer>()
+  for id, child in register.children {
+    climate = register.household(child.household).climate
+    wearers.push(Wearer {
+      id,
+      name: child.name,
+      household: child.household,
+      climate,
+      growth: child.growth(),
+    })
+  }
+
+  wearers.sort_by(wearer => (wearer.growth.born.day_number(), Int(wearer.id)))
+  wearers
+}
+
+pub fn Wearer.fits(self, item: Item, month: Month) -> Bool {
+  @growth.height_in(month) is some(height) and sizes.fits(item.size, height)
+}
+
+// From the month in which a loan is due back, only its owner's children may have it.
+pub fn Wearer.may_have(self, item: Item, month: Month) -> Bool {
+  @household == item.owner or item.back_by() is not some(due) or month < month_of(due)
+}
+
+pub data Turn { wearer: Wearer, months: Span }
+
+pub type Route { pub readonly item: Item, pub readonly turns: List<Turn> }
+  // One child at a time: each turn is over before any later one begins.
+  claim every later in 0..@turns.size {
+    every earlier in 0..later { @turns[earlier].months.last < @turns[later].months.first }
+  }
+  // In each month of a turn the item fits the child, and is in season where that child lives.
+  claim every turn in @turns {
+    every month in turn.months.first..=turn.months.last {
+      turn.wearer.growth.height_in(month) is some(height)
+        and sizes.fits(@item.size, height)
+        and @item.season.is_on(turn.wearer.climate, month)
+    }
+  }
+  // Nobody else's child still has a loan in the month when it's due back.
+  claim every turn in @turns {
+    if @item.terms is :loan(some(due)) and turn.wearer.household != @item.owner {
+      turn.months.last < month_of(due)
+    }
+  }
+
+pub fn Route.new(item: Item) -> Route { Route { item, turns: [] } }
+
+// An item needs a free month to get from one household to another.
+fn Turn.is_clear_of(self, household: HouseholdId, months: Span) -> Bool {
+  travel = if household == @wearer.household { 0 } else { 1 }
+  @months.last + travel < months.first or months.last + travel < @months.first
+}
+
+pub fn Route.is_free(self, household: HouseholdId, months: Span) -> Bool {
+  @turns.all(turn => turn.is_clear_of(household, months))
+}
+
+// Returns false, and changes nothing, if the turn would break a rule.
+pub fn Route.add(edit self, turn: Turn) -> Bool {
+  spec is_suitable = every month in turn.months.first..=turn.months.last {
+    turn.wearer.fits(old @item, month) and (old @item).season.is_on(turn.wearer.climate, month)
+  }
+
+  claim result
+    == (is_suitable
+      and turn.wearer.may_have(@item, turn.months.last)
+      and (old self).is_free(turn.wearer.household, turn.months))
+  claim @item == old @item
+  claim if result { is_permutation(@turns, old @turns + [turn]) } else { identical(self, old self) }
+
+  (wearer, months) = (turn.wearer, turn.months)
+  if not @is_free(wearer.household, months) or not wearer.may_have(@item, months.last) {
+    return false
+  }
+
+  for month in months.first..=months.last {
+    if not wearer.fits(@item, month) or not @item.season.is_on(wearer.climate, month) {
+      return false
+    }
+  }
+
+  position = @turns.find_where(other => other.months.first > months.last) else @turns.size
+  @turns.insert(position, turn)
+  true
+}
+
+pub fn Route.turn_in(self, month: Month) -> read Turn? {
+  @turns.first_where(turn => turn.months.has(month))
+}
+
+// The harm that the first rule is there to prevent: two families counting on the same snowsuit.
+pub proof fn never_promised_twice(route: Route, month: Month, one: Size, other: Size) {
+  require one < route.turns.size and other < route.turns.size
+  claim if route.turns[one].months.has(month) and route.turns[other].months.has(month) {
+    one == other
+  }
+}
