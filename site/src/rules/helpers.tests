@@ -2,13 +2,17 @@
 import time { Date }
 import ./clothes { Item, ItemId, Place }
 import ./family { Child, ChildId, Household, HouseholdId }
-import ./months { Month, month_of }
+import ./months { Month, Span, month_in_year, month_of, year_of }
 import ./register { Register }
 
 pub fn day(text: Str) -> Date { Date.parse(text) else panic("{text} isn't a date") }
 
 // Reads a month such as "2027-03".
 pub fn month(text: Str) -> Month { month_of(day("{text}-01")) }
+
+pub fn month_text(month: Month) -> Text { "{year_of(month)}-{month_in_year(month).zero_pad(2)}" }
+
+pub fn span_text(span: Span) -> Text { "{month_text(span.first)} to {month_text(span.last)}" }
 
 pub const today = day("2027-01-08")
 
@@ -22,15 +26,15 @@ pub const cleo = ChildId(3)
 
 pub const snowsuit = ItemId(1)
 
-// A child of the usual height fits size 98 from the age of 29 months to 39.
+// A child of the usual height fits size 98 from the age of 29 months to 40.
 pub fn small_family() -> Register {
   var register = Register()
   register.save_household(Household { id: oslo, name: "Oslo", climate: :northern })
   register.save_household(Household { id: leeds, name: "Leeds", climate: :northern })
   register.save_household(Household { id: dunedin, name: "Dunedin", climate: :southern })
-  register.save_child(child(ada, "Ada", "2024-01-15", oslo))       // Fits from 2026-06 to 2027-04.
-  register.save_child(child(ben, "Ben", "2025-04-15", leeds))      // Fits from 2027-09 to 2028-07.
-  register.save_child(child(cleo, "Cleo", "2024-10-15", dunedin))  // Fits from 2027-03 to 2028-01.
+  register.save_child(child(ada, "Ada", "2024-01-15", oslo))       // Fits from 2026-06 to 2027-05.
+  register.save_child(child(ben, "Ben", "2025-04-15", leeds))      // Fits from 2027-09 to 2028-08.
+  register.save_child(child(cleo, "Cleo", "2024-10-15", dunedin))  // Fits from 2027-03 to 2028-02.
   register.save_item(red_snowsuit())
   register
 }

@@ -3,10 +3,10 @@
 import ./clothes { Item }
 import ./family { ChildId, HouseholdId }
 import ./growth { Growth }
-import ./months { Month, Span, month_of }
+import ./months { Month, Span, month_of, runs_where }
 import ./register { Register }
 import ./seasons { Climate }
-import ./sizes
+import ./sizes { ClothesSize }
 
 // What the plan needs to know about a child.
 pub data Wearer {
@@ -17,15 +17,18 @@ pub data Wearer {
   growth: Growth,
 }
 
+// The wearer is a child in the register, with the latest height and the home that are recorded.
+pub spec fn Wearer.is_true_to(self, register: Register) -> Bool {
+  register.children.get(@id) is some(child)
+    and @household == child.household
+    and @climate == register.households.get(child.household)?.climate
+    and @growth == child.growth()
+}
+
 // Returns every child in the register, eldest first.
 pub fn wearers_in(register: Register) -> List<Wearer> {
   claim result.size == register.children.size
-  claim every wearer in result {
-    register.children.get(wearer.id) is some(child)
-      and wearer.household == child.household
-      and wearer.climate == register.households.get(child.household)?.climate
-      and wearer.growth == child.growth()
-  }
+  claim every wearer in result { wearer.is_true_to(register) }
 
   var wearers = List<Wearer>()
   for id, child in register.children {
@@ -50,6 +53,25 @@ pub fn Wearer.fits(self, item: Item, month: Month) -> Bool {
 // From the month in which a loan is due back, only its owner's children may have it.
 pub fn Wearer.may_have(self, item: Item, month: Month) -> Bool {
   @household == item.owner or item.back_by() is not some(due) or month < month_of(due)
+}
+
+// Returns the months, from `now` on, in which a size fits. They're unbroken, since nobody shrinks.
+pub fn Wearer.months_in_size(self, size: ClothesSize, now: Month) -> Span? {
+  var found: Span? = none
+  for month in max(now, @growth.first_month())..=@growth.last_month() {
+    height = @growth.height_in(month) else panic("the month is within childhood")
+    if height > sizes.tallest_for(size) { break }
+    if sizes.fits(size, height) { found = Span { first: found?.first else month, last: month } }
+  }
+
+  found
+}
+
+// Returns the parts of `fitting` in which the item is in season, and isn't due back.
+pub fn Wearer.months_to_wear(self, item: Item, fitting: Span) -> List<Span> {
+  runs_where(fitting.first, fitting.last, month => {
+    item.season.is_on(@climate, month) and @may_have(item, month)
+  })
 }
 
 pub data Turn { wearer: Wearer, months: Span }

@@ -1,0 +1,139 @@
+// Lines up the wearers of every item. It lists each stretch in which some child could wear some
+// item, and grants the most deserving ones first.
+import ./clothes { Item, ItemId, Kind, Place }
+import ./family { ChildId, HouseholdId }
+import ./months { Month, Span, runs_where }
+import ./register { Register }
+import ./route { Route, Turn, Wearer, wearers_in }
+import ./sizes
+
+// It isn't worth sending something to another household for fewer months than this.
+const months_worth_a_trip = 2
+
+// Why a child might get an item, from the strongest reason to the weakest.
+type Reason = wearing_it | promised | was_handed_it | owners_child | lives_with_it | cousin
+
+data Offer { item: ItemId, holder: HouseholdId, wearer: Wearer, months: Span, reason: Reason }
+
+// The months in which each child has been given something of each kind.
+data Provided { months: Map<(ChildId, Kind), List<Span>> = Map() }
+
+// Returns a route for each item that's still in the family.
+pub fn line_up(register: Register, now: Month) -> Map<ItemId, Route> {
+  claim every id, route in result { register.items.get(id) == route.item }
+  claim every _, route in result {
+    every turn in route.turns { turn.wearer.is_true_to(register) }
+  }
+
+  var routes = Map<ItemId, Route>()
+  for id, item in register.items {
+    if register.whereabouts(item) is :place(_) { routes[id] = Route(item) }
+  }
+
+  offers = offers_in_order(register, now)
+  var provided = Provided {}
+
+  // Short turns are left for a second round, so that they can't get in the way of a long one.
+  for is_second_round in [false, true] {
+    for offer in offers {
+      edit route = routes.get(offer.item) else panic("only items in the family are offered")
+      grant(offer, edit route, edit provided, now, is_second_round)
+    }
+  }
+
+  routes
+}
+
+// Gives the child whatever is still open of the offer.
+fn grant(
+  offer: Offer,
+  edit route: Route,
+  edit provided: Provided,
+  now: Month,
+  is_second_round: Bool,
+) {
+  claim route.item == old route.item
+  claim every turn in route.turns { (old route.turns).has(turn) or turn.wearer == offer.wearer }
+
+  (wearer, kind) = (offer.wearer, route.item.kind)
+  is_promised = offer.reason is :promised
+  open_runs = runs_where(offer.months.first, offer.months.last, month => {
+    route.is_free(wearer.household, Span { first: month, last: month })
+      and (is_promised or not provided.has_enough(wearer.id, kind, month))
+  })
+
+  for months in open_runs {
+    needs_no_trip = household_before(route, months.first, offer.holder) == wearer.household
+    is_worthwhile = is_promised
+      or months.length() >= months_worth_a_trip
+      or (needs_no_trip and (is_second_round or months.first == now))
+    if is_worthwhile and route.add(Turn { wearer, months }) {
+      provided.months.get_or_insert((wearer.id, kind), []).push(months)
+    }
+  }
+}
+
+fn Provided.has_enough(self, child: ChildId, kind: Kind, month: Month) -> Bool {
+  kind.is_one_enough
+    and @months.get((child, kind)) is some(spans)
+    and spans.any(it => it.has(month))
+}
+
+fn household_before(route: Route, month: Month, holder: HouseholdId) -> HouseholdId {
+  route.turns.last_where(turn => turn.months.last < month)?.wearer.household else holder
+}
+
+fn offers_in_order(register: Register, now: Month) -> List<Offer> {
+  claim every offer in result { offer.wearer.is_true_to(register) }
+
+  places = Map.of(register.items.values(), item => (item.id, register.whereabouts(item)))
+  var offers = List<Offer>()
+  for wearer in wearers_in(register) {
+    windows = Map.of(sizes.all_sizes, size => (size, wearer.months_in_size(size, now)))
+    for id, item in register.items {
+      :place(place) = places[id] else continue
+      window = windows[item.size] else continue
+      answer = register.answer(id, wearer.id)
+      if answer is some(:declined) { continue }
+      for months in wearer.months_to_wear(item, window) {
+        reason = reason_for(
+          wearer,
+          item,
+          place,
+          is_promised: answer is some(:promised),
+          is_now: months.has(now),
+        )
+        offers.push(Offer { item: id, holder: place.household, wearer, months, reason })
+      }
+    }
+  }
+
+  // The sort is stable, so a tie goes to the elder child.
+  offers.sort_by(
+    offer => (
+      Int(offer.reason),
+      promise_order(offer, register),
+      -offer.months.length(),
+      offer.months.first,
+      offer.wearer.household != offer.holder,
+    )
+  )
+  offers
+}
+
+fn reason_for(wearer: Wearer, item: Item, place: Place, is_promised: Bool, is_now: Bool) -> Reason {
+  is_there = place.household == wearer.household
+  was_handed_it = is_there and place.child == wearer.id
+  if was_handed_it and is_now { return :wearing_it }
+  if is_promised { return :promised }
+  if was_handed_it { return :was_handed_it }
+  if wearer.household == item.owner { return :owners_child }
+  if is_there and is_now { :lives_with_it } else { :cousin }
+}
+
+// Of two promises that clash, the one that was made first is kept.
+fn promise_order(offer: Offer, register: Register) -> Int {
+  if offer.reason is not :promised { return 0 }
+  register.wishes.find_where(wish => wish.item == offer.item and wish.child == offer.wearer.id)
+    else panic("a promised offer has a wish")
+}

@@ -1,0 +1,93 @@
+import ./growth { Height }
+import ./helpers { ada, ben, child, cleo, day, dunedin, leeds, month, oslo }
+import ./helpers { red_snowsuit, small_family, snowsuit, span_text, today }
+
+const dan = ChildId(4)
+
+fn wearers(register: Register, item: ItemId = snowsuit, now: Str = "2027-01") -> List<Text> {
+  line_up(register, month(now))[item].turns.map(it => "{it.wearer.name} {span_text(it.months)}")
+}
+
+// Dan is a month older than Ben, and wants the snowsuit in the same winter.
+fn with_rival(household: HouseholdId) -> Register {
+  var register = small_family()
+  register.save_child(child(dan, "Dan", "2025-03-15", household))
+  register
+}
+
+test "a snowsuit has three winters in fifteen months, by way of the southern cousin" {
+  expect wearers(small_family())
+    == ["Ada 2027-01 to 2027-03", "Cleo 2027-05 to 2027-09", "Ben 2027-11 to 2028-03"]
+}
+
+test "a growth spurt changes the proposals, and not the handovers" {
+  var register = small_family()
+  register.hand_over(snowsuit, :place(Place { household: dunedin, child: cleo }), today)
+  recorded = copy register.handovers
+  register.measure(cleo, Height { on: today, millimeters: 990 }, today)
+  expect not wearers(register).any(turn => turn.starts_with("Cleo"))
+  expect register.handovers == recorded
+}
+
+test "a tie goes to the elder child, unless the other is the owner's" {
+  expect wearers(with_rival(leeds)).last() == "Dan 2027-11 to 2028-03"
+
+  var register = with_rival(oslo)
+  register.save_item(Item { ..red_snowsuit(), owner: leeds })
+  expect wearers(register).last() == "Ben 2027-11 to 2028-03"
+}
+
+test "a promise comes before the owner's child, and before a later promise" {
+  var register = with_rival(oslo)
+  register.set_answer(snowsuit, ben, :promised)
+  expect wearers(register).last() == "Ben 2027-11 to 2028-03"
+  register.set_answer(snowsuit, dan, :promised)
+  expect wearers(register).last() == "Ben 2027-11 to 2028-03"
+}
+
+test "a promise doesn't take something off the child who's wearing it" {
+  var register = with_rival(oslo)
+  register.hand_over(snowsuit, :place(Place { household: leeds, child: ben }), today)
+  expect wearers(register, now: "2027-06").last() == "Ben 2027-11 to 2028-03"
+  register.set_answer(snowsuit, dan, :promised)
+  expect wearers(register, now: "2027-12") == ["Ben 2027-12 to 2028-03"]
+}
+
+test "a child who turns something down is passed over" {
+  var register = small_family()
+  register.set_answer(snowsuit, cleo, :declined)
+  expect wearers(register) == ["Ada 2027-01 to 2027-03", "Ben 2027-11 to 2028-03"]
+}
+
+test "a second snowsuit goes to the child who has none, but a second sweater needn't" {
+  var register = with_rival(oslo)
+  register.save_item(Item { ..red_snowsuit(), id: ItemId(2) })
+  expect wearers(register).last() == "Dan 2027-11 to 2028-03"
+  expect wearers(register, item: ItemId(2)) == ["Ben 2027-11 to 2028-03"]
+
+  register.save_item(Item { ..red_snowsuit(), kind: :sweater })
+  register.save_item(Item { ..red_snowsuit(), id: ItemId(2), kind: :sweater })
+  expect wearers(register, item: ItemId(2)) == wearers(register)
+}
+
+test "one month is worth a turn only where the item already is" {
+  var register = small_family()
+  expect wearers(register, now: "2027-03").first() == "Ada 2027-03 to 2027-03"
+  register.hand_over(snowsuit, :place(Place { household: leeds }), today)
+  expect wearers(register, now: "2027-03").first() == "Cleo 2027-05 to 2027-09"
+
+  // He fits size 98 until November 2027, and it's in his house anyway.
+  register.remove_child(ben)
+  register.remove_child(cleo)
+  register.save_child(child(dan, "Dan", "2024-07-15", leeds))
+  expect wearers(register, now: "2027-06") == ["Dan 2027-11 to 2027-11"]
+}
+
+test "a baby who isn't born yet can be lined up, and something that's gone can't" {
+  var register = small_family()
+  register.save_child(child(dan, "Bump", "2027-06-15", dunedin))
+  register.save_item(Item { ..red_snowsuit(), size: 62 })
+  expect wearers(register) == ["Bump 2027-07 to 2027-09"]
+  register.hand_over(snowsuit, :worn_out, today)
+  expect line_up(register, month("2027-01")).is_empty()
+}
