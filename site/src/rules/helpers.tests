@@ -1,7 +1,7 @@
 // A small family for the tests, whose figures can be worked out by hand.
 import time { Date }
 import ./clothes { Item, ItemId, Place }
-import ./family { Child, ChildId, Household, HouseholdId }
+import ./family { Child, ChildId, Gathering, GatheringId, Household, HouseholdId }
 import ./months { Month, Span, month_in_year, month_of, year_of }
 import ./register { Register }
 
@@ -55,4 +55,8 @@ pub fn red_snowsuit() -> Item {
     terms: :gift,
     first_place: Place { household: oslo },
   }
+}
+
+pub fn party(id: Int, on: Str, guests: List<HouseholdId>) -> Gathering {
+  Gathering { id: GatheringId(id), name: "Party {id}", on: day(on), guests }
 }

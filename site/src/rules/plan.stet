@@ -1,0 +1,68 @@
+// All that the page proposes, worked out from the register and today's date.
+import time { Date }
+import ./clothes { ItemId, Place }
+import ./family { ChildId, Gathering }
+import ./months { Month, month_of }
+import ./moves { Move, moves_along }
+import ./planner
+import ./register { Register, Wish }
+import ./route { Route, Wearer, wearers_in }
+
+// `occasion` is the gathering that carries the move, if any does.
+pub data Trip { move: Move, occasion: Gathering? }
+
+pub data Journey { route: Route, place: Place, trips: List<Trip> }
+
+pub data Plan { now: Month, wearers: List<Wearer>, journeys: List<Journey> }
+
+pub fn plan_for(register: Register, today: Date) -> Plan {
+  // No item has two routes, and each route goes by what's recorded now.
+  claim every later in 0..result.journeys.size {
+    every earlier in 0..later {
+      result.journeys[earlier].route.item.id != result.journeys[later].route.item.id
+    }
+  }
+
+  claim every journey in result.journeys {
+    register.items.get(journey.route.item.id) == journey.route.item
+      and (every turn in journey.route.turns { turn.wearer.is_true_to(register) })
+      and (every trip in journey.trips { trip.move.item == journey.route.item })
+  }
+
+  now = month_of(today)
+  wearers = wearers_in(register)
+  gatherings = register.gatherings.values()
+  routes = planner.line_up(register, now)
+  var journeys = List<Journey>()
+  for id, route in routes {
+    invariant every journey in journeys { not _rest.has(journey.route.item.id) }
+
+    :place(place) =
+      register.whereabouts(route.item) else panic("only what's still here has a route")
+    takers = wearers.filter(wearer => register.answer(id, wearer.id) is not some(:declined))
+    trips = moves_along(route, place.household, takers, now)
+      .map(move => Trip { move, occasion: move.occasion(gatherings, today) })
+    journeys.push(Journey { route, place, trips })
+  }
+
+  Plan { now, wearers, journeys }
+}
+
+pub fn Plan.journey(self, item: ItemId) -> read Journey? {
+  @journeys.first_where(journey => journey.route.item.id == item)
+}
+
+pub fn Plan.wearer(self, child: ChildId) -> read Wearer? {
+  @wearers.first_where(it => it.id == child)
+}
+
+// The promises that the plan has no turn for, as after a growth spurt. One that was kept by a
+// handover doesn't count.
+pub fn Plan.broken_promises(self, register: Register) -> List<Wish> {
+  register.wishes.filter(wish => {
+    wish.answer is :promised
+      and not register.history(wish.item).any(it => it.to.as_place()?.child == wish.child)
+      and not (@journey(wish.item) is some(journey)
+        and journey.route.turns.any(it => it.wearer.id == wish.child))
+  })
+}
