@@ -1,0 +1,30 @@
+import ./family { Child }
+import ./helpers { ada, ben, child, cleo, day, dunedin, small_family, span_text, today }
+import ./plan { plan_for }
+import ./register { Register }
+
+fn lacks(register: Register, id: ChildId) -> List<Text> {
+  plan = plan_for(register, today)
+  wearer = plan.wearer(id) else panic("no such child")
+  lacks_of(plan, wearer, register.children[id].needs, year_from(plan.now))
+    .map(it => "{it.kind.name} {it.first_size}-{it.last_size} {span_text(it.months)}")
+}
+
+test "a child lacks a snowsuit in the winter months that the plan doesn't cover" {
+  expect lacks(small_family(), ada) == ["snowsuit 104-104 2027-11 to 2027-12"]
+  expect lacks(small_family(), ben) == ["snowsuit 92-92 2027-01 to 2027-03"]
+  expect lacks(small_family(), cleo).is_empty()
+}
+
+test "a baby lacks nothing before birth, and may need several sizes in a season" {
+  var register = small_family()
+  register.save_child(child(cleo, "Bump", "2027-06-15", dunedin))
+  expect lacks(register, cleo) == ["snowsuit 50-62 2027-06 to 2027-09"]
+}
+
+test "only what a child needs is lacking, and a snowsuit is no swimsuit" {
+  var register = small_family()
+  register.save_child(Child { ..child(cleo, "Cleo", "2024-10-15", dunedin), needs: [:swimsuit] })
+  expect lacks(register, cleo)
+    == ["swimsuit 92-92 2027-01 to 2027-03", "swimsuit 98-98 2027-11 to 2027-12"]
+}
