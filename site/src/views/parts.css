@@ -1,0 +1,6 @@
+.item-label { display: flex; align-items: center; gap: 0.65rem; min-width: 0; line-height: 1.25 }
+.item-label small { display: block; white-space: normal }
+.item-name { overflow-wrap: anywhere }
+.item-name a { color: inherit; font-weight: 600; text-decoration: none }
+.item-name a:hover { text-decoration: underline }
+.loan { margin-inline-start: 0.35rem; color: var(--primary-text) }

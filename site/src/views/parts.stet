@@ -1,0 +1,32 @@
+// Small pieces that several screens share.
+import icons { Icon }
+import ../rules/clothes { Item }
+import ../rules/family { ChildId }
+import ../state
+import ../words
+import ./garment { Garment }
+
+const kid_colors = 10
+
+// Colors go by order of birth, so that a new baby doesn't change anyone else's.
+pub fn kid_color(child: ChildId) -> Int {
+  (state.plan.wearers.find_where(wearer => wearer.id == child) else 0) % kid_colors
+}
+
+// An item's drawing and name, with a line of detail under the name.
+pub view ItemLabel(item: Item, children: view()) {
+  <div class="item-label">
+    <Garment kind={item.kind} color={item.color}/>
+    <div>
+      <span class="item-name">
+        <a href="/clothes/{Int(item.id)}">{item.name}</a>
+        if item.is_wanted_back() {
+          <span class="loan" role="img" aria-label={words.terms(item)} data-tip={words.terms(item)}>
+            <Icon name={icons.house_heart}/>
+          </span>
+        }
+      </span>
+      <small class="muted">children()</small>
+    </div>
+  </div>
+}

@@ -1,0 +1,34 @@
+import test_tabs { css }
+import ../page_helpers { open_at }
+import ../rules/clothes { Item, ItemId }
+import ../rules/helpers { red_snowsuit, small_family }
+
+with test_tabs
+
+test "each turn is drawn over its own months" {
+  tab = open_at("/")
+  expect tab.texts(css(".turn")) == ["Ada", "Cleo", "Ben"]
+  expect tab.name_of(css(".turn", text: "Ben")) == "Ben, Nov 2027–Mar 2028"
+
+  // The track begins in March, so Cleo's May to September are its third to seventh months of 36.
+  (track, bar) = (tab.bounding_box(css(".track")), tab.bounding_box(css(".turn", text: "Cleo")))
+  expect ((bar.x - track.x) * 36.0 / track.width - 2.0).abs() < 0.05
+  expect (bar.width * 36.0 / track.width - 5.0).abs() < 0.05
+}
+
+test "each line says what happens afterward" {
+  var register = small_family()
+  register.save_item(Item { ..red_snowsuit(), id: ItemId(2) })
+  register.save_item(Item { ..red_snowsuit(), id: ItemId(3), size: 62, terms: :loan(none) })
+  register.save_item(Item { ..red_snowsuit(), id: ItemId(4), size: 140, kind: :coat })
+  expect open_at("/", register: register).texts(css(".after"))
+    == ["Owner keeps it", "Give away", "Keep as a spare", "Ada in 2032"]
+}
+
+test "the search says who has something" {
+  tab = open_at("/")
+  tab.type("Who has the…", "SNOW")
+  expect tab.texts(css(".line .item-label")) == ["Red snowsuit 98 · with Oslo"]
+  tab.type("Who has the…", "kilt")
+  expect tab.is_visible("Nobody has anything called “kilt”.")
+}

@@ -1,0 +1,42 @@
+// How the page puts months, sizes and trips into words.
+import locale
+import time { Date }
+import ./rules/clothes { Item }
+import ./rules/months { Month, Span, month_in_year, year_of }
+import ./rules/sizes { ClothesSize, age_label }
+
+const month_names: List<Text> = [
+  "January", "February", "March", "April", "May", "June", "July", "August", "September", "October",
+  "November", "December",
+]
+
+pub fn month_name(month: Month) -> Text { month_names[month_in_year(month) - 1] }
+
+pub fn short_name(month: Month) -> Text { month_name(month).first_bytes(3) }
+
+pub fn month(month: Month) -> Text { "{short_name(month)} {year_of(month)}" }
+
+pub fn span(span: Span) -> Text {
+  if span.length() == 1 { return month(span.first) }
+  if year_of(span.first) == year_of(span.last) {
+    return "{short_name(span.first)}–{month(span.last)}"
+  }
+
+  "{month(span.first)}–{month(span.last)}"
+}
+
+pub fn date(date: Date) -> Text { locale.date(date) }
+
+pub fn size(size: ClothesSize) -> Text { "{size} ({age_label(size)})" }
+
+pub fn terms(item: Item) -> Text {
+  match item.terms {
+    :gift => "Not wanted back"
+    :loan(none) => "Wanted back"
+    :loan(some(due)) => "Wanted back by {date(due)}"
+  }
+}
+
+expect span(Span { first: 2027 * 12, last: 2027 * 12 }) == "Jan 2027"
+expect span(Span { first: 2027 * 12, last: 2027 * 12 + 11 }) == "Jan–Dec 2027"
+expect span(Span { first: 2027 * 12 + 10, last: 2028 * 12 + 2 }) == "Nov 2027–Mar 2028"
