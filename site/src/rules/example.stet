@@ -28,7 +28,7 @@ table Cousin | label: Str | home: Home | months_old: Int | build: Int {
 table Thing | label: Str | kind: Kind | color: Color | size: ClothesSize | owner: Home
     | is_loan: Bool {
   red_snowsuit | "Red snowsuit"        | :snowsuit  | :red    | 98  | :reids  | true
-  bear_suit    | "Bear snowsuit"       | :snowsuit  | :brown  | 80  | :patels | false
+  bear_suit    | "Bear snowsuit"       | :snowsuit  | :brown  | 86  | :patels | false
   ski_suit     | "Purple ski suit"     | :snowsuit  | :purple | 110 | :bergs  | false
   duffle       | "Navy duffle coat"    | :coat      | :navy   | 110 | :granny | true
   puffer       | "Orange puffer"       | :coat      | :orange | 122 | :reids  | false
@@ -110,7 +110,8 @@ fn Cousin.as_child(self, today: Date) -> Child {
     })
 
   needs: List<Kind> = if @months_old < 60 { [:snowsuit, :raincoat, :swimsuit] } else { usual_needs }
-  Child { id: @id(), name: @label, born, household: @home.id(), needs, heights }
+  unwanted: List<Kind> = if self is :finn | :emil { [:dress] } else { [] }
+  Child { id: @id(), name: @label, born, household: @home.id(), needs, unwanted, heights }
 }
 
 fn Thing.as_item(self) -> Item {

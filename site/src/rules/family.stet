@@ -15,7 +15,8 @@ pub data Child {
   name: Text,
   born: Date,
   household: HouseholdId,
-  needs: List<Kind>,  // What the child is said to lack when the plan doesn't provide it.
+  needs: List<Kind>,          // What the child is said to lack when the plan doesn't provide it.
+  unwanted: List<Kind> = [],  // What the child is never offered.
   heights: List<Height> = [],
 }
 

@@ -34,12 +34,12 @@ pub fn plan_for(register: Register, today: Date) -> Plan {
   gatherings = register.gatherings.values()
   routes = planner.line_up(register, now)
   var journeys = List<Journey>()
-  for id, route in routes {
+  for _, route in routes {
     invariant every journey in journeys { not _rest.has(journey.route.item.id) }
 
     :place(place) =
       register.whereabouts(route.item) else panic("only what's still here has a route")
-    takers = wearers.filter(wearer => register.answer(id, wearer.id) is not some(:declined))
+    takers = wearers.filter(wearer => register.would_take(wearer.id, route.item))
     trips = moves_along(route, place.household, takers, now)
       .map(move => Trip { move, occasion: move.occasion(gatherings, today) })
     journeys.push(Journey { route, place, trips })

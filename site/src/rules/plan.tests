@@ -197,9 +197,7 @@ test "nothing sits idle for two months while a child who has none could wear it"
   plan = plan_for(register, today)
   for journey in plan.journeys {
     item = journey.route.item
-    for wearer in plan.wearers.filter(
-      it => register.answer(item.id, it.id) is not some(:declined)
-    ) {
+    for wearer in plan.wearers.filter(it => register.would_take(it.id, item)) {
       wardrobe = lacks.wardrobe_of(plan, wearer.id).filter(it => it.item.kind == item.kind)
       for first in plan.now..plan.now + 48 {
         expect not [first, first + 1].all(month => {

@@ -93,16 +93,10 @@ fn offers_in_order(register: Register, now: Month) -> List<Offer> {
     for id, item in register.items {
       :place(place) = places[id] else continue
       window = windows[item.size] else continue
-      answer = register.answer(id, wearer.id)
-      if answer is some(:declined) { continue }
+      if not register.would_take(wearer.id, item) { continue }
+      is_promised = register.answer(id, wearer.id) is some(:promised)
       for months in wearer.months_to_wear(item, window) {
-        reason = reason_for(
-          wearer,
-          item,
-          place,
-          is_promised: answer is some(:promised),
-          is_now: months.has(now),
-        )
+        reason = reason_for(wearer, item, place, is_promised, months.has(now))
         offers.push(Offer { item: id, holder: place.household, wearer, months, reason })
       }
     }

@@ -1,3 +1,4 @@
+import ./family { Child }
 import ./growth { Height }
 import ./helpers { ada, ben, child, cleo, day, dunedin, leeds, month, oslo }
 import ./helpers { red_snowsuit, small_family, snowsuit, span_text, today }
@@ -57,6 +58,14 @@ test "a child who turns something down is passed over" {
   var register = small_family()
   register.set_answer(snowsuit, cleo, :declined)
   expect wearers(register) == ["Ada 2027-01 to 2027-03", "Ben 2027-11 to 2028-03"]
+}
+
+test "a child isn't offered a kind of thing that they don't want, unless it's promised" {
+  var register = small_family()
+  register.save_child(Child { ..register.children[cleo], needs: [], unwanted: [:snowsuit] })
+  expect wearers(register).size == 2
+  register.set_answer(snowsuit, cleo, :promised)
+  expect wearers(register).size == 3
 }
 
 test "a second snowsuit goes to the child who has none, but a second sweater needn't" {

@@ -116,6 +116,14 @@ pub fn Register.answer(self, item: ItemId, child: ChildId) -> Answer? {
   @wishes.first_where(wish => wish.item == item and wish.child == child)?.answer
 }
 
+// An answer about one item counts for more than what the child thinks of its kind.
+pub fn Register.would_take(self, child: ChildId, item: Item) -> Bool {
+  match @answer(item.id, child) {
+    some(answer) => answer is :promised
+    none => not @children[child].unwanted.has(item.kind)
+  }
+}
+
 pub fn Register.set_answer(edit self, item: ItemId, child: ChildId, answer: Answer?) {
   if not @items.has(item) or not @children.has(child) { fail Refusal.missing }
   @wishes.retain(wish => wish.item != item or wish.child != child)
