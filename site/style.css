@@ -16,8 +16,9 @@
 body, .shell, .shell > header { background: var(--paper) }
 main.flow { max-width: 76rem }
 h1 { font-size: clamp(1.8rem, 4vw, 2.5rem); line-height: 1.1; overflow-wrap: anywhere }
-h2 { font-size: 1.4rem }
-h3 { font-size: 1.15rem }
+h2, h3 { font-family: var(--font-heading) }
+h2 { font-size: 1.5rem }
+h3 { font-size: 1.2rem }
 .brand { font-family: var(--font-heading); font-size: 1.25rem; white-space: nowrap }
 main.flow > section { border-top: 2px dashed var(--thread) }
 .card { background: var(--sheet); border-color: var(--thread) }

@@ -29,6 +29,23 @@ pub fn date(date: Date) -> Text { locale.date(date) }
 
 pub fn size(size: ClothesSize) -> Text { "{size} ({age_label(size)})" }
 
+pub fn centimeters(millimeters: Int) -> Text {
+  tenths = millimeters % 10
+  if tenths == 0 { "{millimeters / 10} cm" } else { "{millimeters / 10}.{tenths} cm" }
+}
+
+// A projection isn't good to the millimeter.
+pub fn about_centimeters(millimeters: Int) -> Text { "{(millimeters + 5) / 10} cm" }
+
+// The age that a child reaches in a month.
+pub fn age(born: Month, now: Month) -> Text {
+  months = now - born
+  if months < 0 { return "due {month(born)}" }
+  if months == 0 { return "newborn" }
+  if months < 24 { return months.with_noun("month", "months") }
+  if months % 12 >= 6 { "{months / 12}½ years" } else { "{months / 12} years" }
+}
+
 pub fn terms(item: Item) -> Text {
   match item.terms {
     :gift => "Not wanted back"
@@ -40,3 +57,7 @@ pub fn terms(item: Item) -> Text {
 expect span(Span { first: 2027 * 12, last: 2027 * 12 }) == "Jan 2027"
 expect span(Span { first: 2027 * 12, last: 2027 * 12 + 11 }) == "Jan–Dec 2027"
 expect span(Span { first: 2027 * 12 + 10, last: 2028 * 12 + 2 }) == "Nov 2027–Mar 2028"
+expect age(5, 5) == "newborn" and age(5, 6) == "1 month" and age(5, 28) == "23 months"
+expect age(5, 29) == "2 years" and age(5, 35) == "2½ years" and age(5, 41) == "3 years"
+expect centimeters(955) == "95.5 cm" and centimeters(960) == "96 cm"
+expect about_centimeters(955) == "96 cm"

@@ -2,11 +2,14 @@
 import ../app { Layout }
 import ../rules/months { Span }
 import ../state
+import ./portrait { Portrait }
 import ./timeline { Timeline }
 
 const months_shown = 36
 
 view Home() at "/" in Layout {
+  var months_ahead = 0
+
   live shown = Span { first: state.plan.now, last: state.plan.now + months_shown - 1 }
 
   <title>"Hand-Me-Downs"</title>
@@ -16,5 +19,6 @@ view Home() at "/" in Layout {
       <p>"And who will fit it next winter, even if their winter is in July."</p>
     </hgroup>
   </header>
-  <Timeline shown={@shown}/>
+  <Portrait shown={@shown} months_ahead={edit @months_ahead}/>
+  <Timeline shown={@shown} marked={@shown.first + @months_ahead}/>
 }

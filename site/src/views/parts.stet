@@ -1,7 +1,8 @@
 // Small pieces that several screens share.
 import icons { Icon }
+import locale
 import ../rules/clothes { Item }
-import ../rules/family { ChildId }
+import ../rules/family { ChildId, Household }
 import ../state
 import ../words
 import ./garment { Garment }
@@ -11,6 +12,13 @@ const kid_colors = 10
 // Colors go by order of birth, so that a new baby doesn't change anyone else's.
 pub fn kid_color(child: ChildId) -> Int {
   (state.plan.wearers.find_where(wearer => wearer.id == child) else 0) % kid_colors
+}
+
+// The households in the order of their names.
+pub fn households() -> List<Household> {
+  var sorted = state.register.households.values()
+  locale.sort_by(edit sorted, household => household.name)
+  sorted
 }
 
 // An item's drawing and name, with a line of detail under the name.

@@ -1,8 +1,7 @@
-section > header { display: flex; flex-wrap: wrap; align-items: end; justify-content: space-between; gap: 0.75rem }
-input[type=search] { width: 16rem }
+input[type=search] { flex: 0 1 18rem; width: auto }
 
 .timeline { padding: 0.5rem 1rem }
-.line { display: grid; grid-template-columns: 17.5rem 1fr 6.5rem; column-gap: 0.75rem; min-height: 3.1rem }
+.line { display: grid; grid-template-columns: 17.5rem 1fr 7rem; column-gap: 0.75rem; min-height: 3.1rem }
 .line + .line { border-top: 1px solid color-mix(in srgb, var(--thread) 55%, transparent) }
 .line.heading { min-height: 0 }
 .after { align-self: center }
@@ -10,7 +9,7 @@ input[type=search] { width: 16rem }
 .turn {
   top: calc(50% - 0.85rem);
   height: 1.7rem;
-  padding-inline: 0.2rem;
+  container-type: inline-size;
   overflow: hidden;
   border: 1px solid var(--kid);
   border-radius: 0.5rem;
@@ -23,9 +22,19 @@ input[type=search] { width: 16rem }
   white-space: nowrap;
 }
 
+.marked { inset-block: 0; background: color-mix(in srgb, var(--thread) 35%, transparent) }
+.name { display: inline-block }
+
+/* A bar that's too short for a name has just its initial. */
+@container (width < 1.7rem) {
+  .name { font-size: 0 }
+  .name::first-letter { font-size: 0.72rem }
+  .turn > :global(svg) { display: none }
+}
+
 @media (width < 56rem) {
   .line { grid-template-columns: 1fr auto; padding-top: 0.5rem }
   .line > :global(.track), .line > :global(.ruler) { grid-row: 2; grid-column: 1 / -1 }
   .line.heading { position: sticky; top: 0; z-index: 1; padding: 0; background: var(--sheet) }
-  .turn { padding: 0; font-size: 0.68rem }
+  .turn { font-size: 0.68rem }
 }

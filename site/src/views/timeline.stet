@@ -8,7 +8,7 @@ import ../words
 import ./parts { ItemLabel, kid_color }
 import ./track { Bar, Ruler, Track }
 
-pub view Timeline(shown: Span) {
+pub view Timeline(shown: Span, marked: Month) {
   var search = ""
 
   live journeys = state.plan.journeys
@@ -38,14 +38,14 @@ pub view Timeline(shown: Span) {
       <div class="timeline card">
         <div class="line heading"><span></span><Ruler shown={shown}/></div>
         for journey in @journeys key journey.route.item.id {
-          <Line journey={journey} shown={shown}/>
+          <Line journey={journey} shown={shown} marked={marked}/>
         }
       </div>
     }
   </section>
 }
 
-view Line(journey: Journey, shown: Span) {
+view Line(journey: Journey, shown: Span, marked: Month) {
   item = journey.route.item
 
   <div class="line">
@@ -53,6 +53,7 @@ view Line(journey: Journey, shown: Span) {
       "{item.size} · with {state.register.describe(:place(journey.place))}"
     </ItemLabel>
     <Track shown={shown}>
+      <Bar class="marked" months={Span { first: marked, last: marked }} shown={shown}/>
       for turn in journey.route.turns key turn.months.first {
         tip = "{turn.wearer.name}, {words.span(turn.months)}"
         <Bar
@@ -67,7 +68,7 @@ view Line(journey: Journey, shown: Span) {
           if state.register.answer(item.id, turn.wearer.id) is some(:promised) {
             <Icon name={icons.pin}/>
           }
-          {turn.wearer.name}
+          <span class="name">{turn.wearer.name}</span>
         </Bar>
       }
     </Track>
@@ -81,10 +82,9 @@ fn afterward(journey: Journey, last_shown: Month) -> Text {
     return "{next.wearer.name} in {months.year_of(next.months.first)}"
   }
 
-  if journey.route.item.is_wanted_back() { return "Owner keeps it" }
-  if journey.trips.any(trip => trip.move.purpose is :give_away) {
-    "Give away"
-  } else {
-    "Keep as a spare"
+  match journey.trips.last()?.move.purpose {
+    some(:give_away) => if journey.route.turns.is_empty() { "Give away" } else { "Then give away" }
+    some(:go_home) => "Back to owner"
+    else => if journey.route.item.is_wanted_back() { "Stays with owner" } else { "Keep as a spare" }
   }
 }

@@ -22,7 +22,7 @@ test "each line says what happens afterward" {
   register.save_item(Item { ..red_snowsuit(), id: ItemId(3), size: 62, terms: :loan(none) })
   register.save_item(Item { ..red_snowsuit(), id: ItemId(4), size: 140, kind: :coat })
   expect open_at("/", register: register).texts(css(".after"))
-    == ["Owner keeps it", "Give away", "Keep as a spare", "Ada in 2032"]
+    == ["Stays with owner", "Then give away", "Keep as a spare", "Ada in 2032"]
 }
 
 test "the search says who has something" {

@@ -1,0 +1,30 @@
+import test_tabs { css }
+import ../page_helpers { open_at }
+
+with test_tabs
+
+test "the slider moves the family through the seasons, and the snowsuit with them" {
+  tab = open_at("/")
+  expect tab.texts(css(".home header")) == ["Dunedin Summer", "Leeds Winter", "Oslo Winter"]
+  expect tab.texts(css(".sitter"))
+    == ["Cleo 2 years · 91 cm", "Ben 23 months · 86 cm", "Ada 3 years · 97 cm"]
+  expect tab.name_of(css(".wearing a")) == "Ada has Red snowsuit"
+
+  tab.type("Months from now", "4")
+  expect tab.texts(css("output")) == ["July 2027"]
+  expect tab.texts(css(".home header")) == ["Dunedin Winter", "Leeds Summer", "Oslo Summer"]
+  expect tab.texts(css(".sitter")).last() == "Ada 3½ years · 99 cm"
+  expect tab.name_of(css(".wearing a")) == "Cleo has Red snowsuit"
+
+  tab.type("Months from now", "7")
+  expect tab.texts(css(".home header")) == ["Dunedin Spring", "Leeds Fall", "Oslo Fall"]
+  expect tab.count(css(".wearing a")) == 0
+}
+
+test "the dolls are drawn to one scale" {
+  heads = open_at("/").bounding_boxes(css(".doll .head"))
+  expect heads.size == 3
+
+  // Cleo, Ben and Ada are 90.6, 86.1 and 96.8 cm tall.
+  expect ((heads[1].y - heads[2].y) / (heads[1].y - heads[0].y) - 10.7 / 4.5).abs() < 0.1
+}
