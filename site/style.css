@@ -23,6 +23,12 @@ h3 { font-size: 1.2rem }
 main.flow > section { border-top: 2px dashed var(--thread) }
 .card { background: var(--sheet); border-color: var(--thread) }
 
+.tools { --gap: 0; flex-wrap: nowrap }
+.cards { display: grid; grid-template-columns: repeat(auto-fill, minmax(min(19rem, 100%), 1fr)); gap: 1rem }
+.cards > * { align-content: start; justify-content: start; min-width: 0 }
+.spread { display: flex; align-items: center; justify-content: space-between; gap: 0.75rem }
+.pair { display: grid; grid-template-columns: repeat(auto-fit, minmax(10rem, 1fr)); align-items: start; gap: 1rem }
+
 /* Each child has a color, which is the same on every screen. */
 [data-kid] {
   --kid-soft: light-dark(oklch(0.89 0.075 var(--hue)), oklch(0.42 0.08 var(--hue)));

@@ -2,7 +2,11 @@
 import calls { CallError }
 import icons { Icon }
 import router
+import widgets/dialog
+import widgets/toasts
 import widgets/tooltips
+import ./state
+import ./views/family
 import ./views/garment { Garment }
 import ./views/home
 
@@ -12,9 +16,32 @@ pub view Layout(children: view()) {
       <a class="brand" href="/"><Garment kind={:sweater} color={:red}/>"Hand-Me-Downs"</a>
       <nav>
         <Tab href="/" section="" icon={icons.chart_no_axes_gantt} label="Plan"/>
+        <Tab href="/family" section="family" icon={icons.users} label="Family"/>
       </nav>
+      <div class="row tools">
+        <button
+          class="ghost icon"
+          aria-label="Undo"
+          data-tip="Undo"
+          disabled={not state.can_undo}
+          on.click={state.undo()}
+        >
+          <Icon name={icons.undo_2}/>
+        </button>
+        <button
+          class="ghost icon"
+          aria-label="Redo"
+          data-tip="Redo"
+          disabled={not state.can_redo}
+          on.click={state.redo()}
+        >
+          <Icon name={icons.redo_2}/>
+        </button>
+      </div>
     </header>
     <main class="flow">children()</main>
+    <dialog.ConfirmDialog/>
+    <toasts.ToastList/>
     <tooltips.Tooltips/>
   </div>
 }

@@ -3,20 +3,50 @@ import json { Json }
 import locale
 import storage
 import time { Date }
+import extra/undo
 import ./rules/example { example_family }
 import ./rules/plan { plan_for }
-import ./rules/register { Register }
+import ./rules/register { Refusal, Register }
 
 pub data Saved { register: Register, is_example: Bool = false }
 pub Saved is Json
 
 pub var today = local_date()
 
-live store = storage.slot("register", example())
+var history = undo.History<Saved>.new(max_steps: 50)
+
+// Undo would erase another tab's work, so the history ends when that tab saves.
+live store = storage.slot("register", example(), on.outside_change: @history.clear())
 
 pub live register = @store.value.register
 pub live is_example = @store.value.is_example
 pub live plan = plan_for(@register, @today)
+pub live can_undo = @history.can_undo()
+pub live can_redo = @history.can_redo()
+
+// Ids are random, so that two tabs can't give out the same one.
+pub fn new_id() -> Int { Random.below(1 << 40) }
+
+// Saves a change to the register, as one step of Undo.
+pub fn change(make_change: pure fn(edit Register) fails Refusal) fails Refusal {
+  before = @store.change(saved => {
+    unchanged = copy saved
+    make_change(edit saved.register)
+    unchanged
+  })
+
+  if before != @store.value { @history.record(before) }
+}
+
+pub fn undo() {
+  var saved = copy @store.value
+  if @history.undo(edit saved) { @store.set(saved) }
+}
+
+pub fn redo() {
+  var saved = copy @store.value
+  if @history.redo(edit saved) { @store.set(saved) }
+}
 
 fn local_date() -> Date { locale.local_date(Clock.now()) else time.date(Clock.now()) }
 

@@ -15,6 +15,19 @@ pub type Refusal =
   | already_there
   | wanted_back
 
+pub Refusal is Shown {
+  fn text(self) -> Text { explanation(self) }
+}
+
+table explanation(refusal: Refusal) -> Text {
+  :missing               => "Something that this depends on has been removed."
+  :household_in_use      => "A household stays while it has children or clothes, or has been handed anything."
+  :measured_before_birth => "That would put a measurement before the date of birth."
+  :measured_in_future    => "A measurement can’t be from the future."
+  :already_there         => "That’s where it is already."
+  :wanted_back           => "Its owner wants it back, so it can’t be given away."
+}
+
 // The family's say in who gets an item.
 pub type Answer = promised | declined
 pub data Wish { item: ItemId, child: ChildId, answer: Answer }

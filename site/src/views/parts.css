@@ -4,3 +4,14 @@
 .item-name a { color: inherit; font-weight: 600; text-decoration: none }
 .item-name a:hover { text-decoration: underline }
 .loan { margin-inline-start: 0.35rem; color: var(--primary-text) }
+
+.kid-name {
+  padding: 0.1rem 0.5rem;
+  border-radius: 0.5rem;
+  background: var(--kid-soft);
+  color: var(--kid-ink);
+  font-weight: 600;
+  text-decoration: none;
+  overflow-wrap: anywhere;
+}
+.kid-name:hover { outline: 1px solid var(--kid) }

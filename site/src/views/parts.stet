@@ -3,6 +3,7 @@ import icons { Icon }
 import locale
 import ../rules/clothes { Item }
 import ../rules/family { ChildId, Household }
+import ../rules/route { Wearer }
 import ../state
 import ../words
 import ./garment { Garment }
@@ -19,6 +20,12 @@ pub fn households() -> List<Household> {
   var sorted = state.register.households.values()
   locale.sort_by(edit sorted, household => household.name)
   sorted
+}
+
+pub view KidName(wearer: Wearer) {
+  <a class="kid-name" data-kid="{kid_color(wearer.id)}" href="/family/{Int(wearer.id)}">
+    {wearer.name}
+  </a>
 }
 
 // An item's drawing and name, with a line of detail under the name.

@@ -1,0 +1,108 @@
+import router
+import time { Date }
+import widgets/toasts
+import ../rules/clothes { Kind, usual_needs }
+import ../rules/family { Child, ChildId, HouseholdId }
+import ../rules/growth { Growth }
+import ../rules/months { month_of }
+import ../state
+import ./form_dialog { FormDialog, HouseholdField, Problem, RemoveButton, required_name }
+import ./garment { Garment }
+
+const months_of_pregnancy = 10
+
+table Interest | label: Str {
+  needed       | "Needs one"
+  welcome      | "Welcome"
+  unwanted     | "No thanks"
+}
+
+fn interest_in(kind: Kind, saved: Child?) -> Interest {
+  child = saved else return if usual_needs.has(kind) { :needed } else { :welcome }
+  if child.needs.has(kind) {
+    :needed
+  } else if child.unwanted.has(kind) {
+    :unwanted
+  } else {
+    :welcome
+  }
+}
+
+fn checked_birth(typed: Date?, today: Date) -> Date {
+  born = typed else fail Problem { message: "Give a date of birth, or a due date." }
+  if month_of(born) > month_of(today) + months_of_pregnancy {
+    fail Problem { message: "That date is too far off to be a due date." }
+  }
+
+  born
+}
+
+// Edits a child, or adds one to `home` if `saved` is none.
+pub view ChildForm(saved: Child?, home: HouseholdId, on.close) {
+  var name: Text = saved?.name else ""
+  var born: Date? = saved?.born
+  var household = home
+  var interests = Kind.all.map(kind => interest_in(kind, saved))
+  var problem: Text? = none
+
+  fn kinds(interest: Interest) -> List<Kind> {
+    Kind.all.filter(kind => @interests[Int(kind)] == interest)
+  }
+
+  fn save() {
+    child = Child {
+      id: saved?.id else ChildId(state.new_id()),
+      name: required_name(@name, "child"),
+      born: checked_birth(@born, state.today),
+      household: @household,
+      needs: kinds(:needed),
+      unwanted: kinds(:unwanted),
+    }
+
+    if saved is none and Growth { born: child.born }.last_month() < state.plan.now {
+      fail Problem { message: "The plan is for children under 18. Is the year right?" }
+    }
+
+    state.change(register => register.save_child(child))
+    on.close()
+  }
+
+  fn remove(child: Child) {
+    state.change(register => register.remove_child(child.id))
+    toasts.show("Removed {child.name}.")
+    router.replace("/family")
+  }
+
+  <FormDialog
+    title={if saved is none { "Add a child" } else { "Edit child" }}
+    problem={@problem}
+    on.submit={save() catch error { @problem = "{error}" }}
+    on.close={on.close()}
+  >
+    view buttons() {
+      if saved is some(child) { <RemoveButton on.click={remove(child)}/> }
+    }
+    <label>"Name" <input autofocus value={edit @name}/></label>
+    <div class="pair">
+      <label>"Born or due" <input type="date" value={edit @born}/></label>
+      <HouseholdField label="Lives with" chosen={edit @household}/>
+    </div>
+    <fieldset>
+      <legend>"What to pass on"</legend>
+      <small class="muted">
+        "What they need is listed as lacking whenever the plan has none for them."
+      </small>
+      <div class="interests">
+        for kind in Kind.all {
+          <label>
+            <Garment kind={kind} color={:cream}/>
+            {kind.label}
+            <select value={edit @interests[Int(kind)]}>
+              for choice in Interest.all { <option value={choice.name}>{choice.label}</option> }
+            </select>
+          </label>
+        }
+      </div>
+    </fieldset>
+  </FormDialog>
+}

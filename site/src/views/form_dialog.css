@@ -1,0 +1,2 @@
+.form-dialog { width: min(34rem, 100vw - 1.5rem); background: var(--sheet) }
+.remove { margin-inline-end: auto; color: var(--destructive) }

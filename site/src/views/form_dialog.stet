@@ -1,0 +1,60 @@
+// The frame that the forms share.
+import icons { Icon }
+import unicode
+import widgets/dialog
+import ../rules/family { HouseholdId }
+import ./parts { households }
+
+// A click outside doesn't close it, since that would lose what has been typed.
+pub view FormDialog(
+  title: Str,
+  problem: Text?,
+  on.submit,
+  on.close,
+  children: view(),
+  buttons: view(),
+  submit_label: Str = "Save",
+) {
+  <dialog.AlertDialog class="form-dialog" role="dialog" aria-label={title} on.close={on.close()}>
+    <form novalidate on.submit={on.submit()}>
+      <h2>{title}</h2>
+      children()
+      if problem is some(message) { <p class="alert danger" role="alert">{message}</p> }
+      <footer>
+        buttons()
+        <button type="button" on.click={on.close()}>"Cancel"</button>
+        <button class="primary">{submit_label}</button>
+      </footer>
+    </form>
+  </dialog.AlertDialog>
+}
+
+pub view RemoveButton(on.click) {
+  <button type="button" class="ghost remove" on.click={on.click()}>
+    <Icon name={icons.trash_2}/>"Remove"
+  </button>
+}
+
+pub view HouseholdField(label: Str, edit chosen: HouseholdId) {
+  <label>
+    {label}
+    <select value={Int(@chosen)} on.change={@chosen = HouseholdId(value)}>
+      for household in households() {
+        <option value="{Int(household.id)}">{household.name}</option>
+      }
+    </select>
+  </label>
+}
+
+// What's wrong with a form, in words for the person who's filling it in.
+pub data Problem { message: Text }
+
+pub Problem is Shown {
+  fn text(self) -> Text { @message }
+}
+
+pub fn required_name(typed: Str, whose: Str) -> Text {
+  name = unicode.trim(typed)
+  if name.is_empty() { fail Problem { message: "Give the {whose} a name." } }
+  name
+}

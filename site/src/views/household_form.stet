@@ -1,0 +1,55 @@
+import unicode
+import ../rules/family { Household, HouseholdId }
+import ../rules/seasons { Climate }
+import ../state
+import ./form_dialog { FormDialog, Problem, RemoveButton, required_name }
+
+// Edits a household, or adds one if `saved` is none.
+pub view HouseholdForm(saved: Household?, on.close) {
+  var name: Text = saved?.name else ""
+  var climate = saved?.climate else Climate.northern
+  var problem: Text? = none
+
+  fn save() {
+    id = saved?.id else HouseholdId(state.new_id())
+    household = Household { id, name: required_name(@name, "household"), climate: @climate }
+
+    // Every list on the page knows a household by its name alone.
+    key = unicode.name_key(household.name)
+    if state.register.households.any(
+      (other, it) => other != id and unicode.name_key(it.name) == key
+    ) {
+      fail Problem { message: "There’s already a household with that name." }
+    }
+
+    state.change(register => register.save_household(household))
+    on.close()
+  }
+
+  fn remove(id: HouseholdId) {
+    state.change(register => register.remove_household(id))
+    on.close()
+  }
+
+  <FormDialog
+    title={if saved is none { "Add a household" } else { "Edit household" }}
+    problem={@problem}
+    on.submit={save() catch error { @problem = "{error}" }}
+    on.close={on.close()}
+  >
+    view buttons() {
+      if saved is some(household) {
+        <RemoveButton on.click={remove(household.id) catch error { @problem = "{error}" }}/>
+      }
+    }
+    <label>"Name" <input autofocus placeholder="Oslo Bergs" value={edit @name}/></label>
+    <label>
+      "Seasons"
+      <select value={edit @climate}>
+        for choice in Climate.all {
+          <option value={choice.name}>"{choice.label}: {choice.seasons}"</option>
+        }
+      </select>
+    </label>
+  </FormDialog>
+}
