@@ -6,6 +6,7 @@ import widgets/dialog
 import widgets/toasts
 import widgets/tooltips
 import ./state
+import ./views/clothes
 import ./views/family
 import ./views/garment { Garment }
 import ./views/home
@@ -16,6 +17,7 @@ pub view Layout(children: view()) {
       <a class="brand" href="/"><Garment kind={:sweater} color={:red}/>"Hand-Me-Downs"</a>
       <nav>
         <Tab href="/" section="" icon={icons.chart_no_axes_gantt} label="Plan"/>
+        <Tab href="/clothes" section="clothes" icon={icons.shirt} label="Clothes"/>
         <Tab href="/family" section="family" icon={icons.users} label="Family"/>
       </nav>
       <div class="row tools">

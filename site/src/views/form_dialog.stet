@@ -2,7 +2,9 @@
 import icons { Icon }
 import unicode
 import widgets/dialog
+import ../rules/clothes { Place }
 import ../rules/family { HouseholdId }
+import ../state
 import ./parts { households }
 
 // A click outside doesn't close it, since that would lose what has been typed.
@@ -16,7 +18,7 @@ pub view FormDialog(
   submit_label: Str = "Save",
 ) {
   <dialog.AlertDialog class="form-dialog" role="dialog" aria-label={title} on.close={on.close()}>
-    <form novalidate on.submit={on.submit()}>
+    <form on.submit={on.submit()}>
       <h2>{title}</h2>
       children()
       if problem is some(message) { <p class="alert danger" role="alert">{message}</p> }
@@ -44,6 +46,32 @@ pub view HouseholdField(label: Str, edit chosen: HouseholdId) {
       }
     </select>
   </label>
+}
+
+// Picks a household, or one of its children. `blank` is what the choice of neither is called.
+pub view PlaceField(label: Str, blank: Str, edit chosen: Place?) {
+  live places = households().flat_map(household => {
+    children = state.plan.wearers.filter(wearer => wearer.household == household.id)
+    [Place { household: household.id }]
+      + children.map(it => Place { household: household.id, child: it.id })
+  })
+
+  <label>
+    {label}
+    <select
+      value={@chosen.map(place => option_for(place)) else ""}
+      on.change={@chosen = @places.first_where(place => option_for(place) == value)}
+    >
+      <option value="">{blank}</option>
+      for place in @places key option_for(place) {
+        <option value={option_for(place)}>{state.register.describe(:place(place))}</option>
+      }
+    </select>
+  </label>
+}
+
+fn option_for(place: Place) -> Text {
+  if place.child is some(child) { "child {Int(child)}" } else { "household {Int(place.household)}" }
 }
 
 // What's wrong with a form, in words for the person who's filling it in.
