@@ -27,6 +27,7 @@ main.flow > section { border-top: 2px dashed var(--thread) }
 .cards { display: grid; grid-template-columns: repeat(auto-fill, minmax(min(19rem, 100%), 1fr)); gap: 1rem }
 .cards > * { align-content: start; justify-content: start; min-width: 0 }
 .spread { display: flex; align-items: center; justify-content: space-between; gap: 0.75rem }
+.halves { display: grid; grid-template-columns: repeat(auto-fit, minmax(min(22rem, 100%), 1fr)); align-items: start; gap: 1rem }
 .pair { display: grid; grid-template-columns: repeat(auto-fit, minmax(10rem, 1fr)); align-items: start; gap: 1rem }
 
 /* Each child has a color, which is the same on every screen. */

@@ -10,6 +10,7 @@ import ./views/clothes
 import ./views/family
 import ./views/garment { Garment }
 import ./views/home
+import ./views/item
 
 pub view Layout(children: view()) {
   <div class="shell">

@@ -1,7 +1,8 @@
 // The trips that an item has to make: to each wearer in turn, and then home or out of the family.
 import time { Date }
-import ./clothes { Item }
+import ./clothes { Item, Place }
 import ./family { Gathering, HouseholdId }
+import ./handovers { Destination }
 import ./months { Month, month_of }
 import ./route { Route, Turn, Wearer }
 
@@ -29,6 +30,15 @@ pub fn Move.to(self) -> HouseholdId? {
     :wear(turn) => turn.wearer.household
     :go_home => @item.owner
     :give_away => none
+  }
+}
+
+// What to record once the move has been made.
+pub fn Move.destination(self) -> Destination {
+  match @purpose {
+    :wear(turn) => :place(turn.wearer.place())
+    :go_home => :place(Place { household: @item.owner })
+    :give_away => :given_away
   }
 }
 

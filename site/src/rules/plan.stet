@@ -6,12 +6,34 @@ import ./months { Month, month_of }
 import ./moves { Move, moves_along }
 import ./planner
 import ./register { Register, Wish }
-import ./route { Route, Wearer, wearers_in }
+import ./route { Route, Turn, Wearer, wearers_in }
 
 // `occasion` is the gathering that carries the move, if any does.
 pub data Trip { move: Move, occasion: Gathering? }
 
 pub data Journey { route: Route, place: Place, trips: List<Trip> }
+
+pub type Stop = trip(Trip) | turn(Turn)
+
+// Returns the trips and the turns together, in the order that they'll happen.
+pub fn Journey.stops(self) -> List<Stop> {
+  (@trips.map(trip => Stop.trip(trip)) + @route.turns.map(turn => Stop.turn(turn))).sorted_by(
+    stop => match stop {
+      :trip(trip) => trip.move.ready
+      :turn(turn) => turn.months.first
+    }
+  )
+}
+
+// Who is likely to get the item next, which may be a brother or a sister.
+pub fn Journey.next_place(self) -> Place? {
+  @stops()
+    .filter_map(stop => match stop {
+      :trip(trip) => trip.move.destination().as_place()
+      :turn(turn) => some(turn.wearer.place())
+    })
+    .first_where(place => place != @place)
+}
 
 pub data Plan { now: Month, wearers: List<Wearer>, journeys: List<Journey> }
 

@@ -1,6 +1,6 @@
 // The line of children who will wear one item. The planner can propose whatever it likes, but a
 // route only takes a turn that keeps the rules below.
-import ./clothes { Item }
+import ./clothes { Item, Place }
 import ./family { ChildId, HouseholdId }
 import ./growth { Growth }
 import ./months { Month, Span, month_of, runs_where }
@@ -45,6 +45,8 @@ pub fn wearers_in(register: Register) -> List<Wearer> {
   wearers.sort_by(wearer => (wearer.growth.born.day_number(), Int(wearer.id)))
   wearers
 }
+
+pub fn Wearer.place(self) -> Place { Place { household: @household, child: @id } }
 
 pub fn Wearer.fits(self, item: Item, month: Month) -> Bool {
   @growth.height_in(month) is some(height) and sizes.fits(item.size, height)

@@ -28,6 +28,13 @@ pub view KidName(wearer: Wearer) {
   </a>
 }
 
+// Stands in for a screen whose record isn't in the register.
+pub view Missing(what: Str, back_to: Href) {
+  <title>"Not found"</title>
+  <h1>"No such {what}"</h1>
+  <p>"It may have been removed. " <a href={back_to}>"See the others"</a></p>
+}
+
 // An item's drawing and name, with a line of detail under the name.
 pub view ItemLabel(item: Item, children: view()) {
   <div class="item-label">

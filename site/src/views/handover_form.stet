@@ -1,0 +1,52 @@
+import widgets/toasts
+import ../rules/clothes { Item, Place }
+import ../rules/family { GatheringId }
+import ../rules/handovers { Destination }
+import ../state
+import ./form_dialog { FormDialog, PlaceField, Problem }
+
+// Records a handover as of today.
+pub fn record(item: Item, to: Destination, gathering: GatheringId? = none) {
+  (id, today) = (item.id, copy state.today)
+  state.change(register => register.hand_over(id, to, today, gathering: gathering))
+  toasts.show("{item.name} → {state.register.describe(to)}", kind: :success)
+}
+
+type Outcome = passed_on | given_away | worn_out
+
+pub view HandoverForm(item: Item, suggested: Place?, on.close) {
+  var outcome = Outcome.passed_on
+  var place: Place? = suggested
+  var problem: Text? = none
+
+  fn save() {
+    to: Destination = match @outcome {
+      :passed_on => :place(@place else fail Problem { message: "Choose who has it now." })
+      :given_away => :given_away
+      :worn_out => :worn_out
+    }
+
+    record(item, to)
+    on.close()
+  }
+
+  <FormDialog
+    title="Record a handover"
+    submit_label="Record"
+    problem={@problem}
+    on.submit={save() catch error { @problem = "{error}" }}
+    on.close={on.close()}
+  >
+    <label>
+      "What happened"
+      <select value={edit @outcome}>
+        <option value="passed_on">"It went to someone in the family"</option>
+        if not item.is_wanted_back() { <option value="given_away">"It was given away"</option> }
+        <option value="worn_out">"It wore out, or was lost"</option>
+      </select>
+    </label>
+    if @outcome is :passed_on {
+      <PlaceField label="Who has it now" blank="Choose…" chosen={edit @place}/>
+    }
+  </FormDialog>
+}

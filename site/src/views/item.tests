@@ -1,0 +1,78 @@
+import test_tabs { BrowserTab, css, role }
+import ../page_helpers { open_at }
+import ../rules/helpers { dunedin, oslo, party, small_family }
+
+with test_tabs
+
+fn stops(tab: BrowserTab) -> List<Text> { tab.texts(css(".stops li")) }
+
+test "an item's page follows it from child to child" {
+  var register = small_family()
+  register.save_gathering(party(1, "2027-04-10", [oslo, dunedin]))
+  expect stops(open_at("/clothes/1", register: register)) == [
+    "Now with Oslo",
+    "Ada Mar 2027",
+    "To Dunedin at Party 1, Apr 10, 2027",
+    "Cleo May–Sep 2027",
+    "To Leeds by mail or by hand after Sep 2027",
+    "Ben Nov 2027–Mar 2028",
+    "Free to give away after Mar 2028",
+  ]
+}
+
+test "once its owner wants it back, giving it away is neither suggested nor offered" {
+  tab = open_at("/clothes/1")
+  tab.click("Record a handover")
+  expect tab.count(css("option"), showing: "given away") == 1
+  tab.click("Cancel")
+
+  tab.click("Edit")
+  tab.click("The owner wants it back")
+  tab.click("Save")
+  expect stops(tab).last() == "Back to Oslo by mail or by hand after Mar 2028"
+  tab.click("Record a handover")
+  expect tab.count(css("option"), showing: "given away") == 0
+}
+
+test "a handover moves the item and joins its history, but only once" {
+  tab = open_at("/clothes/1")
+  tab.click("Record a handover")
+  tab.click("Record")
+  tab.click("Record a handover")
+  tab.type("Who has it now", "Ada (Oslo)")
+  tab.click("Record")
+  expect tab.texts(css("dialog [role=alert]")) == ["That’s where it is already."]
+  tab.type("Who has it now", "Cleo (Dunedin)")
+  tab.click("Record")
+  expect stops(tab)[..2] == ["Now with Cleo (Dunedin)", "Cleo May–Sep 2027"]
+  expect tab.texts(css(".history li"))
+    == ["Oslo → Ada (Oslo) Mar 1, 2027", "Ada (Oslo) → Cleo (Dunedin) Mar 1, 2027"]
+
+  // The form can't move it behind the history's back.
+  tab.click("Edit")
+  expect not tab.is_visible("Who has it now")
+}
+
+test "something that wore out leaves the plan, until it turns up again" {
+  tab = open_at("/clothes/1")
+  tab.click("Record a handover")
+  tab.type("What happened", "It wore out, or was lost")
+  tab.click("Record")
+  expect stops(tab).is_empty()
+
+  tab.click("Record a handover")
+  tab.click("Record")
+  expect tab.is_visible("Choose who has it now.")
+  tab.type("Who has it now", "Leeds")
+  tab.click("Record")
+  expect stops(tab).first() == "Now with Leeds"
+}
+
+test "a removed item's address says that it's gone" {
+  tab = open_at("/clothes/1")
+  tab.click("Edit")
+  tab.click("Remove")
+  expect tab.address() == "/clothes"
+  tab.visit("/clothes/1")
+  expect tab.is_visible("No such item")
+}
