@@ -5,7 +5,7 @@ import ./family { ChildId, Gathering }
 import ./months { Month, month_of }
 import ./moves { Move, moves_along }
 import ./planner
-import ./register { Register, Wish }
+import ./register { Refusal, Register, Wish }
 import ./route { Route, Turn, Wearer, wearers_in }
 
 // `occasion` is the gathering that carries the move, if any does.
@@ -84,7 +84,18 @@ pub fn Plan.broken_promises(self, register: Register) -> List<Wish> {
   register.wishes.filter(wish => {
     wish.answer is :promised
       and not register.history(wish.item).any(it => it.to.as_place()?.child == wish.child)
-      and not (@journey(wish.item) is some(journey)
-        and journey.route.turns.any(it => it.wearer.id == wish.child))
+      and not @has_turn(wish.item, wish.child)
   })
+}
+
+fn Plan.has_turn(self, item: ItemId, child: ChildId) -> Bool {
+  @journey(item) is some(journey) and journey.route.turns.any(turn => turn.wearer.id == child)
+}
+
+// Makes a promise, unless the plan would be unable to keep it.
+pub fn promise(edit register: Register, item: ItemId, child: ChildId, today: Date) {
+  var trial = copy register
+  trial.set_answer(item, child, :promised)
+  if not plan_for(trial, today).has_turn(item, child) { fail Refusal.already_spoken_for }
+  register = trial
 }

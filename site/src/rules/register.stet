@@ -14,6 +14,7 @@ pub type Refusal =
   | measured_in_future
   | already_there
   | wanted_back
+  | already_spoken_for
 
 pub Refusal is Shown {
   fn text(self) -> Text { explanation(self) }
@@ -26,6 +27,7 @@ table explanation(refusal: Refusal) -> Text {
   :measured_in_future    => "A measurement can’t be from the future."
   :already_there         => "That’s where it is already."
   :wanted_back           => "Its owner wants it back, so it can’t be given away."
+  :already_spoken_for    => "Another child is wearing it then, or has been promised it."
 }
 
 // The family's say in who gets an item.

@@ -5,6 +5,7 @@ import ../rules/clothes { Item, ItemId }
 import ../rules/plan { Journey, Trip }
 import ../state
 import ../words
+import ./fit_chart { FitChart }
 import ./garment { Garment }
 import ./handover_form { HandoverForm }
 import ./item_form { ItemForm }
@@ -24,6 +25,7 @@ view ItemScreen(id: Int) at "/clothes/{id}" in Layout {
       </article>
       <History item={item}/>
     </div>
+    if state.plan.journey(item.id) is some(journey) { <FitChart route={journey.route}/> }
   } else {
     <Missing what="item" back_to="/clothes"/>
   }

@@ -1,0 +1,48 @@
+import test_tabs { BrowserTab, css }
+import ../page_helpers { open_at }
+import ../rules/family { ChildId, Household, HouseholdId }
+import ../rules/helpers { child, oslo, small_family }
+
+with test_tabs
+
+fn stays(tab: BrowserTab) -> List<Text> { tab.texts(css(".stay")) }
+
+test "the chart says when each child fits, and nothing is promised out of season" {
+  var register = small_family()
+  register.save_household(Household { id: HouseholdId(4), name: "Manila", climate: :tropical })
+  register.save_child(child(ChildId(4), "Dan", "2026-01-15", HouseholdId(4)))
+  tab = open_at("/clothes/1", register: register)
+  expect tab.texts(css(".who")) == [
+    "Ada Fits Mar–May 2027",
+    "Cleo Fits Mar 2027–Feb 2028",
+    "Ben Fits Sep 2027–Aug 2028",
+    "Dan Fits Jun 2028–May 2029, never in season",
+  ]
+  expect tab.is_disabled("Promise it to Dan") and tab.is_enabled("Promise it to Ben")
+  expect tab.count(css(".track .seasonal")) == 3 and tab.count(css(".track .granted")) == 3
+}
+
+test "one winter can't be promised to two children" {
+  var register = small_family()
+  register.save_child(child(ChildId(4), "Dan", "2025-03-15", oslo))
+  tab = open_at("/clothes/1", register: register)
+  expect stays(tab).last() == "Dan Nov 2027–Mar 2028"
+  tab.click("Promise it to Ben")
+  expect stays(tab).last() == "Ben Nov 2027–Mar 2028 Promised"
+
+  tab.click("Promise it to Dan")
+  expect tab.is_visible("Another child is wearing it then, or has been promised it.")
+  expect tab.attribute("Promise it to Dan", "aria-pressed") == "false"
+
+  tab.click("Promise it to Ben")
+  expect stays(tab).last() == "Dan Nov 2027–Mar 2028"
+}
+
+test "a child who's skipped leaves the line, until that's taken back" {
+  tab = open_at("/clothes/1")
+  tab.click("Skip Cleo")
+  expect stays(tab) == ["Ada Mar 2027", "Ben Nov 2027–Mar 2028"]
+  expect tab.is_visible("Fits Mar 2027–Feb 2028, but doesn’t want it")
+  tab.click("Skip Cleo")
+  expect stays(tab).size == 3
+}
