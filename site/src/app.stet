@@ -6,6 +6,7 @@ import widgets/dialog
 import widgets/toasts
 import widgets/tooltips
 import ./state
+import ./views/child
 import ./views/clothes
 import ./views/family
 import ./views/garment { Garment }

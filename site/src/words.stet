@@ -2,6 +2,7 @@
 import locale
 import time { Date }
 import ./rules/clothes { Item }
+import ./rules/lacks { Lack }
 import ./rules/months { Month, Span, month_in_year, year_of }
 import ./rules/sizes { ClothesSize, age_label }
 
@@ -44,6 +45,16 @@ pub fn age(born: Month, now: Month) -> Text {
   if months == 0 { return "newborn" }
   if months < 24 { return months.with_noun("month", "months") }
   if months % 12 >= 6 { "{months / 12}½ years" } else { "{months / 12} years" }
+}
+
+pub fn lack(lack: Lack) -> Text {
+  sizes = if lack.first_size == lack.last_size {
+    "size {lack.last_size}"
+  } else {
+    "sizes {lack.first_size}–{lack.last_size}"
+  }
+
+  "{lack.kind.label}, {sizes}, {span(lack.months)}"
 }
 
 pub fn terms(item: Item) -> Text {

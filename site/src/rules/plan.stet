@@ -2,7 +2,7 @@
 import time { Date }
 import ./clothes { ItemId, Place }
 import ./family { ChildId, Gathering }
-import ./months { Month, month_of }
+import ./months { Month, Span, month_of }
 import ./moves { Move, moves_along }
 import ./planner
 import ./register { Refusal, Register, Wish }
@@ -76,6 +76,17 @@ pub fn Plan.journey(self, item: ItemId) -> read Journey? {
 
 pub fn Plan.wearer(self, child: ChildId) -> read Wearer? {
   @wearers.first_where(it => it.id == child)
+}
+
+// Counts the items whose wearers or months differ between two plans.
+pub fn Plan.changes_since(self, earlier: Plan) -> Int {
+  @journeys.count(
+    journey => earlier.journey(journey.route.item.id)?.schedule() != journey.schedule()
+  )
+}
+
+fn Journey.schedule(self) -> List<(ChildId, Span)> {
+  @route.turns.map(turn => (turn.wearer.id, turn.months))
 }
 
 // The promises that the plan has no turn for, as after a growth spurt. One that was kept by a

@@ -4,7 +4,6 @@ import ./growth { Height }
 import ./helpers { ada, ben, child, cleo, day, dunedin, leeds, month_text, oslo, party }
 import ./helpers { red_snowsuit, small_family, snowsuit, today }
 import ./lacks
-import ./months { Span }
 import ./register { Answer }
 import ./seasons { Season }
 import ./sizes { ClothesSize }

@@ -15,3 +15,9 @@
   overflow-wrap: anywhere;
 }
 .kid-name:hover { outline: 1px solid var(--kid) }
+
+.lacks { --garment-size: 1.6rem; display: grid; gap: 0.3rem; margin: 0; padding: 0; list-style: none }
+.lacks li { display: flex; align-items: center; gap: 0.5rem; margin: 0 }
+
+/* Something that's missing is drawn as an empty outline. */
+.lacks .wanted { --cloth: transparent; stroke: var(--muted-foreground); stroke-dasharray: 2.5 3 }

@@ -3,6 +3,7 @@ import icons { Icon }
 import locale
 import ../rules/clothes { Item }
 import ../rules/family { ChildId, Household }
+import ../rules/lacks { Lack }
 import ../rules/route { Wearer }
 import ../state
 import ../words
@@ -33,6 +34,14 @@ pub view Missing(what: Str, back_to: Href) {
   <title>"Not found"</title>
   <h1>"No such {what}"</h1>
   <p>"It may have been removed. " <a href={back_to}>"See the others"</a></p>
+}
+
+pub view Lacks(lacks: [Lack]) {
+  <ul class="lacks">
+    for i, lack in lacks key i {
+      <li><Garment class="wanted" kind={lack.kind} color={:gray}/>{words.lack(lack)}</li>
+    }
+  </ul>
 }
 
 // An item's drawing and name, with a line of detail under the name.
