@@ -10,6 +10,8 @@ import ./views/child
 import ./views/clothes
 import ./views/family
 import ./views/garment { Garment }
+import ./views/gathering
+import ./views/gatherings
 import ./views/home
 import ./views/item
 
@@ -19,6 +21,7 @@ pub view Layout(children: view()) {
       <a class="brand" href="/"><Garment kind={:sweater} color={:red}/>"Hand-Me-Downs"</a>
       <nav>
         <Tab href="/" section="" icon={icons.chart_no_axes_gantt} label="Plan"/>
+        <Tab href="/gatherings" section="gatherings" icon={icons.party_popper} label="Gatherings"/>
         <Tab href="/clothes" section="clothes" icon={icons.shirt} label="Clothes"/>
         <Tab href="/family" section="family" icon={icons.users} label="Family"/>
       </nav>

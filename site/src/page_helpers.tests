@@ -1,13 +1,31 @@
 // Page tests begin on March 1, 2027, and most use the small family of rules/helpers.tests.
 import json
 import test_tabs { BrowserTab, open_blank_tab }
-import ./rules/helpers { small_family }
+import ./rules/helpers { dunedin, leeds, oslo, party, red_snowsuit, small_family }
 import ./rules/register { Register }
 import ./state { Saved }
+import ./rules/clothes { Item, ItemId, Place }
 
 pub fn open_at(address: Str, register: Register = small_family()) -> BrowserTab {
   tab = open_blank_tab()
   tab.store(:local, "register", json.encode(Saved { register }))
   tab.visit(address)
   tab
+}
+
+// Everyone meets in April. Leeds has a gown of Oslo's, and a sleepsuit, that nobody fits any more.
+pub fn family_with_party() -> Register {
+  var register = small_family()
+  outgrown = Item { ..red_snowsuit(), size: 62, first_place: Place { household: leeds } }
+  register.save_item(Item {
+    ..outgrown,
+    id: ItemId(2),
+    name: "Gown",
+    kind: :dress,
+    terms: :loan(none),
+  })
+
+  register.save_item(Item { ..outgrown, id: ItemId(3), name: "Sleepsuit", kind: :sleepsuit })
+  register.save_gathering(party(1, "2027-04-10", [dunedin, leeds, oslo]))
+  register
 }

@@ -4,6 +4,9 @@ import time { Date }
 import ./rules/clothes { Item }
 import ./rules/lacks { Lack }
 import ./rules/months { Month, Span, month_in_year, year_of }
+import ./rules/moves { Move }
+import ./rules/plan { Trip }
+import ./rules/register { Register }
 import ./rules/sizes { ClothesSize, age_label }
 
 const month_names: List<Text> = [
@@ -55,6 +58,23 @@ pub fn lack(lack: Lack) -> Text {
   }
 
   "{lack.kind.label}, {sizes}, {span(lack.months)}"
+}
+
+// Says whom a move is for.
+pub fn errand(move: Move, register: Register) -> Text {
+  due = if move.deadline() is some(day) { ", due {date(day)}" } else { "" }
+  match move.purpose {
+    :wear(turn) => "for {register.describe(move.destination())}, {span(turn.months)}{due}"
+    :go_home => "back to {register.describe(move.destination())}{due}"
+    :give_away => "free to give away"
+  }
+}
+
+// Says where something will come from, and how.
+pub fn delivery(trip: Trip, register: Register) -> Text {
+  how = if trip.occasion is some(gathering) { "at {gathering.name}" } else { "by mail or by hand" }
+  when = if trip.move.purpose is :wear(turn) { ", for {month(turn.months.first)}" } else { "" }
+  "from {register.household(trip.move.from).name} {how}{when}"
 }
 
 pub fn terms(item: Item) -> Text {

@@ -20,10 +20,16 @@ pub data Outlook { wearer: Wearer, receives: List<Item>, counts_on: List<Trip>, 
 
 pub data Packing { period: Span, bags: List<Bag>, outlooks: List<Outlook> }
 
+fn all_trips(plan: Plan) -> List<Trip> { plan.journeys.flat_map(journey => journey.trips) }
+
+pub fn carried_at(gathering: Gathering, plan: Plan) -> List<Move> {
+  all_trips(plan).filter(trip => trip.occasion?.id == gathering.id).map(trip => trip.move)
+}
+
 pub fn packing_for(gathering: Gathering, plan: Plan, register: Register) -> Packing {
   period = year_from(max(month_of(gathering.on), plan.now))
-  trips = plan.journeys.flat_map(journey => journey.trips)
-  carried = trips.filter(trip => trip.occasion?.id == gathering.id).map(trip => trip.move)
+  trips = all_trips(plan)
+  carried = carried_at(gathering, plan)
   bags = gathering.guests.filter_map(id => register.households.get(id)).map(household => {
     Bag { household, moves: carried.filter(move => move.from == household.id) }
   })
@@ -55,8 +61,7 @@ fn comes_separately(trip: Trip, gathering: Gathering, period: Span) -> Bool {
 
 // Returns the moves that can be made today and that no gathering will carry, most urgent first.
 pub fn errands_in(plan: Plan) -> List<Move> {
-  moves = plan.journeys
-    .flat_map(journey => journey.trips)
+  moves = all_trips(plan)
     .filter(trip => trip.occasion is none and trip.move.ready <= plan.now)
     .map(trip => trip.move)
     .filter(

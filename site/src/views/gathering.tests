@@ -1,0 +1,56 @@
+import test_tabs { BrowserTab, css, role }
+import ../page_helpers { family_with_party, open_at }
+
+with test_tabs
+
+fn open_party() -> BrowserTab { open_at("/gatherings/1", register: family_with_party()) }
+
+test "a gathering lists what each household brings, and what each child will still lack" {
+  tab = open_party()
+  expect tab.texts(css(".bag")) == [
+    "Dunedin Nothing to bring.",
+    "Leeds Gown back to Oslo Done",
+    "Oslo Red snowsuit for Cleo (Dunedin), May–Sep 2027 In use until Mar 2027",
+  ]
+  expect tab.texts(css(".outlook")) == [
+    "Ada Snowsuit, sizes 104–110, Nov 2027–Mar 2028",
+    "Cleo Lacks nothing. Goes home with Red snowsuit Size 98",
+    "Ben Lacks nothing. Still has to get Red snowsuit from Dunedin by mail or by hand, for Nov 2027",
+  ]
+}
+
+test "ticking something off records one handover, which Undo takes back" {
+  tab = open_party()
+  tab.double_click("Done: Gown")
+  expect tab.texts(css(".handed li")) == ["Gown Leeds → Oslo"]
+  expect tab.texts(css(".bag"))[1] == "Leeds Nothing to bring."
+  tab.click("Undo")
+  expect tab.count(css(".handed li")) == 0 and tab.is_visible("Done: Gown")
+}
+
+test "when a household drops out, what it was to take home leaves the lists" {
+  tab = open_party()
+  tab.click("Edit")
+  tab.click(role(:checkbox, "Dunedin"))
+  tab.click("Save")
+  expect tab.texts(css(".bag")) == ["Leeds Gown back to Oslo Done", "Oslo Nothing to bring."]
+  expect tab.texts(css(".outlook h3")) == ["Ada", "Ben"]
+}
+
+test "a new gathering needs a date to come and two households, and then shows its lists" {
+  tab = open_at("/gatherings")
+  tab.click("Add a gathering")
+  tab.type("Name", "Easter")
+  tab.type("Date", "2026-04-10")
+  tab.click("Save")
+  expect tab.is_visible("That date has passed.")
+  tab.type("Date", "2027-04-10")
+  for name in ["Oslo", "Leeds"] { tab.click(role(:checkbox, name)) }
+  tab.click("Save")
+  expect tab.is_visible("It takes two households to hand something over.")
+  tab.click(role(:checkbox, "Oslo"))
+  tab.click("Save")
+  expect tab.texts(css("hgroup")).first() == "Easter Apr 10, 2027 · Dunedin and Oslo"
+  tab.click("Gatherings")
+  expect tab.texts(css(".count")) == ["1 thing to bring"]
+}
