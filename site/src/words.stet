@@ -64,7 +64,7 @@ pub fn lack(lack: Lack) -> Text {
 pub fn errand(move: Move, register: Register) -> Text {
   due = if move.deadline() is some(day) { ", due {date(day)}" } else { "" }
   match move.purpose {
-    :wear(turn) => "for {register.describe(move.destination())}, {span(turn.months)}{due}"
+    :wear(turn) => "for {turn.wearer.name}, {span(turn.months)}{due}"
     :go_home => "back to {register.describe(move.destination())}{due}"
     :give_away => "free to give away"
   }

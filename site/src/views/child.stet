@@ -81,7 +81,7 @@ view LinedUp(child: Child) {
   <article class="card stack">
     <h2>"Lined up"</h2>
     if @garments.is_empty() { <p class="muted">"Nothing is lined up for {child.name}."</p> }
-    <div class="lined-up pair">
+    <div class="lined-up">
       for i, garment in @garments key i {
         <ItemLabel item={garment.item}>{words.span(garment.months)}</ItemLabel>
       }

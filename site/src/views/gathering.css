@@ -1,4 +1,5 @@
-.bag, .outlook { break-inside: avoid }
+.wall { columns: 19rem; gap: 1rem }
+.bag, .outlook { margin-bottom: 1rem; break-inside: avoid }
 .bag h3 { margin-bottom: 0.35rem }
 .outlook { --gap: 0.55rem; --garment-size: 1.6rem }
 .outlook h4 {

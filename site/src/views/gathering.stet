@@ -43,7 +43,7 @@ view Lists(gathering: Gathering) {
   } else {
     <section>
       <h2>"What to bring"</h2>
-      <div class="halves">
+      <div class="wall">
         for bag in @packing.bags key bag.household.id {
           <BagCard bag={bag} gathering={gathering.id}/>
         }
@@ -92,7 +92,7 @@ view Outlooks(packing: Packing) {
       <p>"For {words.span(packing.period)}, if everything reaches them as planned."</p>
     </hgroup>
     if packing.outlooks.is_empty() { <p class="empty">"No children are coming."</p> }
-    <div class="cards">
+    <div class="wall">
       for outlook in packing.outlooks key outlook.wearer.id { <OutlookCard outlook={outlook}/> }
     </div>
   </section>

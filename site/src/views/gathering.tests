@@ -9,8 +9,8 @@ test "a gathering lists what each household brings, and what each child will sti
   tab = open_party()
   expect tab.texts(css(".bag")) == [
     "Dunedin Nothing to bring.",
-    "Leeds Gown back to Oslo Done",
-    "Oslo Red snowsuit for Cleo (Dunedin), May–Sep 2027 In use until Mar 2027",
+    "Leeds Gown back to Oslo Check off",
+    "Oslo Red snowsuit for Cleo, May–Sep 2027 In use until Mar 2027",
   ]
   expect tab.texts(css(".outlook")) == [
     "Ada Snowsuit, sizes 104–110, Nov 2027–Mar 2028",
@@ -21,11 +21,11 @@ test "a gathering lists what each household brings, and what each child will sti
 
 test "ticking something off records one handover, which Undo takes back" {
   tab = open_party()
-  tab.double_click("Done: Gown")
+  tab.double_click("Check off Gown")
   expect tab.texts(css(".handed li")) == ["Gown Leeds → Oslo"]
   expect tab.texts(css(".bag"))[1] == "Leeds Nothing to bring."
   tab.click("Undo")
-  expect tab.count(css(".handed li")) == 0 and tab.is_visible("Done: Gown")
+  expect tab.count(css(".handed li")) == 0 and tab.is_visible("Check off Gown")
 }
 
 test "when a household drops out, what it was to take home leaves the lists" {
@@ -33,7 +33,7 @@ test "when a household drops out, what it was to take home leaves the lists" {
   tab.click("Edit")
   tab.click(role(:checkbox, "Dunedin"))
   tab.click("Save")
-  expect tab.texts(css(".bag")) == ["Leeds Gown back to Oslo Done", "Oslo Nothing to bring."]
+  expect tab.texts(css(".bag")) == ["Leeds Gown back to Oslo Check off", "Oslo Nothing to bring."]
   expect tab.texts(css(".outlook h3")) == ["Ada", "Ben"]
 }
 

@@ -5,7 +5,8 @@ import ../rules/months { Month, Span, month_in_year, month_of, year_of }
 import ../rules/sizes { all_sizes, tallest_for }
 import ../words
 
-const width = 480.0
+const gutter = 56.0
+const width = 420.0
 const height = 280.0
 const months_back = 30
 const months_ahead = 36
@@ -60,7 +61,7 @@ pub view GrowthChart(child: Child, now: Month) {
 
   <svg
     class="growth"
-    viewBox="0 0 {width} {height + 22.0}"
+    viewBox="{-gutter} 0 {gutter + width} {height + 22.0}"
     role="img"
     aria-label="{child.name}’s height, as measured and projected"
   >
@@ -78,7 +79,7 @@ view Grid(frame: Frame, now: Month) {
     (top, bottom) = (frame.y(tallest_for(size)), frame.y(tallest_for(size) - band_height))
     if i % 2 == 0 { <rect y={top} width={width} height={bottom - top}/> }
     if bottom - top > 14.0 {
-      <text class="size" x="6" y={(top + bottom) / 2.0 + 4.0}>"Size {size}"</text>
+      <text class="size" x={-gutter} y={(top + bottom) / 2.0 + 4.0}>"Size {size}"</text>
     }
   }
   for month in frame.months.first + 3..=frame.months.last - 2 if month_in_year(month) == 1 {

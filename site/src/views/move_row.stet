@@ -1,4 +1,3 @@
-import icons { Icon }
 import ../rules/family { GatheringId }
 import ../rules/moves { Move }
 import ../state
@@ -13,11 +12,13 @@ pub view MoveRow(move: Move, gathering: GatheringId?, children: view()) {
     if move.ready <= state.plan.now {
       <button
         class="small screen-only"
-        aria-label="Done: {move.item.name}"
+        aria-label="Check off {move.item.name}"
         on.click={record(move.item, move.destination(), gathering: gathering)}
       >
-        <Icon name={icons.check}/>"Done"
+        "Check off"
       </button>
+    } else if state.plan.journey(move.item.id)?.place.household != move.from {
+      <small class="muted">"Hasn’t got there yet"</small>
     } else {
       <small class="muted">"In use until {words.month(move.ready - 1)}"</small>
     }
