@@ -1,6 +1,8 @@
 // One gathering: what each household should bring, and how each child stands afterward.
 import icons { Icon }
+import widgets/toasts
 import ../app { Layout }
+import ../chat
 import ../rules/family { Gathering, GatheringId }
 import ../rules/moves { is_open }
 import ../rules/packing { Bag, Outlook, Packing, packing_for }
@@ -25,6 +27,14 @@ view Lists(gathering: Gathering) {
   live packing = packing_for(gathering, state.plan, state.register)
   live is_over = not is_open(gathering, state.today)
 
+  fn copy_for_chat() {
+    if await Clipboard.write(chat.message(gathering, @packing, state.register)) {
+      toasts.show("Copied. Paste it into the family chat.", kind: :success)
+    } else {
+      toasts.show("This browser wouldn’t copy it.", kind: :error)
+    }
+  }
+
   <title>"{gathering.name} · Hand-Me-Downs"</title>
   <header>
     <hgroup>
@@ -33,6 +43,14 @@ view Lists(gathering: Gathering) {
     </hgroup>
     <div class="row screen-only">
       <button on.click={@is_editing = true}><Icon name={icons.pencil}/>"Edit"</button>
+      if not @is_over {
+        <button class="wide-only" on.click={Window.print()}>
+          <Icon name={icons.printer}/>"Print"
+        </button>
+        <button class="primary" on.click={await copy_for_chat()}>
+          <Icon name={icons.message_circle}/>"Copy for the chat"
+        </button>
+      }
     </div>
     if @is_editing {
       <GatheringForm key={gathering.id} saved={gathering} on.close={@is_editing = false}/>

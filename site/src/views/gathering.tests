@@ -54,3 +54,20 @@ test "a new gathering needs a date to come and two households, and then shows it
   tab.click("Gatherings")
   expect tab.texts(css(".count")) == ["1 thing to bring"]
 }
+
+test "the lists can be copied for the family chat" {
+  tab = open_party()
+  tab.click("Copy for the chat")
+  expect tab.copied() == """
+    Hand-me-downs for Party 1, Apr 10, 2027
+
+    Leeds, please bring:
+    • Gown (62), back to Oslo
+
+    Oslo, please bring:
+    • Red snowsuit (98), for Cleo, May–Sep 2027
+
+    Ada will still lack:
+    • Snowsuit, sizes 104–110, Nov 2027–Mar 2028
+    """
+}
