@@ -2,6 +2,8 @@
 import ../app { Layout }
 import ../rules/months { Span }
 import ../state
+import ./errands { Errands }
+import ./gatherings { GatheringCard }
 import ./portrait { Portrait }
 import ./timeline { Timeline }
 
@@ -20,5 +22,16 @@ view Home() at "/" in Layout {
     </hgroup>
   </header>
   <Portrait shown={@shown} months_ahead={edit @months_ahead}/>
+  <div class="halves">
+    <Errands/>
+    if gatherings.upcoming.first() is some(next) {
+      <GatheringCard gathering={next}/>
+    } else {
+      <article class="card stack">
+        <h3>"No gathering is coming up"</h3>
+        <p><a href="/gatherings">"Add one"</a>" to see what each household should bring."</p>
+      </article>
+    }
+  </div>
   <Timeline shown={@shown} marked={@shown.first + @months_ahead}/>
 }

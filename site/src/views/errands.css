@@ -1,0 +1,3 @@
+.errands h3 { margin-bottom: 0.35rem }
+.broken { flex-wrap: nowrap; justify-content: space-between }
+.broken button { flex: none }

@@ -1,0 +1,50 @@
+// What needs doing now, and can't wait for a gathering.
+import ../rules/packing { errands_in }
+import ../rules/register { Wish }
+import ../state
+import ../words
+import ./move_row { MoveRow }
+import ./parts { ItemLabel }
+
+pub view Errands() {
+  live moves = errands_in(state.plan)
+  live broken = state.plan.broken_promises(state.register)
+
+  <article class="errands card">
+    <h3>"To do now"</h3>
+    if @moves.is_empty() and @broken.is_empty() {
+      <p class="muted">"Nothing has to be sent, returned or given away."</p>
+    }
+    <ul class="list" tabindex="-1">
+      for wish in @broken key (wish.item, wish.child) { <BrokenPromise wish={wish}/> }
+      for move in @moves key move.item.id {
+        <MoveRow move={move} gathering={none}>
+          "With {state.register.household(move.from).name}, {words.errand(move, state.register)}"
+        </MoveRow>
+      }
+    </ul>
+  </article>
+}
+
+view BrokenPromise(wish: Wish) {
+  fn withdraw() {
+    (item_id, child_id) = (wish.item, wish.child)
+    state.change(register => register.set_answer(item_id, child_id, none))
+  }
+
+  item = state.register.items.get(wish.item) else return
+  child = state.register.children.get(wish.child) else return
+
+  <li class="broken">
+    <ItemLabel item={item}>
+      <span class="warning">"The promise to {child.name} can’t be kept any more."</span>
+    </ItemLabel>
+    <button
+      class="small"
+      aria-label="Withdraw the promise of {item.name} to {child.name}"
+      on.click={withdraw()}
+    >
+      "Withdraw"
+    </button>
+  </li>
+}

@@ -1,0 +1,40 @@
+import test_tabs { BrowserTab, css, wait }
+import ../page_helpers { family_with_party, open_at }
+import ../rules/family { GatheringId }
+
+with test_tabs
+
+fn errands(tab: BrowserTab) -> List<Text> { tab.texts(css(".errands .item-label")) }
+
+test "of two things that nobody fits, the loan goes back and only the gift is given away" {
+  var register = family_with_party()
+  register.remove_gathering(GatheringId(1))
+  tab = open_at("/", register: register)
+  expect errands(tab)
+    == ["Gown With Leeds, back to Oslo", "Sleepsuit With Leeds, free to give away"]
+  tab.click("Check off Gown")
+  tab.click("Check off Sleepsuit")
+  expect tab.is_visible("Nothing has to be sent, returned or given away.")
+  expect tab.texts(css(".line .item-label"))
+    == ["Red snowsuit 98 · with Oslo", "Gown 62 · with Oslo"]
+}
+
+test "a page that's left open notices when something has to be sent" {
+  tab = open_at("/")
+  expect errands(tab).is_empty()
+  wait(24h * 32)
+  expect errands(tab) == ["Red snowsuit With Oslo, for Cleo, May–Sep 2027"]
+}
+
+test "a promise that a growth spurt breaks is pointed out" {
+  tab = open_at("/clothes/1")
+  tab.click("Promise it to Cleo")
+  tab.visit("/family/3")
+  tab.type("Height", "99")
+  tab.click("Record")
+  tab.click("Plan")
+  expect tab.texts(css(".turn")) == ["Ada", "Ben"]
+  expect errands(tab) == ["Red snowsuit The promise to Cleo can’t be kept any more."]
+  tab.click("Withdraw the promise of Red snowsuit to Cleo")
+  expect errands(tab).is_empty()
+}
