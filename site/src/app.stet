@@ -14,6 +14,7 @@ import ./views/gathering
 import ./views/gatherings
 import ./views/home
 import ./views/item
+import ./views/log
 
 pub view Layout(children: view()) {
   <div class="shell">
@@ -24,6 +25,7 @@ pub view Layout(children: view()) {
         <Tab href="/gatherings" section="gatherings" icon={icons.party_popper} label="Gatherings"/>
         <Tab href="/clothes" section="clothes" icon={icons.shirt} label="Clothes"/>
         <Tab href="/family" section="family" icon={icons.users} label="Family"/>
+        <Tab href="/handovers" section="handovers" icon={icons.scroll_text} label="Handovers"/>
       </nav>
       <div class="row tools">
         <button

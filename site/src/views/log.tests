@@ -1,0 +1,15 @@
+import test_tabs { css }
+import ../page_helpers { family_with_party, open_at }
+
+test "the log has the newest handover first, and keeps one whose item is removed" with test_tabs {
+  tab = open_at("/gatherings/1", register: family_with_party())
+  tab.click("Check off Gown")
+  tab.click("Plan")
+  tab.click("Check off Sleepsuit")
+  tab.visit("/clothes/2")
+  tab.click("Edit")
+  tab.click("Remove")
+  tab.click("Handovers")
+  expect tab.texts(css("tbody tr"))
+    == ["Sleepsuit Leeds Given away Mar 1, 2027", "Gown Leeds Oslo Mar 1, 2027"]
+}
