@@ -1,4 +1,4 @@
-import test_tabs { BrowserTab, css, wait }
+import test_tabs { BrowserTab, css, open_tab, wait }
 import ../page_helpers { family_with_party, open_at }
 import ../rules/family { GatheringId }
 
@@ -20,9 +20,11 @@ test "of two things that nobody fits, the loan goes back and only the gift is gi
 }
 
 test "a page that's left open notices when something has to be sent" {
-  tab = open_at("/")
+  open_at("/").close()
+  wait(24h * 30)  // It's March 31.
+  tab = open_tab("/")
   expect errands(tab).is_empty()
-  wait(24h * 32)
+  wait(24h)
   expect errands(tab) == ["Red snowsuit With Oslo, for Cleo, May–Sep 2027"]
 }
 
