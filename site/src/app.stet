@@ -6,6 +6,7 @@ import widgets/dialog
 import widgets/toasts
 import widgets/tooltips
 import ./state
+import ./views/backup { BackupMenu, Notice }
 import ./views/child
 import ./views/clothes
 import ./views/family
@@ -46,9 +47,13 @@ pub view Layout(children: view()) {
         >
           <Icon name={icons.redo_2}/>
         </button>
+        <BackupMenu/>
       </div>
     </header>
-    <main class="flow">children()</main>
+    <main class="flow">
+      <Notice/>
+      children()
+    </main>
     <dialog.ConfirmDialog/>
     <toasts.ToastList/>
     <tooltips.Tooltips/>

@@ -8,6 +8,8 @@ import ./rules/example { example_family }
 import ./rules/plan { plan_for }
 import ./rules/register { Refusal, Register }
 
+const storage_key = "register"
+
 pub data Saved { register: Register, is_example: Bool = false }
 pub Saved is Json
 
@@ -16,10 +18,12 @@ pub var today = local_date()
 var history = undo.History<Saved>.new(max_steps: 50)
 
 // Undo would erase another tab's work, so the history ends when that tab saves.
-live store = storage.slot("register", example(), on.outside_change: @history.clear())
+live store = storage.slot(storage_key, example(), on.outside_change: @history.clear())
 
 pub live register = @store.value.register
 pub live is_example = @store.value.is_example
+pub live is_unreadable = @store.is_unreadable
+pub live has_work_to_lose = @is_unreadable or (@store.found is not none and @register != Register())
 pub live plan = plan_for(@register, @today)
 pub live can_undo = @history.can_undo()
 pub live can_redo = @history.can_redo()
@@ -38,6 +42,18 @@ pub fn change(make_change: pure fn(edit Register) fails Refusal) fails Refusal {
   if before != @store.value { @history.record(before) }
 }
 
+// Puts another register in this one's place, as one step of Undo.
+pub fn replace_with(saved: Saved) {
+  @history.record(copy @store.value)
+  @store.set(saved)
+}
+
+// Saved text that can't be read is given as it is, so that someone can mend it.
+pub fn backup_text() -> Text {
+  if @is_unreadable and Storage.get(:local, storage_key) is some(text) { return text }
+  json.encode(@store.value)
+}
+
 pub fn undo() {
   var saved = copy @store.value
   if @history.undo(edit saved) { @store.set(saved) }
@@ -50,7 +66,7 @@ pub fn redo() {
 
 fn local_date() -> Date { locale.local_date(Clock.now()) else time.date(Clock.now()) }
 
-fn example() -> Saved { Saved { register: example_family(@today), is_example: true } }
+pub fn example() -> Saved { Saved { register: example_family(@today), is_example: true } }
 
 // A tab may stay open for days.
 task follow_the_date {

@@ -21,7 +21,33 @@ view Home() at "/" in Layout {
       <p>"And who will fit it next winter, even if their winter is in July."</p>
     </hgroup>
   </header>
-  <Portrait shown={@shown} months_ahead={edit @months_ahead}/>
+  if state.register.children.is_empty() or state.register.items.is_empty() { <FirstSteps/> }
+  if not state.register.children.is_empty() {
+    <Portrait shown={@shown} months_ahead={edit @months_ahead}/>
+  }
+  if not state.register.items.is_empty() {
+    <ComingUp/>
+    <Timeline shown={@shown} marked={@shown.first + @months_ahead}/>
+  }
+}
+
+view FirstSteps() {
+  <ol class="first-steps card">
+    <li class.done={not state.register.households.is_empty()}>
+      <a href="/family">"Add the households"</a>", and say when each has its winter."
+    </li>
+    <li class.done={not state.register.children.is_empty()}>
+      <a href="/family">"Add the children"</a>
+      ". A date of birth is enough, and a height makes it better."
+    </li>
+    <li class.done={not state.register.items.is_empty()}>
+      <a href="/clothes">"Add the clothes"</a>
+      " that are worth passing on, and the page lines up their wearers."
+    </li>
+  </ol>
+}
+
+view ComingUp() {
   <div class="halves">
     <Errands/>
     if gatherings.upcoming.first() is some(next) {
@@ -33,5 +59,4 @@ view Home() at "/" in Layout {
       </article>
     }
   </div>
-  <Timeline shown={@shown} marked={@shown.first + @months_ahead}/>
 }

@@ -1,0 +1,62 @@
+import test_tabs { BrowserTab, css, open_blank_tab, open_tab }
+import ../page_helpers { open_at }
+
+with test_tabs
+
+fn children(tab: BrowserTab) -> List<Text> { tab.texts(css(".sitter .name")) }
+
+fn restore_file(tab: BrowserTab, contents: [u8]) {
+  tab.add_file("backup.json", "application/json", contents)
+  tab.click("Backups")
+  tab.type(css("input[type=file]"), "backup.json")
+}
+
+test "starting one's own register clears the example for good, and says what to do first" {
+  tab = open_tab("/")
+  tab.click("Start your own")
+  tab.reload()
+  expect children(tab).is_empty() and not tab.is_visible("Start your own")
+  tab.click("Add the households")
+  expect tab.address() == "/family"
+}
+
+test "a backup carries the register to another device" {
+  laptop = open_at("/")
+  laptop.click("Backups")
+  laptop.click("Download a backup")
+  file = laptop.downloads()[0]
+  expect file.name == "hand-me-downs-2027-03-01.json"
+
+  phone = open_tab("/", browser: "phone")
+  restore_file(phone, file.body)
+  expect children(phone) == ["Cleo", "Ben", "Ada"]
+}
+
+test "a file that isn't a backup changes nothing" {
+  tab = open_at("/")
+  restore_file(tab, each(`{}`, `[1, 2]`, "Dear Granny").bytes)
+  expect tab.is_visible("That file isn’t a backup from this page. Nothing was changed.")
+  expect children(tab).size == 3
+}
+
+test "a family's own register is replaced only after a yes, and Undo brings it back" {
+  tab = open_at("/")
+  for answer in ["Cancel", "Start over"] {
+    expect children(tab).size == 3
+    tab.click("Backups")
+    tab.click("Start an empty register")
+    tab.click(answer)
+  }
+
+  expect children(tab).is_empty()
+  tab.click("Undo")
+  expect children(tab).size == 3
+}
+
+test "saved text that can't be read is reported, and can be downloaded" {
+  tab = open_blank_tab()
+  tab.store(:local, "register", `{"register": {"house`)
+  tab.visit("/")
+  tab.click("Download what was saved")
+  expect tab.downloads()[0].text() == `{"register": {"house`
+}
