@@ -8,12 +8,13 @@
   --paper: light-dark(#faf5ec, #1a1715);
   --sheet: light-dark(#fffefb, #24201d);
   --thread: light-dark(#dccfba, #453d36);
+  --row-background: var(--paper);
   --cold: light-dark(#e3eef6, #212c36);
   --warm: light-dark(#fdf0cf, #362d1b);
   --mild: light-dark(#eaf1dd, #252d1f);
 }
 
-body, .shell, .shell > header { background: var(--paper) }
+body, .shell, .shell > header, thead th { background: var(--paper) }
 main.flow { max-width: 76rem }
 h1 { font-size: clamp(1.8rem, 4vw, 2.5rem); line-height: 1.1; overflow-wrap: anywhere }
 h2, h3 { font-family: var(--font-heading) }
@@ -24,7 +25,7 @@ main.flow > section { border-top: 2px dashed var(--thread) }
 .card { background: var(--sheet); border-color: var(--thread) }
 
 .tools { --gap: 0; flex-wrap: nowrap }
-.cards { display: grid; grid-template-columns: repeat(auto-fill, minmax(min(19rem, 100%), 1fr)); gap: 1rem }
+.cards { display: grid; grid-template-columns: repeat(auto-fill, minmax(min(17rem, 100%), 1fr)); gap: 1rem }
 .cards > * { align-content: start; justify-content: start; min-width: 0 }
 .spread { display: flex; align-items: center; justify-content: space-between; gap: 0.75rem }
 .halves { display: grid; grid-template-columns: repeat(auto-fit, minmax(min(22rem, 100%), 1fr)); align-items: start; gap: 1rem }

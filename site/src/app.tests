@@ -11,3 +11,23 @@ test "an unknown address leads back to the plan" {
   tab.click("Back to the plan")
   expect tab.address() == "/"
 }
+
+const screens: List<Text> = [
+  "/", "/gatherings", "/gatherings/1", "/clothes", "/clothes/1", "/family", "/family/1",
+  "/handovers",
+]
+
+test "every screen fits a phone" {
+  set_time_limit(120s)
+  tab = open_tab("/")
+  tab.resize(360, 740)
+  for address in screens {
+    tab.visit(address)
+    expect not tab.overflows_horizontally(css("html"))
+  }
+}
+
+test "nothing that a person does at random breaks the page" {
+  set_time_limit(120s)
+  open_tab(screens[each(0..screens.size)]).run_random_steps(40)
+}

@@ -14,6 +14,8 @@ pub view Errands() {
     <h3>"To do now"</h3>
     if @moves.is_empty() and @broken.is_empty() {
       <p class="muted">"Nothing has to be sent, returned or given away."</p>
+    } else {
+      <p class="muted">"No gathering will take care of these in time."</p>
     }
     <ul class="list" tabindex="-1">
       for wish in @broken key (wish.item, wish.child) { <BrokenPromise wish={wish}/> }

@@ -46,7 +46,7 @@ view HouseholdCard(household: Household) {
     <div class="spread">
       <hgroup>
         <h2>{household.name}</h2>
-        <p>"{household.climate.seasons} · owns {@owned}, has {@held}"</p>
+        <p>{household.climate.seasons}</p>
       </hgroup>
       <button class="ghost icon" aria-label="Edit {household.name}" on.click={@is_editing = true}>
         <Icon name={icons.pencil}/>
@@ -59,7 +59,8 @@ view HouseholdCard(household: Household) {
         for wearer in @children { <ChildRow wearer={wearer}/> }
       </ul>
     }
-    <div>
+    <div class="spread">
+      <small class="tally muted">"Owns {@owned} · has {@held}"</small>
       <button
         class="small"
         aria-label="Add a child to {household.name}"

@@ -1,5 +1,5 @@
 import test_tabs { BrowserTab, css, open_tab, role }
-import ../page_helpers { open_at }
+import ../page_helpers { family_with_party, open_at }
 
 with test_tabs
 
@@ -12,12 +12,10 @@ fn add_household(tab: BrowserTab, name: Str) {
 fn names(tab: BrowserTab) -> List<Text> { tab.texts(css(".household h2")) }
 
 test "each household shows its children, and what it owns and has" {
-  tab = open_at("/family")
-  expect tab.texts(css(".household hgroup p")) == [
-    "Winter in July · owns 0, has 0",
-    "Winter in January · owns 0, has 0",
-    "Winter in January · owns 1, has 1",
-  ]
+  tab = open_at("/family", register: family_with_party())
+  expect tab.texts(css(".household hgroup p"))
+    == ["Winter in July", "Winter in January", "Winter in January"]
+  expect tab.texts(css(".tally")) == ["Owns 0 · has 0", "Owns 0 · has 2", "Owns 3 · has 1"]
   expect tab.texts(css(".household li")).last() == "Ada 3 years Not measured yet Size 98"
 }
 

@@ -6,3 +6,7 @@ line { stroke: var(--muted-foreground) }
 polyline { fill: none; stroke: var(--kid); stroke-width: 2.5; stroke-linecap: round; stroke-linejoin: round }
 .projected { stroke-dasharray: 5 6 }
 circle { fill: var(--kid); stroke: var(--sheet); stroke-width: 1.5 }
+
+@media (width < 30rem) {
+  text { font-size: 14px }
+}

@@ -5,7 +5,7 @@ import ../rules/months { Month, Span, month_in_year, month_of, year_of }
 import ../rules/sizes { all_sizes, tallest_for }
 import ../words
 
-const gutter = 56.0
+const gutter = 62.0
 const width = 420.0
 const height = 280.0
 const months_back = 30

@@ -6,6 +6,7 @@
 .home[data-weather=winter] {
   --flake: light-dark(#fff, #ffffff30);
   background:
+    linear-gradient(var(--cold) 2rem, transparent 3rem calc(100% - 6.5rem), var(--cold) calc(100% - 5rem)),
     radial-gradient(circle at 12px 14px, var(--flake) 2.5px, transparent 3px) 0 0 / 61px 53px,
     radial-gradient(circle at 30px 40px, var(--flake) 1.5px, transparent 2px) 0 0 / 43px 71px,
     var(--cold);
@@ -29,7 +30,8 @@
 
 @media (width < 40rem) {
   .home { padding-inline: 0.5rem }
-  .sitter { width: 6.5rem; font-size: 0.85rem }
+  .sitter { width: 6.6rem }
+  .sitter small { font-size: 0.7rem }
   .stand { height: 7rem }
   .portrait { display: flex; flex-direction: column-reverse }
   .time { grid-template-columns: 1fr auto; padding-block: 0.2rem 0.6rem }

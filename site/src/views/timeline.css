@@ -1,9 +1,9 @@
-input[type=search] { flex: 0 1 18rem; width: auto }
+input[type=search] { flex: 1 1 14rem; width: auto; max-width: 23rem }
 
 .timeline { padding: 0.5rem 1rem }
 .line { display: grid; grid-template-columns: 17.5rem 1fr 7rem; column-gap: 0.75rem; min-height: 3.1rem }
 .line + .line { border-top: 1px solid color-mix(in srgb, var(--thread) 55%, transparent) }
-.line.heading { min-height: 0 }
+.line.heading { position: sticky; top: 3.25rem; z-index: 1; min-height: 0; background: var(--sheet) }
 .after { align-self: center }
 
 .turn {
@@ -35,6 +35,6 @@ input[type=search] { flex: 0 1 18rem; width: auto }
 @media (width < 56rem) {
   .line { grid-template-columns: 1fr auto; padding-top: 0.5rem }
   .line > :global(.track), .line > :global(.ruler) { grid-row: 2; grid-column: 1 / -1 }
-  .line.heading { position: sticky; top: 0; z-index: 1; padding: 0; background: var(--sheet) }
+  .line.heading { padding: 0 }
   .turn { font-size: 0.68rem }
 }

@@ -25,13 +25,18 @@ pub view Track(shown: Span, children: view()) {
   </div>
 }
 
+// A year is named where it begins, if enough of it is on the strip to hold the name.
+fn has_year_label(month: Month, shown: Span) -> Bool {
+  months_left = min(13 - month_in_year(month), shown.last - month + 1)
+  (month_in_year(month) == 1 or month == shown.first)
+    and months_left >= min(12, shown.length() / 12)
+}
+
 pub view Ruler(shown: Span) {
   <div class="ruler" class.crowded={shown.length() > 48} aria-hidden="true">
     for month in shown.first..=shown.last {
       <span>
-        // The first year is named too, unless the next would run into it.
-        if month_in_year(month) == 1
-            or (month == shown.first and (13 - month_in_year(month)) * 8 >= shown.length()) {
+        if has_year_label(month, shown) {
           <b>"{year_of(month)}"</b>
         }
         <small>{words.month_name(month).first_bytes(1)}</small>
