@@ -49,7 +49,7 @@ table Thing | label: Str | kind: Kind | color: Color | size: ClothesSize | owner
 }
 
 pub fn example_family(today: Date) -> Register {
-  build_example(today) catch refusal { panic("the example was refused") }
+  build_example(today) catch refusal { panic("the example was refused: {refusal}") }
 }
 
 fn build_example(today: Date) -> Register {

@@ -1,5 +1,5 @@
 import ./helpers { today }
-import ./packing { packing_for }
+import ./packing { carried_at, packing_for }
 import ./plan { plan_for }
 
 test "the example has something to show in any month" {
@@ -9,4 +9,16 @@ test "the example has something to show in any month" {
   expect plan.journeys.count(journey => journey.route.turns.size >= 2) >= 10
   packing = packing_for(register.gatherings[GatheringId(1)], plan, register)
   expect packing.bags.sum(bag => bag.moves.size) >= 4
+}
+
+test "checking off a gathering's lists on the day leaves nothing to bring" {
+  var register = example_family(months_from(today, each(0..12)))
+  party = copy register.gatherings[GatheringId(1)]
+  for _ in 0..40 {
+    move = copy (carried_at(party, plan_for(register, party.on)).first() else return)
+    expect register.history(move.item.id).all(handover => handover.on != party.on)
+    register.hand_over(move.item.id, move.destination(), party.on)
+  }
+
+  panic("the lists never emptied")
 }

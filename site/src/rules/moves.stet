@@ -119,10 +119,15 @@ fn Move.can_happen_at(self, gathering: Gathering, today: Date) -> Bool {
   month = month_of(max(gathering.on, today))
   if not is_open(gathering, today) or month < @ready { return false }
   if not gathering.guests.has(@from) or not gathering.guests.has(to) { return false }
-  if @deadline() is some(due) and today <= due < gathering.on { return false }
+  if @deadline() is some(due) and not is_soon_enough(gathering.on, due, today) { return false }
   :wear(turn) = @purpose else return true
 
   // It may come a month into the turn, as long as there's another month to wear it in.
   latest = max(turn.months.first, min(turn.months.first + 1, turn.months.last - 1))
   turn.months.first - months_ahead <= month <= latest
+}
+
+// A loan that's already overdue can wait until next month, but no longer.
+fn is_soon_enough(on: Date, due: Date, today: Date) -> Bool {
+  if due < today { month_of(on) <= month_of(today) + 1 } else { on <= due }
 }

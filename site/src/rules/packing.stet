@@ -3,7 +3,7 @@
 import ./clothes { Item }
 import ./family { Gathering, Household }
 import ./lacks { Lack, lacks_of, year_from }
-import ./months { Span, month_of }
+import ./months { Month, Span, month_of }
 import ./moves { Move }
 import ./plan { Plan, Trip }
 import ./register { Register }
@@ -59,14 +59,19 @@ fn comes_separately(trip: Trip, gathering: Gathering, period: Span) -> Bool {
     and turn.months.last >= period.first
 }
 
-// Returns the moves that can be made today and that no gathering will carry, most urgent first.
+fn is_pressing(move: Move, now: Month) -> Bool {
+  // A loan may be due on the first of a month, so it's announced while it's still being worn.
+  if move.deadline() is some(due) and month_of(due) <= now + 1 { return true }
+  move.ready <= now
+    and (move.purpose is not :wear(turn) or turn.months.first <= now + months_of_notice)
+}
+
+// Returns the next move of each item that no gathering will carry in time, most urgent first.
 pub fn errands_in(plan: Plan) -> List<Move> {
-  moves = all_trips(plan)
-    .filter(trip => trip.occasion is none and trip.move.ready <= plan.now)
+  moves = plan.journeys
+    .filter_map(journey => journey.trips.first())
+    .filter(trip => trip.occasion is none and is_pressing(trip.move, plan.now))
     .map(trip => trip.move)
-    .filter(
-      move => move.purpose is not :wear(turn) or turn.months.first <= plan.now + months_of_notice
-    )
 
   moves.sorted_by(move => match move.purpose {
     :wear(turn) => (0, turn.months.first)

@@ -1,4 +1,4 @@
-import ./helpers { day, dunedin, leeds, oslo, party, small_family, today }
+import ./helpers { day, dunedin, leeds, oslo, party, red_snowsuit, small_family, today }
 import ./plan { plan_for }
 
 test "a gathering lists what's brought, who gets it, and what has to come another way" {
@@ -26,4 +26,11 @@ test "a trip is an errand once the item is free, unless a gathering will carry i
   register.save_gathering(party(1, "2027-04-10", [oslo, dunedin]))
   expect errands_in(plan_for(register, day("2027-04-13"))).is_empty()
   expect errands_in(plan_for(register, day("2027-04-14"))).size == 1
+}
+
+test "a loan that's due on the first of a month is an errand in the month before" {
+  var register = small_family()
+  register.save_item(Item { ..red_snowsuit(), owner: leeds, terms: :loan(day("2027-04-01")) })
+  expect errands_in(plan_for(register, day("2027-02-28"))).is_empty()
+  expect errands_in(plan_for(register, day("2027-03-01"))).map(move => move.to()) == [some(leeds)]
 }

@@ -54,12 +54,14 @@ test "a loan goes home on its date, though the owner's baby won't fit it for yea
   expect trips(register).last() == "Dunedin to home from 2027-10 on 2027-10-20"
 }
 
-test "an overdue loan goes home at the next gathering" {
+test "an overdue loan goes home at a gathering only if there's one soon" {
   var register = family_with(:loan(day("2026-12-01")))
   register.hand_over(snowsuit, :place(Place { household: leeds }), today)
   register.remove_child(ada)
   register.save_gathering(party(1, "2027-02-01", [oslo, leeds]))
   expect trips(register) == ["Leeds to home from 2027-01 on 2027-02-01"]
+  register.save_gathering(party(1, "2027-03-01", [oslo, leeds]))
+  expect trips(register) == ["Leeds to home from 2027-01"]
 }
 
 fn carries_to_cleo(on: Str, guests: List<HouseholdId>) -> Bool {
