@@ -54,7 +54,7 @@ view Heading(child: Child, wearer: Wearer) {
     if @is_editing {
       <ChildForm
         key={child.id}
-        saved={child}
+        saved={copy child}
         home={child.household}
         on.close={@is_editing = false}
       />

@@ -53,7 +53,7 @@ view Lists(gathering: Gathering) {
       }
     </div>
     if @is_editing {
-      <GatheringForm key={gathering.id} saved={gathering} on.close={@is_editing = false}/>
+      <GatheringForm key={gathering.id} saved={copy gathering} on.close={@is_editing = false}/>
     }
   </header>
   if @is_over {
