@@ -88,3 +88,13 @@ test "moving south changes a child's winter" {
   tab.click("Remove")
   expect tab.texts(css(".kid-name")) == ["Cleo", "Ada"]
 }
+
+test "a child who wants no snowsuits isn't lined up for one, or said to lack it" {
+  tab = open_at("/family/1")
+  tab.click("Edit")
+  tab.type("Snowsuit", "No thanks")
+  tab.click("Save")
+  expect lined_up(tab).is_empty() and tab.count(css(".lacks li")) == 0
+  tab.click("Edit")
+  expect tab.value("Snowsuit") == "unwanted"
+}

@@ -46,3 +46,21 @@ test "a child who's skipped leaves the line, until that's taken back" {
   tab.click("Skip Cleo")
   expect stays(tab).size == 3
 }
+
+test "each child's bars cover the months that they fit, and those of their turn" {
+  tab = open_at("/clothes/1")
+  track = tab.bounding_boxes(css(".track"))[0]
+
+  // The track has the 24 months from March 2027.
+  for (bars, expected) in [
+    (".sized", [(0, 3), (0, 12), (6, 12)]),
+    (".granted", [(0, 1), (2, 5), (8, 5)]),
+  ] {
+    expect tab.bounding_boxes(css(".track {bars}")).map(
+      bar => (
+        ((bar.x - track.x) * 24.0 / track.width).round().to_int_clamped(0, 24),
+        (bar.width * 24.0 / track.width).round().to_int_clamped(0, 24),
+      )
+    ) == expected
+  }
+}

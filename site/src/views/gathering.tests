@@ -1,5 +1,6 @@
 import test_tabs { BrowserTab, css, role }
 import ../page_helpers { family_with_party, open_at }
+import ../rules/helpers { leeds, oslo, party }
 
 with test_tabs
 
@@ -70,4 +71,14 @@ test "the lists can be copied for the family chat" {
     Ada will still lack:
     • Snowsuit, sizes 104–110, Nov 2027–Mar 2028
     """
+}
+
+test "a gathering that's over has no lists, and isn't coming up" {
+  var register = family_with_party()
+  register.save_gathering(party(2, "2027-02-25", [leeds, oslo]))
+  tab = open_at("/gatherings", register: register)
+  expect tab.texts(css(".gathering h3")) == ["Party 1"]
+  expect tab.texts(css(".count")) == ["2 things to bring"]
+  tab.click("Party 2")
+  expect tab.is_visible("This gathering is over.") and tab.count(css(".bag")) == 0
 }

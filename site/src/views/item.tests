@@ -1,6 +1,7 @@
 import test_tabs { BrowserTab, css, role }
 import ../page_helpers { open_at }
-import ../rules/helpers { dunedin, oslo, party, small_family }
+import ../rules/clothes { Place }
+import ../rules/helpers { day, dunedin, oslo, party, red_snowsuit, small_family }
 
 with test_tabs
 
@@ -75,4 +76,25 @@ test "a removed item's address says that it's gone" {
   expect tab.address() == "/clothes"
   tab.visit("/clothes/1")
   expect tab.is_visible("No such item")
+}
+
+test "renaming a loan leaves the rest of it as it was" {
+  var register = small_family()
+  register.save_item(Item {
+    ..red_snowsuit(),
+    kind: :coat,
+    color: :teal,
+    season: :mild,
+    terms: :loan(day("2028-06-01")),
+    first_place: Place { household: dunedin },
+  })
+
+  tab = open_at("/clothes/1", register: register)
+  tab.click("Edit")
+  tab.type("Name", "Teal coat")
+  tab.click("Save")
+  expect tab.texts(css("hgroup"))
+    == ["Teal coat Size 98 (2–3 years) · Spring and fall · From Oslo · Wanted back by Jun 1, 2028"]
+  expect tab.attribute(css(".title .garment"), "data-cloth") == "teal"
+  expect stops(tab).first() == "Now with Dunedin"
 }

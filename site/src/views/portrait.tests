@@ -28,3 +28,10 @@ test "the dolls are drawn to one scale" {
   // Cleo, Ben and Ada are 90.6, 86.1 and 96.8 cm tall.
   expect ((heads[1].y - heads[2].y) / (heads[1].y - heads[0].y) - 10.7 / 4.5).abs() < 0.1
 }
+
+test "only the doll whose turn it is wears the snowsuit" {
+  tab = open_at("/")
+  expect tab.count(css(".doll .clothes")) == 1
+  expect tab.attribute(css("[data-weather=winter]:last-child .doll .clothes"), "data-cloth")
+    == "red"
+}

@@ -32,3 +32,10 @@ test "the search says who has something" {
   tab.type("Who has the…", "kilt")
   expect tab.is_visible("Nobody has anything called “kilt”.")
 }
+
+test "the slider's month is marked on the timeline" {
+  tab = open_at("/")
+  tab.type("Months from now", "8")  // Ben's turn begins in November.
+  expect (tab.bounding_box(css(".marked")).x - tab.bounding_box(css(".turn", text: "Ben")).x).abs()
+    < 1.0
+}
