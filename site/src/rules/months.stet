@@ -11,8 +11,13 @@ pub fn year_of(month: Month) -> Int { month.floor_div(12) }
 // Returns 1 for January and 12 for December.
 pub fn month_in_year(month: Month) -> Int {
   claim 1 <= result <= 12
+  claim month == year_of(month) * 12 + result - 1
 
   month.floor_mod(12) + 1
+}
+
+pub proof fn months_follow_the_calendar(date: Date) {
+  claim year_of(month_of(date)) == date.year and month_in_year(month_of(date)) == date.month
 }
 
 // A run of months, which includes both of its ends.
