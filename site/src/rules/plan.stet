@@ -38,6 +38,19 @@ pub fn Journey.next_place(self) -> Place? {
 pub data Plan { now: Month, wearers: List<Wearer>, journeys: List<Journey> }
 
 pub fn plan_for(register: Register, today: Date) -> Plan {
+  claim result.now == month_of(today) and result.wearers == wearers_in(register)
+
+  // Everything that's still in the family is planned for, from where it is now.
+  claim every id, item in register.items {
+    if register.whereabouts(item) is :place(_) {
+      result.journeys.any(journey => journey.route.item.id == id)
+    }
+  }
+
+  claim every journey in result.journeys {
+    register.whereabouts(journey.route.item) == :place(journey.place)
+  }
+
   // No item has two routes, and each route goes by what's recorded now.
   claim every later in 0..result.journeys.size {
     every earlier in 0..later {

@@ -20,6 +20,10 @@ data Provided { months: Map<(ChildId, Kind), List<Span>> = Map() }
 
 // Returns a route for each item that's still in the family.
 pub fn line_up(register: Register, now: Month) -> Map<ItemId, Route> {
+  claim every id, item in register.items {
+    result.has(id) == (register.whereabouts(item) is :place(_))
+  }
+
   claim every id, route in result { register.items.get(id) == route.item }
   claim every _, route in result {
     every turn in route.turns { turn.wearer.is_true_to(register) }

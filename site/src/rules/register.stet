@@ -93,7 +93,26 @@ pub fn Register.remove_child(edit self, id: ChildId) {
 
 // A second height for the same day corrects the first.
 pub fn Register.measure(edit self, id: ChildId, height: Height, today: Date) {
+  claim succeeds == ((old @children).get(id) is some(was) and was.born <= height.on <= today)
+  claim if fails { identical(self, old self) }
+
+  // Nothing changes but this child's height for that day.
   claim identical(self, Register { ..old self, children: @children })
+  claim every other: ChildId {
+    other == id or @children.get(other) == (old @children).get(other)
+  }
+
+  claim if succeeds {
+    (old @children).get(id) is some(was)
+      and @children.get(id) is some(now)
+      and now == Child { ..was, heights: now.heights }
+      and is_permutation(now.heights, was.heights.filter(it => it.on != height.on) + [height])
+  }
+
+  // If no height has a later date, the projection follows this one.
+  claim if succeeds and (old @children)[id].heights.all(it => it.on <= height.on) {
+    @children[id].growth().latest == height
+  }
 
   edit child = @children.get(id) else fail Refusal.missing
   if height.on < child.born { fail Refusal.measured_before_birth }
@@ -151,6 +170,8 @@ pub fn Register.history(self, item: ItemId) -> List<Handover> {
 
 // Where an item is now, which only a handover changes.
 pub fn Register.whereabouts(self, item: Item) -> Destination {
+  claim result == (@history(item.id).last()?.to else :place(item.first_place))
+
   @handovers.last_where(handover => handover.item == item.id)?.to else :place(item.first_place)
 }
 

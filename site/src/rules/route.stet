@@ -28,6 +28,7 @@ pub spec fn Wearer.is_true_to(self, register: Register) -> Bool {
 // Returns every child in the register, eldest first.
 pub fn wearers_in(register: Register) -> List<Wearer> {
   claim result.size == register.children.size
+  claim every id, _ in register.children { result.any(wearer => wearer.id == id) }
   claim every wearer in result { wearer.is_true_to(register) }
 
   var wearers = List<Wearer>()
