@@ -5,7 +5,7 @@ import ./rules/clothes { Item }
 import ./rules/lacks { Lack }
 import ./rules/months { Month, Span, month_in_year, year_of }
 import ./rules/moves { Move }
-import ./rules/plan { Trip }
+import ./rules/plan { Journey, Trip }
 import ./rules/register { Register }
 import ./rules/sizes { ClothesSize, age_label }
 
@@ -62,11 +62,55 @@ pub fn lack(lack: Lack) -> Text {
 
 // Says whom a move is for.
 pub fn errand(move: Move, register: Register) -> Text {
+  // A loan is only ever said to be for a child, or to go back to its owner.
+  claim if move.item.is_wanted_back() {
+    if move.purpose is :wear(turn) {
+      result.starts_with("for {turn.wearer.name}, ")
+    } else {
+      result.starts_with("back to {register.household(move.item.owner).name}")
+    }
+  }
+
   due = if move.deadline() is some(day) { ", due {date(day)}" } else { "" }
   match move.purpose {
     :wear(turn) => "for {turn.wearer.name}, {span(turn.months)}{due}"
     :go_home => "back to {register.describe(move.destination())}{due}"
     :give_away => "free to give away"
+  }
+}
+
+// Describes a trip as one of the stops on an item's page.
+pub fn stop(trip: Trip, register: Register, now: Month) -> Text {
+  claim if trip.move.item.is_wanted_back() {
+    if trip.move.purpose is :wear(turn) {
+      result.starts_with("To {register.household(turn.wearer.household).name} ")
+    } else {
+      result.starts_with("Back to {register.household(trip.move.item.owner).name} ")
+    }
+  }
+
+  move = trip.move
+  when = if move.ready <= now { "" } else { " after {month(move.ready - 1)}" }
+  to = move.to() else return "Free to give away{when}"
+  way = if move.purpose is :go_home { "Back to" } else { "To" }
+  name = register.household(to).name
+  if trip.occasion is some(gathering) {
+    return "{way} {name} at {gathering.name}, {date(gathering.on)}"
+  }
+
+  "{way} {name} by mail or by hand{when}"
+}
+
+// Says what becomes of an item after its last turn.
+pub fn fate(journey: Journey) -> Text {
+  claim if journey.route.item.is_wanted_back() {
+    result == "Back to owner" or result == "Stays with owner"
+  }
+
+  match journey.trips.last()?.move.purpose {
+    some(:give_away) => if journey.route.turns.is_empty() { "Give away" } else { "Then give away" }
+    some(:go_home) => "Back to owner"
+    else => if journey.route.item.is_wanted_back() { "Stays with owner" } else { "Keep as a spare" }
   }
 }
 
@@ -78,6 +122,8 @@ pub fn delivery(trip: Trip, register: Register) -> Text {
 }
 
 pub fn terms(item: Item) -> Text {
+  claim result.starts_with("Wanted back") == item.is_wanted_back()
+
   match item.terms {
     :gift => "Not wanted back"
     :loan(none) => "Wanted back"

@@ -54,7 +54,11 @@ pub data Item {
   first_place: Place,  // Where it was when it was entered. Its handovers say where it is now.
 }
 
-pub fn Item.is_wanted_back(self) -> Bool { @terms is :loan(_) }
+pub fn Item.is_wanted_back(self) -> Bool {
+  claim result == (@terms is not :gift)
+
+  @terms is :loan(_)
+}
 
 pub fn Item.back_by(self) -> Date? {
   if @terms is :loan(date) { date } else { none }

@@ -11,7 +11,13 @@ import ./route { Route, Turn, Wearer, wearers_in }
 // `occasion` is the gathering that carries the move, if any does.
 pub data Trip { move: Move, occasion: Gathering? }
 
-pub data Journey { route: Route, place: Place, trips: List<Trip> }
+// `place` is where the item is now.
+pub type Journey {
+  pub readonly route: Route,
+  pub readonly place: Place,
+  pub readonly trips: List<Trip>,
+}
+  claim every trip in @trips { trip.move.item == @route.item }
 
 pub type Stop = trip(Trip) | turn(Turn)
 
@@ -61,7 +67,6 @@ pub fn plan_for(register: Register, today: Date) -> Plan {
   claim every journey in result.journeys {
     register.items.get(journey.route.item.id) == journey.route.item
       and (every turn in journey.route.turns { turn.wearer.is_true_to(register) })
-      and (every trip in journey.trips { trip.move.item == journey.route.item })
   }
 
   now = month_of(today)

@@ -1,12 +1,10 @@
-import ./clothes { Item, Kind, Terms }
+import ./clothes { Item, Terms }
+import ./families { Step, family_after }
 import ./family { HouseholdId }
 import ./growth { Height }
 import ./helpers { ada, ben, child, cleo, day, dunedin, leeds, month_text, oslo, party }
 import ./helpers { red_snowsuit, small_family, snowsuit, today }
 import ./lacks
-import ./register { Answer }
-import ./seasons { Season }
-import ./sizes { ClothesSize }
 
 fn trips(register: Register, on: Date = today) -> List<Text> {
   plan_for(register, on).journeys[0].trips.map(trip => {
@@ -100,71 +98,6 @@ test "a promise that a growth spurt breaks is reported, and one that was kept is
     == [ben]
   register.hand_over(snowsuit, :place(Place { household: leeds, child: ben }), today)
   expect plan_for(register, day("2027-06-01")).broken_promises(register).is_empty()
-}
-
-// Generated families are crowded into a few ages and sizes, so that children compete for things.
-type Few = Int where 0 <= it <= 2
-type Months = Int where 0 <= it <= 30
-
-type Step =
-  | add_child(household: Few, age: Months)
-  | add_item(kind: Few, size: Few, season: Season, owner: Few, due: Months?, is_loan: Bool)
-  | measure(child: u8, millimeters: u8)
-  | answer(item: u8, child: u8, answer: Answer)
-  | hand_over(item: u8, child: u8)
-  | gather(months_ahead: Months, absent: Few?)
-
-fn months_on(months: Int) -> Date { today.plus_months(months) else panic("out of range") }
-
-fn take_step(edit register: Register, step: Step) {
-  homes = [oslo, leeds, dunedin]
-  (children, items) = (register.children.values(), register.items.keys())
-  match step {
-    :add_child(household, age) => register.save_child(
-      child(ChildId(children.size + 1), "Child", "{months_on(-10 - age)}", homes[household])
-    )
-    :add_item(kind, size, season, owner, due, is_loan) => register.save_item(Item {
-      ..red_snowsuit(),
-      id: ItemId(items.size + 1),
-      kind: Kind.all[kind],
-      size: ClothesSize(92 + size * 6),
-      season,
-      owner: homes[owner],
-      terms: if is_loan { :loan(due.map(months => months_on(months - 3))) } else { :gift },
-    })
-    :measure(at, millimeters) => register.measure(
-      children[Int(at) % children.size].id,
-      Height { on: today, millimeters: 780 + Int(millimeters) },
-      today,
-    )
-    :answer(item, at, answer) => register.set_answer(
-      items[Int(item) % items.size],
-      children[Int(at) % children.size].id,
-      answer,
-    )
-    :hand_over(item, at) => {
-      taker = children[Int(at) % children.size]
-      place = Place { household: taker.household, child: taker.id }
-      register.hand_over(
-        items[Int(item) % items.size],
-        :place(place),
-        today,
-      ) catch :already_there {}
-    }
-    :gather(months, absent) => register.save_gathering(
-      party(
-        register.gatherings.size,
-        "{months_on(months)}",
-        homes.filter(home => absent is not some(at) or home != homes[at]),
-      )
-    )
-  }
-}
-
-fn family_after(steps: [Step]) -> Register {
-  var register = small_family()
-  for step in steps { take_step(edit register, step) }
-  register
 }
 
 test "an item's trips bring it to each wearer, and never take it from one" (steps: List<Step>) {

@@ -2,7 +2,7 @@
 import icons { Icon }
 import ../app { Layout }
 import ../rules/clothes { Item, ItemId }
-import ../rules/plan { Journey, Trip }
+import ../rules/plan { Journey }
 import ../state
 import ../words
 import ./fit_chart { FitChart }
@@ -75,7 +75,9 @@ view Stops(journey: Journey) {
     </li>
     for i, stop in journey.stops() key i {
       match stop {
-        :trip(trip) => <li class="trip muted">{describe(trip)}</li>
+        :trip(trip) => <li class="trip muted">
+          {words.stop(trip, state.register, state.plan.now)}
+        </li>
         :turn(turn) => <li class="stay" data-kid="{kid_color(turn.wearer.id)}">
           <KidName wearer={turn.wearer}/>
           " {words.span(turn.months)} "
@@ -87,19 +89,6 @@ view Stops(journey: Journey) {
     }
   </ol>
   if journey.route.turns.is_empty() { <p class="muted">"Nobody is lined up for it."</p> }
-}
-
-fn describe(trip: Trip) -> Text {
-  move = trip.move
-  when = if move.ready <= state.plan.now { "" } else { " after {words.month(move.ready - 1)}" }
-  to = move.to() else return "Free to give away{when}"
-  way = if move.purpose is :go_home { "Back to" } else { "To" }
-  name = state.register.household(to).name
-  if trip.occasion is some(gathering) {
-    return "{way} {name} at {gathering.name}, {words.date(gathering.on)}"
-  }
-
-  "{way} {name} by mail or by hand{when}"
 }
 
 view History(item: Item) {

@@ -82,9 +82,5 @@ fn afterward(journey: Journey, last_shown: Month) -> Text {
     return "{next.wearer.name} in {months.year_of(next.months.first)}"
   }
 
-  match journey.trips.last()?.move.purpose {
-    some(:give_away) => if journey.route.turns.is_empty() { "Give away" } else { "Then give away" }
-    some(:go_home) => "Back to owner"
-    else => if journey.route.item.is_wanted_back() { "Stays with owner" } else { "Keep as a spare" }
-  }
+  words.fate(journey)
 }
