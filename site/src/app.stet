@@ -17,6 +17,10 @@ import ./views/home
 import ./views/item
 import ./views/log
 
+// Apart from Undo, Redo and the backups menu, every screen saves by way of `state.change`.
+claim never uses Storage.set except [state.change, state.undo, state.redo, state.replace_with]
+claim never uses state.replace_with except [backup.switch_to]
+
 pub view Layout(children: view()) {
   <div class="shell">
     <header>

@@ -4,6 +4,7 @@ import locale
 import storage
 import time { Date }
 import extra/undo
+import ./rules/changes { Change, apply }
 import ./rules/example { example_family }
 import ./rules/plan { plan_for }
 import ./rules/register { Refusal, Register }
@@ -32,14 +33,22 @@ pub live can_redo = @history.can_redo()
 pub fn new_id() -> Int { Random.below(1 << 40) }
 
 // Saves a change to the register, as one step of Undo.
-pub fn change(make_change: pure fn(edit Register) fails Refusal) fails Refusal {
-  before = @store.change(saved => {
-    unchanged = copy saved
-    make_change(edit saved.register)
-    unchanged
-  })
+pub fn change(wanted: Change) fails Refusal {
+  claim if succeeds { apply(change: wanted) returned _ }
 
+  day = copy @today
+  before = @store.change(saved => saved.apply(wanted, day))
   if before != @store.value { @history.record(before) }
+}
+
+// Returns the value from before the change, which may have had another tab's latest work in it.
+fn Saved.apply(edit self, wanted: Change, day: Date) -> Saved fails Refusal {
+  claim @register.handovers.starts_with(old @register.handovers)
+  claim if succeeds { identical(result, old self) }
+
+  unchanged = copy self
+  apply(edit @register, wanted, day)
+  unchanged
 }
 
 // Puts another register in this one's place, as one step of Undo.

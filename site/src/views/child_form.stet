@@ -63,12 +63,12 @@ pub view ChildForm(saved: Child?, home: HouseholdId, on.close) {
       fail Problem { message: "The plan is for children under 18. Is the year right?" }
     }
 
-    state.change(register => register.save_child(child))
+    state.change(:save_child(child))
     on.close()
   }
 
   fn remove(child: Child) {
-    state.change(register => register.remove_child(child.id))
+    state.change(:remove_child(child.id))
     toasts.show("Removed {child.name}.")
     router.replace("/family")
   }

@@ -29,10 +29,7 @@ pub view Errands() {
 }
 
 view BrokenPromise(wish: Wish) {
-  fn withdraw() {
-    (item_id, child_id) = (wish.item, wish.child)
-    state.change(register => register.set_answer(item_id, child_id, none))
-  }
+  fn withdraw() { state.change(:withdraw(wish.item, wish.child)) }
 
   item = state.register.items.get(wish.item) else return
   child = state.register.children.get(wish.child) else return

@@ -2,9 +2,9 @@
 // family overrule it.
 import icons { Icon }
 import widgets/toasts
+import ../rules/changes { Change }
 import ../rules/clothes { Item }
 import ../rules/months { Span, runs_where }
-import ../rules/plan
 import ../rules/register { Answer }
 import ../rules/route { Route, Wearer }
 import ../state
@@ -84,18 +84,15 @@ view Answers(item: Item, wearer: Wearer, can_wear: Bool) {
 
   // Pressing a button a second time takes the answer back.
   fn toggle(answer: Answer) {
-    (id, child, today, is_given) = (item.id, wearer.id, copy state.today, @given == answer)
-    state.change(register => {
-      if is_given {
-        register.set_answer(id, child, none)
-      } else if answer is :promised {
-        plan.promise(edit register, id, child, today)
-      } else {
-        register.set_answer(id, child, answer)
-      }
-    }) catch refusal {
-      toasts.show("{refusal}", kind: :warning)
+    change: Change = if @given == answer {
+      :withdraw(item.id, wearer.id)
+    } else if answer is :promised {
+      :promise(item.id, wearer.id)
+    } else {
+      :decline(item.id, wearer.id)
     }
+
+    state.change(change) catch refusal { toasts.show("{refusal}", kind: :warning) }
   }
 
   <div class="answers row">

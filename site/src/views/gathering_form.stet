@@ -34,13 +34,13 @@ pub view GatheringForm(saved: Gathering?, on.close) {
       fail Problem { message: "It takes two households to hand something over." }
     }
 
-    state.change(register => register.save_gathering(gathering))
+    state.change(:save_gathering(gathering))
     on.close()
     if saved is none { router.push("/gatherings/{Int(gathering.id)}") }
   }
 
   fn remove(gathering: Gathering) {
-    state.change(register => register.remove_gathering(gathering.id))
+    state.change(:remove_gathering(gathering.id))
     toasts.show("Removed {gathering.name}.")
     router.replace("/gatherings")
   }

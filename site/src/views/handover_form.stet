@@ -7,8 +7,7 @@ import ./form_dialog { FormDialog, PlaceField, Problem }
 
 // Records a handover as of today.
 pub fn record(item: Item, to: Destination, gathering: GatheringId? = none) {
-  (id, today) = (item.id, copy state.today)
-  state.change(register => register.hand_over(id, to, today, gathering: gathering))
+  state.change(:hand_over(item.id, to, gathering))
   toasts.show("{item.name} → {state.register.describe(to)}", kind: :success)
 }
 

@@ -33,9 +33,9 @@ pub view Heights(child: Child) {
 
   fn record() {
     @problem = none
-    (id, today) = (child.id, copy state.today)
+    id = child.id
     height = read_height(@amount, @unit, @measured_on)
-    if child.born <= height.on <= today and is_surprising(child.born, height) {
+    if child.born <= height.on <= state.today and is_surprising(child.born, height) {
       question = "Is {child.name} really {words.centimeters(height.millimeters)}?"
       if not await dialog.confirm(
         question,
@@ -47,7 +47,7 @@ pub view Heights(child: Child) {
     }
 
     earlier = copy state.plan
-    state.change(register => register.measure(id, height, today))
+    state.change(:measure(id, height))
     @amount = none
     toasts.show(
       match state.plan.changes_since(earlier) {
@@ -58,10 +58,7 @@ pub view Heights(child: Child) {
     )
   }
 
-  fn forget(on: Date) {
-    id = child.id
-    state.change(register => register.forget_height(id, on))
-  }
+  fn forget(on: Date) { state.change(:forget_height(child.id, on)) }
 
   <article class="card stack">
     <h2>"Heights"</h2>

@@ -22,12 +22,12 @@ pub view HouseholdForm(saved: Household?, on.close) {
       fail Problem { message: "There’s already a household with that name." }
     }
 
-    state.change(register => register.save_household(household))
+    state.change(:save_household(household))
     on.close()
   }
 
   fn remove(id: HouseholdId) {
-    state.change(register => register.remove_household(id))
+    state.change(:remove_household(id))
     on.close()
   }
 

@@ -41,7 +41,7 @@ pub view ItemForm(saved: Item?, first_owner: HouseholdId, on.close) {
       first_place: @place else Place { household: @owner },
     }
 
-    state.change(register => register.save_item(item))
+    state.change(:save_item(item))
     if saved is none { toasts.show("Added {item.name}.", kind: :success) }
     if not adds_another { return on.close() }
     (@name, @problem) = ("", none)
@@ -49,7 +49,7 @@ pub view ItemForm(saved: Item?, first_owner: HouseholdId, on.close) {
   }
 
   fn remove(item: Item) {
-    state.change(register => register.remove_item(item.id))
+    state.change(:remove_item(item.id))
     toasts.show("Removed {item.name}.")
     router.replace("/clothes")
   }

@@ -1,0 +1,59 @@
+// Every edit that the page can make to the register. A screen can only name one of these, so the
+// claims on `apply` cover all of the screens, and any edit that's added later.
+import time { Date }
+import ./clothes { Item, ItemId }
+import ./family { Child, ChildId, Gathering, GatheringId, Household, HouseholdId }
+import ./growth { Height }
+import ./handovers { Destination }
+import ./plan
+import ./register { Refusal, Register }
+
+pub type Change =
+  | save_household(Household)
+  | remove_household(HouseholdId)
+  | save_child(Child)
+  | remove_child(ChildId)
+  | measure(child: ChildId, height: Height)
+  | forget_height(child: ChildId, on: Date)
+  | save_item(Item)
+  | remove_item(ItemId)
+  | save_gathering(Gathering)
+  | remove_gathering(GatheringId)
+  | promise(item: ItemId, child: ChildId)
+  | decline(item: ItemId, child: ChildId)
+  | withdraw(item: ItemId, child: ChildId)
+  | hand_over(item: ItemId, to: Destination, gathering: GatheringId?)
+
+pub fn apply(edit register: Register, change: Change, today: Date) fails Refusal {
+  claim if fails { identical(register, old register) }
+
+  // A handover is added at the end, with today's date, and nothing else touches the handovers.
+  claim if change is :hand_over(item, to, _) and succeeds {
+    register.handovers.last() is some(added)
+      and identical(register.handovers, old register.handovers + [added])
+      and (added.item, added.to, added.on) == (item, to, today)
+  } else {
+    identical(register.handovers, old register.handovers)
+  }
+
+  claim if change is :hand_over(id, :given_away, _) and succeeds {
+    register.items.get(id)?.terms == :gift
+  }
+
+  match change {
+    :save_household(household) => register.save_household(household)
+    :remove_household(id) => register.remove_household(id)
+    :save_child(child) => register.save_child(child)
+    :remove_child(id) => register.remove_child(id)
+    :measure(child, height) => register.measure(child, height, today)
+    :forget_height(child, on) => register.forget_height(child, on)
+    :save_item(item) => register.save_item(item)
+    :remove_item(id) => register.remove_item(id)
+    :save_gathering(gathering) => register.save_gathering(gathering)
+    :remove_gathering(id) => register.remove_gathering(id)
+    :promise(item, child) => plan.promise(edit register, item, child, today)
+    :decline(item, child) => register.set_answer(item, child, :declined)
+    :withdraw(item, child) => register.set_answer(item, child, none)
+    :hand_over(item, to, gathering) => register.hand_over(item, to, today, gathering: gathering)
+  }
+}
