@@ -6,7 +6,7 @@ import ./family { Child, ChildId, Gathering, GatheringId, Household, HouseholdId
 import ./growth { Height }
 import ./handovers { Destination }
 import ./plan
-import ./register { Refusal, Register }
+import ./register { Refusal, Register, Wish }
 
 pub type Change =
   | save_household(Household)
@@ -24,6 +24,16 @@ pub type Change =
   | withdraw(item: ItemId, child: ChildId)
   | hand_over(item: ItemId, to: Destination, gathering: GatheringId?)
 
+spec fn ends(change: Change, wish: Wish) -> Bool {
+  match change {
+    :remove_child(child) => child == wish.child
+    :remove_item(item) => item == wish.item
+    :promise(item, child) | :decline(item, child) | :withdraw(item, child) =>
+      item == wish.item and child == wish.child
+    else => false
+  }
+}
+
 pub fn apply(edit register: Register, change: Change, today: Date) fails Refusal {
   claim if fails { identical(register, old register) }
 
@@ -38,6 +48,22 @@ pub fn apply(edit register: Register, change: Change, today: Date) fails Refusal
 
   claim if change is :hand_over(id, :given_away, _) and succeeds {
     register.items.get(id)?.terms == :gift
+  }
+
+  // There's just one way to make a promise, and it's always checked against the others.
+  claim every wish in register.wishes {
+    if wish.answer is :promised and not (old register.wishes).has(wish) {
+      change == :promise(wish.item, wish.child)
+    }
+  }
+
+  claim if change is :promise(item, child) and succeeds {
+    plan.is_fair_promise(old register, register, item, child, today)
+  }
+
+  // Nor does a promise lapse, except by a change that's about that child or that item.
+  claim every wish in old register.wishes {
+    wish.answer is :declined or register.wishes.has(wish) or ends(change, wish)
   }
 
   match change {

@@ -27,6 +27,22 @@ pub fn Span.length(self) -> Int { @last - @first + 1 }
 
 pub fn Span.has(self, month: Month) -> Bool { @first <= month <= @last }
 
+pub fn is_in(spans: [Span], month: Month) -> Bool { spans.any(span => span.has(month)) }
+
+pub fn covers(outer: [Span], inner: [Span]) -> Bool {
+  claim result == every month: Month {
+    if is_in(inner, month) { is_in(outer, month) }
+  }
+
+  for span in inner {
+    for month in span.first..=span.last {
+      if not is_in(outer, month) { return false }
+    }
+  }
+
+  true
+}
+
 // Returns the unbroken runs of months that pass a test, in order.
 pub fn runs_where(first: Month, last: Month, passes: fn(Month) -> Bool) -> List<Span> {
   var runs = List<Span>()

@@ -2,7 +2,7 @@
 import time { Date }
 import ./clothes { ItemId, Place }
 import ./family { ChildId, Gathering }
-import ./months { Month, Span, month_of }
+import ./months { Month, Span, covers, is_in, month_of }
 import ./moves { Move, moves_along }
 import ./planner
 import ./register { Refusal, Register, Wish }
@@ -41,7 +41,35 @@ pub fn Journey.next_place(self) -> Place? {
     .first_where(place => place != @place)
 }
 
-pub data Plan { now: Month, wearers: List<Wearer>, journeys: List<Journey> }
+pub type Plan {
+  pub readonly now: Month,
+  pub readonly wearers: List<Wearer>,
+  pub readonly journeys: List<Journey>,
+}
+  // No item has two routes.
+  claim every later in 0..@journeys.size {
+    every earlier in 0..later {
+      @journeys[earlier].route.item.id != @journeys[later].route.item.id
+    }
+  }
+
+// Whether the plan has this child in this item in this month.
+pub spec fn Plan.gives(self, item: ItemId, child: ChildId, month: Month) -> Bool {
+  any journey in @journeys {
+    journey.route.item.id == item
+      and any turn in journey.route.turns { turn.wearer.id == child and turn.months.has(month) }
+  }
+}
+
+pub proof fn one_child_at_a_time(
+  plan: Plan,
+  item: ItemId,
+  one: ChildId,
+  other: ChildId,
+  month: Month,
+) {
+  claim if plan.gives(item, one, month) and plan.gives(item, other, month) { one == other }
+}
 
 pub fn plan_for(register: Register, today: Date) -> Plan {
   claim result.now == month_of(today) and result.wearers == wearers_in(register)
@@ -57,13 +85,7 @@ pub fn plan_for(register: Register, today: Date) -> Plan {
     register.whereabouts(journey.route.item) == :place(journey.place)
   }
 
-  // No item has two routes, and each route goes by what's recorded now.
-  claim every later in 0..result.journeys.size {
-    every earlier in 0..later {
-      result.journeys[earlier].route.item.id != result.journeys[later].route.item.id
-    }
-  }
-
+  // Each route goes by what's recorded now.
   claim every journey in result.journeys {
     register.items.get(journey.route.item.id) == journey.route.item
       and (every turn in journey.route.turns { turn.wearer.is_true_to(register) })
@@ -117,14 +139,73 @@ pub fn Plan.broken_promises(self, register: Register) -> List<Wish> {
   })
 }
 
-fn Plan.has_turn(self, item: ItemId, child: ChildId) -> Bool {
-  @journey(item) is some(journey) and journey.route.turns.any(turn => turn.wearer.id == child)
+pub fn Plan.has_turn(self, item: ItemId, child: ChildId) -> Bool {
+  claim result == any month: Month { @gives(item, child, month) }
+
+  spans = @months_of(item, child)
+  prove if spans.first() is some(span) {
+    is_in(spans, span.first) and @gives(item, child, span.first)
+  }
+
+  not spans.is_empty()
 }
 
-// Makes a promise, unless the plan would be unable to keep it.
+fn Plan.months_of(self, item: ItemId, child: ChildId) -> List<Span> {
+  claim every month: Month { is_in(result, month) == @gives(item, child, month) }
+
+  journey = @journey(item) else return []
+  journey.route.turns.filter(turn => turn.wearer.id == child).map(turn => turn.months)
+}
+
+// Whether a later plan leaves a child every month that this one gives them in an item.
+fn Plan.is_kept_by(self, later: Plan, item: ItemId, child: ChildId) -> Bool {
+  claim result == every month: Month {
+    if @gives(item, child, month) { later.gives(item, child, month) }
+  }
+
+  covers(later.months_of(item, child), @months_of(item, child))
+}
+
+// A promise is fair if the plan has a turn for it, and takes no month from any earlier promise.
+pub spec fn is_fair_promise(
+  was: Register,
+  now: Register,
+  item: ItemId,
+  child: ChildId,
+  today: Date,
+) -> Bool {
+  now.answer(item, child) == :promised
+    and plan_for(now, today).has_turn(item, child)
+    and every wish in was.wishes {
+      every month: Month {
+        if wish.answer is :promised and plan_for(was, today).gives(wish.item, wish.child, month) {
+          plan_for(now, today).gives(wish.item, wish.child, month)
+        }
+      }
+    }
+}
+
+// Makes a promise, unless the plan would be unable to keep it or an earlier one.
 pub fn promise(edit register: Register, item: ItemId, child: ChildId, today: Date) {
+  claim if fails {
+    identical(register, old register)
+  } else {
+    is_fair_promise(old register, register, item, child, today)
+  }
+
   var trial = copy register
   trial.set_answer(item, child, :promised)
-  if not plan_for(trial, today).has_turn(item, child) { fail Refusal.already_spoken_for }
+  after = plan_for(trial, today)
+  if not after.has_turn(item, child) { fail Refusal.already_spoken_for }
+
+  // A child who has the item comes before a promise, even if they had been skipped until now.
+  earlier = register.wishes.filter(wish => wish.answer is :promised)
+  if not earlier.is_empty() {
+    before = plan_for(register, today)
+    if not earlier.all(wish => before.is_kept_by(after, wish.item, wish.child)) {
+      fail Refusal.already_spoken_for
+    }
+  }
+
   register = trial
 }

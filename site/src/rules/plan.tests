@@ -100,6 +100,21 @@ test "a promise that a growth spurt breaks is reported, and one that was kept is
   expect plan_for(register, day("2027-06-01")).broken_promises(register).is_empty()
 }
 
+test "a child who was skipped can't be promised what has been promised to a cousin since" {
+  var register = small_family()
+  dan = ChildId(4)
+  register.save_child(child(dan, "Dan", "2024-01-20", leeds))
+  register.hand_over(snowsuit, :place(Place { household: oslo, child: ada }), today)
+  register.set_answer(snowsuit, ada, :declined)
+  promise(edit register, snowsuit, dan, today)
+  expect promise(edit register, snowsuit, ada, today) fails :already_spoken_for
+  expect plan_for(register, today).broken_promises(register).is_empty()
+
+  // Other winters can still be promised.
+  promise(edit register, snowsuit, cleo, today)
+  promise(edit register, snowsuit, ben, today)
+}
+
 test "an item's trips bring it to each wearer, and never take it from one" (steps: List<Step>) {
   plan = plan_for(family_after(steps), today)
   for journey in plan.journeys {
