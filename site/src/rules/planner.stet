@@ -13,7 +13,14 @@ const months_worth_a_trip = 2
 // Why a child might get an item, from the strongest reason to the weakest.
 type Reason = wearing_it | promised | was_handed_it | owners_child | lives_with_it | cousin
 
-data Offer { item: ItemId, holder: HouseholdId, wearer: Wearer, months: Span, reason: Reason }
+data Offer {
+  item: ItemId,
+  holder: HouseholdId,
+  wearer: Wearer,
+  months: Span,
+  reason: Reason,
+  is_promised: Bool,
+}
 
 // The months in which each child has been given something of each kind.
 data Provided { months: Map<(ChildId, Kind), List<Span>> = Map() }
@@ -59,8 +66,7 @@ fn grant(
   claim route.item == old route.item
   claim every turn in route.turns { (old route.turns).has(turn) or turn.wearer == offer.wearer }
 
-  (wearer, kind) = (offer.wearer, route.item.kind)
-  is_promised = offer.reason is :promised
+  (wearer, kind, is_promised) = (offer.wearer, route.item.kind, offer.is_promised)
   open_runs = runs_where(offer.months.first, offer.months.last, month => {
     route.is_free(wearer.household, Span { first: month, last: month })
       and (is_promised or not provided.has_enough(wearer.id, kind, month))
@@ -101,7 +107,14 @@ fn offers_in_order(register: Register, now: Month) -> List<Offer> {
       is_promised = register.answer(id, wearer.id) is some(:promised)
       for months in wearer.months_to_wear(item, window) {
         reason = reason_for(wearer, item, place, is_promised, months.has(now))
-        offers.push(Offer { item: id, holder: place.household, wearer, months, reason })
+        offers.push(Offer {
+          item: id,
+          holder: place.household,
+          wearer,
+          months,
+          reason,
+          is_promised,
+        })
       }
     }
   }

@@ -79,6 +79,17 @@ test "a second snowsuit goes to the child who has none, but a second sweater nee
   expect wearers(register, item: ItemId(2)) == wearers(register)
 }
 
+test "a second snowsuit that's promised stays the child's once it has been handed over" {
+  var register = small_family()
+  spare = ItemId(2)
+  register.save_item(Item { ..red_snowsuit(), id: spare })
+  register.hand_over(snowsuit, :place(Place { household: oslo, child: ada }), today)
+  register.set_answer(spare, ada, :promised)
+  expect wearers(register, item: spare) == ["Ada 2027-01 to 2027-03"]
+  register.hand_over(spare, :place(Place { household: oslo, child: ada }), today)
+  expect wearers(register, item: spare) == ["Ada 2027-01 to 2027-03"]
+}
+
 test "one month is worth a turn only where the item already is" {
   var register = small_family()
   expect wearers(register, now: "2027-03").first() == "Ada 2027-03 to 2027-03"
