@@ -132,9 +132,17 @@ fn Journey.schedule(self) -> List<(ChildId, Span)> {
 // The promises that the plan has no turn for, as after a growth spurt. One that was kept by a
 // handover doesn't count.
 pub fn Plan.broken_promises(self, register: Register) -> List<Wish> {
+  claim every wish in result { register.wishes.has(wish) }
+  claim every wish in register.wishes {
+    result.has(wish)
+      == (wish.answer is :promised
+        and not register.was_handed_over(wish)
+        and every month: Month { not @gives(wish.item, wish.child, month) })
+  }
+
   register.wishes.filter(wish => {
     wish.answer is :promised
-      and not register.history(wish.item).any(it => it.to.as_place()?.child == wish.child)
+      and not register.was_handed_over(wish)
       and not @has_turn(wish.item, wish.child)
   })
 }

@@ -2,6 +2,7 @@ import ./clothes { Item, Terms }
 import ./families { Step, family_after }
 import ./family { HouseholdId }
 import ./growth { Height }
+import ./handovers { Destination }
 import ./helpers { ada, ben, child, cleo, day, dunedin, leeds, month_text, oslo, party }
 import ./helpers { red_snowsuit, small_family, snowsuit, today }
 import ./lacks
@@ -98,6 +99,48 @@ test "a promise that a growth spurt breaks is reported, and one that was kept is
     == [ben]
   register.hand_over(snowsuit, :place(Place { household: leeds, child: ben }), today)
   expect plan_for(register, day("2027-06-01")).broken_promises(register).is_empty()
+}
+
+// Ben is promised the snowsuit, and then turns out to be too tall for it.
+fn promise_and_outgrow(edit register: Register) {
+  promise(edit register, snowsuit, ben, today)
+  register.measure(ben, Height { on: today, millimeters: 990 }, today)
+}
+
+fn let_down(register: Register) -> List<ChildId> {
+  plan_for(register, today).broken_promises(register).map(wish => wish.child)
+}
+
+test "a promise isn't kept by a handover to anyone else, or of anything else" {
+  var register = small_family()
+  register.save_item(Item { ..red_snowsuit(), id: ItemId(2), kind: :sweater })
+  promise_and_outgrow(edit register)
+  for (item, to) in [
+    (snowsuit, Destination.place(Place { household: dunedin, child: cleo })),
+    (snowsuit, Destination.place(Place { household: leeds })),
+    (ItemId(2), Destination.place(Place { household: leeds, child: ben })),
+    (snowsuit, Destination.worn_out),
+  ] {
+    register.hand_over(item, to, today)
+    expect let_down(register) == [ben]
+  }
+}
+
+test "a promise isn't kept by a handover from before the item last changed hands" {
+  var register = small_family()
+  register.hand_over(snowsuit, :place(Place { household: leeds, child: ben }), today)
+  var while_his = copy register
+  promise_and_outgrow(edit while_his)
+  expect let_down(while_his).is_empty()
+
+  register.hand_over(snowsuit, :place(Place { household: oslo, child: ada }), today)
+  promise_and_outgrow(edit register)
+  expect let_down(register) == [ben]
+
+  // Once he has had it again, it stays kept when the item moves on.
+  register.hand_over(snowsuit, :place(Place { household: leeds, child: ben }), today)
+  register.hand_over(snowsuit, :place(Place { household: dunedin, child: cleo }), today)
+  expect let_down(register).is_empty()
 }
 
 test "a child who was skipped can't be promised what has been promised to a cousin since" {

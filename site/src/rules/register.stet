@@ -32,7 +32,10 @@ table explanation(refusal: Refusal) -> Text {
 
 // The family's say in who gets an item.
 pub type Answer = promised | declined
-pub data Wish { item: ItemId, child: ChildId, answer: Answer }
+
+// `since` is the position of the item's latest handover when the answer was given. Those before it
+// are history, and don't keep a promise.
+pub data Wish { item: ItemId, child: ChildId, answer: Answer, since: Size = 0 }
 
 pub type Register {
   pub readonly households: Map<HouseholdId, Household> = Map(),
@@ -159,9 +162,32 @@ pub fn Register.would_take(self, child: ChildId, item: Item) -> Bool {
 }
 
 pub fn Register.set_answer(edit self, item: ItemId, child: ChildId, answer: Answer?) {
+  claim if succeeds { @answer(item, child) == answer }
+
+  // A new promise has been kept already only if this child was the last to be handed the item.
+  claim every wish in @wishes {
+    if succeeds and wish.item == item and wish.child == child {
+      @was_handed_over(wish) == (@history(item).last()?.to.as_place()?.child == child)
+    }
+  }
+
   if not @items.has(item) or not @children.has(child) { fail Refusal.missing }
   @wishes.retain(wish => wish.item != item or wish.child != child)
-  if answer is some(given) { @wishes.push(Wish { item, child, answer: given }) }
+  since = @handovers.find_last_where(handover => handover.item == item) else 0
+  if answer is some(given) { @wishes.push(Wish { item, child, answer: given, since }) }
+}
+
+// Whether the child had been handed the item when the wish was made, or has been since.
+pub fn Register.was_handed_over(self, wish: Wish) -> Bool {
+  claim result == any at in wish.since..@handovers.size {
+    @handovers[at].item == wish.item
+      and @handovers[at].to is :place(place)
+      and place.child == wish.child
+  }
+
+  @handovers[min(wish.since, @handovers.size)..].any(
+    it => it.item == wish.item and it.to.as_place()?.child == wish.child
+  )
 }
 
 pub fn Register.history(self, item: ItemId) -> List<Handover> {
@@ -230,6 +256,6 @@ pub fn Register.hand_over(
 
   // A child who takes something has evidently stopped turning it down.
   if to.as_place()?.child is some(child) {
-    @wishes.retain(wish => wish != Wish { item: id, child, answer: :declined })
+    @wishes.retain(wish => (wish.item, wish.child, wish.answer) != (id, child, :declined))
   }
 }

@@ -85,3 +85,11 @@ test "a new answer replaces the last, and taking an item ends a refusal of it" {
   register.hand_over(snowsuit, to_ben, today)
   expect register.answer(snowsuit, ben) is none
 }
+
+test "an answer that was saved before answers had a `since` still reads" {
+  var register = small_family()
+  register.set_answer(snowsuit, ben, :promised)
+  text = json.encode(register)
+  expect text.contains(`,"since":0`)
+  expect json.try_decode<Register>(text.replace(`,"since":0`, "")) == register
+}
