@@ -35,6 +35,9 @@ pub fn Move.to(self) -> HouseholdId? {
 
 // What to record once the move has been made.
 pub fn Move.destination(self) -> Destination {
+  claim result.as_place()?.household == @to()
+  claim (result is :given_away) == (@purpose is :give_away)
+
   match @purpose {
     :wear(turn) => :place(turn.wearer.place())
     :go_home => :place(Place { household: @item.owner })
@@ -42,9 +45,42 @@ pub fn Move.destination(self) -> Destination {
   }
 }
 
+// Each move begins where the one before it ended, once the child whom that was for has finished.
+pub spec fn follow_on(moves: [Move], holder: HouseholdId) -> Bool {
+  (moves.is_empty() or moves[0].from == holder)
+    and (every at in 1..moves.size { moves[at - 1].to() == moves[at].from })
+    and every later in 0..moves.size {
+      every earlier in 0..later {
+        moves[earlier].purpose is :wear(turn) and turn.months.last < moves[later].ready
+      }
+    }
+}
+
+// Each turn is over before the item is ready to leave, or else is one that the move leads to.
+pub spec fn Move.waits_for(self, turn: Turn) -> Bool {
+  turn.months.last < @ready or match @purpose {
+    :wear(next) => turn == next or next.months.last < turn.months.first
+    :go_home => turn.wearer.household == @item.owner
+    :give_away => false
+  }
+}
+
+// From this month on, none of these children fits the item while it's in season.
+pub spec fn is_outgrown(item: Item, children: [Wearer], from: Month) -> Bool {
+  every child in children {
+    every month in from..=child.growth.last_month() {
+      not (child.fits(item, month) and item.season.is_on(child.climate, month))
+    }
+  }
+}
+
 // `takers` are the children who haven't turned the item down.
 pub fn moves_along(route: Route, holder: HouseholdId, takers: [Wearer], now: Month) -> List<Move> {
-  claim every move in result { move.item == route.item }
+  claim every move in result { move.item == route.item and move.to() != move.from }
+  claim follow_on(result, holder)
+  claim every move in result {
+    every turn in route.turns { move.waits_for(turn) }
+  }
 
   // A loan ends up with its owner.
   claim if route.item.terms is :loan(_) {
@@ -55,20 +91,33 @@ pub fn moves_along(route: Route, holder: HouseholdId, takers: [Wearer], now: Mon
     }
   }
 
+  // It's free to go by the month when it's due, or at once if that has passed.
+  claim if route.item.terms is :loan(some(due)) and result.last() is some(last) {
+    last.ready <= max(now, month_of(due))
+  }
+
   // Nothing is given away while a child in the family could still wear it.
   claim every move in result {
-    if move.purpose is :give_away {
-      every taker in takers {
-        every month in move.ready..=taker.growth.last_month() {
-          not (taker.fits(move.item, month) and move.item.season.is_on(taker.climate, month))
-        }
-      }
-    }
+    if move.purpose is :give_away { is_outgrown(move.item, takers, move.ready) }
   }
 
   item = route.item
   var moves = List<Move>(), from = holder, ready = now
-  for turn in route.turns {
+  for at, turn in route.turns {
+    invariant from == if at == 0 { holder } else { route.turns[at - 1].wearer.household }
+    invariant ready == if at == 0 { now } else { route.turns[at - 1].months.last + 1 }
+    invariant follow_on(moves, holder)
+    invariant if moves.last() is some(last) { last.to() == from } else { from == holder }
+
+    // A loan that has gone home to meet its date never leaves again.
+    invariant every move in moves {
+      match move.purpose {
+        :wear(next) => next.months.last < ready
+        :go_home => from == item.owner and item.terms is :loan(some(due)) and month_of(due) < ready
+        :give_away => false
+      }
+    }
+
     if turn.wearer.household != from {
       moves.push(Move { item, from, ready, purpose: purpose_of_trip(item, turn) })
     }
@@ -78,7 +127,7 @@ pub fn moves_along(route: Route, holder: HouseholdId, takers: [Wearer], now: Mon
 
   if item.is_wanted_back() {
     if from != item.owner { moves.push(Move { item, from, ready, purpose: :go_home }) }
-  } else if not takers.any(taker => could_wear(taker, item, ready)) {
+  } else if not could_be_worn(item, takers, ready) {
     moves.push(Move { item, from, ready, purpose: :give_away })
   }
 
@@ -91,9 +140,13 @@ fn purpose_of_trip(item: Item, turn: Turn) -> Purpose {
   if is_due_first and turn.wearer.household == item.owner { :go_home } else { :wear(turn) }
 }
 
-fn could_wear(wearer: Wearer, item: Item, from: Month) -> Bool {
-  for month in max(from, wearer.growth.first_month())..=wearer.growth.last_month() {
-    if item.season.is_on(wearer.climate, month) and wearer.fits(item, month) { return true }
+fn could_be_worn(item: Item, takers: [Wearer], from: Month) -> Bool {
+  claim result or is_outgrown(item, takers, from)
+
+  for taker in takers {
+    for month in max(from, taker.growth.first_month())..=taker.growth.last_month() {
+      if item.season.is_on(taker.climate, month) and taker.fits(item, month) { return true }
+    }
   }
 
   false
@@ -108,15 +161,34 @@ pub fn is_open(gathering: Gathering, today: Date) -> Bool {
   gathering.on.day_number() + days_to_tick_off >= today.day_number()
 }
 
+// Both households are coming, the item is free by then, and the turn that it's for isn't over.
+pub spec fn Move.suits(self, gathering: Gathering, now: Month) -> Bool {
+  month = max(month_of(gathering.on), now)
+  gathering.guests.has(@from)
+    and @to() is some(to)
+    and gathering.guests.has(to)
+    and @ready <= month
+    and if @purpose is :wear(turn) { month <= turn.months.last } else { true }
+}
+
 // Returns the first gathering at which the item can change hands. If there's none, it has to be
 // sent some other way.
 pub fn Move.occasion(self, gatherings: [Gathering], today: Date) -> Gathering? {
+  claim if result is some(gathering) {
+    gatherings.has(gathering) and @suits(gathering, month_of(today)) and is_open(gathering, today)
+  }
+
+  // A loan isn't kept for a gathering that comes after it's due, unless it's overdue already.
+  claim if result is some(gathering) and @to() == @item.owner and @item.terms is :loan(some(due)) {
+    gathering.on <= due or (due < today and month_of(gathering.on) <= month_of(today) + 1)
+  }
+
   gatherings.filter(it => @can_happen_at(it, today)).min_by(it => (it.on.day_number(), Int(it.id)))
 }
 
 fn Move.can_happen_at(self, gathering: Gathering, today: Date) -> Bool {
   to = @to() else return false
-  month = month_of(max(gathering.on, today))
+  month = max(month_of(gathering.on), month_of(today))
   if not is_open(gathering, today) or month < @ready { return false }
   if not gathering.guests.has(@from) or not gathering.guests.has(to) { return false }
   if @deadline() is some(due) and not is_soon_enough(gathering.on, due, today) { return false }

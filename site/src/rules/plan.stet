@@ -1,9 +1,9 @@
 // All that the page proposes, worked out from the register and today's date.
 import time { Date }
-import ./clothes { ItemId, Place }
+import ./clothes { Item, ItemId, Place }
 import ./family { ChildId, Gathering }
 import ./months { Month, Span, covers, is_in, month_of }
-import ./moves { Move, moves_along }
+import ./moves { Move, follow_on, is_outgrown, moves_along }
 import ./planner
 import ./register { Refusal, Register, Wish }
 import ./route { Route, Turn, Wearer, wearers_in }
@@ -18,6 +18,18 @@ pub type Journey {
   pub readonly trips: List<Trip>,
 }
   claim every trip in @trips { trip.move.item == @route.item }
+  claim follow_on(@trips.map(trip => trip.move), @place.household)
+  claim every trip in @trips {
+    every turn in @route.turns { trip.move.waits_for(turn) }
+  }
+  // A loan ends up with its owner.
+  claim if @route.item.terms is :loan(_) {
+    if @trips.last() is some(last) {
+      last.move.to() == @route.item.owner
+    } else {
+      @place.household == @route.item.owner
+    }
+  }
 
 pub type Stop = trip(Trip) | turn(Turn)
 
@@ -50,6 +62,11 @@ pub type Plan {
   claim every later in 0..@journeys.size {
     every earlier in 0..later {
       @journeys[earlier].route.item.id != @journeys[later].route.item.id
+    }
+  }
+  claim every journey in @journeys {
+    every trip in journey.trips {
+      if trip.occasion is some(gathering) { trip.move.suits(gathering, @now) }
     }
   }
 
@@ -91,6 +108,29 @@ pub fn plan_for(register: Register, today: Date) -> Plan {
       and (every turn in journey.route.turns { turn.wearer.is_true_to(register) })
   }
 
+  // A loan is free to go home by its date, and isn't kept for a gathering that comes after that.
+  claim every journey in result.journeys {
+    if journey.route.item.terms is :loan(some(due))
+        and due >= today
+        and journey.trips.last() is some(last) {
+      last.move.ready <= month_of(due)
+        and (last.occasion is not some(gathering) or gathering.on <= due)
+    }
+  }
+
+  // Nothing is given away while a child who'd take it could still wear it.
+  claim every journey in result.journeys {
+    every trip in journey.trips {
+      if trip.move.purpose is :give_away {
+        is_outgrown(
+          trip.move.item,
+          takers_of(trip.move.item, result.wearers, register),
+          trip.move.ready,
+        )
+      }
+    }
+  }
+
   now = month_of(today)
   wearers = wearers_in(register)
   gatherings = register.gatherings.values()
@@ -101,13 +141,19 @@ pub fn plan_for(register: Register, today: Date) -> Plan {
 
     :place(place) =
       register.whereabouts(route.item) else panic("only what's still here has a route")
-    takers = wearers.filter(wearer => register.would_take(wearer.id, route.item))
+    takers = takers_of(route.item, wearers, register)
     trips = moves_along(route, place.household, takers, now)
       .map(move => Trip { move, occasion: move.occasion(gatherings, today) })
     journeys.push(Journey { route, place, trips })
   }
 
   Plan { now, wearers, journeys }
+}
+
+fn takers_of(item: Item, wearers: [Wearer], register: Register) -> List<Wearer> {
+  claim every wearer in wearers { result.has(wearer) == register.would_take(wearer.id, item) }
+
+  wearers.filter(wearer => register.would_take(wearer.id, item))
 }
 
 pub fn Plan.journey(self, item: ItemId) -> read Journey? {
