@@ -79,6 +79,10 @@ pub fn moves_along(route: Route, holder: HouseholdId, takers: [Wearer], now: Mon
   claim every move in result { move.item == route.item and move.to() != move.from }
   claim follow_on(result, holder)
   claim every move in result {
+    move.from == holder or any turn in route.turns { turn.wearer.household == move.from }
+  }
+
+  claim every move in result {
     every turn in route.turns { move.waits_for(turn) }
   }
 

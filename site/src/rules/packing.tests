@@ -13,6 +13,14 @@ test "a gathering lists what's brought, who gets it, and what has to come anothe
   ) == ["Ada 0 0 1", "Cleo 1 0 0", "Ben 0 1 0"]
 }
 
+test "a household that a backup lists twice among the guests has one bag" {
+  var register = small_family()
+  easter = party(1, "2027-04-10", [oslo, dunedin, oslo])
+  register.save_gathering(easter)
+  expect packing_for(easter, plan_for(register, today), register).bags.map(bag => bag.moves.size)
+    == [1, 0]
+}
+
 test "children who stay at home aren't listed" {
   register = small_family()
   packing = packing_for(party(1, "2027-04-10", [leeds]), plan_for(register, today), register)

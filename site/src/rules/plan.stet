@@ -108,6 +108,10 @@ pub fn plan_for(register: Register, today: Date) -> Plan {
       and (every turn in journey.route.turns { turn.wearer.is_true_to(register) })
   }
 
+  claim every journey in result.journeys {
+    every trip in journey.trips { register.households.has(trip.move.from) }
+  }
+
   // A loan is free to go home by its date, and isn't kept for a gathering that comes after that.
   claim every journey in result.journeys {
     if journey.route.item.terms is :loan(some(due))
