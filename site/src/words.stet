@@ -51,10 +51,11 @@ pub fn age(born: Month, now: Month) -> Text {
 }
 
 pub fn lack(lack: Lack) -> Text {
-  sizes = if lack.first_size == lack.last_size {
-    "size {lack.last_size}"
-  } else {
-    "sizes {lack.first_size}–{lack.last_size}"
+  sizes: Text = match (lack.first_size, lack.last_size) {
+    (some(first), some(last)) => if first == last { "size {last}" } else { "sizes {first}–{last}" }
+    (some(first), none) => "size {first} and up"
+    (none, some(last)) => "up to size {last}"
+    (none, none) => "off the size chart"
   }
 
   "{lack.kind.label}, {sizes}, {span(lack.months)}"

@@ -5,6 +5,23 @@ import ./rules/plan { plan_for }
 
 with Intl = messages.English {}
 
+fn coat_in(first_size: ClothesSize?, last_size: ClothesSize?) -> Text {
+  lack(Lack {
+    kind: :coat,
+    months: Span { first: 2027 * 12, last: 2027 * 12 + 2 },
+    first_size,
+    last_size,
+  })
+}
+
+test coat_in {
+  98, 98     => "Winter coat, size 98, Jan–Mar 2027"
+  50, 62     => "Winter coat, sizes 50–62, Jan–Mar 2027"
+  176, none  => "Winter coat, size 176 and up, Jan–Mar 2027"
+  none, 56   => "Winter coat, up to size 56, Jan–Mar 2027"
+  none, none => "Winter coat, off the size chart, Jan–Mar 2027"
+}
+
 fn speaks_of_giving(text: Str) -> Bool {
   ["give", "away", "free"].any(word => text.lower_ascii().contains(word))
 }

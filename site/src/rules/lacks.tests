@@ -1,13 +1,19 @@
 import ./family { Child }
-import ./helpers { ada, ben, child, cleo, day, dunedin, small_family, span_text, today }
+import ./growth { Height }
+import ./helpers { ada, ben, child, cleo, day, dunedin, leeds, small_family, span_text, today }
 import ./plan { plan_for }
 import ./register { Register }
+
+fn size_text(size: ClothesSize?) -> Text {
+  if size is some(known) { "{known}" } else { "none" }
+}
 
 fn lacks(register: Register, id: ChildId) -> List<Text> {
   plan = plan_for(register, today)
   wearer = plan.wearer(id) else panic("no such child")
-  lacks_of(plan, wearer, register.children[id].needs, year_from(plan.now))
-    .map(it => "{it.kind.name} {it.first_size}-{it.last_size} {span_text(it.months)}")
+  lacks_of(plan, wearer, register.children[id].needs, year_from(plan.now)).map(
+    it => "{it.kind.name} {size_text(it.first_size)}-{size_text(it.last_size)} {span_text(it.months)}"
+  )
 }
 
 test "a child lacks a snowsuit in the winter months that the plan doesn't cover" {
@@ -27,4 +33,12 @@ test "only what a child needs is lacking, and a snowsuit is no swimsuit" {
   register.save_child(Child { ..child(cleo, "Cleo", "2024-10-15", dunedin), needs: [:swimsuit] })
   expect lacks(register, cleo)
     == ["swimsuit 92-92 2027-01 to 2027-03", "swimsuit 98-98 2027-11 to 2027-12"]
+}
+
+test "a teenager who has outgrown the largest size still lacks a snowsuit" {
+  var register = small_family()
+  register.save_child(child(ben, "Ben", "2011-01-20", leeds))
+  register.measure(ben, Height { on: today, millimeters: 1780 }, today)
+  expect lacks(register, ben)
+    == ["snowsuit none-none 2027-01 to 2027-03", "snowsuit none-none 2027-11 to 2027-12"]
 }

@@ -45,11 +45,23 @@ pub fn covers(outer: [Span], inner: [Span]) -> Bool {
 
 // Returns the unbroken runs of months that pass a test, in order.
 pub fn runs_where(first: Month, last: Month, passes: fn(Month) -> Bool) -> List<Span> {
+  claim every run in result { first <= run.first and run.last <= last }
+  claim every month in first..=last { is_in(result, month) == passes(month) }
+
   var runs = List<Span>()
   var month = first
   while month <= last {
+    invariant first <= month
+      and every run in runs { first <= run.first and run.last < month and run.last <= last }
+    invariant every done in first..min(month, last + 1) { is_in(runs, done) == passes(done) }
+
     start = month
-    while month <= last and passes(month) { month += 1 }
+    while month <= last and passes(month) {
+      invariant start <= month <= last + 1 and every done in start..month { passes(done) }
+
+      month += 1
+    }
+
     if month > start { runs.push(Span { first: start, last: month - 1 }) }
     month += 1
   }

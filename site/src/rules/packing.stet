@@ -2,7 +2,7 @@
 // one.
 import ./clothes { Item }
 import ./family { Gathering, Household, HouseholdId }
-import ./lacks { Lack, lacks_of, year_from }
+import ./lacks { Lack, lacks_of, tell_all, year_from }
 import ./months { Month, Span, month_of }
 import ./moves { Move }
 import ./plan { Journey, Plan, Trip }
@@ -122,6 +122,16 @@ pub fn packing_for(gathering: Gathering, plan: Plan, register: Register) -> Pack
         result.bags.any(bag => bag.moves.has(trip.move))
       }
     }
+  }
+
+  // Each child who's coming is told all that they'll lack in the year from then.
+  claim result.period.first == max(month_of(gathering.on), plan.now)
+    and result.period.length() == 12
+  claim result.outlooks.map(it => it.wearer)
+    == plan.wearers.filter(wearer => gathering.guests.has(wearer.household))
+  claim every outlook in result.outlooks {
+    register.children.get(outlook.wearer.id) is some(child)
+      and tell_all(outlook.lacks, plan, outlook.wearer, child.needs, result.period)
   }
 
   period = year_from(max(month_of(gathering.on), plan.now))

@@ -24,7 +24,11 @@ pub fn fits(size: ClothesSize, height: Int) -> Bool {
 }
 
 // Returns the smallest size that fits, or none for a height that's off the scale.
-pub fn size_for(height: Int) -> ClothesSize? { all_sizes.first_where(size => fits(size, height)) }
+pub fn size_for(height: Int) -> ClothesSize? {
+  claim if result is some(size) { fits(size, height) }
+
+  all_sizes.first_where(size => fits(size, height))
+}
 
 // The age that's usually on the label, for those who shop by age.
 pub fn age_label(size: ClothesSize) -> Text {
