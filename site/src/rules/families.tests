@@ -1,11 +1,12 @@
 // Generated families are crowded into a few ages and sizes, so that children compete for things.
 import time { Date }
 import ./clothes { Item, ItemId, Kind, Place }
-import ./family { ChildId }
+import ./family { ChildId, Household }
 import ./growth { Height }
 import ./helpers { child, dunedin, leeds, oslo, party, red_snowsuit, small_family, today }
+import ./plan
 import ./register { Answer, Register }
-import ./seasons { Season }
+import ./seasons { Climate, Season }
 import ./sizes { ClothesSize }
 
 pub type Few = Int where 0 <= it <= 2
@@ -18,6 +19,9 @@ pub type Step =
   | answer(item: u8, child: u8, answer: Answer)
   | hand_over(item: u8, child: u8)
   | gather(months_ahead: Months, absent: Few?)
+  | promise(item: u8, child: u8)
+  | store(item: u8, household: Few)
+  | move_house(household: Few, climate: Climate)
 
 fn months_on(months: Int) -> Date { today.plus_months(months) else panic("out of range") }
 
@@ -26,7 +30,12 @@ fn take_step(edit register: Register, step: Step) {
   (children, items) = (register.children.values(), register.items.keys())
   match step {
     :add_child(household, age) => register.save_child(
-      child(ChildId(children.size + 1), "Child", "{months_on(-10 - age)}", homes[household])
+      child(
+        ChildId(children.size + 1),
+        "Child {children.size + 1}",
+        "{months_on(-10 - age)}",
+        homes[household],
+      )
     )
     :add_item(kind, size, season, owner, due, is_loan) => register.save_item(Item {
       ..red_snowsuit(),
@@ -56,6 +65,19 @@ fn take_step(edit register: Register, step: Step) {
         today,
       ) catch :already_there {}
     }
+    :promise(item, at) => plan.promise(
+      edit register,
+      items[Int(item) % items.size],
+      children[Int(at) % children.size].id,
+      today,
+    ) catch :already_spoken_for {}
+    :store(item, household) => register.hand_over(
+      items[Int(item) % items.size],
+      :place(Place { household: homes[household] }),
+      today,
+    ) catch :already_there {}
+    :move_house(household, climate) =>
+      register.save_household(Household { ..register.household(homes[household]), climate })
     :gather(months, absent) => register.save_gathering(
       party(
         register.gatherings.size,

@@ -1,3 +1,5 @@
+import time { Date }
+import ./families { Months, Step, family_after }
 import ./helpers { day, dunedin, leeds, oslo, party, red_snowsuit, small_family, today }
 import ./plan { plan_for }
 
@@ -41,4 +43,57 @@ test "a loan that's due on the first of a month is an errand in the month before
   register.save_item(Item { ..red_snowsuit(), owner: leeds, terms: :loan(day("2027-04-01")) })
   expect errands_in(plan_for(register, day("2027-02-28"))).is_empty()
   expect errands_in(plan_for(register, day("2027-03-01"))).map(move => move.to()) == [some(leeds)]
+}
+
+// Everyone meets, and checks off the lists until they're empty. Returns the handovers of that day.
+fn check_off_all(take family: Register, on: Date) -> List<Text> {
+  var register = family
+  gathering = party(-1, "{on}", [oslo, leeds, dunedin])
+  register.save_gathering(gathering)
+  var made = List<Text>()
+  while carried_at(gathering, plan_for(register, on)).first() is some(move) {
+    line = "{Int(move.item.id)} to {register.describe(move.destination())}"
+    expect not made.has(line)
+    expect register.whereabouts(move.item).as_place()?.household == move.from
+    made.push(line)
+    register.hand_over(move.item.id, move.destination(), on)
+  }
+
+  made
+}
+
+test "checking off a gathering's lists empties them, and sends nothing round in a circle" (
+  steps: List<Step>,
+  months_ahead: Months,
+) {
+  on = today.plus_months(months_ahead) else panic("out of range")
+  _ = check_off_all(family_after(steps), on)
+}
+
+// A handover changes who comes first, so the lists can change while they're being checked off.
+test "a child who's handed two coats at a gathering is asked to pass the spare one on" {
+  register = family_after([
+    :add_item(1, 0, :mild, 2, none, false),
+    :measure(0, 0),
+    :add_item(1, 1, :all_year, 0, none, false),
+  ])
+  expect check_off_all(register, today)
+    == ["1 to Cleo (Dunedin)", "2 to Cleo (Dunedin)", "3 to Cleo (Dunedin)", "2 to Ben (Leeds)"]
+}
+
+test "a loan that's away and due by next month is in a bag or among the errands" (
+  steps: List<Step>,
+  months_ahead: Months,
+) {
+  register = family_after(steps)
+  plan = plan_for(register, today.plus_months(months_ahead) else panic("out of range"))
+  for journey in plan.journeys {
+    item = journey.route.item
+    if item.back_by() is some(due)
+        and month_of(due) <= plan.now + 1
+        and journey.place.household != item.owner {
+      listed = errands_in(plan) + register.gatherings.values().flat_map(it => carried_at(it, plan))
+      expect listed.any(move => move.item == item)
+    }
+  }
 }

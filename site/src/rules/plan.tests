@@ -203,3 +203,42 @@ test "nothing sits idle for two months while a child who has none could wear it"
     }
   }
 }
+
+// The proof says only that a promise which is accepted is fair, so this says that one is accepted.
+test "a promise is accepted if the child could wear the item in a month that nobody has a right to" (
+  steps: List<Step>,
+  item_at: u8,
+  child_at: u8,
+) {
+  var register = family_after(steps)
+  plan = plan_for(register, today)
+  journey = plan.journeys[Int(item_at) % plan.journeys.size]
+  (item, wearer) = (journey.route.item, plan.wearers[Int(child_at) % plan.wearers.size])
+  if register.answer(item.id, wearer.id) is some(:promised) { return }
+
+  // Whoever has the item comes before the promises, and may be refused for taking months from one.
+  if journey.place.child == wearer.id { return }
+
+  taken = journey.route.turns.filter(turn => {
+    register.answer(item.id, turn.wearer.id) is some(:promised)
+      or (journey.place.child == turn.wearer.id and turn.months.has(plan.now))
+  })
+
+  var has_room = false
+  for month in plan.now..plan.now + 12 * 18 {
+    has_room = has_room
+      or (wearer.fits(item, month)
+        and item.season.is_on(wearer.climate, month)
+        and wearer.may_have(item, month)
+        and taken.all(turn => {
+          travel = if turn.wearer.household == wearer.household { 0 } else { 1 }
+          month < turn.months.first - travel or month > turn.months.last + travel
+        }))
+  }
+
+  if has_room {
+    expect promise(edit register, item.id, wearer.id, today) succeeds
+  } else {
+    expect promise(edit register, item.id, wearer.id, today) fails :already_spoken_for
+  }
+}
