@@ -1,7 +1,7 @@
 // Generated families are crowded into a few ages and sizes, so that children compete for things.
 import time { Date }
 import ./clothes { Item, ItemId, Kind, Place }
-import ./family { ChildId, Household }
+import ./family { Child, ChildId, Household }
 import ./growth { Height }
 import ./helpers { child, dunedin, leeds, oslo, party, red_snowsuit, small_family, today }
 import ./plan
@@ -22,6 +22,7 @@ pub type Step =
   | promise(item: u8, child: u8)
   | store(item: u8, household: Few)
   | move_house(household: Few, climate: Climate)
+  | move_child(child: u8, household: Few)
 
 fn months_on(months: Int) -> Date { today.plus_months(months) else panic("out of range") }
 
@@ -78,6 +79,10 @@ fn take_step(edit register: Register, step: Step) {
     ) catch :already_there {}
     :move_house(household, climate) =>
       register.save_household(Household { ..register.household(homes[household]), climate })
+    :move_child(at, household) => register.save_child(Child {
+      ..children[Int(at) % children.size],
+      household: homes[household],
+    })
     :gather(months, absent) => register.save_gathering(
       party(
         register.gatherings.size,
