@@ -32,6 +32,15 @@ test "the projection passes through the measurement, and never shrinks" (
   }
 }
 
+test "a child grows from 5 to 8 cm in each year from the third birthday to the fourteenth" {
+  growth = Growth { born: day("2024-01-15") }
+  for year in 2027..2038 {
+    expect 50
+      <= growth.height_on(day("{year + 1}-01-15")) - growth.height_on(day("{year}-01-15"))
+      <= 80
+  }
+}
+
 test "inches that were typed as centimeters are surprising" {
   (born, on) = (day("2024-01-15"), day("2027-01-15"))
   expect is_surprising(born, Height { on, millimeters: 380 })

@@ -95,6 +95,7 @@ pub spec fn tell_all(
 // first.
 pub fn lacks_of(plan: Plan, wearer: Wearer, needs: [Kind], period: Span) -> List<Lack> {
   claim tell_all(result, plan, wearer, needs, period)
+  claim every at in 1..result.size { result[at - 1].months.first <= result[at].months.first }
 
   wardrobe = wardrobe_of(plan, wearer.id)
   prove every kind in needs {

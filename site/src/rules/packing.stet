@@ -197,6 +197,21 @@ fn is_pressing(move: Move, now: Month) -> Bool {
 
 // Returns the next move of each item that no gathering will carry in time, most urgent first.
 pub fn errands_in(plan: Plan) -> List<Move> {
+  // An errand is an item's next trip, and is in no bag.
+  claim every move in result {
+    any journey in plan.journeys { journey.trips.first() == Trip { move, occasion: none } }
+  }
+
+  // If a loan's next trip is home, and it's due by next month, it's an errand unless it's in a bag.
+  claim every journey in plan.journeys {
+    if journey.route.item.terms is :loan(some(due))
+        and month_of(due) <= plan.now + 1
+        and journey.trips.first() is some(next)
+        and next.move.to() == journey.route.item.owner {
+      result.has(next.move) or next.occasion is not none
+    }
+  }
+
   moves = plan.journeys
     .filter_map(journey => journey.trips.first())
     .filter(trip => trip.occasion is none and is_pressing(trip.move, plan.now))

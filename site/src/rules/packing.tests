@@ -1,6 +1,7 @@
 import time { Date }
+import ./clothes { ItemId, Place }
 import ./families { Months, Step, family_after }
-import ./helpers { day, dunedin, leeds, oslo, party, red_snowsuit, small_family, today }
+import ./helpers { ada, day, dunedin, leeds, oslo, party, red_snowsuit, small_family, today }
 import ./plan { plan_for }
 
 test "a gathering lists what's brought, who gets it, and what has to come another way" {
@@ -36,6 +37,38 @@ test "a trip is an errand once the item is free, unless a gathering will carry i
   register.save_gathering(party(1, "2027-04-10", [oslo, dunedin]))
   expect errands_in(plan_for(register, day("2027-04-13"))).is_empty()
   expect errands_in(plan_for(register, day("2027-04-14"))).size == 1
+}
+
+test "something that's free becomes an errand two months before it's needed" {
+  var register = small_family()
+  register.remove_child(ada)
+  expect errands_in(plan_for(register, day("2027-02-28"))).is_empty()
+  expect errands_in(plan_for(register, day("2027-03-01"))).map(move => move.to()) == [some(dunedin)]
+}
+
+test "what a child is waiting for comes first among the errands, then loans, then gifts" {
+  var register = small_family()
+  outgrown = Item { ..red_snowsuit(), size: 62, first_place: Place { household: leeds } }
+  register.save_item(outgrown)
+  register.save_item(Item { ..outgrown, id: ItemId(2), terms: :loan(none) })
+  register.save_item(Item { ..red_snowsuit(), id: ItemId(3) })
+  expect errands_in(plan_for(register, day("2027-04-01"))).map(move => Int(move.item.id))
+    == [3, 2, 1]
+}
+
+fn counting_on_it(on: Str) -> List<Text> {
+  register = small_family()
+  packing =
+    packing_for(party(1, on, [leeds, dunedin]), plan_for(register, day("2026-10-01")), register)
+  packing.outlooks.filter(it => not it.counts_on.is_empty()).map(it => it.wearer.name)
+}
+
+// Cleo's turn is from May to September 2027, and Ben's begins in November.
+test "a child counts on what they'll wear in the year from the gathering" {
+  expect counting_on_it("2026-11-30") == ["Cleo"]
+  expect counting_on_it("2026-12-01") == ["Cleo", "Ben"]
+  expect counting_on_it("2027-09-30") == ["Cleo", "Ben"]
+  expect counting_on_it("2027-10-01") == ["Ben"]
 }
 
 test "a loan that's due on the first of a month is an errand in the month before" {

@@ -44,6 +44,17 @@ test "a spare isn't given away while a child could wear it" {
   expect spare.route.turns.is_empty() and spare.trips.is_empty()
 }
 
+test "a gift is free to go if the only child who'll fit it doesn't want it" {
+  var register = small_family()
+  register.set_answer(snowsuit, ben, :declined)
+  expect trips(register) == ["Oslo to Cleo from 2027-04", "Dunedin to away from 2027-10"]
+}
+
+test "a loan's date is no deadline for a trip to a cousin" {
+  journey = plan_for(family_with(:loan(day("2027-10-20"))), today).journeys[0]
+  expect journey.trips.map(trip => trip.move.deadline()) == [none, some(day("2027-10-20"))]
+}
+
 test "a loan goes home on its date, though the owner's baby won't fit it for years" {
   var register = family_with(:loan(day("2027-10-20")))
   register.save_child(child(ChildId(4), "Baby", "2026-12-15", oslo))
@@ -76,6 +87,14 @@ test "a gathering carries an item if both households come, after one turn and in
   expect not carries_to_cleo("2027-07-01", [oslo, dunedin])
   expect not carries_to_cleo("2027-04-01", [oslo, leeds])
   expect not carries_to_cleo("2027-04-01", [leeds, dunedin])
+}
+
+test "a gathering in the last month of a turn is too late" {
+  var register = family_with(:loan(day("2027-07-01")))  // This leaves Cleo only May and June.
+  register.save_gathering(party(1, "2027-06-01", [oslo, dunedin]))
+  expect trips(register).first() == "Oslo to Cleo from 2027-04"
+  register.save_gathering(party(1, "2027-05-31", [oslo, dunedin]))
+  expect trips(register).first() == "Oslo to Cleo from 2027-04 on 2027-05-31"
 }
 
 test "the first gathering within a year of the turn carries it" {

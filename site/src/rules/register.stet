@@ -90,6 +90,8 @@ pub fn Register.save_child(edit self, child: Child) {
 }
 
 pub fn Register.remove_child(edit self, id: ChildId) {
+  claim not @children.has(id) and @wishes == (old @wishes).filter(wish => wish.child != id)
+
   _ = @children.swap_remove(id)
   @wishes.retain(wish => wish.child != id)
 }
@@ -126,6 +128,10 @@ pub fn Register.measure(edit self, id: ChildId, height: Height, today: Date) {
 }
 
 pub fn Register.forget_height(edit self, id: ChildId, on: Date) {
+  claim if succeeds {
+    @children[id].heights == (old @children)[id].heights.filter(it => it.on != on)
+  }
+
   edit child = @children.get(id) else fail Refusal.missing
   child.heights.retain(height => height.on != on)
 }
@@ -139,6 +145,8 @@ pub fn Register.save_item(edit self, item: Item) {
 }
 
 pub fn Register.remove_item(edit self, id: ItemId) {
+  claim not @items.has(id) and @wishes == (old @wishes).filter(wish => wish.item != id)
+
   _ = @items.swap_remove(id)
   @wishes.retain(wish => wish.item != id)
 }
