@@ -40,3 +40,17 @@ test "a promise that a growth spurt breaks is pointed out" {
   tab.click("Withdraw the promise of Red snowsuit to Cleo")
   expect errands(tab).is_empty()
 }
+
+test "every promise of something that wore out is pointed out" {
+  tab = open_at("/clothes/1")
+  for name in ["Cleo", "Ben"] { tab.click("Promise it to {name}") }
+  tab.click("Record a handover")
+  tab.type("What happened", "It wore out, or was lost")
+  tab.click("Record")
+  expect tab.texts(css(".history li")) == ["Oslo → Worn out or lost Mar 1, 2027"]
+  tab.click("Plan")
+  expect errands(tab) == [
+    "Red snowsuit The promise to Cleo can’t be kept any more.",
+    "Red snowsuit The promise to Ben can’t be kept any more.",
+  ]
+}

@@ -1,6 +1,8 @@
 import test_tabs { BrowserTab, css, role }
 import ../page_helpers { family_with_party, open_at }
-import ../rules/helpers { leeds, oslo, party }
+import ../rules/clothes { Item, ItemId }
+import ../rules/family { Child }
+import ../rules/helpers { ada, dunedin, leeds, oslo, party }
 
 with test_tabs
 
@@ -18,6 +20,38 @@ test "a gathering lists what each household brings, and what each child will sti
     "Cleo Lacks nothing. Goes home with Red snowsuit Size 98",
     "Ben Lacks nothing. Still has to get Red snowsuit from Dunedin by mail or by hand, for Nov 2027",
   ]
+}
+
+test "every line of a bag, and all that a child lacks, is on the page and in the chat" {
+  var register = family_with_party()
+  register.save_item(Item { ..register.items[ItemId(2)], id: ItemId(4), name: "Bonnet" })
+  register.save_child(Child { ..register.children[ada], needs: [:snowsuit, :swimsuit] })
+  tab = open_at("/gatherings/1", register: register)
+  expect tab.texts(css(".bag"))[1]
+    == "Leeds Gown back to Oslo Check off Bonnet back to Oslo Check off"
+  expect tab.texts(css(".lacks li"))
+    == ["Swimsuit, size 104, May–Sep 2027", "Snowsuit, sizes 104–110, Nov 2027–Mar 2028"]
+  tab.click("Copy for the chat")
+  expect (tab.copied() else "").lines().filter(line => line.starts_with("•")) == [
+    "• Gown (62), back to Oslo",
+    "• Bonnet (62), back to Oslo",
+    "• Red snowsuit (98), for Cleo, May–Sep 2027",
+    "• Swimsuit, size 104, May–Sep 2027",
+    "• Snowsuit, sizes 104–110, Nov 2027–Mar 2028",
+  ]
+}
+
+test "a later gathering has the next trip, and not the earlier one's handovers" {
+  var register = family_with_party()
+  register.save_gathering(party(2, "2027-10-10", [dunedin, leeds]))
+  tab = open_at("/gatherings/1", register: register)
+  tab.click("Check off Gown")
+  tab.visit("/gatherings/2")
+  expect tab.texts(css(".bag")) == [
+    "Dunedin Red snowsuit for Ben, Nov 2027–Mar 2028 Hasn’t got there yet",
+    "Leeds Nothing to bring.",
+  ]
+  expect tab.count(css(".handed li")) == 0
 }
 
 test "ticking something off records one handover, which Undo takes back" {

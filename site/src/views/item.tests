@@ -98,3 +98,13 @@ test "renaming a loan leaves the rest of it as it was" {
   expect tab.attribute(css(".title .garment"), "data-cloth") == "teal"
   expect stops(tab).first() == "Now with Dunedin"
 }
+
+test "changing an item's season lines it up afresh" {
+  tab = open_at("/clothes/1")
+  tab.click("Edit")
+  tab.type("Season", "Summer")
+  tab.click("Save")
+
+  // Ben has the northern summer of 2028, and Cleo the southern one before it.
+  expect tab.texts(css(".stay")) == ["Ada May 2027", "Cleo Nov 2027–Feb 2028", "Ben May–Aug 2028"]
+}

@@ -39,3 +39,10 @@ test "the slider's month is marked on the timeline" {
   expect (tab.bounding_box(css(".marked")).x - tab.bounding_box(css(".turn", text: "Ben")).x).abs()
     < 1.0
 }
+
+test "only a turn that's promised has a pin" {
+  tab = open_at("/clothes/1")
+  tab.click("Promise it to Ben")
+  tab.click("Plan")
+  expect tab.count(css(".turn svg")) == 1 and tab.count(css(`.turn[aria-label^="Ben"] svg`)) == 1
+}
