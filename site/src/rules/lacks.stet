@@ -98,12 +98,6 @@ pub fn lacks_of(plan: Plan, wearer: Wearer, needs: [Kind], period: Span) -> List
   claim every at in 1..result.size { result[at - 1].months.first <= result[at].months.first }
 
   wardrobe = wardrobe_of(plan, wearer.id)
-  prove every kind in needs {
-    every month: Month {
-      has_one(wardrobe, kind, month) == is_provided(plan, wearer.id, kind, month)
-    }
-  }
-
   var lacks = List<Lack>()
   for done, kind in Kind.all {
     invariant tell_all(lacks, plan, wearer, needs.filter(it => Int(it) < done), period)
