@@ -261,3 +261,28 @@ test "a promise is accepted if the child could wear the item in a month that nob
     expect promise(edit register, item.id, wearer.id, today) fails :already_spoken_for
   }
 }
+
+fn months_given(register: Register, id: ChildId, on: Str) -> List<Text> {
+  plan_for(register, day(on)).months_of(snowsuit, id).map(span => helpers.span_text(span))
+}
+
+test "running the plan's own errand takes no month from a promise" {
+  var register = small_family()
+  register.remove_child(ada)
+  register.save_item(Item { ..red_snowsuit(), kind: :top, season: :all_year })
+  promise(edit register, snowsuit, ben, today)
+  register.hand_over(snowsuit, :place(Place { household: dunedin, child: cleo }), day("2027-03-01"))
+  expect months_given(register, cleo, "2027-03-01") == ["2027-03 to 2027-07"]
+  expect months_given(register, ben, "2027-03-01") == ["2027-09 to 2028-08"]
+}
+
+test "a promise still stands when winter comes for the child who was last handed the item" {
+  var register = small_family()
+  dan = ChildId(4)
+  register.save_child(child(dan, "Dan", "2025-03-15", oslo))
+  register.hand_over(snowsuit, :place(Place { household: leeds, child: ben }), today)
+  promise(edit register, snowsuit, dan, today)
+  for on in ["2027-10-31", "2027-11-01"] {
+    expect months_given(register, dan, on) == ["2027-11 to 2028-03"]
+  }
+}
