@@ -1,0 +1,68 @@
+// Follows a promise through the months after it's made, which the claims on `promise` don't reach.
+import time { Date }
+import ./changes { Change, apply }
+import ./clothes { ItemId }
+import ./families { Step, family_after }
+import ./family { ChildId }
+import ./growth { Height }
+import ./helpers { today }
+import ./months { Month, month_of }
+import ./packing { errands_in }
+import ./plan { plan_for }
+import ./register { Register }
+
+type Event = next_month | run_errands | measure(u8, u8) | promise(u8) | withdraw(u8) | hand_to(u8)
+type Events = List<Event> where it.size <= 12
+
+fn months_given(register: Register, item: ItemId, child: ChildId, on: Date) -> List<Month> {
+  route = copy (plan_for(register, on).journey(item)?.route else return [])
+  List
+    .filled_by(18 * 12, at => month_of(on) + at)
+    .filter(month => route.turn_in(month)?.wearer.id == child)
+}
+
+test "a promise keeps its months, whatever happens to the other children" (
+  steps: List<Step>,
+  item_at: u8,
+  child_at: u8,
+  events: Events,
+) {
+  set_time_limit(120s)
+  var register = family_after(steps), on = today
+  item = register.items.keys()[Int(item_at) % register.items.size]
+  child = register.children.keys()[Int(child_at) % register.children.size]
+  others = plan_for(register, on).wearers.filter(wearer => wearer.id != child)
+  apply(edit register, :promise(item, child), on) catch :already_spoken_for { return }
+  promised = months_given(register, item, child, on)
+
+  for event in events {
+    var changes = List<Change>()
+    match event {
+      :next_month => on = on.plus_months(1) else panic("out of range")
+      :run_errands => for move in errands_in(plan_for(register, on)) {
+        if move.ready <= month_of(on) {
+          changes.push(:hand_over(move.item.id, move.destination(), none))
+        }
+      }
+      :measure(at, millimeters) => {
+        // A child who was promised the same months earlier, and fits them again, does come first.
+        other = others[Int(at) % others.size].id
+        if register.answer(item, other) is not some(:promised) {
+          changes.push(:measure(other, Height { on, millimeters: 780 + Int(millimeters) }))
+        }
+      }
+      :promise(at) => changes.push(:promise(item, others[Int(at) % others.size].id))
+      :withdraw(at) => changes.push(:withdraw(item, others[Int(at) % others.size].id))
+      :hand_to(at) => if not promised.has(month_of(on)) {
+        changes.push(:hand_over(item, :place(others[Int(at) % others.size].place()), none))
+      }
+    }
+
+    for change in changes {
+      apply(edit register, change, on) catch :already_spoken_for | :already_there {}
+    }
+
+    given = months_given(register, item, child, on)
+    expect promised.filter(month => month >= month_of(on) and not given.has(month)).is_empty()
+  }
+}
