@@ -8,7 +8,7 @@ import ./months { Month, month_of }
 import ./plan { plan_for }
 import ./register { Register }
 
-// The months in a row in which a child could wear an item, whoever else wants it.
+// The months in a row in which a child could wear an item, and that aren't promised to another.
 data Stretch { item: Item, place: Place, child: Child, months: List<Month>, promised_at: Int? }
 
 data Worn { item: Item, child: Child, month: Month }
@@ -39,7 +39,41 @@ fn wearable_months(register: Register, item: Item, child: Child, now: Month) -> 
   months
 }
 
+fn is_too_close(worn: Worn, item: Item, child: Child, month: Month) -> Bool {
+  travel = if worn.child.household == child.household { 0 } else { 1 }
+  worn.item.id == item.id and (worn.month - month).abs() <= travel
+}
+
+fn promised_months(register: Register, now: Month) -> List<Worn> {
+  var held = List<Worn>()
+  for wish in register.wishes {
+    (item, child) = (register.items[wish.item], register.children[wish.child])
+    var handed_to_others = List<Month>()
+    for at, handover in register.handovers {
+      if handover.item == item.id
+          and (wish.was_unmoved or at > wish.since)
+          and handover.to is :place(place)
+          and place.child is some(taker)
+          and taker != child.id {
+        handed_to_others.push(month_of(handover.on))
+      }
+    }
+
+    promised = wearable_months(register, item, child, month_of(today))
+      .filter(month => wish.months.any(span => span.first <= month <= span.last))
+    for run in in_runs(promised) {
+      to_come = run.filter(month => month >= now)
+      if run.any(month => handed_to_others.has(month)) { continue }
+      if to_come.any(month => held.any(it => is_too_close(it, item, child, month))) { continue }
+      for month in to_come { held.push(Worn { item, child, month }) }
+    }
+  }
+
+  held
+}
+
 fn stretches_in(register: Register, now: Month) -> List<Stretch> {
+  promised = promised_months(register, now)
   var stretches = List<Stretch>()
   for child in register.children.values().sorted_by(it => (it.born.day_number(), Int(it.id))) {
     for _, item in register.items {
@@ -52,7 +86,11 @@ fn stretches_in(register: Register, now: Month) -> List<Stretch> {
       }
 
       if is_refused { continue }
-      for months in in_runs(wearable_months(register, item, child, now)) {
+      open = wearable_months(register, item, child, now).filter(month => {
+        not promised.any(it => it.child.id != child.id and is_too_close(it, item, child, month))
+      })
+
+      for months in in_runs(open) {
         stretches.push(Stretch { item, place, child, months, promised_at: at })
       }
     }
@@ -74,11 +112,7 @@ fn precedence(stretch: Stretch, now: Month) -> (Int, Int) {
 }
 
 fn is_in_the_way(worn: Worn, stretch: Stretch, month: Month) -> Bool {
-  if worn.item.id == stretch.item.id {
-    travel = if worn.child.household == stretch.child.household { 0 } else { 1 }
-    return (worn.month - month).abs() <= travel
-  }
-
+  if is_too_close(worn, stretch.item, stretch.child, month) { return true }
   stretch.promised_at is none
     and stretch.item.kind is :snowsuit | :coat | :raincoat | :swimsuit
     and (worn.child.id, worn.item.kind, worn.month) == (stretch.child.id, stretch.item.kind, month)

@@ -243,7 +243,8 @@ pub spec fn is_fair_promise(
     }
 }
 
-// Makes a promise, unless the plan would be unable to keep it or an earlier one.
+// Promises the child whichever months the plan can give them, unless there are none or an earlier
+// promise would lose by it.
 pub fn promise(edit register: Register, item: ItemId, child: ChildId, today: Date) {
   claim if fails {
     identical(register, old register)
@@ -253,6 +254,8 @@ pub fn promise(edit register: Register, item: ItemId, child: ChildId, today: Dat
 
   var trial = copy register
   trial.set_answer(item, child, :promised)
+  offered = plan_for(trial, today).months_of(item, child)
+  trial.set_answer(item, child, :promised, months: offered)
   after = plan_for(trial, today)
   if not after.has_turn(item, child) { fail Refusal.already_spoken_for }
 

@@ -286,3 +286,22 @@ test "a promise still stands when winter comes for the child who was last handed
     expect months_given(register, dan, on) == ["2027-11 to 2028-03"]
   }
 }
+
+test "handing an item to another child in the middle of a promised turn ends that turn" {
+  var register = small_family()
+  dan = ChildId(4)
+  register.save_child(child(dan, "Dan", "2025-03-15", oslo))
+  promise(edit register, snowsuit, ben, today)
+  register.hand_over(snowsuit, :place(Place { household: leeds, child: ben }), day("2027-11-01"))
+  register.hand_over(snowsuit, :place(Place { household: oslo, child: dan }), day("2028-01-10"))
+  expect months_given(register, dan, "2028-01-10") == ["2028-01 to 2028-03"]
+  expect months_given(register, ben, "2028-01-10").is_empty()
+}
+
+test "a promise holds no month that the child has outgrown" {
+  var register = small_family()
+  dan = ChildId(4)
+  register.save_child(child(dan, "Dan", "2025-03-15", oslo))
+  promise_and_outgrow(edit register)
+  expect months_given(register, dan, "2027-01-08") == ["2027-11 to 2028-03"]
+}

@@ -4,6 +4,7 @@ import ./clothes { Item, ItemId, Kind, Place }
 import ./family { ChildId, HouseholdId }
 import ./months { Month, Span, runs_where }
 import ./register { Register }
+import ./reservations { reservations_in }
 import ./route { Route, Turn, Wearer, wearers_in }
 import ./sizes
 
@@ -97,15 +98,19 @@ fn offers_in_order(register: Register, now: Month) -> List<Offer> {
   claim every offer in result { offer.wearer.is_true_to(register) }
 
   places = Map.of(register.items.values(), item => (item.id, register.whereabouts(item)))
+  wearers = wearers_in(register)
+  reservations = reservations_in(register, wearers, now)
   var offers = List<Offer>()
-  for wearer in wearers_in(register) {
+  for wearer in wearers {
     windows = Map.of(sizes.all_sizes, size => (size, wearer.months_in_size(size, now)))
     for id, item in register.items {
       :place(place) = places[id] else continue
       window = windows[item.size] else continue
       if not register.would_take(wearer.id, item) { continue }
       is_promised = register.answer(id, wearer.id) is some(:promised)
-      for months in wearer.months_to_wear(item, window) {
+      var stretches = wearer.months_to_wear(item, window)
+      if reservations.get(id) is some(reserved) { stretches = reserved.left_for(wearer, stretches) }
+      for months in stretches {
         reason = reason_for(wearer, item, place, is_promised, months.has(now))
         offers.push(Offer {
           item: id,

@@ -6,6 +6,7 @@ import ./clothes { Item, ItemId, Place }
 import ./family { Child, ChildId, Gathering, GatheringId, Household, HouseholdId }
 import ./growth { Height }
 import ./handovers { Destination, Handover }
+import ./months { Span }
 
 pub type Refusal =
   | missing  // Something that the change names has been removed, perhaps in another tab.
@@ -33,9 +34,16 @@ table explanation(refusal: Refusal) -> Text {
 // The family's say in who gets an item.
 pub type Answer = promised | declined
 
-// `since` is the position of the item's latest handover when the answer was given. Those before it
-// are history, and don't keep a promise.
-pub data Wish { item: ItemId, child: ChildId, answer: Answer, since: Size = 0 }
+// `since` is the position of the item's latest handover when the answer was given, unless it had
+// had none and `was_unmoved`. Those before it are history, and don't keep a promise.
+pub data Wish {
+  item: ItemId,
+  child: ChildId,
+  answer: Answer,
+  since: Size = 0,
+  was_unmoved: Bool = false,
+  months: List<Span> = [],  // What the plan gave the child when the promise was made.
+}
 
 pub type Register {
   pub readonly households: Map<HouseholdId, Household> = Map(),
@@ -169,7 +177,13 @@ pub fn Register.would_take(self, child: ChildId, item: Item) -> Bool {
   }
 }
 
-pub fn Register.set_answer(edit self, item: ItemId, child: ChildId, answer: Answer?) {
+pub fn Register.set_answer(
+  edit self,
+  item: ItemId,
+  child: ChildId,
+  answer: Answer?,
+  months: List<Span> = [],
+) {
   claim if succeeds { @answer(item, child) == answer }
 
   // A new promise has been kept already only if this child was the last to be handed the item.
@@ -181,8 +195,22 @@ pub fn Register.set_answer(edit self, item: ItemId, child: ChildId, answer: Answ
 
   if not @items.has(item) or not @children.has(child) { fail Refusal.missing }
   @wishes.retain(wish => wish.item != item or wish.child != child)
-  since = @handovers.find_last_where(handover => handover.item == item) else 0
-  if answer is some(given) { @wishes.push(Wish { item, child, answer: given, since }) }
+  given = answer else return
+  latest = @handovers.find_last_where(handover => handover.item == item)
+  @wishes.push(Wish {
+    item,
+    child,
+    answer: given,
+    since: latest else 0,
+    was_unmoved: latest is none,
+    months,
+  })
+}
+
+// The item's handovers that were recorded after the wish was made.
+pub fn Register.handovers_after(self, wish: Wish) -> List<Handover> {
+  first = if wish.was_unmoved { 0 } else { min(wish.since + 1, @handovers.size) }
+  @handovers[first..].filter(handover => handover.item == wish.item)
 }
 
 // Whether the child had been handed the item when the wish was made, or has been since.

@@ -86,10 +86,11 @@ test "a new answer replaces the last, and taking an item ends a refusal of it" {
   expect register.answer(snowsuit, ben) is none
 }
 
-test "an answer that was saved before answers had a `since` still reads" {
+test "an answer that was saved before answers had a `since` or months still reads" {
   var register = small_family()
+  register.hand_over(snowsuit, to_ben, today)
   register.set_answer(snowsuit, ben, :promised)
-  text = json.encode(register)
-  expect text.contains(`,"since":0`)
-  expect json.try_decode<Register>(text.replace(`,"since":0`, "")) == register
+  (text, newer_fields) = (json.encode(register), `,"since":0,"was_unmoved":false,"months":[]`)
+  expect text.contains(newer_fields)
+  expect json.try_decode<Register>(text.replace(newer_fields, "")) == register
 }

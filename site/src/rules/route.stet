@@ -111,6 +111,14 @@ pub fn Route.is_free(self, household: HouseholdId, months: Span) -> Bool {
   @turns.all(turn => turn.is_clear_of(household, months))
 }
 
+// Returns the parts of `spans` that no other child's turn is in the way of.
+pub fn Route.left_for(self, wearer: Wearer, spans: [Span]) -> List<Span> {
+  others = @turns.filter(turn => turn.wearer.id != wearer.id)
+  spans.flat_map(span => runs_where(span.first, span.last, month => {
+    others.all(turn => turn.is_clear_of(wearer.household, Span { first: month, last: month }))
+  }))
+}
+
 // Returns false, and changes nothing, if the turn would break a rule.
 pub fn Route.add(edit self, turn: Turn) -> Bool {
   spec is_suitable = every month in turn.months.first..=turn.months.last {

@@ -1,0 +1,43 @@
+// The months that promises hold. Nobody else is offered those, or the months for travel beside
+// them.
+import ./clothes { ItemId }
+import ./months { Month, Span, month_of, runs_where }
+import ./register { Register, Wish }
+import ./route { Route, Turn, Wearer }
+
+// An item's route here has only the promised turns. Of two that have come to clash, it has the
+// earlier promise's.
+pub fn reservations_in(register: Register, wearers: [Wearer], now: Month) -> Map<ItemId, Route> {
+  var reservations = Map<ItemId, Route>()
+  for wish in register.wishes {
+    item = register.items.get(wish.item) else continue
+    wearer = wearers.first_where(it => it.id == wish.child) else continue
+    for promised in wish.months {
+      first = max(promised.first, wearer.growth.first_month())
+      last = min(promised.last, wearer.growth.last_month())
+      still_suitable = runs_where(first, last, month => {
+        wearer.fits(item, month)
+          and item.season.is_on(wearer.climate, month)
+          and wearer.may_have(item, month)
+      })
+
+      for months in still_suitable {
+        if months.last < now or was_overruled(register, wish, months) { continue }
+        to_come = Span { first: max(months.first, now), last: months.last }
+        _ = reservations.get_or_insert(item.id, Route(item)).add(Turn { wearer, months: to_come })
+      }
+    }
+  }
+
+  reservations
+}
+
+// The plan never asks for an item to be handed to another child in the middle of a promised turn.
+// A family that does so has ended that turn.
+fn was_overruled(register: Register, wish: Wish, months: Span) -> Bool {
+  register.handovers_after(wish).any(handover => {
+    months.has(month_of(handover.on))
+      and handover.to.as_place()?.child is some(child)
+      and child != wish.child
+  })
+}
