@@ -305,3 +305,17 @@ test "a promise holds no month that the child has outgrown" {
   promise_and_outgrow(edit register)
   expect months_given(register, dan, "2027-01-08") == ["2027-11 to 2028-03"]
 }
+
+test "a promise to the child who had the item when it was entered isn't broken when spring comes" {
+  var register = small_family()
+  register.save_item(Item { ..red_snowsuit(), first_place: Place { household: oslo, child: ada } })
+  promise(edit register, snowsuit, ada, today)
+  april = day("2027-04-01")
+  expect plan_for(register, april).broken_promises(register).is_empty()
+  register.hand_over(snowsuit, :place(Place { household: dunedin, child: cleo }), april)
+  expect plan_for(register, april).broken_promises(register).is_empty()
+
+  // Once it has left her, a new promise has to be kept afresh.
+  register.set_answer(snowsuit, ada, :promised)
+  expect plan_for(register, april).broken_promises(register).map(wish => wish.child) == [ada]
+}
