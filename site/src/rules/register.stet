@@ -186,10 +186,10 @@ pub fn Register.set_answer(
 ) {
   claim if succeeds { @answer(item, child) == answer }
 
-  // A new promise has been kept already only if this child was the last to be handed the item.
+  // A new promise has been kept already just if this child has the item.
   claim every wish in @wishes {
     if succeeds and wish.item == item and wish.child == child {
-      @was_handed_over(wish) == (@history(item).last()?.to.as_place()?.child == child)
+      @was_handed_over(wish) == (@whereabouts(@items[item]).as_place()?.child == child)
     }
   }
 
