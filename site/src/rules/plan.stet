@@ -179,8 +179,8 @@ fn Journey.schedule(self) -> List<(ChildId, Span)> {
   @route.turns.map(turn => (turn.wearer.id, turn.months))
 }
 
-// The promises that the plan has no turn for, as after a growth spurt. One that was kept by a
-// handover doesn't count.
+// The promises that the plan has no turn for, as after a growth spurt. One doesn't count if the
+// child has had the item.
 pub fn Plan.broken_promises(self, register: Register) -> List<Wish> {
   claim every wish in result { register.wishes.has(wish) }
   claim every wish in register.wishes {

@@ -213,14 +213,17 @@ pub fn Register.handovers_after(self, wish: Wish) -> List<Handover> {
   @handovers[first..].filter(handover => handover.item == wish.item)
 }
 
-// Whether the child had been handed the item when the wish was made, or has been since.
+// Whether the child had the item when the wish was made, or has been handed it since.
 pub fn Register.was_handed_over(self, wish: Wish) -> Bool {
-  claim result == any at in wish.since..@handovers.size {
-    @handovers[at].item == wish.item
-      and @handovers[at].to is :place(place)
-      and place.child == wish.child
-  }
+  spec had_it_first = @items.get(wish.item) is some(item) and item.first_place.child == wish.child
+  claim result
+    == ((wish.was_unmoved and had_it_first) or any at in wish.since..@handovers.size {
+      @handovers[at].item == wish.item
+        and @handovers[at].to is :place(place)
+        and place.child == wish.child
+    })
 
+  if wish.was_unmoved and @items.get(wish.item)?.first_place.child == wish.child { return true }
   @handovers[min(wish.since, @handovers.size)..].any(
     it => it.item == wish.item and it.to.as_place()?.child == wish.child
   )
