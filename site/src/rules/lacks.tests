@@ -1,6 +1,8 @@
 import ./family { Child }
 import ./growth { Height }
-import ./helpers { ada, ben, child, cleo, day, dunedin, leeds, small_family, span_text, today }
+import ./helpers {
+  ada, ben, child, cleo, day, dunedin, leeds, oslo, party, small_family, span_text, today,
+}
 import ./plan { plan_for }
 import ./register { Register }
 
@@ -41,4 +43,13 @@ test "a teenager who has outgrown the largest size still lacks a snowsuit" {
   register.measure(ben, Height { on: today, millimeters: 1780 }, today)
   expect lacks(register, ben)
     == ["snowsuit none-none 2027-01 to 2027-03", "snowsuit none-none 2027-11 to 2027-12"]
+}
+
+// Cleo's turn is from May to September.
+test "a child lacks a snowsuit until the month of the gathering that brings it" {
+  var register = small_family()
+  register.save_gathering(party(1, "2027-06-30", [oslo, dunedin]))
+  expect lacks(register, cleo) == ["snowsuit 92-92 2027-05 to 2027-05"]
+  register.save_gathering(party(1, "2027-05-31", [oslo, dunedin]))
+  expect lacks(register, cleo).is_empty()
 }
