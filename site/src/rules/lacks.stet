@@ -8,11 +8,12 @@ import ./sizes { ClothesSize, size_for }
 
 pub data Garment { item: Item, months: Span }
 
-// Whether the child has a turn in something of this kind in this month.
+// Whether the child has a turn in something of this kind in this month, and it has reached them.
 pub spec fn is_provided(plan: Plan, child: ChildId, kind: Kind, month: Month) -> Bool {
   any journey in plan.journeys {
-    journey.route.item.kind == kind
-      and any turn in journey.route.turns { turn.wearer.id == child and turn.months.has(month) }
+    journey.route.item.kind == kind and any turn in journey.route.turns {
+      turn.wearer.id == child and turn.months.has(month) and journey.has_arrived(turn, month)
+    }
   }
 }
 

@@ -31,6 +31,15 @@ pub type Journey {
     }
   }
 
+// No trip that comes before the turn is waiting for a gathering after this month.
+pub spec fn Journey.has_arrived(self, turn: Turn, month: Month) -> Bool {
+  every trip in @trips {
+    if trip.move.ready <= turn.months.last and trip.occasion is some(gathering) {
+      month_of(gathering.on) <= month
+    }
+  }
+}
+
 pub type Stop = trip(Trip) | turn(Turn)
 
 // Returns the trips and the turns together, in the order that they'll happen.
