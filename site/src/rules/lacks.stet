@@ -6,7 +6,9 @@ import ./plan { Plan }
 import ./route { Wearer }
 import ./sizes { ClothesSize, size_for }
 
-pub data Garment { item: Item, months: Span }
+pub data Garment { item: Item, months: Span, arrival: Month }
+
+pub fn Garment.is_worn_in(self, month: Month) -> Bool { @months.has(month) and @arrival <= month }
 
 // Whether the child has a turn in something of this kind in this month, and it has reached them.
 pub spec fn is_provided(plan: Plan, child: ChildId, kind: Kind, month: Month) -> Bool {
@@ -18,7 +20,7 @@ pub spec fn is_provided(plan: Plan, child: ChildId, kind: Kind, month: Month) ->
 }
 
 fn has_one(wardrobe: [Garment], kind: Kind, month: Month) -> Bool {
-  wardrobe.any(garment => garment.item.kind == kind and garment.months.has(month))
+  wardrobe.any(garment => garment.item.kind == kind and garment.is_worn_in(month))
 }
 
 // Returns all that's lined up for a child, soonest first.
@@ -27,7 +29,11 @@ pub fn wardrobe_of(plan: Plan, child: ChildId) -> List<Garment> {
     any journey in plan.journeys {
       any turn in journey.route.turns {
         turn.wearer.id == child
-          and garment == Garment { item: journey.route.item, months: turn.months }
+          and garment == Garment {
+            item: journey.route.item,
+            months: turn.months,
+            arrival: journey.arrival(turn),
+          }
       }
     }
   }
@@ -35,7 +41,11 @@ pub fn wardrobe_of(plan: Plan, child: ChildId) -> List<Garment> {
   claim every journey in plan.journeys {
     every turn in journey.route.turns {
       if turn.wearer.id == child {
-        result.has(Garment { item: journey.route.item, months: turn.months })
+        result.has(Garment {
+          item: journey.route.item,
+          months: turn.months,
+          arrival: journey.arrival(turn),
+        })
       }
     }
   }
@@ -44,7 +54,11 @@ pub fn wardrobe_of(plan: Plan, child: ChildId) -> List<Garment> {
   for journey in plan.journeys {
     for turn in journey.route.turns {
       if turn.wearer.id == child {
-        garments.push(Garment { item: journey.route.item, months: turn.months })
+        garments.push(Garment {
+          item: journey.route.item,
+          months: turn.months,
+          arrival: journey.arrival(turn),
+        })
       }
     }
   }

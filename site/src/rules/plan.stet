@@ -40,6 +40,22 @@ pub spec fn Journey.has_arrived(self, turn: Turn, month: Month) -> Bool {
   }
 }
 
+// The month from which the child has the item, since a gathering may bring it late.
+pub fn Journey.arrival(self, turn: Turn) -> Month {
+  claim every month: Month {
+    (result <= month) == (turn.months.first <= month and @has_arrived(turn, month))
+  }
+
+  var arrival = turn.months.first
+  for trip in @trips {
+    if trip.move.ready <= turn.months.last and trip.occasion is some(gathering) {
+      arrival = max(arrival, month_of(gathering.on))
+    }
+  }
+
+  arrival
+}
+
 pub type Stop = trip(Trip) | turn(Turn)
 
 // Returns the trips and the turns together, in the order that they'll happen.

@@ -83,7 +83,12 @@ view LinedUp(child: Child) {
     if @garments.is_empty() { <p class="muted">"Nothing is lined up for {child.name}."</p> }
     <div class="lined-up">
       for i, garment in @garments key i {
-        <ItemLabel item={garment.item}>{words.span(garment.months)}</ItemLabel>
+        <ItemLabel item={garment.item}>
+          {words.span(garment.months)}
+          if garment.arrival > garment.months.first {
+            ", but it comes in {words.month(garment.arrival)}"
+          }
+        </ItemLabel>
       }
     </div>
   </article>

@@ -1,5 +1,6 @@
 import test_tabs { BrowserTab, css, role }
 import ../page_helpers { open_at }
+import ../rules/helpers { dunedin, oslo, party, small_family }
 
 with test_tabs
 
@@ -97,4 +98,13 @@ test "a child who wants no snowsuits isn't lined up for one, or said to lack it"
   expect lined_up(tab).is_empty() and tab.count(css(".lacks li")) == 0
   tab.click("Edit")
   expect tab.value("Snowsuit") == "unwanted"
+}
+
+test "what a gathering brings late is lacking until then" {
+  var register = small_family()
+  register.save_gathering(party(1, "2027-06-30", [oslo, dunedin]))
+  tab = open_at("/family/3", register: register)
+  expect tab.texts(css(".lacks li")) == ["Snowsuit, size 92, May 2027"]
+  expect tab.texts(css(".lined-up .item-label"))
+    == ["Red snowsuit May–Sep 2027, but it comes in Jun 2027"]
 }

@@ -76,7 +76,7 @@ view Home(household: Household, wearers: [Wearer], month: Month, tallest: Int) {
 
 view Sitter(wearer: Wearer, month: Month, tallest: Int) {
   live garments = wardrobe_of(state.plan, wearer.id)
-  live wearing = @garments.filter(garment => garment.months.has(month)).map(garment => garment.item)
+  live wearing = @garments.filter(garment => garment.is_worn_in(month)).map(garment => garment.item)
 
   height = wearer.growth.height_in(month)
 
