@@ -1,8 +1,9 @@
 // Two tabs share one register, and each may have a form open while the other saves.
-import test_tabs { BrowserTab, css, open_tab }
-import ./page_helpers { open_at }
+import test_tabs { BrowserTab, css, open_tab, role }
+import ./page_helpers { family_with_party, open_at }
+import ./rules/clothes { Item }
 import ./rules/family { ChildId }
-import ./rules/helpers { child, oslo, small_family }
+import ./rules/helpers { child, oslo, red_snowsuit, small_family }
 
 with test_tabs
 
@@ -79,6 +80,44 @@ test "an edit that was begun on a gift doesn't make it a gift again" {
   editing.click("Save")
   expect owner.texts(css("hgroup"))
     == ["Old snowsuit Size 98 (2–3 years) · Winter · From Oslo · Wanted back"]
+}
+
+test "no form that was left open overwrites what another tab has saved since" {
+  (address, button, field, entry) = each(
+    ("/clothes/1", "Edit", "Owner", "Leeds"),
+    ("/family/1", "Edit", "Lives with", "Dunedin"),
+    ("/family", "Edit Oslo", "Seasons", "Tropical: Summer all year"),
+    ("/gatherings/1", "Edit", "Date", "2027-05-01"),
+  )
+  slow = open_at(address, register: family_with_party())
+  slow.click(button)
+  slow.type("Name", "Renamed")
+
+  quick = open_tab(address)
+  quick.click(button)
+  quick.type(field, entry)
+  quick.click("Save")
+  saved = quick.stored(:local, "register")
+  slow.click("Save")
+  expect slow.stored(:local, "register") == saved
+  expect slow.texts(role(:alert)) == ["Another tab has changed this. Cancel, and edit it again."]
+}
+
+// A tab that the browser has frozen doesn't hear of another tab's save.
+fn save_unheard(tab: BrowserTab, register: Register) -> Text {
+  text = json.encode(Saved { register })
+  tab.store(:local, "register", text, is_heard: false)
+  text
+}
+
+test "a tab that slept through a gift becoming a loan doesn't make it a gift again" {
+  tab = open_at("/clothes/1")
+  tab.click("Edit")
+  var family = small_family()
+  family.save_item(Item { ..red_snowsuit(), terms: :loan(none) })
+  saved = save_unheard(tab, family)
+  tab.click("Save")
+  expect tab.stored(:local, "register") == saved
 }
 
 test "undoing a height leaves the handover that came before it" {
