@@ -8,16 +8,17 @@ import ./handovers { Destination }
 import ./plan
 import ./register { Refusal, Register, Wish }
 
+// `was` is the record as its form first showed it, or none for a new one.
 pub type Change =
-  | save_household(Household)
+  | save_household(household: Household, was: Household?)
   | remove_household(HouseholdId)
-  | save_child(Child)
+  | save_child(child: Child, was: Child?)
   | remove_child(ChildId)
   | measure(child: ChildId, height: Height)
   | forget_height(child: ChildId, on: Date)
-  | save_item(Item)
+  | save_item(item: Item, was: Item?)
   | remove_item(ItemId)
-  | save_gathering(Gathering)
+  | save_gathering(gathering: Gathering, was: Gathering?)
   | remove_gathering(GatheringId)
   | promise(item: ItemId, child: ChildId)
   | decline(item: ItemId, child: ChildId)
@@ -66,16 +67,39 @@ pub fn apply(edit register: Register, change: Change, today: Date) fails Refusal
     wish.answer is :declined or register.wishes.has(wish) or ends(change, wish)
   }
 
+  // No edit overwrites a record that its author hasn't seen. Heights aren't part of a child's form.
+  claim every id, household in old register.households {
+    register.households.get(id) is not some(now)
+      or now == household
+      or change == :save_household(now, household)
+  }
+
+  claim every id, child in old register.children {
+    register.children.get(id) is not some(now)
+      or now == Child { ..child, heights: now.heights }
+      or (change is :save_child(_, some(was)) and child == Child { ..was, heights: child.heights })
+  }
+
+  claim every id, item in old register.items {
+    register.items.get(id) is not some(now) or now == item or change == :save_item(now, item)
+  }
+
+  claim every id, gathering in old register.gatherings {
+    register.gatherings.get(id) is not some(now)
+      or now == gathering
+      or change == :save_gathering(now, gathering)
+  }
+
   match change {
-    :save_household(household) => register.save_household(household)
+    :save_household(household, _) => register.save_household(household)
     :remove_household(id) => register.remove_household(id)
-    :save_child(child) => register.save_child(child)
+    :save_child(child, _) => register.save_child(child)
     :remove_child(id) => register.remove_child(id)
     :measure(child, height) => register.measure(child, height, today)
     :forget_height(child, on) => register.forget_height(child, on)
-    :save_item(item) => register.save_item(item)
+    :save_item(item, _) => register.save_item(item)
     :remove_item(id) => register.remove_item(id)
-    :save_gathering(gathering) => register.save_gathering(gathering)
+    :save_gathering(gathering, _) => register.save_gathering(gathering)
     :remove_gathering(id) => register.remove_gathering(id)
     :promise(item, child) => plan.promise(edit register, item, child, today)
     :decline(item, child) => register.set_answer(item, child, :declined)

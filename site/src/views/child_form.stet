@@ -44,6 +44,7 @@ pub view ChildForm(saved: Child?, home: HouseholdId, on.close) {
   var household = home
   var interests = Kind.all.map(kind => interest_in(kind, saved))
   var problem: Text? = none
+  var when_opened: Child? = saved
 
   fn kinds(interest: Interest) -> List<Kind> {
     Kind.all.filter(kind => @interests[Int(kind)] == interest)
@@ -63,7 +64,7 @@ pub view ChildForm(saved: Child?, home: HouseholdId, on.close) {
       fail Problem { message: "The plan is for children under 18. Is the year right?" }
     }
 
-    state.change(:save_child(child))
+    state.change(:save_child(child, @when_opened))
     on.close()
   }
 

@@ -12,6 +12,7 @@ pub view GatheringForm(saved: Gathering?, on.close) {
   var day: Date? = saved?.on
   var guests: List<HouseholdId> = saved?.guests else households().map(household => household.id)
   var problem: Text? = none
+  var when_opened: Gathering? = saved
 
   fn invite(id: HouseholdId, is_coming: Bool) {
     @guests.retain(guest => guest != id)
@@ -34,7 +35,7 @@ pub view GatheringForm(saved: Gathering?, on.close) {
       fail Problem { message: "It takes two households to hand something over." }
     }
 
-    state.change(:save_gathering(gathering))
+    state.change(:save_gathering(gathering, @when_opened))
     on.close()
     if saved is none { router.push("/gatherings/{Int(gathering.id)}") }
   }

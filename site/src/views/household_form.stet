@@ -9,6 +9,7 @@ pub view HouseholdForm(saved: Household?, on.close) {
   var name: Text = saved?.name else ""
   var climate = saved?.climate else Climate.northern
   var problem: Text? = none
+  var when_opened: Household? = saved
 
   fn save() {
     id = saved?.id else HouseholdId(state.new_id())
@@ -22,7 +23,7 @@ pub view HouseholdForm(saved: Household?, on.close) {
       fail Problem { message: "There’s already a household with that name." }
     }
 
-    state.change(:save_household(household))
+    state.change(:save_household(household, @when_opened))
     on.close()
   }
 

@@ -24,6 +24,7 @@ pub view ItemForm(saved: Item?, first_owner: HouseholdId, on.close) {
   var is_wanted_back = saved?.is_wanted_back() else false
   var back_by: Date? = saved?.back_by()
   var problem: Text? = none
+  var when_opened: Item? = saved
   var terms_when_opened: Terms? = saved?.terms
 
   // After a handover, only another one can move the item.
@@ -49,7 +50,7 @@ pub view ItemForm(saved: Item?, first_owner: HouseholdId, on.close) {
       first_place: @place else Place { household: @owner },
     }
 
-    state.change(:save_item(item))
+    state.change(:save_item(item, @when_opened))
     if saved is none { toasts.show("Added {item.name}.", kind: :success) }
     if not adds_another { return on.close() }
     (@name, @problem) = ("", none)
