@@ -72,7 +72,7 @@ test "an edit that was begun on a gift doesn't make it a gift again" {
   editing.click("Save")
   expect owner.texts(css(".stops li")).last() == "Back to Oslo by mail or by hand after Mar 2028"
   expect editing.texts(css("dialog [role=alert]"))
-    == ["Another tab has changed whether it’s wanted back. Cancel, and edit it again."]
+    == ["Another tab has changed this. Cancel, and edit it again."]
 
   editing.click("Cancel")
   editing.click("Edit")
@@ -101,6 +101,19 @@ test "no form that was left open overwrites what another tab has saved since" {
   slow.click("Save")
   expect slow.stored(:local, "register") == saved
   expect slow.texts(role(:alert)) == ["Another tab has changed this. Cancel, and edit it again."]
+}
+
+test "a height from another tab doesn't stop a child's form, and isn't lost by it" {
+  editing = open_at("/family/1")
+  editing.click("Edit")
+  editing.type("Name", "Adaline")
+
+  measuring = open_tab("/family/1")
+  measuring.type("Height", "96")
+  measuring.click("Record")
+  editing.click("Save")
+  expect measuring.texts(css("h1")) == ["Adaline"]
+  expect measuring.texts(css(".heights li")) == ["96 cm on Mar 1, 2027"]
 }
 
 // A tab that the browser has frozen doesn't hear of another tab's save.

@@ -35,6 +35,17 @@ spec fn ends(change: Change, wish: Wish) -> Bool {
   }
 }
 
+// Whether the record has been changed or removed since the edit's form was opened.
+fn is_stale(change: Change, register: Register) -> Bool {
+  match change {
+    :save_household(household, was) => register.households.get(household.id) != was
+    :save_child(child, was) => register.children.get(child.id)?.unmeasured() != was?.unmeasured()
+    :save_item(item, was) => register.items.get(item.id) != was
+    :save_gathering(gathering, was) => register.gatherings.get(gathering.id) != was
+    else => false
+  }
+}
+
 pub fn apply(edit register: Register, change: Change, today: Date) fails Refusal {
   claim if fails { identical(register, old register) }
 
@@ -90,6 +101,7 @@ pub fn apply(edit register: Register, change: Change, today: Date) fails Refusal
       or change == :save_gathering(now, gathering)
   }
 
+  if is_stale(change, register) { fail Refusal.changed_meanwhile }
   match change {
     :save_household(household, _) => register.save_household(household)
     :remove_household(id) => register.remove_household(id)

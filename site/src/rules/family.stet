@@ -32,4 +32,6 @@ pub fn Child.growth(self) -> Growth {
   Growth { born: @born, latest: @heights.max_by(height => height.on.day_number()) }
 }
 
+pub fn Child.unmeasured(self) -> Child { Child { ..self, heights: [] } }
+
 pub data Gathering { key id: GatheringId, name: Text, on: Date, guests: List<HouseholdId> }

@@ -25,19 +25,11 @@ pub view ItemForm(saved: Item?, first_owner: HouseholdId, on.close) {
   var back_by: Date? = saved?.back_by()
   var problem: Text? = none
   var when_opened: Item? = saved
-  var terms_when_opened: Terms? = saved?.terms
 
   // After a handover, only another one can move the item.
   live has_moved = saved is some(item) and not state.register.history(item.id).is_empty()
 
   fn save(adds_another: Bool) {
-    // Otherwise the later save would win, and a loan could become a gift without anyone's say.
-    if saved?.terms != @terms_when_opened {
-      fail Problem {
-        message: "Another tab has changed whether it’s wanted back. Cancel, and edit it again.",
-      }
-    }
-
     item = Item {
       id: saved?.id else ItemId(state.new_id()),
       name: required_name(@name, "item"),
