@@ -1,9 +1,9 @@
 // Two tabs share one register, and each may have a form open while the other saves.
 import test_tabs { BrowserTab, css, open_tab, role }
 import ./page_helpers { family_with_party, open_at }
-import ./rules/clothes { Item }
+import ./rules/clothes { Item, Place }
 import ./rules/family { ChildId }
-import ./rules/helpers { child, oslo, red_snowsuit, small_family }
+import ./rules/helpers { child, leeds, oslo, red_snowsuit, small_family, snowsuit, today }
 
 with test_tabs
 
@@ -145,4 +145,50 @@ test "undoing a height leaves the handover that came before it" {
     tab.click(button)
     expect log_in(tab) == ["Red snowsuit Oslo Ada (Oslo) Mar 1, 2027"]
   }
+}
+
+fn with_handover() -> Register {
+  var family = small_family()
+  family.hand_over(snowsuit, :place(Place { household: leeds }), today)
+  family
+}
+
+test "Undo or Redo in a tab that slept doesn't erase another tab's handover" {
+  button = each("Undo", "Redo")
+  tab = open_at("/clothes/1")
+  tab.click("Skip Ben")
+  if button == "Redo" { tab.click("Undo") }
+  saved = save_unheard(tab, with_handover())
+  tab.click(button)
+  expect tab.stored(:local, "register") == saved
+}
+
+test "a tab that slept on the example asks before it replaces the family's register" {
+  tab = open_tab("/")
+  saved = save_unheard(tab, small_family())
+  tab.click("Start your own")
+  expect tab.stored(:local, "register") == saved
+
+  // Undo brings back what was really replaced, even if that was saved while it asked.
+  saved_later = save_unheard(tab, with_handover())
+  tab.click("Start over")
+  tab.click("Undo")
+  expect tab.stored(:local, "register") == saved_later
+}
+
+test "a backup from a tab that slept has the other tab's work" {
+  tab = open_at("/")
+  saved = save_unheard(tab, with_handover())
+  tab.click("Backups")
+  tab.click("Download a backup")
+  expect tab.downloads()[0].text() == saved
+}
+
+test "a backup has the work that a full browser couldn't save" {
+  tab = open_at("/clothes/1")
+  tab.set_storage_full(true)
+  tab.click("Skip Ben")
+  tab.click("Backups")
+  tab.click("Download a backup")
+  expect tab.downloads()[0].text().contains("declined")
 }
