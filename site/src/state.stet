@@ -32,6 +32,10 @@ pub live can_redo = @history.can_redo()
 // Ids are random, so that two tabs can't give out the same one.
 pub fn new_id() -> Int { Random.below(1 << 40) }
 
+// A tab that the browser has frozen doesn't hear of another tab's saves. An edit finds them by
+// itself, but whatever replaces or copies the whole register has to look first.
+pub fn catch_up() { @store.read_again() }
+
 // Saves a change to the register, as one step of Undo.
 pub fn change(wanted: Change) fails Refusal {
   claim if succeeds { apply(change: wanted) returned _ }
@@ -53,22 +57,26 @@ fn Saved.apply(edit self, wanted: Change, day: Date) -> Saved fails Refusal {
 
 // Puts another register in this one's place, as one step of Undo.
 pub fn replace_with(saved: Saved) {
+  catch_up()
   @history.record(copy @store.value)
   @store.set(saved)
 }
 
 // Saved text that can't be read is given as it is, so that someone can mend it.
 pub fn backup_text() -> Text {
+  catch_up()
   if @is_unreadable and Storage.get(:local, storage_key) is some(text) { return text }
   json.encode(@store.value)
 }
 
 pub fn undo() {
+  catch_up()
   var saved = copy @store.value
   if @history.undo(edit saved) { @store.set(saved) }
 }
 
 pub fn redo() {
+  catch_up()
   var saved = copy @store.value
   if @history.redo(edit saved) { @store.set(saved) }
 }

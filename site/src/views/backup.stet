@@ -18,6 +18,7 @@ action switch_to(saved: Saved, accept: Text) {
   skip if running
 
   menus.close_popover()
+  state.catch_up()
   if state.has_work_to_lose {
     detail = "Its children, clothes and handovers will be gone from this browser. Download a backup first if you may want them."
     if not await dialog.confirm(
