@@ -1,5 +1,5 @@
 // Two tabs share one register, and each may have a form open while the other saves.
-import test_tabs { BrowserTab, css, open_tab, role }
+import test_tabs { BrowserTab, css, open_tab, role, wait }
 import ./page_helpers { family_with_party, open_at }
 import ./rules/clothes { Item, Place }
 import ./rules/family { ChildId }
@@ -191,4 +191,28 @@ test "a backup has the work that a full browser couldn't save" {
   tab.click("Backups")
   tab.click("Download a backup")
   expect tab.downloads()[0].text().contains("declined")
+}
+
+test "a handover just after midnight has the new day's date" {
+  open_at("/").close()
+  wait(14h + 58m)  // It's two minutes to midnight.
+  tab = open_tab("/clothes/1")
+  wait(3m)
+  tab.click("Record a handover")
+  tab.click("Record")
+  expect log_in(tab) == ["Red snowsuit Oslo Ada (Oslo) Mar 2, 2027"]
+}
+
+test "a height on a page that was left open doesn't replace an earlier day's" {
+  open_at("/").close()
+  wait(14h + 58m)
+  tab = open_tab("/family/1")
+  tab.type("Height", "96")
+  tab.click("Record")
+
+  // The shorter wait ends before the page next looks at the clock by itself.
+  wait(each(3m, 1h))
+  tab.type("Height", "97")
+  tab.click("Record")
+  expect tab.texts(css(".heights li")) == ["97 cm on Mar 2, 2027", "96 cm on Mar 1, 2027"]
 }
