@@ -38,7 +38,10 @@ pub fn catch_up() { @store.read_again() }
 
 // Saves a change to the register, as one step of Undo.
 pub fn change(wanted: Change) fails Refusal {
-  claim if succeeds { apply(change: wanted) returned _ }
+  // The edit is made, and its date comes straight from the clock.
+  claim if succeeds {
+    any local_date() returned day { apply(change: wanted, today: day) returned _ }
+  }
 
   day = copy @today
   before = @store.change(saved => saved.apply(wanted, day))
