@@ -43,7 +43,8 @@ pub fn change(wanted: Change) fails Refusal {
     any local_date() returned day { apply(change: wanted, today: day) returned _ }
   }
 
-  day = copy @today
+  day = local_date()
+  @today = day
   before = @store.change(saved => saved.apply(wanted, day))
   if before != @store.value { @history.record(before) }
 }
@@ -88,10 +89,12 @@ fn local_date() -> Date { locale.local_date(Clock.now()) else time.date(Clock.no
 
 pub fn example() -> Saved { Saved { register: example_family(@today), is_example: true } }
 
+pub fn check_the_date() { @today = local_date() }
+
 // A tab may stay open for days.
 task follow_the_date {
   loop {
     await sleep(10m)
-    @today = local_date()
+    check_the_date()
   }
 }

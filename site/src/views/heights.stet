@@ -31,6 +31,13 @@ pub view Heights(child: Child) {
   var measured_on: Date? = state.today
   var problem: Text? = none
 
+  // A second height for a day replaces the first, so a page that's left open mustn't keep its date.
+  task follow_the_date {
+    restart on state.today
+
+    @measured_on = state.today
+  }
+
   fn record() {
     @problem = none
     id = child.id
@@ -62,7 +69,7 @@ pub view Heights(child: Child) {
 
   <article class="card stack">
     <h2>"Heights"</h2>
-    <form on.submit={await record() catch error { @problem = "{error}" }}>
+    <form on.input={state.check_the_date()} on.submit={await record() catch error { @problem = "{error}" }}>
       <div class="entry">
         <label>"Height" <input inputmode="decimal" value={edit @amount}/></label>
         <select aria-label="Unit" value={edit @unit}>
