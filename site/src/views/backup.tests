@@ -60,3 +60,21 @@ test "saved text that can't be read is reported, and can be downloaded" {
   tab.click("Download what was saved")
   expect tab.downloads()[0].text() == `{"register": {"house`
 }
+
+test "saved text that can't be read isn't replaced by an edit, but only after a yes" {
+  tab = open_blank_tab()
+  tab.store(:local, "register", `{"register": {"house`)
+  tab.visit("/")
+  tab.click("Check off Starry sleepsuit")
+  expect tab.stored(:local, "register") == `{"register": {"house`
+  expect tab.is_visible("Download what was saved")
+  expect tab.has_text(
+    css("body"),
+    "Download what was saved, and then restore a backup or start over.",
+  )
+
+  tab.click("Backups")
+  tab.click("Start an empty register")
+  tab.click("Start over")
+  expect children(tab).is_empty() and not tab.is_visible("Download what was saved")
+}
