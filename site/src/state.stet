@@ -36,12 +36,20 @@ pub fn new_id() -> Int { Random.below(1 << 40) }
 // itself, but whatever replaces or copies the whole register has to look first.
 pub fn catch_up() { @store.read_again() }
 
+fn can_be_read() -> Bool {
+  catch_up()
+  not @is_unreadable
+}
+
 // Saves a change to the register, as one step of Undo.
 pub fn change(wanted: Change) fails Refusal {
   // The edit is made, and its date comes straight from the clock.
   claim if succeeds {
     any local_date() returned day { apply(change: wanted, today: day) returned _ }
   }
+
+  // No edit saves the example over a register that couldn't be read.
+  claim if succeeds { can_be_read() returned true }
 
   day = local_date()
   @today = day
