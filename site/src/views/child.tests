@@ -108,3 +108,11 @@ test "what a gathering brings late is lacking until then" {
   expect tab.texts(css(".lined-up .item-label"))
     == ["Red snowsuit May–Sep 2027, but it comes in Jun 2027"]
 }
+
+test "a height can be dated to an earlier day" {
+  tab = open_at("/family/1")
+  tab.type("Measured on", "2027-01-20")
+  tab.type("Height", "95")
+  tab.click("Record")
+  expect tab.texts(css(".heights li")) == ["95 cm on Jan 20, 2027"]
+}

@@ -69,7 +69,10 @@ pub view Heights(child: Child) {
 
   <article class="card stack">
     <h2>"Heights"</h2>
-    <form on.input={state.check_the_date()} on.submit={await record() catch error { @problem = "{error}" }}>
+    <form
+      on.input={state.check_the_date()}
+      on.submit={await record() catch error { @problem = "{error}" }}
+    >
       <div class="entry">
         <label>"Height" <input inputmode="decimal" value={edit @amount}/></label>
         <select aria-label="Unit" value={edit @unit}>
