@@ -51,6 +51,7 @@ pub fn change(wanted: Change) fails Refusal {
   // No edit saves the example over a register that couldn't be read.
   claim if succeeds { can_be_read() returned true }
 
+  if not can_be_read() { fail Refusal.unreadable }
   day = local_date()
   @today = day
   before = @store.change(saved => saved.apply(wanted, day))

@@ -11,6 +11,7 @@ import ./months { Span }
 pub type Refusal =
   | missing  // Something that the change names has been removed, perhaps in another tab.
   | changed_meanwhile
+  | unreadable
   | household_in_use
   | measured_before_birth
   | measured_in_future
@@ -25,6 +26,7 @@ pub Refusal is Shown {
 table explanation(refusal: Refusal) -> Text {
   :missing               => "Something that this depends on has been removed."
   :changed_meanwhile     => "Another tab has changed this. Cancel, and edit it again."
+  :unreadable            => "The saved register couldn’t be read. Download it, and then restore a backup or start over."
   :household_in_use      => "A household stays while it has children or clothes, or has been handed anything."
   :measured_before_birth => "That would put a measurement before the date of birth."
   :measured_in_future    => "A measurement can’t be from the future."

@@ -68,9 +68,8 @@ test "saved text that can't be read isn't replaced by an edit, but only after a 
   tab.click("Check off Starry sleepsuit")
   expect tab.stored(:local, "register") == `{"register": {"house`
   expect tab.is_visible("Download what was saved")
-  expect tab.has_text(
-    css("body"),
-    "Download what was saved, and then restore a backup or start over.",
+  expect tab.is_visible(
+    "The saved register couldn’t be read. Download it, and then restore a backup or start over."
   )
 
   tab.click("Backups")

@@ -81,7 +81,9 @@ pub view ChildForm(saved: Child?, home: HouseholdId, on.close) {
     on.close={on.close()}
   >
     view buttons() {
-      if saved is some(child) { <RemoveButton on.click={remove(child)}/> }
+      if saved is some(child) {
+        <RemoveButton on.click={remove(child) catch error { @problem = "{error}" }}/>
+      }
     }
     <label>"Name" <input autofocus value={edit @name}/></label>
     <div class="pair">

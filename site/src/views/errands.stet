@@ -4,7 +4,7 @@ import ../rules/register { Wish }
 import ../state
 import ../words
 import ./move_row { MoveRow }
-import ./parts { ItemLabel }
+import ./parts { ItemLabel, explain }
 
 pub view Errands() {
   live moves = errands_in(state.plan)
@@ -41,7 +41,7 @@ view BrokenPromise(wish: Wish) {
     <button
       class="small"
       aria-label="Withdraw the promise of {item.name} to {child.name}"
-      on.click={withdraw()}
+      on.click={withdraw() catch refusal { explain(refusal) }}
     >
       "Withdraw"
     </button>

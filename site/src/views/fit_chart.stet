@@ -1,7 +1,6 @@
 // Shows why the plan is as it is, by laying each child's size over their seasons, and lets the
 // family overrule it.
 import icons { Icon }
-import widgets/toasts
 import ../rules/changes { Change }
 import ../rules/clothes { Item }
 import ../rules/months { Span, runs_where }
@@ -9,7 +8,7 @@ import ../rules/register { Answer }
 import ../rules/route { Route, Wearer }
 import ../state
 import ../words
-import ./parts { KidName, kid_color }
+import ./parts { KidName, explain, kid_color }
 import ./track { Bar, Ruler, Track }
 
 const least_months_shown = 24
@@ -92,7 +91,7 @@ view Answers(item: Item, wearer: Wearer, can_wear: Bool) {
       :decline(item.id, wearer.id)
     }
 
-    state.change(change) catch refusal { toasts.show("{refusal}", kind: :warning) }
+    state.change(change) catch refusal { explain(refusal) }
   }
 
   <div class="answers row">

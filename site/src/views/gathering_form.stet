@@ -53,7 +53,9 @@ pub view GatheringForm(saved: Gathering?, on.close) {
     on.close={on.close()}
   >
     view buttons() {
-      if saved is some(gathering) { <RemoveButton on.click={remove(gathering)}/> }
+      if saved is some(gathering) {
+        <RemoveButton on.click={remove(gathering) catch error { @problem = "{error}" }}/>
+      }
     }
     <div class="pair">
       <label>"Name" <input autofocus placeholder="Lunch at Granny’s" value={edit @name}/></label>

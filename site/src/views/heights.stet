@@ -99,7 +99,7 @@ pub view Heights(child: Child) {
           <button
             class="ghost icon small"
             aria-label="Remove the height from {words.date(height.on)}"
-            on.click={forget(height.on)}
+            on.click={forget(height.on) catch error { @problem = "{error}" }}
           >
             <Icon name={icons.x}/>
           </button>

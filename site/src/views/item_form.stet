@@ -63,7 +63,7 @@ pub view ItemForm(saved: Item?, first_owner: HouseholdId, on.close) {
   >
     view buttons() {
       if saved is some(item) {
-        <RemoveButton on.click={remove(item)}/>
+        <RemoveButton on.click={remove(item) catch error { @problem = "{error}" }}/>
       } else {
         <button
           type="button"

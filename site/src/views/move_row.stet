@@ -3,7 +3,7 @@ import ../rules/moves { Move }
 import ../state
 import ../words
 import ./handover_form { record }
-import ./parts { ItemLabel }
+import ./parts { ItemLabel, explain }
 
 // A line of a packing list or of the errands, with a button to tick it off once the item is free.
 pub view MoveRow(move: Move, gathering: GatheringId?, children: view()) {
@@ -13,7 +13,9 @@ pub view MoveRow(move: Move, gathering: GatheringId?, children: view()) {
       <button
         class="small screen-only"
         aria-label="Check off {move.item.name}"
-        on.click={record(move.item, move.destination(), gathering: gathering)}
+        on.click={record(move.item, move.destination(), gathering: gathering) catch refusal {
+          explain(refusal)
+        }}
       >
         "Check off"
       </button>

@@ -1,9 +1,11 @@
 // Small pieces that several screens share.
 import icons { Icon }
 import locale
+import widgets/toasts
 import ../rules/clothes { Item }
 import ../rules/family { ChildId, Household }
 import ../rules/lacks { Lack }
+import ../rules/register { Refusal }
 import ../rules/route { Wearer }
 import ../state
 import ../words
@@ -22,6 +24,9 @@ pub fn households() -> List<Household> {
   locale.sort_by(edit sorted, household => household.name)
   sorted
 }
+
+// Says why an edit was refused, for a button that has no form to say so in.
+pub fn explain(refusal: Refusal) { toasts.show("{refusal}", kind: :warning) }
 
 pub view KidName(wearer: Wearer) {
   <a class="kid-name" data-kid="{kid_color(wearer.id)}" href="/family/{Int(wearer.id)}">
