@@ -47,3 +47,21 @@ test "clothes can't be added before there's a household" {
   tab.click("add a household")
   expect tab.address() == "/family"
 }
+
+test "a loan isn't saved while its date is half typed" {
+  tab = open_at("/clothes")
+  tab.click("Add an item")
+  tab.type("Name", "Blue snowsuit")
+  tab.type("Size", "104 (3–4 years)")
+  tab.click("The owner wants it back")
+  tab.focus("Back by")
+  for key in ["0", "6", "0", "1"] { tab.press(key) }
+  tab.click(each("Save", "Save and add another"))
+  expect tab.texts(css(".item-name")) == ["Red snowsuit"]
+  expect tab.value("Name") == "Blue snowsuit"
+
+  tab.type("Back by", "2027-06-01")
+  tab.click("Save and add another")
+  tab.click("Cancel")
+  expect tab.name_of(css(".loan")) == "Wanted back by Jun 1, 2027"
+}
