@@ -30,6 +30,11 @@ pub view ItemForm(saved: Item?, first_owner: HouseholdId, on.close) {
   live has_moved = saved is some(item) and not state.register.history(item.id).is_empty()
 
   fn save(adds_another: Bool) {
+    // The browser checks the fields only for the Save button, and half a date reads as none.
+    if not Window.find("#back-by:invalid", "id").is_empty() {
+      fail Problem { message: "Finish the date that it’s wanted back by, or clear it." }
+    }
+
     item = Item {
       id: saved?.id else ItemId(state.new_id()),
       name: required_name(@name, "item"),
@@ -101,7 +106,7 @@ pub view ItemForm(saved: Item?, first_owner: HouseholdId, on.close) {
     if @is_wanted_back {
       <label>
         "Back by"
-        <input type="date" aria-label="Back by" value={edit @back_by}/>
+        <input id="back-by" type="date" aria-label="Back by" value={edit @back_by}/>
         <small>"Leave this blank if it can wait until everyone has outgrown it."</small>
       </label>
     }
