@@ -130,3 +130,28 @@ test "a loan that's away and due by next month is in a bag or among the errands"
     }
   }
 }
+
+// Returns the first line that can be checked off today, among the errands and today's bags.
+fn next_to_check_off(register: Register, on: Date) -> Move? {
+  plan = plan_for(register, on)
+  bags = register.gatherings.values().filter(it => it.on == on).flat_map(it => carried_at(it, plan))
+  (errands_in(plan) + bags).first_where(move => move.ready <= plan.now)
+}
+
+test "a family that does as the lists say has every loan home by its date" (steps: List<Step>) {
+  set_time_limit(120s)
+  var register = family_after(steps)
+  for months_later in 0..30 {
+    on = today.plus_months(months_later) else panic("out of range")
+    while next_to_check_off(register, on) is some(move) {
+      register.hand_over(move.item.id, move.destination(), on)
+    }
+
+    // One that was overdue to begin with may wait for a gathering in the second month.
+    for _, item in register.items {
+      if item.back_by() is some(due) and due <= on and (due >= today or months_later >= 1) {
+        expect register.whereabouts(item).as_place()?.household == item.owner
+      }
+    }
+  }
+}
