@@ -1,7 +1,8 @@
 // Page tests begin on March 1, 2027, and most use the small family of rules/helpers.tests.
+import clock { FakeClock }
 import json
-import test_tabs { BrowserTab, open_blank_tab }
-import ./rules/helpers { dunedin, leeds, oslo, party, red_snowsuit, small_family }
+import test_tabs { BrowserTab, open_blank_tab, open_tab, wait }
+import ./rules/helpers { day, dunedin, leeds, oslo, party, red_snowsuit, small_family }
 import ./rules/register { Register }
 import ./state { Saved }
 import ./rules/clothes { Item, ItemId, Place }
@@ -11,6 +12,16 @@ pub fn open_at(address: Str, register: Register = small_family()) -> BrowserTab 
   tab.store(:local, "register", json.encode(Saved { register }))
   tab.visit(address)
   tab
+}
+
+// For a test that begins on another day.
+pub fn clock_on(date: Str) -> FakeClock { FakeClock { ms: (day(date).start_of_day() + 9h).ms() } }
+
+// Closes the tab, and opens another on a later day.
+pub fn come_back(tab: BrowserTab, on: Str, address: Str) -> BrowserTab {
+  tab.close()
+  wait(day(on).start_of_day() + 9h - Clock.now())
+  open_tab(address)
 }
 
 // Everyone meets in April. Leeds has a gown of Oslo's, and a sleepsuit, that nobody fits any more.
