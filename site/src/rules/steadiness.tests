@@ -1,0 +1,100 @@
+// Lives through the days on which two gatherings' lists are open, around the turn of a month.
+import json
+import time { Date }
+import ./changes { Change, apply }
+import ./clothes { ItemId }
+import ./families { Few, Months, Step, family_after }
+import ./family { Gathering, HouseholdId }
+import ./growth { Height }
+import ./handovers { Destination }
+import ./helpers { dunedin, leeds, oslo, party, today }
+import ./months { Span }
+import ./moves { Move, is_open }
+import ./packing { carried_at, errands_in }
+import ./plan { plan_for }
+import ./register { Register }
+
+type Event = check_off(u8) | next_day | reload | measure(child: u8, millimeters: u8)
+type Events = List<Event> where it.size <= 10
+
+// All that the family reads on one line of a bag.
+data Shown { at: Gathering, item: ItemId, from: HouseholdId, to: Destination, months: Span? }
+
+fn days_after(date: Date, days: Int) -> Date { date.plus_days(days) else panic("out of range") }
+
+fn shown(at: Gathering, move: Move) -> Shown {
+  months = if move.purpose is :wear(turn) { some(turn.months) } else { none }
+  Shown { at, item: move.item.id, from: move.from, to: move.destination(), months }
+}
+
+fn lines_of(parties: [Gathering], register: Register, on: Date) -> List<Shown> {
+  plan = plan_for(register, on)
+  parties.flat_map(at => carried_at(at, plan).map(move => shown(at, move)))
+}
+
+// Each line is its item's next trip, and no child outside the house that takes it comes first.
+fn expect_one_story(lines: [Shown], register: Register, on: Date) {
+  plan = plan_for(register, on)
+  for line in lines {
+    journey = plan.journey(line.item) else panic("a listed item is still in the family")
+    next = journey.trips.first() else panic("a listed item has a trip")
+    expect next.occasion == line.at and shown(line.at, next.move) == line
+    expect journey.next_place() == line.to.as_place()
+    expect not errands_in(plan).any(move => move.item.id == line.item)
+  }
+}
+
+test "from a gathering's day, only an edit of another kind changes a line that isn't checked off" (
+  steps: List<Step>,
+  months_ahead: Months,
+  days_left: Few,
+  days_apart: Few,
+  events: Events,
+) {
+  set_time_limit(120s)
+  next_month = today.with_day(1).plus_months(months_ahead + 1) else panic("out of range")
+  var on = days_after(next_month, -1 - days_left), register = family_after(steps)
+  parties = [
+    party(-2, "{on}", [oslo, dunedin]),
+    party(-1, "{days_after(on, days_apart)}", [oslo, leeds, dunedin]),
+  ]
+  for gathering in parties { register.save_gathering(gathering) }
+
+  // This has the same facts, but has never heard of a list.
+  var facts = copy register
+  for event in events + [Event.next_day, :next_day, :next_day, :next_day] {
+    begun = parties.filter(it => it.on <= on)
+    var expected = lines_of(begun, register, on)
+    match event {
+      :check_off(at) => if not expected.is_empty() {
+        line = expected.remove(Int(at) % expected.size)
+        apply(edit register, :hand_over(line.item, line.to, line.at.id), on)
+        facts.hand_over(line.item, line.to, on, gathering: line.at.id)
+      }
+      :next_day => {
+        on = days_after(on, 1)
+        expected.retain(line => is_open(line.at, on))
+      }
+      :reload => register = json.decode<Register>(json.encode(register))
+      :measure(who, millimeters) => {
+        child = register.children.keys()[Int(who) % register.children.size]
+        height = Height { on, millimeters: 780 + Int(millimeters) }
+        if register.children[child].heights.has(height) { continue }
+        apply(edit register, :measure(child, height), on)
+        facts.measure(child, height, on)
+
+        // The lines are those that the same gatherings would have if they began today.
+        var afresh = copy facts
+        open = begun.filter(it => is_open(it, on))
+        for gathering in open { afresh.save_gathering(Gathering { ..gathering, on }) }
+        expected = open.flat_map(
+          at => lines_of([Gathering { ..at, on }], afresh, on).map(line => Shown { ..line, at })
+        )
+      }
+    }
+
+    expect lines_of(begun, register, on) == expected
+    expect register.handovers == facts.handovers
+    expect_one_story(expected, register, on)
+  }
+}
