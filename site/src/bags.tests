@@ -1,10 +1,11 @@
 // Follows a gathering's bags through the days on which they're checked off.
-import test_tabs { BrowserTab, css }
+import test_tabs { BrowserTab, css, open_tab }
 import ./page_helpers { clock_on, come_back, open_at }
-import ./rules/clothes { Item }
+import ./rules/clothes { Item, ItemId }
 import ./rules/cousins { ann, ben, cousins, gift, meal, place_of, york }
 import ./rules/family { Child }
-import ./rules/helpers { leeds }
+import ./rules/helpers { day, leeds }
+import ./rules/plan { promise }
 import ./rules/register { Register }
 
 with test_tabs
@@ -83,4 +84,95 @@ test "the turn of the month adds no line" with Clock = clock_on("2027-03-30") {
   expect lines(later).is_empty() and later.count(css(".bag")) == 3
   later.click("Plan")
   expect errands(later) == ["Snowsuit With Leeds, back to York"]
+}
+
+test "no screen sends a listed coat elsewhere" with Clock = clock_on("2027-10-16") {
+  var register = two_coats_for_ben()
+  register.save_gathering(meal(2, "Supper", "2027-10-23"))
+  tab = open_at("/gatherings/1", register: register)
+  tab.click("Check off Blue")
+  expect tab.texts(css(".outlook")) == [
+    "Ann Lacks nothing. Still has to get Blue from Oslo by mail or by hand, for Feb 2028",
+    "Ben Lacks nothing. Goes home with Green Size 104",
+  ]
+
+  tab.visit("/gatherings/2")
+  expect lines(tab).is_empty()
+  tab.click("Plan")
+  expect errands(tab).is_empty() and tab.texts(css(".count")) == ["1 thing to bring"]
+  tab.visit("/clothes/3")
+  tab.click("Record a handover")
+  tab.click("Record")
+  expect tab.texts(css(".history li")) == ["Leeds → Ben (Oslo) Oct 16, 2027"]
+}
+
+test "Undo puts a line back, and Redo leaves the other as it was"
+    with Clock = clock_on("2027-10-16") {
+  tab = open_at("/gatherings/1", register: two_coats_for_ben())
+  for name in ["Blue", "Green"] { tab.click("Check off {name}") }
+  tab.click("Undo")
+  expect lines(tab) == [green_line]
+  tab.click("Undo")
+  expect lines(tab) == [blue_line, green_line]
+  tab.click("Redo")
+  expect lines(tab) == [green_line]
+}
+
+test "two tabs that check off a line each record just those two"
+    with Clock = clock_on("2027-10-16") {
+  first = open_at("/gatherings/1", register: two_coats_for_ben())
+  second = open_tab("/gatherings/1")
+  first.click("Check off Blue")
+  second.click("Check off Green")
+  for tab in [first, second] {
+    expect tab.texts(css(".handed li")) == ["Blue Leeds → Ben (Oslo)", "Green Leeds → Ben (Oslo)"]
+    expect lines(tab).is_empty()
+  }
+}
+
+test "before the day, the lines follow the plan" with Clock = clock_on("2027-10-15") {
+  tab = open_at("/gatherings/1", register: two_coats_for_ben())
+  tab.click("Check off Blue")
+  expect lines(tab) == ["Green for Ann, Feb–Mar 2028"]
+}
+
+test "a new height redraws the lines, and saving an unchanged form doesn't"
+    with Clock = clock_on("2027-10-16") {
+  tab = open_at("/gatherings/1", register: two_coats_for_ben())
+  tab.click("Check off Blue")
+  tab.visit("/clothes/3")
+  tab.click("Edit")
+  tab.click("Save")
+  tab.visit("/gatherings/1")
+  expect lines(tab) == [green_line]
+
+  tab.visit("/family/1")
+  tab.type("Height", "96")
+  tab.click("Record")
+  tab.visit("/gatherings/1")
+  expect lines(tab) == ["Green for Ann, Feb–Mar 2028"]
+}
+
+test "a further trip goes by a later gathering" with Clock = clock_on("2027-10-16") {
+  var register = one_coat_for_ann()
+  register.save_gathering(meal(2, "Supper", "2027-10-23"))
+  tab = open_at("/gatherings/1", register: register)
+  tab.click("Check off Blue")
+  expect lines(tab).is_empty()
+  tab.visit("/gatherings/2")
+  expect lines(tab) == ["Red for Ben, Nov 2027–Mar 2028"]
+}
+
+// Ann's turn is over on April 1, but the snowsuit was brought for her.
+test "the turn of the month drops no line, and the lacks move on"
+    with Clock = clock_on("2027-03-31") {
+  var register = cousins([ann()], [gift(1, "Snowsuit", :snowsuit, 104, york)], lunch: "2027-03-31")
+  promise(edit register, ItemId(1), ann().id, day("2027-03-01"))
+  tab = come_back(open_at("/", register: register), "2027-04-01", "/")
+  expect not errands(tab).any(line => line.contains("give away"))
+  tab.visit("/gatherings/1")
+  expect lines(tab) == ["Snowsuit for Ann, Mar 2027"]
+  expect tab.is_visible("For Apr 2027–Mar 2028, if everything reaches them as planned.")
+  tab.click("Check off Snowsuit")
+  expect tab.texts(css(".handed li")) == ["Snowsuit York → Ann (Leeds)"]
 }

@@ -1,6 +1,7 @@
 // Every edit that the page can make to the register. A screen can only name one of these, so the
 // claims on `apply` cover all of the screens, and any edit that's added later.
 import time { Date }
+import ./checklists
 import ./clothes { Item, ItemId }
 import ./family { Child, ChildId, Gathering, GatheringId, Household, HouseholdId }
 import ./growth { Height }
@@ -102,6 +103,7 @@ pub fn apply(edit register: Register, change: Change, today: Date) fails Refusal
   }
 
   if is_stale(change, register) { fail Refusal.changed_meanwhile }
+  before = copy register
   match change {
     :save_household(household, _) => register.save_household(household)
     :remove_household(id) => register.remove_household(id)
@@ -117,5 +119,12 @@ pub fn apply(edit register: Register, change: Change, today: Date) fails Refusal
     :decline(item, child) => register.set_answer(item, child, :declined)
     :withdraw(item, child) => register.set_answer(item, child, none)
     :hand_over(item, to, gathering) => register.hand_over(item, to, today, gathering: gathering)
+  }
+
+  if change is :hand_over(item, to, some(at))
+      and checklists.left_after(item, to, at, before, today) is some(lists) {
+    register.hold_lists(lists)
+  } else if register != before {
+    register.revise_lists(today)
   }
 }

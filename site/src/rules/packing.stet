@@ -5,7 +5,7 @@ import ./family { Gathering, Household, HouseholdId }
 import ./lacks { Lack, lacks_of, tell_all, year_from }
 import ./months { Month, Span, month_of }
 import ./moves { Move }
-import ./plan { Journey, Plan, Trip }
+import ./plan { Journey, Plan, Trip, month_of_lists }
 import ./register { Register }
 import ./route { Wearer }
 
@@ -22,6 +22,11 @@ pub data Packing { period: Span, bags: List<Bag>, outlooks: List<Outlook> }
 
 fn all_trips(plan: Plan) -> List<Trip> { plan.journeys.flat_map(journey => journey.trips) }
 
+// The month in which a gathering's handovers are planned to be made.
+spec fn month_at(gathering: Gathering, plan: Plan) -> Month {
+  max(month_of(gathering.on), month_of_lists(gathering, plan.held, plan.now))
+}
+
 // The move is the journey's trip at this position, and it's made at this gathering. The item is
 // with the sender by then, and only a child of the household that takes it is due to be wearing it.
 spec fn is_made_at(
@@ -29,7 +34,7 @@ spec fn is_made_at(
   move: Move,
   journey: Journey,
   at: Size,
-  now: Month,
+  plan: Plan,
 ) -> Bool {
   trips = journey.trips
   at < trips.size
@@ -40,10 +45,11 @@ spec fn is_made_at(
       trips[at - 1].move.to() == move.from
     })
     and (every earlier in 0..at {
-      trips[earlier].occasion is not some(other) or month_of(other.on) < month_of(gathering.on)
+      trips[earlier].occasion is not some(other)
+        or month_at(other, plan) < month_at(gathering, plan)
     })
     and every turn in journey.route.turns {
-      if turn.months.has(max(month_of(gathering.on), now)) { turn.wearer.household == move.to() }
+      if turn.months.has(month_at(gathering, plan)) { turn.wearer.household == move.to() }
     }
 }
 
@@ -52,7 +58,7 @@ pub spec fn can_be_brought(move: Move, gathering: Gathering, plan: Plan) -> Bool
   gathering.guests.has(move.from)
     and (move.to() is some(to) and gathering.guests.has(to))
     and any journey in plan.journeys {
-      any at in 0..journey.trips.size { is_made_at(gathering, move, journey, at, plan.now) }
+      any at in 0..journey.trips.size { is_made_at(gathering, move, journey, at, plan) }
     }
 }
 
@@ -78,20 +84,22 @@ pub fn carried_at(gathering: Gathering, plan: Plan) -> List<Move> {
     }
 
     at = journey.trips.find_where(trip => trip.occasion == gathering) else continue
-    proof has_one_trip_there(gathering, journey, at, plan.now)
+    proof has_one_trip_there(gathering, journey, at, plan)
     moves.push(journey.trips[at].move)
   }
 
   moves
 }
 
-proof fn has_one_trip_there(gathering: Gathering, journey: Journey, at: Size, now: Month) {
+proof fn has_one_trip_there(gathering: Gathering, journey: Journey, at: Size, plan: Plan) {
   require at < journey.trips.size and journey.trips[at].occasion == gathering
   require every trip in journey.trips {
-    if trip.occasion is some(other) { trip.move.suits(other, now) }
+    if trip.occasion is some(other) {
+      trip.move.suits(other, month_of_lists(other, plan.held, plan.now))
+    }
   }
 
-  claim is_made_at(gathering, journey.trips[at].move, journey, at, now)
+  claim is_made_at(gathering, journey.trips[at].move, journey, at, plan)
   claim every other in 0..journey.trips.size {
     other == at or journey.trips[other].occasion != gathering
   }

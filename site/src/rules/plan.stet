@@ -1,5 +1,6 @@
 // All that the page proposes, worked out from the register and today's date.
 import time { Date }
+import ./checklists { Checklists, are_drawn_by, held_on, line_for, packed_on, still_open }
 import ./clothes { Item, ItemId, Place }
 import ./family { ChildId, Gathering }
 import ./months { Month, Span, covers, is_in, month_of }
@@ -82,6 +83,7 @@ pub type Plan {
   pub readonly now: Month,
   pub readonly wearers: List<Wearer>,
   pub readonly journeys: List<Journey>,
+  pub readonly held: Checklists,  // The lists of gatherings under way, which it was made around.
 }
   // No item has two routes.
   claim every later in 0..@journeys.size {
@@ -91,9 +93,16 @@ pub type Plan {
   }
   claim every journey in @journeys {
     every trip in journey.trips {
-      if trip.occasion is some(gathering) { trip.move.suits(gathering, @now) }
+      if trip.occasion is some(gathering) {
+        trip.move.suits(gathering, month_of_lists(gathering, @held, @now))
+      }
     }
   }
+
+// The month that a gathering's lines go by.
+pub spec fn month_of_lists(gathering: Gathering, held: Checklists, now: Month) -> Month {
+  if held.get(gathering.id) is some(list) { month_of(list.drawn_on) } else { now }
+}
 
 // Whether the plan has this child in this item in this month.
 pub spec fn Plan.gives(self, item: ItemId, child: ChildId, month: Month) -> Bool {
@@ -114,6 +123,11 @@ pub proof fn one_child_at_a_time(
 }
 
 pub fn plan_for(register: Register, today: Date) -> Plan {
+  plan_around(held_on(register, today), register, today)
+}
+
+// Each item in the lists of a gathering that's under way goes there first, and nothing else does.
+pub fn plan_around(lists: Checklists, register: Register, today: Date) -> Plan {
   claim result.now == month_of(today) and result.wearers == wearers_in(register)
 
   // Everything that's still in the family is planned for, from where it is now.
@@ -160,10 +174,11 @@ pub fn plan_for(register: Register, today: Date) -> Plan {
     }
   }
 
+  held = still_open(lists, register, today)
   now = month_of(today)
   wearers = wearers_in(register)
   gatherings = register.gatherings.values()
-  routes = planner.line_up(register, now)
+  routes = planner.line_up(register, now, packed: held.values().flat_map(list => list.lines))
   var journeys = List<Journey>()
   for _, route in routes {
     invariant every journey in journeys { not _rest.has(journey.route.item.id) }
@@ -171,12 +186,49 @@ pub fn plan_for(register: Register, today: Date) -> Plan {
     :place(place) =
       register.whereabouts(route.item) else panic("only what's still here has a route")
     takers = takers_of(route.item, wearers, register)
-    trips = moves_along(route, place.household, takers, now)
-      .map(move => Trip { move, occasion: move.occasion(gatherings, today) })
+    trips = moves_along(route, place.household, takers, free_from(route.item.id, held, today))
+      .map(move => Trip { move, occasion: occasion_for(move, gatherings, held, today) })
     journeys.push(Journey { route, place, trips })
   }
 
-  Plan { now, wearers, journeys }
+  Plan { now, wearers, journeys, held }
+}
+
+// An item that's in a bag has been free to leave since its line was drawn up.
+fn free_from(item: ItemId, held: Checklists, today: Date) -> Month {
+  claim if are_drawn_by(held, today) { result <= month_of(today) }
+
+  month_of(packed_on(item, held) else today)
+}
+
+fn occasion_for(move: Move, gatherings: [Gathering], held: Checklists, today: Date) -> Gathering? {
+  claim if result is some(gathering) {
+    move.suits(gathering, month_of_lists(gathering, held, month_of(today)))
+  }
+
+  claim if result is some(gathering)
+      and move.to() == move.item.owner
+      and move.item.terms is :loan(some(due)) {
+    gathering.on <= due or due < today or not are_drawn_by(held, today)
+  }
+
+  // A gathering whose lists are held carries only what's in them.
+  claim if result is some(gathering) and held.get(gathering.id) is some(list) {
+    line_for(move) is some(line) and list.lines.has(line)
+  }
+
+  for gathering in gatherings {
+    if held.get(gathering.id) is some(list)
+        and line_for(move) is some(line)
+        and list.lines.has(line) {
+      return move.occasion([gathering], list.drawn_on)
+    }
+  }
+
+  // While an item is in one bag, its further trips wait for a gathering that hasn't begun.
+  is_packed = packed_on(move.item.id, held) is not none
+  open = gatherings.filter(it => not held.has(it.id) and not (is_packed and it.on <= today))
+  move.occasion(open, today)
 }
 
 fn takers_of(item: Item, wearers: [Wearer], register: Register) -> List<Wearer> {
@@ -278,6 +330,7 @@ pub fn promise(edit register: Register, item: ItemId, child: ChildId, today: Dat
   }
 
   var trial = copy register
+  trial.revise_lists(today)
   trial.set_answer(item, child, :promised)
   offered = plan_for(trial, today).months_of(item, child)
   trial.set_answer(item, child, :promised, months: offered)

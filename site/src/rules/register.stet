@@ -1,7 +1,9 @@
 // Everything that the family has recorded. Proposals aren't kept here: the planner works them out
-// afresh from these facts, and can't write to them.
+// afresh from these facts, and can't write to them. The lines of a gathering that's under way count
+// as facts, since those things have been brought.
 import json { Json }
 import time { Date }
+import ./checklists { Checklists }
 import ./clothes { Item, ItemId, Place }
 import ./family { Child, ChildId, Gathering, GatheringId, Household, HouseholdId }
 import ./growth { Height }
@@ -56,6 +58,9 @@ pub type Register {
   pub readonly gatherings: Map<GatheringId, Gathering> = Map(),
   pub readonly wishes: List<Wish> = [],
   pub readonly handovers: List<Handover> = [],
+  // As the latest edit left them, if it was a check-off.
+  pub readonly checklists: Checklists = Map(),
+  pub readonly revised_on: Date? = none,  // The day of the latest edit that wasn't one.
 }
   claim every id, household in @households { household.id == id }
   claim every id, child in @children { child.id == id and @households.has(child.household) }
@@ -168,6 +173,14 @@ pub fn Register.save_gathering(edit self, gathering: Gathering) {
 }
 
 pub fn Register.remove_gathering(edit self, id: GatheringId) { _ = @gatherings.swap_remove(id) }
+
+pub fn Register.hold_lists(edit self, lists: Checklists) { @checklists = lists }
+
+// Lets the lists of any gathering that's under way follow today's plan.
+pub fn Register.revise_lists(edit self, today: Date) {
+  @checklists = Map()
+  @revised_on = today
+}
 
 pub fn Register.answer(self, item: ItemId, child: ChildId) -> Answer? {
   @wishes.first_where(wish => wish.item == item and wish.child == child)?.answer

@@ -102,8 +102,12 @@ pub type Route { pub readonly item: Item, pub readonly turns: List<Turn> }
 pub fn Route.new(item: Item) -> Route { Route { item, turns: [] } }
 
 // An item needs a free month to get from one household to another.
+pub fn months_of_travel(from: HouseholdId, to: HouseholdId) -> Int {
+  if from == to { 0 } else { 1 }
+}
+
 fn Turn.is_clear_of(self, household: HouseholdId, months: Span) -> Bool {
-  travel = if household == @wearer.household { 0 } else { 1 }
+  travel = months_of_travel(@wearer.household, household)
   @months.last + travel < months.first or months.last + travel < @months.first
 }
 

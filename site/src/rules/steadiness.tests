@@ -44,14 +44,14 @@ fn expect_one_story(lines: [Shown], register: Register, on: Date) {
   }
 }
 
-test "from a gathering's day, only an edit of another kind changes a line that isn't checked off" (
-  steps: List<Step>,
-  months_ahead: Months,
-  days_left: Few,
-  days_apart: Few,
-  events: Events,
+// The first gathering has `days_left` of its month after it.
+fn expect_steady(
+  steps: [Step],
+  months_ahead: Int,
+  days_left: Int,
+  days_apart: Int,
+  events: List<Event>,
 ) {
-  set_time_limit(120s)
   next_month = today.with_day(1).plus_months(months_ahead + 1) else panic("out of range")
   var on = days_after(next_month, -1 - days_left), register = family_after(steps)
   parties = [
@@ -97,4 +97,20 @@ test "from a gathering's day, only an edit of another kind changes a line that i
     expect register.handovers == facts.handovers
     expect_one_story(expected, register, on)
   }
+}
+
+test "from a gathering's day, only an edit of another kind changes a line that isn't checked off" (
+  steps: List<Step>,
+  months_ahead: Months,
+  days_left: Few,
+  days_apart: Few,
+  events: Events,
+) {
+  set_time_limit(120s)
+  expect_steady(steps, months_ahead, days_left, days_apart, events)
+}
+
+// The snowsuit is packed on March 31 for Ada's last month, and Cleo's gathering is on April 2.
+test "an item that's still in one gathering's bag isn't packed for the next" {
+  expect_steady([:promise(0, 0), :hand_over(0, 2)], 2, 0, 2, [:next_day, :next_day])
 }

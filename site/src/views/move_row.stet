@@ -9,7 +9,9 @@ import ./parts { ItemLabel, explain }
 pub view MoveRow(move: Move, gathering: GatheringId?, children: view()) {
   <li class="move">
     <ItemLabel item={move.item}>children()</ItemLabel>
-    if move.ready <= state.plan.now {
+    if state.plan.journey(move.item.id)?.place.household != move.from {
+      <small class="muted">"Hasn’t got there yet"</small>
+    } else if move.ready <= state.plan.now {
       <button
         class="small screen-only"
         aria-label="Check off {move.item.name}"
@@ -19,8 +21,6 @@ pub view MoveRow(move: Move, gathering: GatheringId?, children: view()) {
       >
         "Check off"
       </button>
-    } else if state.plan.journey(move.item.id)?.place.household != move.from {
-      <small class="muted">"Hasn’t got there yet"</small>
     } else {
       <small class="muted">"In use until {words.month(move.ready - 1)}"</small>
     }
