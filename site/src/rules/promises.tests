@@ -1,12 +1,12 @@
 // Follows a promise through the months after it's made, which the claims on `promise` don't reach.
 import time { Date }
 import ./changes { Change, apply }
-import ./clothes { ItemId }
-import ./families { Step, family_after }
-import ./family { ChildId }
+import ./clothes { ItemId, Place }
+import ./families { Few, Step, family_after }
+import ./family { Child, ChildId }
 import ./growth { Height }
 import ./helpers { today }
-import ./months { Month, month_of }
+import ./months { Month, Span, month_of }
 import ./packing { errands_in }
 import ./plan { plan_for }
 import ./register { Register }
@@ -64,5 +64,62 @@ test "a promise keeps its months, whatever happens to the other children" (
 
     given = months_given(register, item, child, on)
     expect promised.filter(month => month >= month_of(on) and not given.has(month)).is_empty()
+  }
+}
+
+type Happening = month_ends | hand_to(u8) | store_in(Few) | child_moves(Few)
+type Happenings = List<Happening> where it.size <= 24
+
+// The test keeps its own diary as things happen, and doesn't look back through the handovers.
+test "a promise is called broken just when it has run out without being kept" (
+  steps: List<Step>,
+  item_at: u8,
+  child_at: u8,
+  happenings: Happenings,
+) {
+  set_time_limit(120s)
+  var register = family_after(steps), on = today
+  item = copy register.items.values()[Int(item_at) % register.items.size]
+  (children, homes) = (register.children.keys(), register.households.values())
+  child = children[Int(child_at) % children.size]
+  apply(edit register, :promise(item.id, child), on) catch :already_spoken_for { return }
+  wish = copy (register.wishes.last() else panic("the promise was just made"))
+
+  var is_kept = false, ended = List<Span>()
+  for happening in happenings {
+    was = copy register.children[child]
+    place = register.whereabouts(item).as_place() else panic("nothing leaves this family")
+    turn = wish.months.first_where(span => span.has(month_of(on)))
+    if place.child == child { is_kept = true }
+    match happening {
+      :month_ends => {
+        if turn is some(span) and not ended.has(span) and place.household == was.household {
+          is_kept = true
+        }
+
+        on = on.plus_months(1) else panic("out of range")
+      }
+      :hand_to(at) => {
+        taker = copy register.children[children[Int(at) % children.size]]
+        to = Place { household: taker.household, child: taker.id }
+        if to == place { continue }
+        apply(edit register, :hand_over(item.id, :place(to), none), on)
+        if taker.id == child { is_kept = true } else if turn is some(span) { ended.push(span) }
+      }
+      :store_in(at) => apply(
+        edit register,
+        :hand_over(item.id, :place(Place { household: homes[at].id }), none),
+        on,
+      ) catch :already_there {}
+
+      // Another climate would make other turns of the promised months.
+      :child_moves(at) => if homes[at].climate == register.household(was.household).climate {
+        apply(edit register, :save_child(Child { ..was, household: homes[at].id }, was), on)
+      }
+    }
+
+    has_run_out = months_given(register, item.id, child, on).is_empty()
+    expect plan_for(register, on).broken_promises(register).has(wish)
+      == (has_run_out and not is_kept)
   }
 }
