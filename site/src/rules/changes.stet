@@ -3,7 +3,7 @@
 import time { Date }
 import ./checklists
 import ./clothes { Item, ItemId }
-import ./family { Child, ChildId, Gathering, GatheringId, Household, HouseholdId }
+import ./family { Child, ChildId, FormerHome, Gathering, GatheringId, Household, HouseholdId }
 import ./growth { Height }
 import ./handovers { Destination }
 import ./plan
@@ -107,7 +107,12 @@ pub fn apply(edit register: Register, change: Change, today: Date) fails Refusal
   match change {
     :save_household(household, _) => register.save_household(household)
     :remove_household(id) => register.remove_household(id)
-    :save_child(child, _) => register.save_child(child)
+    :save_child(child, was) => {
+      register.save_child(child)
+      if was?.household is some(household) and household != child.household {
+        register.add_former_home(FormerHome { child: child.id, household, left_on: today })
+      }
+    }
     :remove_child(id) => register.remove_child(id)
     :measure(child, height) => register.measure(child, height, today)
     :forget_height(child, on) => register.forget_height(child, on)

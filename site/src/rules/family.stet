@@ -34,4 +34,7 @@ pub fn Child.growth(self) -> Growth {
 
 pub fn Child.unmeasured(self) -> Child { Child { ..self, heights: [] } }
 
+// A household that a child has moved out of.
+pub data FormerHome { child: ChildId, household: HouseholdId, left_on: Date }
+
 pub data Gathering { key id: GatheringId, name: Text, on: Date, guests: List<HouseholdId> }

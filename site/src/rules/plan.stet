@@ -7,6 +7,7 @@ import ./months { Month, Span, covers, is_in, month_of }
 import ./moves { Move, follow_on, is_outgrown, moves_along }
 import ./planner
 import ./register { Refusal, Register, Wish }
+import ./reservations { was_kept_at_home }
 import ./route { Route, Turn, Wearer, wearers_in }
 
 // `occasion` is the gathering that carries the move, if any does.
@@ -256,14 +257,15 @@ fn Journey.schedule(self) -> List<(ChildId, Span)> {
   @route.turns.map(turn => (turn.wearer.id, turn.months))
 }
 
-// The promises that the plan has no turn for, as after a growth spurt. One doesn't count if the
-// child has had the item.
+// The promises that the plan has no turn for, as after a growth spurt. One doesn't count if it
+// has been kept.
 pub fn Plan.broken_promises(self, register: Register) -> List<Wish> {
   claim every wish in result { register.wishes.has(wish) }
   claim every wish in register.wishes {
     result.has(wish)
       == (wish.answer is :promised
         and not register.was_handed_over(wish)
+        and not was_kept_at_home(register, wish, @wearers, @now)
         and every month: Month { not @gives(wish.item, wish.child, month) })
   }
 
@@ -271,6 +273,7 @@ pub fn Plan.broken_promises(self, register: Register) -> List<Wish> {
     wish.answer is :promised
       and not register.was_handed_over(wish)
       and not @has_turn(wish.item, wish.child)
+      and not was_kept_at_home(register, wish, @wearers, @now)
   })
 }
 

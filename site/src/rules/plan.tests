@@ -1,4 +1,5 @@
 import ./clothes { Item, Terms }
+import ./cousins
 import ./families { Step, family_after }
 import ./family { HouseholdId }
 import ./growth { Height }
@@ -318,4 +319,34 @@ test "a promise to the child who had the item when it was entered isn't broken w
   // Once it has left her, a new promise has to be kept afresh.
   register.set_answer(snowsuit, ada, :promised)
   expect plan_for(register, april).broken_promises(register).map(wish => wish.child) == [ada]
+}
+
+// Ann is promised her brother's snowsuit for January to March.
+fn promised_at_home() -> Register {
+  var register = cousins.cousins(
+    [cousins.ann(), cousins.dan()],
+    [cousins.gift(1, "Snowsuit", :snowsuit, 104, leeds)],
+  )
+  promise(edit register, snowsuit, cousins.ann().id, today)
+  register
+}
+
+fn is_broken_in_april(register: Register) -> Bool {
+  not plan_for(register, day("2027-04-09")).broken_promises(register).is_empty()
+}
+
+test "a promise is kept at home only if a month ends before it goes to a brother or leaves the house" {
+  to = each(cousins.place_of(cousins.dan()), Place { household: oslo })
+  on = each("2027-01-31", "2027-02-01")
+  var register = promised_at_home()
+  register.hand_over(snowsuit, :place(to), day(on))
+  expect is_broken_in_april(register) == (on == "2027-01-31")
+}
+
+test "a brother who's handed it before his sister fits it doesn't stop her promise being kept" {
+  var register = promised_at_home()
+  register.measure(cousins.ann().id, Height { on: today, millimeters: 950 }, today)
+  register.hand_over(snowsuit, :place(cousins.place_of(cousins.dan())), today)
+  expect months_given(register, cousins.ann().id, "2027-01-08").first() == "2027-03 to 2027-03"
+  expect plan_for(register, day("2029-01-01")).broken_promises(register).is_empty()
 }

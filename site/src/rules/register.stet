@@ -5,10 +5,10 @@ import json { Json }
 import time { Date }
 import ./checklists { Checklists }
 import ./clothes { Item, ItemId, Place }
-import ./family { Child, ChildId, Gathering, GatheringId, Household, HouseholdId }
+import ./family { Child, ChildId, FormerHome, Gathering, GatheringId, Household, HouseholdId }
 import ./growth { Height }
 import ./handovers { Destination, Handover }
-import ./months { Span }
+import ./months { Month, Span, month_of }
 
 pub type Refusal =
   | missing  // Something that the change names has been removed, perhaps in another tab.
@@ -59,6 +59,7 @@ pub type Register {
   pub readonly wishes: List<Wish> = [],
   pub readonly handovers: List<Handover> = [],
   // As the latest edit left them, if it was a check-off.
+  pub readonly former_homes: List<FormerHome> = [],
   pub readonly checklists: Checklists = Map(),
   pub readonly revised_on: Date? = none,  // The day of the latest edit that wasn't one.
 }
@@ -106,11 +107,22 @@ pub fn Register.save_child(edit self, child: Child) {
   @children[child.id] = Child { ..child, heights }
 }
 
+pub fn Register.add_former_home(edit self, home: FormerHome) { @former_homes.push(home) }
+
+// Whether the month ended with the item recorded in the household where the child then lived.
+pub fn Register.was_at_home(self, item: Item, child: Child, month: Month) -> Bool {
+  left = @former_homes.first_where(it => it.child == child.id and month_of(it.left_on) > month)
+  latest = @handovers.last_where(it => it.item == item.id and month_of(it.on) <= month)
+  (latest?.to else :place(item.first_place)).as_place()?.household
+    == (left?.household else child.household)
+}
+
 pub fn Register.remove_child(edit self, id: ChildId) {
   claim not @children.has(id) and @wishes == (old @wishes).filter(wish => wish.child != id)
 
   _ = @children.swap_remove(id)
   @wishes.retain(wish => wish.child != id)
+  @former_homes.retain(home => home.child != id)
 }
 
 // A second height for the same day corrects the first.
