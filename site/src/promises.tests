@@ -1,9 +1,10 @@
 // What the page says of a promise as the months pass and the children grow.
 import test_tabs { BrowserTab, css }
 import ./page_helpers { clock_on, come_back, open_at }
-import ./rules/clothes { Item }
-import ./rules/cousins { ann, cousins, dan, gift, place_of, york }
-import ./rules/helpers { leeds }
+import ./rules/clothes { Item, ItemId }
+import ./rules/cousins { ann, ben, cousins, dan, gift, place_of, york }
+import ./rules/growth { Height, Millimeters }
+import ./rules/helpers { day, leeds }
 
 with test_tabs
 with Clock = clock_on("2027-01-09")
@@ -46,4 +47,69 @@ test "moving house afterward neither breaks a promise nor keeps one" {
   tab.type("Lives with", "York")
   tab.click("Save")
   expect broken(tab).is_empty() == was_at_home
+}
+
+fn losses(tab: BrowserTab) -> List<Text> {
+  tab.visit("/clothes/1")
+  tab.texts(css(".lost"))
+}
+
+// Ben is promised York's snowsuit for this winter, and is then measured.
+fn promise_and_measure(centimeters: Str) -> BrowserTab {
+  snowsuit = gift(1, "Snowsuit", :snowsuit, 104, york)
+  tab = open_at("/clothes/1", register: cousins([ben()], [snowsuit]))
+  tab.click("Promise it to Ben")
+  expect stays(tab) == ["Ben Jan–Mar 2027 Promised"] and losses(tab).is_empty()
+  tab.visit("/family/2")
+  tab.type("Height", centimeters)
+  tab.click("Record")
+  tab
+}
+
+test "a promise that loses some months says so on the item's page alone" {
+  tab = promise_and_measure("103")
+  expect losses(tab) == ["Ben has lost Mar 2027, which was promised."]
+  expect stays(tab) == ["Ben Jan–Feb 2027 Promised"]
+  expect broken(tab).is_empty()
+}
+
+test "a promise that loses all its months is broken, though the child gets others" {
+  tab = promise_and_measure("92")
+  expect losses(tab) == ["Ben has lost Jan–Mar 2027, which was promised."]
+  expect stays(tab).first() == "Ben Nov 2027–Mar 2028 Promised"
+  expect broken(tab) == ["Snowsuit The promise to Ben can’t be kept any more."]
+
+  tab.click("Withdraw the promise of Snowsuit to Ben")
+  tab.visit("/clothes/1")
+  tab.click("Promise it to Ben")
+  expect stays(tab).first() == "Ben Nov 2027–Mar 2028 Promised"
+  expect losses(tab).is_empty() and broken(tab).is_empty()
+}
+
+test "a child who no longer fits it at all is told of the months that are still to come" {
+  tab = promise_and_measure("110")
+  expect losses(tab) == ["Ben has lost Jan–Mar 2027, which was promised."]
+  in_march = come_back(tab, "2027-03-31", "/")
+  expect losses(in_march) == ["Ben has lost Mar 2027, which was promised."]
+  in_april = come_back(in_march, "2027-04-01", "/")
+  expect losses(in_april).is_empty() and broken(in_april).size == 1
+}
+
+test "a promise that was kept still names the months that it loses when the item wears out" {
+  tab = come_back(promise_to_ann(dans_snowsuit()), "2027-02-09", "/clothes/1")
+  tab.click("Record a handover")
+  tab.type("What happened", "It wore out, or was lost")
+  tab.click("Record")
+  expect losses(tab) == ["Ann has lost Feb–Mar 2027, which was promised."]
+  expect broken(tab).is_empty()
+}
+
+test "a promise that was saved without months is broken only if the child has no turn" {
+  (millimeters, is_broken) = each((920, false), (1100, true))
+  var register = cousins([ben()], [gift(1, "Snowsuit", :snowsuit, 104, york)])
+  register.set_answer(ItemId(1), ben().id, :promised)
+  today = day("2027-01-09")
+  register.measure(ben().id, Height { on: today, millimeters: Millimeters(millimeters) }, today)
+  tab = open_at("/", register: register)
+  expect losses(tab).is_empty() and broken(tab).is_empty() != is_broken
 }
