@@ -257,6 +257,12 @@ fn Journey.schedule(self) -> List<(ChildId, Span)> {
   @route.turns.map(turn => (turn.wearer.id, turn.months))
 }
 
+// Whether the month is a promised one that's still to come. Any will do for a promise that was saved
+// without its months.
+spec fn counts_toward(wish: Wish, month: Month, now: Month) -> Bool {
+  wish.months.is_empty() or (month >= now and is_in(wish.months, month))
+}
+
 // The promises that the plan has no turn for, as after a growth spurt. One doesn't count if it
 // has been kept.
 pub fn Plan.broken_promises(self, register: Register) -> List<Wish> {
@@ -266,7 +272,9 @@ pub fn Plan.broken_promises(self, register: Register) -> List<Wish> {
       == (wish.answer is :promised
         and not register.was_handed_over(wish)
         and not was_kept_at_home(register, wish, @wearers, @now)
-        and every month: Month { not @gives(wish.item, wish.child, month) })
+        and every month: Month {
+          not (@gives(wish.item, wish.child, month) and counts_toward(wish, month, @now))
+        })
   }
 
   register.wishes.filter(wish => {

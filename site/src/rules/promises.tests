@@ -6,7 +6,7 @@ import ./families { Few, Step, family_after }
 import ./family { Child, ChildId }
 import ./growth { Height }
 import ./helpers { today }
-import ./months { Month, Span, month_of }
+import ./months { Month, Span, is_in, month_of }
 import ./packing { errands_in }
 import ./plan { plan_for }
 import ./register { Register }
@@ -118,7 +118,8 @@ test "a promise is called broken just when it has run out without being kept" (
       }
     }
 
-    has_run_out = months_given(register, item.id, child, on).is_empty()
+    has_run_out =
+      not months_given(register, item.id, child, on).any(month => is_in(wish.months, month))
     expect plan_for(register, on).broken_promises(register).has(wish)
       == (has_run_out and not is_kept)
   }
