@@ -43,6 +43,49 @@ pub fn covers(outer: [Span], inner: [Span]) -> Bool {
   true
 }
 
+// Whether both lists have some month that's no earlier than `first`.
+pub fn overlap_from(first: Month, ones: [Span], others: [Span]) -> Bool {
+  claim result == any month: Month {
+    month >= first and is_in(ones, month) and is_in(others, month)
+  }
+
+  for one in ones {
+    for other in others {
+      month = max(first, max(one.first, other.first))
+      if one.has(month) and other.has(month) {
+        prove is_in(ones, month) and is_in(others, month)
+        return true
+      }
+    }
+  }
+
+  false
+}
+
+// Returns the months of `spans` that aren't in `taken`.
+pub fn without(spans: [Span], taken: Span) -> List<Span> {
+  claim every month: Month {
+    is_in(result, month) == (is_in(spans, month) and not taken.has(month))
+  }
+
+  var left = List<Span>()
+  for done, span in spans {
+    invariant every month: Month {
+      is_in(left, month) == (is_in(spans[..done], month) and not taken.has(month))
+    }
+
+    if span.first < taken.first {
+      left.push(Span { ..span, last: min(span.last, taken.first - 1) })
+    }
+
+    if span.last > taken.last {
+      left.push(Span { ..span, first: max(span.first, taken.last + 1) })
+    }
+  }
+
+  left
+}
+
 // Returns the unbroken runs of months that pass a test, in order.
 pub fn runs_where(first: Month, last: Month, passes: fn(Month) -> Bool) -> List<Span> {
   claim every run in result { first <= run.first and run.last <= last }

@@ -3,7 +3,7 @@ import time { Date }
 import ./checklists { Checklists, are_drawn_by, held_on, line_for, packed_on, still_open }
 import ./clothes { Item, ItemId, Place }
 import ./family { ChildId, Gathering }
-import ./months { Month, Span, covers, is_in, month_of }
+import ./months { Month, Span, covers, is_in, month_of, overlap_from, without }
 import ./moves { Move, follow_on, is_outgrown, moves_along }
 import ./planner
 import ./register { Refusal, Register, Wish }
@@ -257,14 +257,13 @@ fn Journey.schedule(self) -> List<(ChildId, Span)> {
   @route.turns.map(turn => (turn.wearer.id, turn.months))
 }
 
-// Whether the month is a promised one that's still to come. Any will do for a promise that was saved
-// without its months.
+// Whether the month is a promised one that's still to come. Any will do for a promise that was
+// saved without its months.
 spec fn counts_toward(wish: Wish, month: Month, now: Month) -> Bool {
   wish.months.is_empty() or (month >= now and is_in(wish.months, month))
 }
 
-// The promises that the plan has no turn for, as after a growth spurt. One doesn't count if it
-// has been kept.
+// The promises that have none of their months left, as after a growth spurt, and weren't kept.
 pub fn Plan.broken_promises(self, register: Register) -> List<Wish> {
   claim every wish in result { register.wishes.has(wish) }
   claim every wish in register.wishes {
@@ -280,9 +279,41 @@ pub fn Plan.broken_promises(self, register: Register) -> List<Wish> {
   register.wishes.filter(wish => {
     wish.answer is :promised
       and not register.was_handed_over(wish)
-      and not @has_turn(wish.item, wish.child)
+      and not @has_months_left(wish)
       and not was_kept_at_home(register, wish, @wearers, @now)
   })
+}
+
+fn Plan.has_months_left(self, wish: Wish) -> Bool {
+  claim result == any month: Month {
+    @gives(wish.item, wish.child, month) and counts_toward(wish, month, @now)
+  }
+
+  if wish.months.is_empty() { return @has_turn(wish.item, wish.child) }
+  overlap_from(@now, @months_of(wish.item, wish.child), wish.months)
+}
+
+// Returns the promised months, from this one on, in which the child is no longer to have the item.
+pub fn Plan.lost_months(self, wish: Wish) -> List<Span> {
+  claim every month: Month {
+    is_in(result, month)
+      == (month >= @now and is_in(wish.months, month) and not @gives(wish.item, wish.child, month))
+  }
+
+  given = @months_of(wish.item, wish.child)
+  var lost = wish.months
+    .filter(span => span.last >= @now)
+    .map(span => Span { ..span, first: max(span.first, @now) })
+  for done, span in given {
+    invariant every month: Month {
+      is_in(lost, month)
+        == (month >= @now and is_in(wish.months, month) and not is_in(given[..done], month))
+    }
+
+    lost = without(lost, span)
+  }
+
+  lost
 }
 
 pub fn Plan.has_turn(self, item: ItemId, child: ChildId) -> Bool {

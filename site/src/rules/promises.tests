@@ -84,6 +84,7 @@ test "a promise is called broken just when it has run out without being kept" (
   child = children[Int(child_at) % children.size]
   apply(edit register, :promise(item.id, child), on) catch :already_spoken_for { return }
   wish = copy (register.wishes.last() else panic("the promise was just made"))
+  expect plan_for(register, on).lost_months(wish).is_empty()
 
   var is_kept = false, ended = List<Span>()
   for happening in happenings {

@@ -1,8 +1,10 @@
 // One item: where it is, where it's going, and where it has been.
 import icons { Icon }
+import locale
 import ../app { Layout }
 import ../rules/clothes { Item, ItemId }
 import ../rules/plan { Journey }
+import ../rules/register { Wish }
 import ../state
 import ../words
 import ./fit_chart { FitChart }
@@ -21,6 +23,9 @@ view ItemScreen(id: Int) at "/clothes/{id}" in Layout {
           <Stops journey={journey}/>
         } else {
           <p class="muted">"It has left the family. If it turns up again, record a handover."</p>
+        }
+        for wish in state.register.wishes.filter(it => it.item == item.id) key wish.child {
+          <LostMonths wish={wish}/>
         }
       </article>
       <History item={item}/>
@@ -89,6 +94,17 @@ view Stops(journey: Journey) {
     }
   </ol>
   if journey.route.turns.is_empty() { <p class="muted">"Nobody is lined up for it."</p> }
+}
+
+// It stands apart from the stops, since the child may have no turn left among them.
+view LostMonths(wish: Wish) {
+  live lost = state.plan.lost_months(wish).map(months => words.span(months))
+
+  if not @lost.is_empty() and state.plan.wearer(wish.child) is some(wearer) {
+    <p class="lost warning">
+      <KidName wearer={wearer}/>" has lost {locale.list(@lost)}, which was promised."
+    </p>
+  }
 }
 
 view History(item: Item) {
