@@ -1,6 +1,8 @@
 import test_tabs { BrowserTab, css, role }
-import ../page_helpers { open_at }
+import ../page_helpers { clock_on, open_at }
 import ../rules/clothes { Place }
+import ../rules/cousins { ann, cousins, gift, place_of, york }
+import ../rules/family { Child }
 import ../rules/helpers { day, dunedin, oslo, party, red_snowsuit, small_family }
 
 with test_tabs
@@ -107,4 +109,25 @@ test "changing an item's season lines it up afresh" {
 
   // Ben has the northern summer of 2028, and Cleo the southern one before it.
   expect tab.texts(css(".stay")) == ["Ada May 2027", "Cleo Nov 2027–Feb 2028", "Ben May–Aug 2028"]
+}
+
+test "\"No thanks\" doesn't give away what a child has, and Skip does"
+    with Clock = clock_on("2027-01-09") {
+  hers = Item { ..gift(1, "Hers", :snowsuit, 104, york), first_place: place_of(ann()) }
+  tab = open_at(
+    "/clothes/1",
+    register: cousins(
+      [Child { ..ann(), needs: [], unwanted: [:snowsuit] }],
+      [hers, gift(2, "Spare", :snowsuit, 110, york)],
+    ),
+  )
+  expect stops(tab)
+    == ["Now with Ann (Leeds)", "Ann Jan–Mar 2027", "Free to give away after Mar 2027"]
+  expect tab.texts(css(".who")) == ["Ann Fits Jan–Jul 2027"]
+  tab.click("Plan")
+  expect tab.texts(css(".errands .item-label")) == ["Spare With York, free to give away"]
+
+  tab.visit("/clothes/1")
+  tab.click("Skip Ann")
+  expect stops(tab) == ["Now with Ann (Leeds)", "Free to give away"]
 }
