@@ -23,6 +23,7 @@ pub type Step =
   | store(item: u8, household: Few)
   | move_house(household: Few, climate: Climate)
   | move_child(child: u8, household: Few)
+  | turn_down(child: u8, kind: Few)
 
 fn months_on(months: Int) -> Date { today.plus_months(months) else panic("out of range") }
 
@@ -83,6 +84,8 @@ fn take_step(edit register: Register, step: Step) {
       ..children[Int(at) % children.size],
       household: homes[household],
     })
+    :turn_down(at, kind) =>
+      register.save_child(Child { ..children[Int(at) % children.size], unwanted: [Kind.all[kind]] })
     :gather(months, absent) => register.save_gathering(
       party(
         register.gatherings.size,

@@ -82,7 +82,7 @@ fn stretches_in(register: Register, now: Month) -> List<Stretch> {
       is_refused = if at is some(found) {
         register.wishes[found].answer is :declined
       } else {
-        child.unwanted.has(item.kind)
+        child.unwanted.has(item.kind) and place.child != child.id
       }
 
       if is_refused { continue }

@@ -175,6 +175,19 @@ pub fn plan_around(lists: Checklists, register: Register, today: Date) -> Plan {
     }
   }
 
+  // Nor while the child who has it could, unless they've been skipped for it.
+  claim every journey in result.journeys {
+    every trip in journey.trips {
+      every wearer in result.wearers {
+        if trip.move.purpose is :give_away
+            and journey.place.child == wearer.id
+            and register.answer(journey.route.item.id, wearer.id) != :declined {
+          is_outgrown(trip.move.item, [wearer], trip.move.ready)
+        }
+      }
+    }
+  }
+
   held = still_open(lists, register, today)
   now = month_of(today)
   wearers = wearers_in(register)
