@@ -16,7 +16,7 @@ pub data Child {
   born: Date,
   household: HouseholdId,
   needs: List<Kind>,          // What the child is said to lack when the plan doesn't provide it.
-  unwanted: List<Kind> = [],  // What the child is never offered.
+  unwanted: List<Kind> = [],  // What the child isn't offered, unless they have it.
   heights: List<Height> = [],
 }
 

@@ -198,11 +198,13 @@ pub fn Register.answer(self, item: ItemId, child: ChildId) -> Answer? {
   @wishes.first_where(wish => wish.item == item and wish.child == child)?.answer
 }
 
-// An answer about one item counts for more than what the child thinks of its kind.
+// An answer about one item counts for more than what the child thinks of its kind. Turning a kind
+// down doesn't cover one that the child already has.
 pub fn Register.would_take(self, child: ChildId, item: Item) -> Bool {
   match @answer(item.id, child) {
     some(answer) => answer is :promised
-    none => not @children[child].unwanted.has(item.kind)
+    none =>
+      not @children[child].unwanted.has(item.kind) or @whereabouts(item).as_place()?.child == child
   }
 }
 
