@@ -10,11 +10,12 @@ import ./seasons { Climate, Season }
 import ./sizes { ClothesSize }
 
 pub type Few = Int where 0 <= it <= 2
+type FewKinds = Int where 0 <= it <= 3  // The last is the raincoat.
 pub type Months = Int where 0 <= it <= 30
 
 pub type Step =
   | add_child(household: Few, age: Months)
-  | add_item(kind: Few, size: Few, season: Season, owner: Few, due: Months?, is_loan: Bool)
+  | add_item(kind: FewKinds, size: Few, season: Season, owner: Few, due: Months?, is_loan: Bool)
   | measure(child: u8, millimeters: u8)
   | answer(item: u8, child: u8, answer: Answer)
   | hand_over(item: u8, child: u8)
@@ -23,7 +24,7 @@ pub type Step =
   | store(item: u8, household: Few)
   | move_house(household: Few, climate: Climate)
   | move_child(child: u8, household: Few)
-  | turn_down(child: u8, kind: Few)
+  | turn_down(child: u8, kind: FewKinds)
 
 fn months_on(months: Int) -> Date { today.plus_months(months) else panic("out of range") }
 

@@ -73,10 +73,11 @@ pub data Lack { kind: Kind, months: Span, first_size: ClothesSize?, last_size: C
 
 pub fn year_from(month: Month) -> Span { Span { first: month, last: month + 11 } }
 
-// The child is in the plan, and this kind of thing is in season where they live.
+// The child is in the plan, and this kind of thing is in season where they live. In the tropics a
+// raincoat always is.
 spec fn is_called_for(kind: Kind, wearer: Wearer, month: Month) -> Bool {
   wearer.growth.first_month() <= month <= wearer.growth.last_month()
-    and kind.usual_season.is_on(wearer.climate, month)
+    and (kind.usual_season.is_on(wearer.climate, month) or (kind is :raincoat and wearer.climate is :tropical))
 }
 
 spec fn goes_without(plan: Plan, wearer: Wearer, kind: Kind, month: Month) -> Bool {

@@ -25,12 +25,13 @@ fn in_runs(months: [Month]) -> List<List<Month>> {
 
 fn wearable_months(register: Register, item: Item, child: Child, now: Month) -> List<Month> {
   (growth, climate) = (child.growth(), register.households[child.household].climate)
+  is_always_worn = climate is :tropical and item.kind is :raincoat and item.season is :mild
   var months = List<Month>()
   for month in now..now + 18 * 12 {
     height = growth.height_in(month) else continue
     is_due_back = item.terms is :loan(some(due)) and month >= month_of(due)
     if item.size * 10 - 80 <= height <= item.size * 10
-        and item.season.is_on(climate, month)
+        and (is_always_worn or item.season.is_on(climate, month))
         and (child.household == item.owner or not is_due_back) {
       months.push(month)
     }
