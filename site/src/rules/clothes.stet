@@ -1,7 +1,8 @@
 // The things that are passed around.
 import time { Date }
 import ./family { ChildId, HouseholdId }
-import ./seasons { Season }
+import ./months { Month }
+import ./seasons { Climate, Season }
 import ./sizes { ClothesSize }
 
 pub type ItemId = distinct Int
@@ -18,6 +19,11 @@ pub table Kind | label: Str    | usual_season: Season | is_one_enough: Bool {
   pants        | "Pants"       | :all_year            | false
   dress        | "Dress"       | :all_year            | false
   sleepsuit    | "Sleepsuit"   | :all_year            | false
+}
+
+// The tropics have no spring or fall, but it rains there all year.
+pub fn Kind.is_in_season(self, season: Season, climate: Climate, month: Month) -> Bool {
+  (self is :raincoat and season is :mild and climate is :tropical) or season.is_on(climate, month)
 }
 
 pub const usual_needs: List<Kind> = [:coat, :raincoat, :swimsuit]
@@ -52,6 +58,16 @@ pub data Item {
   owner: HouseholdId,
   terms: Terms,
   first_place: Place,  // Where it was when it was entered. Its handovers say where it is now.
+}
+
+pub fn Item.is_in_season(self, climate: Climate, month: Month) -> Bool {
+  claim if @kind is :raincoat and @season is :mild and climate is :tropical {
+    result
+  } else {
+    result == @season.is_on(climate, month)
+  }
+
+  @kind.is_in_season(@season, climate, month)
 }
 
 pub fn Item.is_wanted_back(self) -> Bool {

@@ -77,7 +77,8 @@ pub fn year_from(month: Month) -> Span { Span { first: month, last: month + 11 }
 // raincoat always is.
 spec fn is_called_for(kind: Kind, wearer: Wearer, month: Month) -> Bool {
   wearer.growth.first_month() <= month <= wearer.growth.last_month()
-    and (kind.usual_season.is_on(wearer.climate, month) or (kind is :raincoat and wearer.climate is :tropical))
+    and (kind.usual_season.is_on(wearer.climate, month)
+      or (kind is :raincoat and wearer.climate is :tropical))
 }
 
 spec fn goes_without(plan: Plan, wearer: Wearer, kind: Kind, month: Month) -> Bool {
@@ -141,7 +142,7 @@ fn lacks_of_kind(kind: Kind, wardrobe: [Garment], wearer: Wearer, period: Span) 
   }
 
   gaps = runs_where(period.first, period.last, month => {
-    kind.usual_season.is_on(wearer.climate, month)
+    kind.is_in_season(kind.usual_season, wearer.climate, month)
       and wearer.growth.height_in(month) is not none
       and not has_one(wardrobe, kind, month)
   })

@@ -69,7 +69,7 @@ pub spec fn Move.waits_for(self, turn: Turn) -> Bool {
 pub spec fn is_outgrown(item: Item, children: [Wearer], from: Month) -> Bool {
   every child in children {
     every month in from..=child.growth.last_month() {
-      not (child.fits(item, month) and item.season.is_on(child.climate, month))
+      not (child.fits(item, month) and item.is_in_season(child.climate, month))
     }
   }
 }
@@ -149,7 +149,7 @@ fn could_be_worn(item: Item, takers: [Wearer], from: Month) -> Bool {
 
   for taker in takers {
     for month in max(from, taker.growth.first_month())..=taker.growth.last_month() {
-      if item.season.is_on(taker.climate, month) and taker.fits(item, month) { return true }
+      if item.is_in_season(taker.climate, month) and taker.fits(item, month) { return true }
     }
   }
 

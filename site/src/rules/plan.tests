@@ -214,7 +214,7 @@ test "nothing sits idle for two months while a child who has none could wear it"
       for first in plan.now..plan.now + 48 {
         expect not [first, first + 1].all(month => {
           wearer.fits(item, month)
-            and item.season.is_on(wearer.climate, month)
+            and item.is_in_season(wearer.climate, month)
             and wearer.may_have(item, month)
             and journey.route.is_free(wearer.household, Span { first: month, last: month })
             and not wardrobe.any(it => it.months.has(month))
@@ -248,7 +248,7 @@ test "a promise is accepted if the child could wear the item in a month that nob
   for month in plan.now..plan.now + 12 * 18 {
     has_room = has_room
       or (wearer.fits(item, month)
-        and item.season.is_on(wearer.climate, month)
+        and item.is_in_season(wearer.climate, month)
         and wearer.may_have(item, month)
         and taken.all(turn => {
           travel = if turn.wearer.household == wearer.household { 0 } else { 1 }

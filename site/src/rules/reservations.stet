@@ -29,7 +29,7 @@ fn still_suitable(promised: Span, item: Item, wearer: Wearer) -> List<Span> {
   last = min(promised.last, wearer.growth.last_month())
   runs_where(first, last, month => {
     wearer.fits(item, month)
-      and item.season.is_on(wearer.climate, month)
+      and item.is_in_season(wearer.climate, month)
       and wearer.may_have(item, month)
   })
 }

@@ -73,7 +73,7 @@ pub fn Wearer.months_in_size(self, size: ClothesSize, now: Month) -> Span? {
 // Returns the parts of `fitting` in which the item is in season, and isn't due back.
 pub fn Wearer.months_to_wear(self, item: Item, fitting: Span) -> List<Span> {
   runs_where(fitting.first, fitting.last, month => {
-    item.season.is_on(@climate, month) and @may_have(item, month)
+    item.is_in_season(@climate, month) and @may_have(item, month)
   })
 }
 
@@ -89,7 +89,7 @@ pub type Route { pub readonly item: Item, pub readonly turns: List<Turn> }
     every month in turn.months.first..=turn.months.last {
       turn.wearer.growth.height_in(month) is some(height)
         and sizes.fits(@item.size, height)
-        and @item.season.is_on(turn.wearer.climate, month)
+        and @item.is_in_season(turn.wearer.climate, month)
     }
   }
   // Nobody else's child still has a loan in the month when it's due back.
@@ -126,7 +126,7 @@ pub fn Route.left_for(self, wearer: Wearer, spans: [Span]) -> List<Span> {
 // Returns false, and changes nothing, if the turn would break a rule.
 pub fn Route.add(edit self, turn: Turn) -> Bool {
   spec is_suitable = every month in turn.months.first..=turn.months.last {
-    turn.wearer.fits(old @item, month) and (old @item).season.is_on(turn.wearer.climate, month)
+    turn.wearer.fits(old @item, month) and (old @item).is_in_season(turn.wearer.climate, month)
   }
 
   claim result
@@ -142,7 +142,7 @@ pub fn Route.add(edit self, turn: Turn) -> Bool {
   }
 
   for month in months.first..=months.last {
-    if not wearer.fits(@item, month) or not @item.season.is_on(wearer.climate, month) {
+    if not wearer.fits(@item, month) or not @item.is_in_season(wearer.climate, month) {
       return false
     }
   }

@@ -47,7 +47,7 @@ pub view FitChart(route: Route) {
 view FitRow(route: Route, fit: Fit, shown: Span) {
   (item, wearer) = (route.item, fit.wearer)
   in_season =
-    runs_where(fit.months.first, fit.months.last, month => item.season.is_on(wearer.climate, month))
+    runs_where(fit.months.first, fit.months.last, month => item.is_in_season(wearer.climate, month))
   turns = route.turns.filter(turn => turn.wearer.id == wearer.id)
   can_wear = not wearer.months_to_wear(item, fit.months).is_empty()
 
