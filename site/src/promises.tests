@@ -113,3 +113,16 @@ test "a promise that was saved without months is broken only if the child has no
   tab = open_at("/", register: register)
   expect losses(tab).is_empty() and broken(tab).is_empty() != is_broken
 }
+
+test "a handover from before a promise doesn't end its turn" {
+  sister = ann(born: "2024-02-01")
+  var register = cousins([sister, ben()], [gift(1, "Top", :top, 104, york)])
+  register.hand_over(ItemId(1), :place(place_of(sister)), day("2027-01-09"))
+  tab = open_at("/clothes/1", register: register)
+  tab.click("Promise it to Ben")
+  expect stays(tab).first() == "Ben Jan–Aug 2027 Promised"
+
+  in_march = come_back(tab, "2027-03-09", "/clothes/1")
+  expect stays(in_march) == ["Ben Mar–Aug 2027 Promised", "Ann Oct 2027–Mar 2028"]
+  expect losses(in_march).is_empty() and broken(in_march).is_empty()
+}

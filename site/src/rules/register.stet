@@ -224,6 +224,11 @@ pub fn Register.set_answer(
     }
   }
 
+  // No handover that was recorded before it can end its turn.
+  claim every wish in @wishes {
+    if succeeds and wish.item == item and wish.child == child { @handovers_after(wish).is_empty() }
+  }
+
   if not @items.has(item) or not @children.has(child) { fail Refusal.missing }
   @wishes.retain(wish => wish.item != item or wish.child != child)
   given = answer else return
