@@ -1,5 +1,6 @@
 import test_tabs { css }
-import ../page_helpers { open_at }
+import ../page_helpers { clock_on, open_at }
+import ../rules/cousins { ann, cousins, gift, york }
 
 with test_tabs
 
@@ -34,4 +35,14 @@ test "only the doll whose turn it is wears the snowsuit" {
   expect tab.count(css(".doll .clothes")) == 1
   expect tab.attribute(css("[data-weather=winter]:last-child .doll .clothes"), "data-cloth")
     == "red"
+}
+
+test "a child is shown in an item only once it has arrived" with Clock = clock_on("2027-01-09") {
+  snowsuit = gift(1, "Snowsuit", :snowsuit, 104, york)
+  tab = open_at("/", register: cousins([ann()], [snowsuit], lunch: "2027-02-20"))
+  expect tab.name_of(css(".turn")) == "Ann, Jan–Mar 2027"
+  for months_ahead, worn in [0, 1, 1, 0] {
+    tab.type("Months from now", "{months_ahead}")
+    expect tab.count(css(".wearing a")) == worn and tab.count(css(".doll .clothes")) == worn
+  }
 }
