@@ -176,3 +176,17 @@ test "the turn of the month drops no line, and the lacks move on"
   tab.click("Check off Snowsuit")
   expect tab.texts(css(".handed li")) == ["Snowsuit York → Ann (Leeds)"]
 }
+
+// The bag still has Ann's March, which a promise that redraws it can't be asked to leave her.
+test "a promised line whose month is over stops no other promise"
+    with Clock = clock_on("2027-04-01") {
+  var register = cousins(
+    [ann()],
+    [gift(1, "Snowsuit", :snowsuit, 104, york), gift(2, "Top", :top, 104, leeds)],
+    lunch: "2027-03-31",
+  )
+  promise(edit register, ItemId(1), ann().id, day("2027-03-01"))
+  tab = open_at("/clothes/2", register: register)
+  tab.click("Promise it to Ann")
+  expect tab.texts(css(".stay")) == ["Ann Apr–Jul 2027 Promised"]
+}
