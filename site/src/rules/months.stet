@@ -43,6 +43,12 @@ pub fn covers(outer: [Span], inner: [Span]) -> Bool {
   true
 }
 
+pub fn from_month(spans: [Span], first: Month) -> List<Span> {
+  claim every month: Month { is_in(result, month) == (month >= first and is_in(spans, month)) }
+
+  spans.filter(span => span.last >= first).map(span => Span { ..span, first: max(span.first, first) })
+}
+
 // Whether both lists have some month that's no earlier than `first`.
 pub fn overlap_from(first: Month, ones: [Span], others: [Span]) -> Bool {
   claim result == any month: Month {

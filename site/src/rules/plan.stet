@@ -3,7 +3,7 @@ import time { Date }
 import ./checklists { Checklists, are_drawn_by, held_on, line_for, packed_on, still_open }
 import ./clothes { Item, ItemId, Place }
 import ./family { ChildId, Gathering }
-import ./months { Month, Span, covers, is_in, month_of, overlap_from, without }
+import ./months { Month, Span, covers, from_month, is_in, month_of, overlap_from, without }
 import ./moves { Move, follow_on, is_outgrown, moves_along }
 import ./planner
 import ./register { Refusal, Register, Wish }
@@ -314,9 +314,7 @@ pub fn Plan.lost_months(self, wish: Wish) -> List<Span> {
   }
 
   given = @months_of(wish.item, wish.child)
-  var lost = wish.months
-    .filter(span => span.last >= @now)
-    .map(span => Span { ..span, first: max(span.first, @now) })
+  var lost = from_month(wish.months, @now)
   for done, span in given {
     invariant every month: Month {
       is_in(lost, month)
@@ -347,13 +345,14 @@ fn Plan.months_of(self, item: ItemId, child: ChildId) -> List<Span> {
   journey.route.turns.filter(turn => turn.wearer.id == child).map(turn => turn.months)
 }
 
-// Whether a later plan leaves a child every month that this one gives them in an item.
+// Whether a later plan leaves a child every month to come that this one gives them in an item. A
+// line that's held may begin with a month that's over.
 fn Plan.is_kept_by(self, later: Plan, item: ItemId, child: ChildId) -> Bool {
   claim result == every month: Month {
-    if @gives(item, child, month) { later.gives(item, child, month) }
+    if month >= @now and @gives(item, child, month) { later.gives(item, child, month) }
   }
 
-  covers(later.months_of(item, child), @months_of(item, child))
+  covers(later.months_of(item, child), from_month(@months_of(item, child), @now))
 }
 
 // A promise is fair if the plan has a turn for it, and takes no month from any earlier promise.
@@ -368,7 +367,9 @@ pub spec fn is_fair_promise(
     and plan_for(now, today).has_turn(item, child)
     and every wish in was.wishes {
       every month: Month {
-        if wish.answer is :promised and plan_for(was, today).gives(wish.item, wish.child, month) {
+        if wish.answer is :promised
+            and month >= month_of(today)
+            and plan_for(was, today).gives(wish.item, wish.child, month) {
           plan_for(now, today).gives(wish.item, wish.child, month)
         }
       }
