@@ -99,6 +99,14 @@ pub type Plan {
       }
     }
   }
+  // A gathering whose lists are held carries only what's in them.
+  claim every journey in @journeys {
+    every trip in journey.trips {
+      if trip.occasion is some(gathering) and @held.get(gathering.id) is some(list) {
+        line_for(trip.move) is some(line) and list.lines.has(line)
+      }
+    }
+  }
 
 // The month that a gathering's lines go by.
 pub spec fn month_of_lists(gathering: Gathering, held: Checklists, now: Month) -> Month {
@@ -226,7 +234,6 @@ fn occasion_for(move: Move, gatherings: [Gathering], held: Checklists, today: Da
     gathering.on <= due or due < today or not are_drawn_by(held, today)
   }
 
-  // A gathering whose lists are held carries only what's in them.
   claim if result is some(gathering) and held.get(gathering.id) is some(list) {
     line_for(move) is some(line) and list.lines.has(line)
   }

@@ -94,3 +94,10 @@ test "an answer that was saved before answers had a `since` or months still read
   expect text.contains(newer_fields)
   expect json.try_decode<Register>(text.replace(newer_fields, "")) == register
 }
+
+test "a register that was saved before lists were held or moves were noted still reads" {
+  text = json.encode(small_family())
+  newer_fields = `,"former_homes":[],"checklists":[]`
+  expect text.contains(newer_fields)
+  expect json.try_decode<Register>(text.replace(newer_fields, "")) == small_family()
+}

@@ -114,3 +114,11 @@ test "from a gathering's day, only an edit of another kind changes a line that i
 test "an item that's still in one gathering's bag isn't packed for the next" {
   expect_steady([:promise(0, 0), :hand_over(0, 2)], 2, 0, 2, [:next_day, :next_day])
 }
+
+test "holding a gathering's lines changes nobody's turn" (steps: List<Step>, months_ahead: Months) {
+  on = today.plus_months(months_ahead) else panic("out of range")
+  var register = family_after(steps)
+  register.save_gathering(party(-1, "{on}", [oslo, leeds, dunedin]))
+  next_day = plan_for(register, days_after(on, 1))
+  expect not next_day.held.is_empty() and next_day.changes_since(plan_for(register, on)) == 0
+}
