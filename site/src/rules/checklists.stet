@@ -9,7 +9,7 @@ import ./handovers { Destination }
 import ./months { Span }
 import ./moves { Move, is_open }
 import ./packing { carried_at }
-import ./plan { Plan, plan_around, plan_for }
+import ./plan { Plan, plan_around }
 import ./register { Register }
 
 // `months` are those of the turn that it's for. A loan that's only going home has none.
@@ -99,7 +99,13 @@ pub fn left_after(
   today: Date,
 ) -> Checklists? {
   if not is_under_way(try register.gatherings.get(at), today) { return none }
-  var lists = checklists_in(plan_for(register, today), register, today)
+
+  // It only takes a plan to find the lines that are drawn up today.
+  var lists = still_open(held_on(register, today), register, today)
+  if lists.size < under_way(register, today).size {
+    lists = checklists_in(plan_around(lists, register, today), register, today)
+  }
+
   edit list = lists[at]
   _ = list.lines.remove(
     try list.lines.find_where(line => line.item == item and to == :place(line.to))

@@ -10,7 +10,7 @@ import ./seasons { Climate, Season }
 import ./sizes { ClothesSize }
 
 pub type Few = Int where 0 <= it <= 2
-type FewKinds = Int where 0 <= it <= 3  // The last is the raincoat.
+pub type FewKinds = Int where 0 <= it <= 3  // The last is the raincoat.
 pub type Months = Int where 0 <= it <= 30
 
 pub type Step =

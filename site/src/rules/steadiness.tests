@@ -3,7 +3,7 @@ import json
 import time { Date }
 import ./changes { Change, apply }
 import ./clothes { ItemId }
-import ./families { Few, Months, Step, family_after }
+import ./families { Few, FewKinds, Months, Step, family_after }
 import ./family { Gathering, HouseholdId }
 import ./growth { Height }
 import ./handovers { Destination }
@@ -13,6 +13,7 @@ import ./moves { Move, is_open }
 import ./packing { carried_at, errands_in }
 import ./plan { plan_for }
 import ./register { Register }
+import ./seasons { Season }
 
 type Event = check_off(u8) | next_day | reload | measure(child: u8, millimeters: u8)
 type Events = List<Event> where it.size <= 10
@@ -121,4 +122,17 @@ test "holding a gathering's lines changes nobody's turn" (steps: List<Step>, mon
   register.save_gathering(party(-1, "{on}", [oslo, leeds, dunedin]))
   next_day = plan_for(register, days_after(on, 1))
   expect not next_day.held.is_empty() and next_day.changes_since(plan_for(register, on)) == 0
+}
+
+// Generated families are small, so this has one whose bags are full.
+test "a crowded family's bags stay steady" {
+  set_time_limit(120s)
+  children = List.filled_by(8, i => Step.add_child(Few(i % 3), Months(i * 4)))
+  items = List.filled_by(36, i => {
+    Step.add_item(FewKinds(i % 4), Few(i / 4 % 3), Season.all[i / 9], Few(i % 3), none, i % 5 == 0)
+  })
+
+  events =
+    List.filled_by(10, i => if i % 4 == 3 { Event.next_day } else { Event.check_off(u8(i * 7)) })
+  expect_steady(children + items, each(0..12), 0, 1, events)
 }
