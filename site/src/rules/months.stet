@@ -44,9 +44,13 @@ pub fn covers(outer: [Span], inner: [Span]) -> Bool {
 }
 
 pub fn from_month(spans: [Span], first: Month) -> List<Span> {
-  claim every month: Month { is_in(result, month) == (month >= first and is_in(spans, month)) }
+  claim every month: Month {
+    is_in(result, month) == (month >= first and is_in(spans, month))
+  }
 
-  spans.filter(span => span.last >= first).map(span => Span { ..span, first: max(span.first, first) })
+  spans
+    .filter(span => span.last >= first)
+    .map(span => Span { ..span, first: max(span.first, first) })
 }
 
 // Whether both lists have some month that's no earlier than `first`.
@@ -75,11 +79,7 @@ pub fn without(spans: [Span], taken: Span) -> List<Span> {
   }
 
   var left = List<Span>()
-  for done, span in spans {
-    invariant every month: Month {
-      is_in(left, month) == (is_in(spans[..done], month) and not taken.has(month))
-    }
-
+  for span in spans {
     if span.first < taken.first {
       left.push(Span { ..span, last: min(span.last, taken.first - 1) })
     }

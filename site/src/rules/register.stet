@@ -58,8 +58,8 @@ pub type Register {
   pub readonly gatherings: Map<GatheringId, Gathering> = Map(),
   pub readonly wishes: List<Wish> = [],
   pub readonly handovers: List<Handover> = [],
-  // As the latest edit left them, if it was a check-off.
   pub readonly former_homes: List<FormerHome> = [],
+  // The lines that the latest edit left, if it was a check-off.
   pub readonly checklists: Checklists = Map(),
   pub readonly revised_on: Date? = none,  // The day of the latest edit that wasn't one.
 }
