@@ -392,6 +392,11 @@ pub fn promise(edit register: Register, item: ItemId, child: ChildId, today: Dat
     is_fair_promise(old register, register, item, child, today)
   }
 
+  // It adds this promise, in place of any earlier answer, and touches no other.
+  claim every wish in old register.wishes {
+    register.wishes.has(wish) or (wish.item == item and wish.child == child)
+  }
+
   var trial = copy register
   trial.revise_lists(today)
   trial.set_answer(item, child, :promised)

@@ -216,6 +216,9 @@ pub fn Register.set_answer(
   months: List<Span> = [],
 ) {
   claim if succeeds { @answer(item, child) == answer }
+  claim every wish in old @wishes {
+    @wishes.has(wish) or (wish.item == item and wish.child == child)
+  }
 
   // A new promise has been kept already just if this child has the item.
   claim every wish in @wishes {
