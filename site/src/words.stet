@@ -58,7 +58,8 @@ pub fn lack(lack: Lack) -> Text {
     (none, none) => "off the size chart"
   }
 
-  "{lack.kind.label}, {sizes}, {span(lack.months)}"
+  times: Text = if lack.missing > 1 { " ×{lack.missing}" } else { "" }
+  "{lack.kind.label}{times}, {sizes}, {span(lack.months)}"
 }
 
 // Says whom a move is for.

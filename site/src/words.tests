@@ -8,6 +8,7 @@ with Intl = messages.English {}
 fn coat_in(first_size: ClothesSize?, last_size: ClothesSize?) -> Text {
   lack(Lack {
     kind: :coat,
+    missing: 1,
     months: Span { first: 2027 * 12, last: 2027 * 12 + 2 },
     first_size,
     last_size,

@@ -1,6 +1,6 @@
 // A second family for the tests, in which each test has only the children and clothes that it adds.
 import ./clothes { Item, ItemId, Kind, Place }
-import ./family { Child, ChildId, Gathering, GatheringId, Household, HouseholdId }
+import ./family { Child, ChildId, Gathering, GatheringId, Household, HouseholdId, Needed }
 import ./helpers { child, day, leeds, oslo }
 import ./register { Register }
 import ./sizes { ClothesSize }
@@ -19,6 +19,14 @@ pub fn ben(born: Str = "2023-07-01", home: HouseholdId = oslo) -> Child {
 
 // He's Ann's brother, and too tall for her clothes.
 pub fn dan() -> Child { child(ChildId(3), "Dan", "2020-06-01", leeds) }
+
+// The child needs this and nothing else.
+pub fn needing(number: Needed, kind: Kind, child: Child) -> Child {
+  numbers = Map.of_pairs([(kind, number)]).filter((_, it) => it > 1)
+  Child { ..child, needs: [kind], numbers }
+}
+
+pub fn needing_nothing(child: Child) -> Child { Child { ..child, needs: [] } }
 
 pub fn place_of(child: Child) -> Place { Place { household: child.household, child: child.id } }
 

@@ -10,14 +10,24 @@ pub type GatheringId = distinct Int
 
 pub data Household { key id: HouseholdId, name: Text, climate: Climate }
 
+pub type Needed = Int where 1 <= it <= 12, "Give a whole number from 1 to 12."
+
 pub data Child {
   key id: ChildId,
   name: Text,
   born: Date,
   household: HouseholdId,
-  needs: List<Kind>,          // What the child is said to lack when the plan doesn't provide it.
+  needs: List<Kind>,  // What the child is said to lack when the plan doesn't provide it.
+  numbers: Map<Kind, Needed> = Map(),  // How many of those they need, where it's more than one.
   unwanted: List<Kind> = [],  // What the child isn't offered, unless they have it.
   heights: List<Height> = [],
+}
+
+// How many of a kind the child needs, which is 0 if it's only welcome.
+pub fn Child.number_of(self, kind: Kind) -> Int {
+  claim if @needs.has(kind) { result == (@numbers.get(kind) else 1) } else { result == 0 }
+
+  if @needs.has(kind) { @numbers.get(kind) else 1 } else { 0 }
 }
 
 // The projection follows the height with the latest date, whichever was entered last.

@@ -1,8 +1,8 @@
 // What the plan gives a child, and what it leaves for the parents to find.
 import ./clothes { Item, Kind }
-import ./family { ChildId }
+import ./family { Child, ChildId }
 import ./months { Month, Span, runs_where }
-import ./plan { Plan }
+import ./plan { Journey, Plan }
 import ./route { Wearer }
 import ./sizes { ClothesSize, size_for }
 
@@ -10,17 +10,19 @@ pub data Garment { item: Item, months: Span, arrival: Month }
 
 pub fn Garment.is_worn_in(self, month: Month) -> Bool { @months.has(month) and @arrival <= month }
 
-// Whether the child has a turn in something of this kind in this month, and it has reached them.
-pub spec fn is_provided(plan: Plan, child: ChildId, kind: Kind, month: Month) -> Bool {
-  any journey in plan.journeys {
-    journey.route.item.kind == kind and any turn in journey.route.turns {
-      turn.wearer.id == child and turn.months.has(month) and journey.has_arrived(turn, month)
-    }
+// Whether the child has a turn in the item in this month, and it has reached them.
+spec fn has_reached(journey: Journey, child: ChildId, month: Month) -> Bool {
+  any turn in journey.route.turns {
+    turn.wearer.id == child and turn.months.has(month) and journey.has_arrived(turn, month)
   }
 }
 
-fn has_one(wardrobe: [Garment], kind: Kind, month: Month) -> Bool {
-  wardrobe.any(garment => garment.item.kind == kind and garment.is_worn_in(month))
+spec fn number_reached(plan: Plan, child: ChildId, kind: Kind, month: Month) -> Int {
+  plan.journeys.count(it => it.route.item.kind == kind and has_reached(it, child, month))
+}
+
+fn number_worn(wardrobe: [Garment], kind: Kind, month: Month) -> Int {
+  wardrobe.count(garment => garment.item.kind == kind and garment.is_worn_in(month))
 }
 
 // Returns all that's lined up for a child, soonest first.
@@ -50,6 +52,12 @@ pub fn wardrobe_of(plan: Plan, child: ChildId) -> List<Garment> {
     }
   }
 
+  claim every kind: Kind {
+    every month: Month {
+      number_worn(result, kind, month) == number_reached(plan, child, kind, month)
+    }
+  }
+
   var garments = List<Garment>()
   for journey in plan.journeys {
     for turn in journey.route.turns {
@@ -69,7 +77,13 @@ pub fn wardrobe_of(plan: Plan, child: ChildId) -> List<Garment> {
 
 // The sizes differ only if no one size lasts through all of the months, as for a baby. There's none
 // for a height that's off the scale, as a tall teenager's is.
-pub data Lack { kind: Kind, months: Span, first_size: ClothesSize?, last_size: ClothesSize? }
+pub data Lack {
+  kind: Kind,
+  missing: Int,
+  months: Span,
+  first_size: ClothesSize?,
+  last_size: ClothesSize?,
+}
 
 pub fn year_from(month: Month) -> Span { Span { first: month, last: month + 11 } }
 
@@ -81,81 +95,78 @@ spec fn is_called_for(kind: Kind, wearer: Wearer, month: Month) -> Bool {
       or (kind is :raincoat and wearer.climate is :tropical))
 }
 
-spec fn goes_without(plan: Plan, wearer: Wearer, kind: Kind, month: Month) -> Bool {
-  is_called_for(kind, wearer, month) and not is_provided(plan, wearer.id, kind, month)
+// The child's number less what has reached them, if that's any.
+spec fn shortfall(plan: Plan, wearer: Wearer, child: Child, kind: Kind, month: Month) -> Int {
+  if not is_called_for(kind, wearer, month) { return 0 }
+  max(0, child.number_of(kind) - number_reached(plan, wearer.id, kind, month))
 }
 
-// Each month in which the child needs something is either provided for or listed, and nothing else
-// is listed.
+// Two lines don't share a month, and only follow straight on if their numbers differ.
+spec fn are_apart(lacks: [Lack]) -> Bool {
+  every later in 0..lacks.size {
+    every earlier in 0..later {
+      (one, other) = (lacks[earlier], lacks[later])
+      gap = if one.missing == other.missing { 1 } else { 0 }
+      one.kind != other.kind
+        or one.months.last + gap < other.months.first
+        or other.months.last + gap < one.months.first
+    }
+  }
+}
+
+// Each month in which the child is missing something is listed once, with how many, and nothing
+// else is listed.
 pub spec fn tell_all(
   lacks: [Lack],
   plan: Plan,
   wearer: Wearer,
-  needs: [Kind],
+  child: Child,
   period: Span,
 ) -> Bool {
-  (every lack in lacks {
-    needs.has(lack.kind) and every month in lack.months.first..=lack.months.last {
-      period.has(month) and goes_without(plan, wearer, lack.kind, month)
-    }
-  })
-    and every kind in needs {
+  are_apart(lacks)
+    and (every lack in lacks {
+      lack.missing > 0 and every month in lack.months.first..=lack.months.last {
+        period.has(month) and lack.missing == shortfall(plan, wearer, child, lack.kind, month)
+      }
+    })
+    and every kind: Kind {
       every month in period.first..=period.last {
-        if goes_without(plan, wearer, kind, month) {
+        if shortfall(plan, wearer, child, kind, month) > 0 {
           any lack in lacks { lack.kind == kind and lack.months.has(month) }
         }
       }
     }
 }
 
-// Returns each stretch of `period` in which something is needed and the plan has none, soonest
-// first.
-pub fn lacks_of(plan: Plan, wearer: Wearer, needs: [Kind], period: Span) -> List<Lack> {
-  claim tell_all(result, plan, wearer, needs, period)
+// Returns each stretch of `period` in which the child is missing the same number of something,
+// soonest first.
+pub fn lacks_of(plan: Plan, wearer: Wearer, child: Child, period: Span) -> List<Lack> {
+  claim tell_all(result, plan, wearer, child, period)
   claim every at in 1..result.size { result[at - 1].months.first <= result[at].months.first }
 
   wardrobe = wardrobe_of(plan, wearer.id)
   var lacks = List<Lack>()
-  for done, kind in Kind.all {
-    invariant tell_all(lacks, plan, wearer, needs.filter(it => Int(it) < done), period)
+  for kind in Kind.all {
+    number = child.number_of(kind)
+    for missing in 1..=number {
+      gaps = runs_where(period.first, period.last, month => {
+        wearer.is_in_season(kind, month) and number - number_worn(wardrobe, kind, month) == missing
+      })
 
-    if needs.has(kind) { lacks.append(lacks_of_kind(kind, wardrobe, wearer, period)) }
+      lacks.append(gaps.map(months => lack_of(kind, missing, wearer, months)))
+    }
   }
 
   lacks.sort_by(lack => lack.months.first)
   lacks
 }
 
-fn lacks_of_kind(kind: Kind, wardrobe: [Garment], wearer: Wearer, period: Span) -> List<Lack> {
-  claim every lack in result {
-    lack.kind == kind and every month in lack.months.first..=lack.months.last {
-      period.has(month)
-        and is_called_for(kind, wearer, month)
-        and not has_one(wardrobe, kind, month)
-    }
-  }
-
-  claim every month in period.first..=period.last {
-    if is_called_for(kind, wearer, month) and not has_one(wardrobe, kind, month) {
-      any lack in result { lack.months.has(month) }
-    }
-  }
-
-  gaps = runs_where(period.first, period.last, month => {
-    kind.is_in_season(kind.usual_season, wearer.climate, month)
-      and wearer.growth.height_in(month) is not none
-      and not has_one(wardrobe, kind, month)
-  })
-
-  gaps.map(months => lack_of(kind, wearer, months))
-}
-
 pub fn size_in(wearer: Wearer, month: Month) -> ClothesSize? {
   size_for(try wearer.growth.height_in(month))
 }
 
-fn lack_of(kind: Kind, wearer: Wearer, months: Span) -> Lack {
-  claim result.kind == kind and result.months == months
+fn lack_of(kind: Kind, missing: Int, wearer: Wearer, months: Span) -> Lack {
+  claim result.kind == kind and result.missing == missing and result.months == months
   claim if result.first_size is some(size) {
     wearer.growth.height_in(months.first) is some(height) and sizes.fits(size, height)
   }
@@ -170,6 +181,7 @@ fn lack_of(kind: Kind, wearer: Wearer, months: Span) -> Lack {
     and sizes.fits(size, height)
   Lack {
     kind,
+    missing,
     months,
     first_size: if one_will_do { last_size } else { size_in(wearer, months.first) },
     last_size,

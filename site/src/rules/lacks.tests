@@ -13,7 +13,7 @@ fn size_text(size: ClothesSize?) -> Text {
 fn lacks(register: Register, id: ChildId) -> List<Text> {
   plan = plan_for(register, today)
   wearer = plan.wearer(id) else panic("no such child")
-  lacks_of(plan, wearer, register.children[id].needs, year_from(plan.now)).map(
+  lacks_of(plan, wearer, register.children[id], year_from(plan.now)).map(
     it => "{it.kind.name} {size_text(it.first_size)}-{size_text(it.last_size)} {span_text(it.months)}"
   )
 }

@@ -139,7 +139,7 @@ pub fn packing_for(gathering: Gathering, plan: Plan, register: Register) -> Pack
     == plan.wearers.filter(wearer => gathering.guests.has(wearer.household))
   claim every outlook in result.outlooks {
     register.children.get(outlook.wearer.id) is some(child)
-      and tell_all(outlook.lacks, plan, outlook.wearer, child.needs, result.period)
+      and tell_all(outlook.lacks, plan, outlook.wearer, child, result.period)
   }
 
   period = year_from(max(month_of(gathering.on), plan.now))
@@ -153,7 +153,7 @@ pub fn packing_for(gathering: Gathering, plan: Plan, register: Register) -> Pack
       counts_on: trips.filter(
         trip => comes_separately(trip, gathering, period) and is_for(trip.move, wearer)
       ),
-      lacks: lacks_of(plan, wearer, register.children[wearer.id].needs, period),
+      lacks: lacks_of(plan, wearer, register.children[wearer.id], period),
     }
   })
 

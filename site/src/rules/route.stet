@@ -1,6 +1,6 @@
 // The line of children who will wear one item. The planner can propose whatever it likes, but a
 // route only takes a turn that keeps the rules below.
-import ./clothes { Item, Place }
+import ./clothes { Item, Kind, Place }
 import ./family { ChildId, HouseholdId }
 import ./growth { Growth }
 import ./months { Month, Span, month_of, runs_where }
@@ -51,6 +51,12 @@ pub fn Wearer.place(self) -> Place { Place { household: @household, child: @id }
 
 pub fn Wearer.fits(self, item: Item, month: Month) -> Bool {
   @growth.height_in(month) is some(height) and sizes.fits(item.size, height)
+}
+
+// Whether a child who needs this kind of thing needs it in this month.
+pub fn Wearer.is_in_season(self, kind: Kind, month: Month) -> Bool {
+  @growth.first_month() <= month <= @growth.last_month()
+    and kind.is_in_season(kind.usual_season, @climate, month)
 }
 
 // From the month in which a loan is due back, only its owner's children may have it.

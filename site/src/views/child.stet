@@ -63,7 +63,7 @@ view Heading(child: Child, wearer: Wearer) {
 }
 
 view Missed(child: Child, wearer: Wearer) {
-  live lacks = lacks_of(state.plan, wearer, child.needs, year_from(state.plan.now))
+  live lacks = lacks_of(state.plan, wearer, child, year_from(state.plan.now))
 
   <article class="card stack">
     <h2>"Lacking in the next year"</h2>
