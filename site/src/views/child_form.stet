@@ -2,7 +2,7 @@ import router
 import time { Date }
 import widgets/toasts
 import ../rules/clothes { Kind, usual_needs }
-import ../rules/family { Child, ChildId, HouseholdId }
+import ../rules/family { Child, ChildId, HouseholdId, Needed }
 import ../rules/growth { Growth }
 import ../rules/months { month_of }
 import ../state
@@ -12,7 +12,7 @@ import ./garment { Garment }
 const months_of_pregnancy = 10
 
 table Interest | label: Str {
-  needed       | "Needs one"
+  needed       | "Needs"
   welcome      | "Welcome"
   unwanted     | "No thanks"
 }
@@ -43,11 +43,23 @@ pub view ChildForm(saved: Child?, home: HouseholdId, on.close) {
   var born: Date? = saved?.born
   var household = home
   var interests = Kind.all.map(kind => interest_in(kind, saved))
+  var numbers: List<Needed?> = Kind.all.map(kind => some(saved?.numbers.get(kind) else 1))
   var problem: Text? = none
   var when_opened: Child? = saved
 
   fn kinds(interest: Interest) -> List<Kind> {
     Kind.all.filter(kind => @interests[Int(kind)] == interest)
+  }
+
+  fn numbers_above_one() -> Map<Kind, Needed> {
+    var above_one = Map<Kind, Needed>()
+    for kind in kinds(:needed) {
+      number = @numbers[Int(kind)]
+        else fail Problem { message: "{kind.label}: give a whole number from 1 to 12." }
+      if number > 1 { above_one[kind] = number }
+    }
+
+    above_one
   }
 
   fn save() {
@@ -57,6 +69,7 @@ pub view ChildForm(saved: Child?, home: HouseholdId, on.close) {
       born: checked_birth(@born, state.today),
       household: @household,
       needs: kinds(:needed),
+      numbers: numbers_above_one(),
       unwanted: kinds(:unwanted),
     }
 
@@ -93,17 +106,26 @@ pub view ChildForm(saved: Child?, home: HouseholdId, on.close) {
     <fieldset>
       <legend>"What to pass on"</legend>
       <small class="muted">
-        "What they need is listed as lacking whenever the plan has none for them."
+        "What they need comes before anyone’s spares, and is listed as lacking while they have too few."
       </small>
       <div class="interests">
         for kind in Kind.all {
-          <label>
-            <Garment kind={kind} color={:cream}/>
-            {kind.label}
-            <select value={edit @interests[Int(kind)]}>
-              for choice in Interest.all { <option value={choice.name}>{choice.label}</option> }
-            </select>
-          </label>
+          <div class="interest">
+            <label>
+              <Garment kind={kind} color={:cream}/>
+              {kind.label}
+              <select value={edit @interests[Int(kind)]}>
+                for choice in Interest.all { <option value={choice.name}>{choice.label}</option> }
+              </select>
+            </label>
+            if @interests[Int(kind)] is :needed {
+              <input
+                inputmode="numeric"
+                aria-label="{kind.label}: number needed"
+                value={edit @numbers[Int(kind)]}
+              />
+            }
+          </div>
         }
       </div>
     </fieldset>
