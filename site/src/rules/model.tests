@@ -76,7 +76,7 @@ fn promised_months(register: Register, now: Month) -> List<Worn> {
 fn stretches_in(register: Register, now: Month) -> List<Stretch> {
   promised = promised_months(register, now)
   var stretches = List<Stretch>()
-  for child in register.children.values().sorted_by(it => (it.born.day_number(), Int(it.id))) {
+  for child in register.children.values().sorted_by(it => it.born.day_number()) {
     for _, item in register.items {
       :place(place) = register.whereabouts(item) else continue
       at = register.wishes.find_where(wish => wish.item == item.id and wish.child == child.id)

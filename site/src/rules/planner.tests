@@ -111,3 +111,18 @@ test "a baby who isn't born yet can be lined up, and something that's gone can't
   register.hand_over(snowsuit, :worn_out, today)
   expect line_up(register, month("2027-01")).is_empty()
 }
+
+// The page's ids are random, so they say nothing of the order.
+test "a tie goes to the twin and the item that were entered first, even after a removal" {
+  var register = small_family()
+  for id in [ben, cleo] { register.remove_child(id) }
+  for (id, name) in [(9, "Eve"), (8, "Fay")] {
+    register.save_child(child(ChildId(id), name, "2024-01-15", oslo))
+    register.save_item(Item { ..red_snowsuit(), id: ItemId(id) })
+  }
+
+  register.remove_child(ada)
+  register.remove_item(snowsuit)
+  expect wearers(register, item: ItemId(9)) == ["Eve 2027-01 to 2027-03"]
+  expect wearers(register, item: ItemId(8)) == ["Fay 2027-01 to 2027-03"]
+}

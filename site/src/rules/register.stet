@@ -51,6 +51,7 @@ pub data Wish {
   months: List<Span> = [],  // What the plan gave the child when the promise was made.
 }
 
+// Children and items stay in the order that they were entered, which settles the plan's last ties.
 pub type Register {
   pub readonly households: Map<HouseholdId, Household> = Map(),
   pub readonly children: Map<ChildId, Child> = Map(),
@@ -120,7 +121,7 @@ pub fn Register.was_at_home(self, item: Item, child: Child, month: Month) -> Boo
 pub fn Register.remove_child(edit self, id: ChildId) {
   claim not @children.has(id) and @wishes == (old @wishes).filter(wish => wish.child != id)
 
-  _ = @children.swap_remove(id)
+  @children.retain((other, _) => other != id)
   @wishes.retain(wish => wish.child != id)
   @former_homes.retain(home => home.child != id)
 }
@@ -176,7 +177,7 @@ pub fn Register.save_item(edit self, item: Item) {
 pub fn Register.remove_item(edit self, id: ItemId) {
   claim not @items.has(id) and @wishes == (old @wishes).filter(wish => wish.item != id)
 
-  _ = @items.swap_remove(id)
+  @items.retain((other, _) => other != id)
   @wishes.retain(wish => wish.item != id)
 }
 

@@ -25,7 +25,7 @@ pub spec fn Wearer.is_true_to(self, register: Register) -> Bool {
     and @growth == child.growth()
 }
 
-// Returns every child in the register, eldest first.
+// Returns every child in the register, eldest first, and twins as they were entered.
 pub fn wearers_in(register: Register) -> List<Wearer> {
   claim result.size == register.children.size
   claim every id, _ in register.children { result.any(wearer => wearer.id == id) }
@@ -43,7 +43,7 @@ pub fn wearers_in(register: Register) -> List<Wearer> {
     })
   }
 
-  wearers.sort_by(wearer => (wearer.growth.born.day_number(), Int(wearer.id)))
+  wearers.sort_by(wearer => wearer.growth.born.day_number())
   wearers
 }
 

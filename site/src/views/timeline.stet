@@ -15,7 +15,7 @@ pub view Timeline(shown: Span, marked: Month) {
     .filter(
       it => text_search.contains("{it.route.item.name} {it.route.item.kind.label}", @search.trim())
     )
-    .sorted_by(it => (Int(it.route.item.kind), it.route.item.size, Int(it.route.item.id)))
+    .sorted_by(it => (Int(it.route.item.kind), it.route.item.size))
 
   <section>
     <header>
