@@ -17,7 +17,8 @@ pub type Change =
   | remove_child(ChildId)
   | measure(child: ChildId, height: Height)
   | forget_height(child: ChildId, on: Date)
-  | save_item(item: Item, was: Item?)
+  | add_items(List<Item>)
+  | save_item(item: Item, was: Item)
   | remove_item(ItemId)
   | save_gathering(gathering: Gathering, was: Gathering?)
   | remove_gathering(GatheringId)
@@ -41,6 +42,7 @@ fn is_stale(change: Change, register: Register) -> Bool {
   match change {
     :save_household(household, was) => register.households.get(household.id) != was
     :save_child(child, was) => register.children.get(child.id)?.unmeasured() != was?.unmeasured()
+    :add_items(items) => items.any(item => register.items.has(item.id))
     :save_item(item, was) => register.items.get(item.id) != was
     :save_gathering(gathering, was) => register.gatherings.get(gathering.id) != was
     else => false
@@ -116,6 +118,7 @@ pub fn apply(edit register: Register, change: Change, today: Date) fails Refusal
     :remove_child(id) => register.remove_child(id)
     :measure(child, height) => register.measure(child, height, today)
     :forget_height(child, on) => register.forget_height(child, on)
+    :add_items(items) => register.add_items(items)
     :save_item(item, _) => register.save_item(item)
     :remove_item(id) => register.remove_item(id)
     :save_gathering(gathering, _) => register.save_gathering(gathering)

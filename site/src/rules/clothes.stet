@@ -60,6 +60,16 @@ pub data Item {
   first_place: Place,  // Where it was when it was entered. Its handovers say where it is now.
 }
 
+// Returns an item like this one for each id. If there are several, their names are numbered.
+pub fn Item.copies(self, ids: [ItemId]) -> List<Item> {
+  claim result.size == ids.size
+  claim every at, item in result { item == Item { ..self, id: ids[at], name: item.name } }
+
+  List.filled_by(ids.size, at => {
+    Item { ..self, id: ids[at], name: if ids.size == 1 { @name } else { "{@name} {at + 1}" } }
+  })
+}
+
 pub fn Item.is_in_season(self, climate: Climate, month: Month) -> Bool {
   claim if @kind is :raincoat and @season is :mild and climate is :tropical {
     result

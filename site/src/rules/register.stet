@@ -174,6 +174,15 @@ pub fn Register.save_item(edit self, item: Item) {
   @items[item.id] = item
 }
 
+// Adds them all, or none.
+pub fn Register.add_items(edit self, items: [Item]) {
+  claim if fails { identical(self, old self) } else { items.all(item => @items.has(item.id)) }
+
+  var trial = copy self
+  for item in items { trial.save_item(item) }
+  self = trial
+}
+
 pub fn Register.remove_item(edit self, id: ItemId) {
   claim not @items.has(id) and @wishes == (old @wishes).filter(wish => wish.item != id)
 

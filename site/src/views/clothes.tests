@@ -65,3 +65,44 @@ test "a loan isn't saved while its date is half typed" {
   tab.click("Cancel")
   expect tab.name_of(css(".loan")) == "Wanted back by Jun 1, 2027"
 }
+
+fn begin_vests(how_many: Str) -> BrowserTab {
+  tab = open_at("/clothes")
+  tab.click("Add an item")
+  expect tab.value("How many") == "1"
+  tab.type("Name", "Vest")
+  tab.click("Top")
+  tab.type("Size", "50 (newborn)")
+  tab.type("How many", how_many)
+  tab
+}
+
+test "several items are alike but for their names, and one Undo takes them all back" {
+  tab = begin_vests("20")
+  tab.type("Who has it now", "Leeds")
+  tab.click("Save")
+  expect tab.is_visible("Added Vest 1 to Vest 20.")
+  expect rows(tab)[..20] == List.filled_by(20, at => "Vest {at + 1} Top 50 All year Dunedin Leeds")
+  tab.click("Plan")
+  expect tab.texts(css(".line .item-name"))[1..] == List.filled_by(20, at => "Vest {at + 1}")
+  tab.click("Undo")
+  expect tab.texts(css(".line .item-name")) == ["Red snowsuit"] and tab.is_disabled("Undo")
+}
+
+test "one item has no number, and editing it doesn't ask how many" {
+  tab = begin_vests("2")
+  tab.click("Save and add another")
+  expect tab.value("How many") == "1"
+  tab.type("Name", "Vest")
+  tab.click("Save")
+  expect tab.texts(css(".item-name")) == ["Vest 1", "Vest 2", "Vest", "Red snowsuit"]
+  tab.click("Vest")
+  tab.click("Edit")
+  expect tab.value("Name") == "Vest" and not tab.is_visible("How many")
+}
+
+test "how many has to be a whole number from 1 to 20" {
+  tab = begin_vests(each("0", "21", "1.5", ""))
+  tab.click(each("Save", "Save and add another"))
+  expect tab.texts(css(".item-name")) == ["Red snowsuit"] and tab.value("Name") == "Vest"
+}

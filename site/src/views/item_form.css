@@ -1,5 +1,9 @@
 .another { margin-inline-end: auto }
 
+.naming { display: flex; gap: 1rem }
+.naming label { flex: 1; min-width: 0 }
+.naming .how-many { flex: 0 0 5rem }
+
 .kinds { display: grid; grid-template-columns: repeat(5, 1fr); gap: 0.25rem }
 .kinds label {
   position: relative;

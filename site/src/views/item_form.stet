@@ -12,9 +12,12 @@ import ./form_dialog {
 }
 import ./garment { Garment }
 
-// Edits an item, or adds one if `saved` is none.
+type HowMany = Int where 1 <= it <= 20, "Give a whole number from 1 to 20."
+
+// Edits an item, or adds some if `saved` is none.
 pub view ItemForm(saved: Item?, first_owner: HouseholdId, on.close) {
   var name: Text = saved?.name else ""
+  var how_many: HowMany? = 1
   var kind = saved?.kind else Kind.snowsuit
   var color = saved?.color else Color.red
   var size: ClothesSize? = saved?.size
@@ -47,11 +50,18 @@ pub view ItemForm(saved: Item?, first_owner: HouseholdId, on.close) {
       first_place: @place else Place { household: @owner },
     }
 
-    state.change(:save_item(item, @when_opened))
-    if saved is none { toasts.show("Added {item.name}.", kind: :success) }
+    if @when_opened is some(was) { state.change(:save_item(item, was)) } else { add(item) }
     if not adds_another { return on.close() }
-    (@name, @problem) = ("", none)
+    (@name, @how_many, @problem) = ("", 1, none)
     Window.focus("item-name")
+  }
+
+  fn add(item: Item) {
+    count = @how_many else fail Problem { message: "How many? Give a whole number from 1 to 20." }
+    items = item.copies(List.filled_by(count, _ => ItemId(state.new_id())))
+    state.change(:add_items(items))
+    added: Text = if count == 1 { item.name } else { "{items[0].name} to {items[count - 1].name}" }
+    toasts.show("Added {added}.", kind: :success)
   }
 
   fn remove(item: Item) {
@@ -79,9 +89,14 @@ pub view ItemForm(saved: Item?, first_owner: HouseholdId, on.close) {
         </button>
       }
     }
-    <label>
-      "Name" <input id="item-name" autofocus placeholder="Red snowsuit" value={edit @name}/>
-    </label>
+    <div class="naming">
+      <label>
+        "Name" <input id="item-name" autofocus placeholder="Red snowsuit" value={edit @name}/>
+      </label>
+      if saved is none {
+        <label class="how-many">"How many" <input inputmode="numeric" value={edit @how_many}/></label>
+      }
+    </div>
     <KindPicker kind={edit @kind} color={edit @color} on.change={@season = @kind.usual_season}/>
     <div class="pair">
       <label>
