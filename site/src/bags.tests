@@ -1,10 +1,12 @@
 // Follows a gathering's bags through the days on which they're checked off.
 import test_tabs { BrowserTab, css, open_tab }
 import ./page_helpers { clock_on, come_back, open_at }
+import ./rules/checklists { Checklist, Line }
 import ./rules/clothes { Item, ItemId }
 import ./rules/cousins { ann, ben, cousins, gift, meal, place_of, york }
-import ./rules/family { Child }
-import ./rules/helpers { day, leeds }
+import ./rules/family { Child, GatheringId }
+import ./rules/helpers { day, leeds, month }
+import ./rules/months { Span }
 import ./rules/plan { promise }
 import ./rules/register { Register }
 
@@ -189,4 +191,19 @@ test "a promised line whose month is over stops no other promise"
   tab = open_at("/clothes/2", register: register)
   tab.click("Promise it to Ann")
   expect tab.texts(css(".stay")) == ["Ann Apr–Jul 2027 Promised"]
+}
+
+test "a turn that outlasts its held line is one turn, and the line stays as it was"
+    with Clock = clock_on("2027-01-09") {
+  var register = cousins([ann()], [gift(1, "Top", :top, 104, york)], lunch: "2027-01-09")
+  months = Span { first: month("2027-01"), last: month("2027-04") }
+  held = [Line { item: ItemId(1), to: place_of(ann()), months }]
+  register.hold_lists(Map.of_pairs([
+    (GatheringId(1), Checklist { drawn_on: day("2027-01-09"), lines: held }),
+  ]))
+  tab = open_at("/gatherings/1", register: register)
+  expect lines(tab) == ["Top for Ann, Jan–Apr 2027"]
+  tab.visit("/clothes/1")
+  expect tab.texts(css(".stops li"))[1..]
+    == ["To Leeds at Lunch, Jan 9, 2027", "Ann Jan–Jul 2027", "Free to give away after Jul 2027"]
 }

@@ -3,7 +3,7 @@ import time { Date }
 import ./clothes { Item, Place }
 import ./family { Gathering, HouseholdId }
 import ./handovers { Destination }
-import ./months { Month, month_of }
+import ./months { Month, Span, month_of }
 import ./route { Route, Turn, Wearer }
 
 // Nobody wants to store a coat for more than a year before it fits.
@@ -59,7 +59,9 @@ pub spec fn follow_on(moves: [Move], holder: HouseholdId) -> Bool {
 // Each turn is over before the item is ready to leave, or else is one that the move leads to.
 pub spec fn Move.waits_for(self, turn: Turn) -> Bool {
   turn.months.last < @ready or match @purpose {
-    :wear(next) => turn == next or next.months.last < turn.months.first
+    :wear(next) =>
+      (turn.wearer == next.wearer and turn.months.first == next.months.first)
+        or next.months.last < turn.months.first
     :go_home => turn.wearer.household == @item.owner
     :give_away => false
   }
@@ -74,8 +76,9 @@ pub spec fn is_outgrown(item: Item, children: [Wearer], from: Month) -> Bool {
   }
 }
 
-// `takers` are the children who haven't turned the item down.
-pub fn moves_along(route: Route, holder: HouseholdId, takers: [Wearer], now: Month) -> List<Move> {
+// `takers` are the children who haven't turned the item down, and `packed` has the months on its
+// line, if that's held.
+pub fn moves_along(route: Route, holder: HouseholdId, takers: [Wearer], now: Month, packed: Span?) -> List<Move> {
   claim every move in result { move.item == route.item and move.to() != move.from }
   claim follow_on(result, holder)
   claim every move in result {
@@ -123,7 +126,7 @@ pub fn moves_along(route: Route, holder: HouseholdId, takers: [Wearer], now: Mon
     }
 
     if turn.wearer.household != from {
-      moves.push(Move { item, from, ready, purpose: purpose_of_trip(item, turn) })
+      moves.push(Move { item, from, ready, purpose: purpose_of_trip(item, as_packed(turn, packed)) })
     }
 
     (from, ready) = (turn.wearer.household, turn.months.last + 1)
@@ -136,6 +139,16 @@ pub fn moves_along(route: Route, holder: HouseholdId, takers: [Wearer], now: Mon
   }
 
   moves
+}
+
+// A line that's held stays as it was, even if its turn has gained more months since.
+fn as_packed(turn: Turn, packed: Span?) -> Turn {
+  months = packed else return turn
+  if months.first == turn.months.first and months.last < turn.months.last {
+    Turn { ..turn, months }
+  } else {
+    turn
+  }
 }
 
 // A loan goes home on its date, even if the owner's child won't fit it until later.

@@ -200,7 +200,8 @@ pub fn plan_around(lists: Checklists, register: Register, today: Date) -> Plan {
   now = month_of(today)
   wearers = wearers_in(register)
   gatherings = register.gatherings.values()
-  routes = planner.line_up(register, now, packed: held.values().flat_map(list => list.lines))
+  lines = held.values().flat_map(list => list.lines)
+  routes = planner.line_up(register, now, packed: lines)
   var journeys = List<Journey>()
   for _, route in routes {
     invariant every journey in journeys { not _rest.has(journey.route.item.id) }
@@ -208,8 +209,14 @@ pub fn plan_around(lists: Checklists, register: Register, today: Date) -> Plan {
     :place(place) =
       register.whereabouts(route.item) else panic("only what's still here has a route")
     takers = takers_of(route.item, wearers, register)
-    trips = moves_along(route, place.household, takers, free_from(route.item.id, held, today))
-      .map(move => Trip { move, occasion: occasion_for(move, gatherings, held, today) })
+    packed = lines.first_where(line => line.item == route.item.id)?.months
+    trips = moves_along(
+      route,
+      place.household,
+      takers,
+      free_from(route.item.id, held, today),
+      packed,
+    ).map(move => Trip { move, occasion: occasion_for(move, gatherings, held, today) })
     journeys.push(Journey { route, place, trips })
   }
 

@@ -75,7 +75,9 @@ fn grant(
   is_second_round: Bool,
 ) {
   claim route.item == old route.item
-  claim every turn in route.turns { (old route.turns).has(turn) or turn.wearer == offer.wearer }
+  claim every turn in route.turns {
+    turn.wearer == offer.wearer or (old route.turns).any(it => it.wearer == turn.wearer)
+  }
 
   (wearer, kind, is_firm) = (offer.wearer, route.item.kind, offer.is_firm)
   open_runs = runs_where(max(offer.months.first, offer.earliest), offer.months.last, month => {

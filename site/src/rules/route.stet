@@ -85,10 +85,19 @@ pub fn Wearer.months_to_wear(self, item: Item, fitting: Span) -> List<Span> {
 
 pub data Turn { wearer: Wearer, months: Span }
 
+// Whether the same child's `next` turn begins as soon as this one is over.
+fn Turn.leads_to(self, next: Turn) -> Bool {
+  @months.last + 1 == next.months.first and @wearer == next.wearer
+}
+
 pub type Route { pub readonly item: Item, pub readonly turns: List<Turn> }
   // One child at a time: each turn is over before any later one begins.
   claim every later in 0..@turns.size {
     every earlier in 0..later { @turns[earlier].months.last < @turns[later].months.first }
+  }
+  // A child's consecutive months are one turn.
+  claim every one in @turns {
+    every other in @turns { not one.leads_to(other) }
   }
   // In each month of a turn the item fits the child, and is in season where that child lives.
   claim every turn in @turns {
@@ -129,7 +138,12 @@ pub fn Route.left_for(self, wearer: Wearer, spans: [Span]) -> List<Span> {
   }))
 }
 
-// Returns false, and changes nothing, if the turn would break a rule.
+pub spec fn Route.gives(self, wearer: Wearer, month: Month) -> Bool {
+  any turn in @turns { turn.wearer == wearer and turn.months.has(month) }
+}
+
+// Returns false, and changes nothing, if the turn would break a rule. It's joined to any turn of
+// the same child's that it touches.
 pub fn Route.add(edit self, turn: Turn) -> Bool {
   spec is_suitable = every month in turn.months.first..=turn.months.last {
     turn.wearer.fits(old @item, month) and (old @item).is_in_season(turn.wearer.climate, month)
@@ -140,7 +154,16 @@ pub fn Route.add(edit self, turn: Turn) -> Bool {
       and turn.wearer.may_have(@item, turn.months.last)
       and (old self).is_free(turn.wearer.household, turn.months))
   claim @item == old @item
-  claim if result { is_permutation(@turns, old @turns + [turn]) } else { identical(self, old self) }
+  claim result or identical(self, old self)
+
+  // The child gains just these months, and nobody loses any.
+  claim every wearer: Wearer {
+    every month: Month {
+      @gives(wearer, month)
+        == ((old self).gives(wearer, month)
+          or (result and wearer == turn.wearer and turn.months.has(month)))
+    }
+  }
 
   (wearer, months) = (turn.wearer, turn.months)
   if not @is_free(wearer.household, months) or not wearer.may_have(@item, months.last) {
@@ -153,8 +176,11 @@ pub fn Route.add(edit self, turn: Turn) -> Bool {
     }
   }
 
-  position = @turns.find_where(other => other.months.first > months.last) else @turns.size
-  @turns.insert(position, turn)
+  first = @turns.first_where(it => it.leads_to(turn))?.months.first else months.first
+  last = @turns.first_where(it => turn.leads_to(it))?.months.last else months.last
+  @turns.retain(it => not it.leads_to(turn) and not turn.leads_to(it))
+  position = @turns.find_where(other => other.months.first > last) else @turns.size
+  @turns.insert(position, Turn { wearer, months: Span { first, last } })
   true
 }
 

@@ -1,4 +1,4 @@
-import ./helpers { ada, ben, cleo, day, leeds, month, red_snowsuit, small_family }
+import ./helpers { ada, ben, cleo, day, leeds, month, red_snowsuit, small_family, span_text }
 
 fn turn(id: ChildId, first: Str, last: Str) -> Turn {
   wearer = wearers_in(small_family()).first_where(it => it.id == id) else panic("no such child")
@@ -36,4 +36,15 @@ test "a loan that's due back is left for its owner's children" {
   expect not route.add(turn(cleo, "2027-05", "2027-09"))
   expect route.add(turn(cleo, "2027-05", "2027-08"))
   expect route.add(turn(ben, "2027-11", "2028-03"))
+}
+
+test "a child's consecutive months are one turn, in whatever order they're added" {
+  months = ["2027-11", "2027-12", "2028-01"]
+  var route = Route(red_snowsuit())
+  expect route.add(turn(ben, "2028-03", "2028-03"))
+  for at in each([0, 1, 2], [2, 1, 0], [0, 2, 1]) {
+    expect route.add(turn(ben, months[at], months[at]))
+  }
+
+  expect route.turns.map(it => span_text(it.months)) == ["2027-11 to 2028-01", "2028-03 to 2028-03"]
 }
