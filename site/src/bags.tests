@@ -2,9 +2,9 @@
 import test_tabs { BrowserTab, css, open_tab }
 import ./page_helpers { clock_on, come_back, open_at }
 import ./rules/checklists { Checklist, Line }
-import ./rules/clothes { Item, ItemId }
-import ./rules/cousins { ann, ben, cousins, gift, meal, place_of, york }
-import ./rules/family { Child, GatheringId }
+import ./rules/clothes { Item, ItemId, Place }
+import ./rules/cousins { ann, ben, cousins, gift, meal, needing, place_of, york }
+import ./rules/family { GatheringId }
 import ./rules/helpers { day, leeds, month }
 import ./rules/months { Span }
 import ./rules/plan { promise }
@@ -16,34 +16,33 @@ fn lines(tab: BrowserTab) -> List<Text> { tab.texts(css(".bag .item-label")) }
 
 fn errands(tab: BrowserTab) -> List<Text> { tab.texts(css(".errands .item-label")) }
 
-const blue_line = "Blue for Ben, Nov–Dec 2027"
-const green_line = "Green for Ben, Jan–Mar 2028"
+const blue_line = "Blue for Ben, Nov 2027–Mar 2028"
+const green_line = "Green for Ben, Nov 2027–Mar 2028"
+const redrawn_line = "Green for Ann, Nov 2027–Mar 2028"
 
-// Once Ben has Blue, a fresh plan would leave it with him all winter and send Green to Ann.
-fn two_coats_for_ben() -> Register {
+// Ben needs Green, and Blue is a spare. Once he has Blue, a fresh plan would make Green the spare,
+// and send it to Ann, who's its owner's child.
+fn two_sweaters_for_ben() -> Register {
   cousins(
-    [ann(born: "2024-10-01", home: york), ben(born: "2024-10-01")].map(child => Child {
-      ..child,
-      needs: [:coat],
-    }),
+    [ann(born: "2024-03-01", home: york), needing(1, :sweater, ben(born: "2024-02-01"))],
     [
-      gift(1, "Red", :coat, 98, york),
-      gift(2, "Blue", :coat, 104, leeds),
-      gift(3, "Green", :coat, 104, leeds),
+      Item { ..gift(3, "Green", :sweater, 104, york), first_place: Place { household: leeds } },
+      gift(2, "Blue", :sweater, 104, leeds),
     ],
     lunch: "2027-10-16",
   )
 }
 
-test "checking off one coat leaves the other's line as it was" with Clock = clock_on("2027-10-16") {
-  tab = open_at("/gatherings/1", register: two_coats_for_ben())
-  expect lines(tab) == [blue_line, green_line]
+test "checking off one sweater leaves the other's line as it was"
+    with Clock = clock_on("2027-10-16") {
+  tab = open_at("/gatherings/1", register: two_sweaters_for_ben())
+  expect lines(tab) == [green_line, blue_line]
   tab.click("Check off Blue")
   tab.reload()
   expect lines(tab) == [green_line]
   tab.visit("/clothes/3")
   expect tab.texts(css(".stops li"))[..3]
-    == ["Now with Leeds", "To Oslo at Lunch, Oct 16, 2027", "Ben Jan–Mar 2028"]
+    == ["Now with Leeds", "To Oslo at Lunch, Oct 16, 2027", "Ben Nov 2027–Mar 2028"]
 
   tab.visit("/gatherings/1")
   tab.click("Check off Green")
@@ -88,14 +87,14 @@ test "the turn of the month adds no line" with Clock = clock_on("2027-03-30") {
   expect errands(later) == ["Snowsuit With Leeds, back to York"]
 }
 
-test "no screen sends a listed coat elsewhere" with Clock = clock_on("2027-10-16") {
-  var register = two_coats_for_ben()
+test "no screen sends a listed sweater elsewhere" with Clock = clock_on("2027-10-16") {
+  var register = two_sweaters_for_ben()
   register.save_gathering(meal(2, "Supper", "2027-10-23"))
   tab = open_at("/gatherings/1", register: register)
   tab.click("Check off Blue")
   expect tab.texts(css(".outlook")) == [
-    "Ann Lacks nothing. Still has to get Blue from Oslo by mail or by hand, for Feb 2028",
     "Ben Lacks nothing. Goes home with Green Size 104",
+    "Ann Snowsuit, size 104, Nov 2027–Mar 2028",
   ]
 
   tab.visit("/gatherings/2")
@@ -110,19 +109,19 @@ test "no screen sends a listed coat elsewhere" with Clock = clock_on("2027-10-16
 
 test "Undo puts a line back, and Redo leaves the other as it was"
     with Clock = clock_on("2027-10-16") {
-  tab = open_at("/gatherings/1", register: two_coats_for_ben())
+  tab = open_at("/gatherings/1", register: two_sweaters_for_ben())
   for name in ["Blue", "Green"] { tab.click("Check off {name}") }
   tab.click("Undo")
   expect lines(tab) == [green_line]
   tab.click("Undo")
-  expect lines(tab) == [blue_line, green_line]
+  expect lines(tab) == [green_line, blue_line]
   tab.click("Redo")
   expect lines(tab) == [green_line]
 }
 
 test "two tabs that check off a line each record just those two"
     with Clock = clock_on("2027-10-16") {
-  first = open_at("/gatherings/1", register: two_coats_for_ben())
+  first = open_at("/gatherings/1", register: two_sweaters_for_ben())
   second = open_tab("/gatherings/1")
   first.click("Check off Blue")
   second.click("Check off Green")
@@ -133,14 +132,14 @@ test "two tabs that check off a line each record just those two"
 }
 
 test "before the day, the lines follow the plan" with Clock = clock_on("2027-10-15") {
-  tab = open_at("/gatherings/1", register: two_coats_for_ben())
+  tab = open_at("/gatherings/1", register: two_sweaters_for_ben())
   tab.click("Check off Blue")
-  expect lines(tab) == ["Green for Ann, Feb–Mar 2028"]
+  expect lines(tab) == [redrawn_line]
 }
 
 test "a new height redraws the lines, and saving an unchanged form doesn't"
     with Clock = clock_on("2027-10-16") {
-  tab = open_at("/gatherings/1", register: two_coats_for_ben())
+  tab = open_at("/gatherings/1", register: two_sweaters_for_ben())
   tab.click("Check off Blue")
   tab.visit("/clothes/3")
   tab.click("Edit")
@@ -152,7 +151,7 @@ test "a new height redraws the lines, and saving an unchanged form doesn't"
   tab.type("Height", "96")
   tab.click("Record")
   tab.visit("/gatherings/1")
-  expect lines(tab) == ["Green for Ann, Feb–Mar 2028"]
+  expect lines(tab) == [redrawn_line]
 }
 
 test "a further trip goes by a later gathering" with Clock = clock_on("2027-10-16") {
@@ -206,4 +205,17 @@ test "a turn that outlasts its held line is one turn, and the line stays as it w
   tab.visit("/clothes/1")
   expect tab.texts(css(".stops li"))[1..]
     == ["To Leeds at Lunch, Jan 9, 2027", "Ann Jan–Jul 2027", "Free to give away after Jul 2027"]
+}
+
+test "a new number redraws the lines" with Clock = clock_on("2027-10-16") {
+  tab = open_at("/gatherings/1", register: two_sweaters_for_ben())
+  tab.click("Check off Blue")
+  for (number, line) in [("2", green_line), ("1", redrawn_line)] {
+    tab.visit("/family/2")
+    tab.click("Edit")
+    tab.type("Sweater: number needed", number)
+    tab.click("Save")
+    tab.visit("/gatherings/1")
+    expect lines(tab) == [line]
+  }
 }

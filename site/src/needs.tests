@@ -14,9 +14,7 @@ fn lacks(tab: BrowserTab, address: Str) -> List<Text> {
 
 test "a lack says how many are missing, and what a late gathering brings is missing until then" {
   snowsuits = [gift(1, "Red", :snowsuit, 104, leeds), gift(2, "Blue", :snowsuit, 104, york)]
-  var register = cousins([needing(3, :snowsuit, ann())], snowsuits, lunch: "2027-02-20")
-  register.set_answer(snowsuits[1].id, ann().id, :promised)
-  register.set_answer(snowsuits[0].id, ann().id, :promised)
+  register = cousins([needing(3, :snowsuit, ann())], snowsuits, lunch: "2027-02-20")
   tab = open_at("/", register: register)
   expect lacks(tab, "/family/1") == [
     "Snowsuit ×2, size 104, Jan 2027",

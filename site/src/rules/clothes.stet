@@ -7,8 +7,9 @@ import ./sizes { ClothesSize }
 
 pub type ItemId = distinct Int
 
-// A child can use any number of sweaters, but a second snowsuit would only stay in the closet.
-pub table Kind | label: Str    | usual_season: Season | is_one_enough: Bool {
+// A child can use any number of sweaters, but a snowsuit more than they need would only stay in the
+// closet. One is enough for a child who doesn't need any.
+pub table Kind | label: Str    | usual_season: Season | is_number_enough: Bool {
   snowsuit     | "Snowsuit"    | :winter              | true
   coat         | "Winter coat" | :winter              | true
   sweater      | "Sweater"     | :winter              | false

@@ -1,7 +1,8 @@
 // Generated families are crowded into a few ages and sizes, so that children compete for things.
+import random
 import time { Date }
 import ./clothes { Item, ItemId, Kind, Place }
-import ./family { Child, ChildId, Household }
+import ./family { Child, ChildId, Household, Needed }
 import ./growth { Height }
 import ./helpers { child, dunedin, leeds, oslo, party, red_snowsuit, small_family, today }
 import ./plan
@@ -25,6 +26,7 @@ pub type Step =
   | move_house(household: Few, climate: Climate)
   | move_child(child: u8, household: Few)
   | turn_down(child: u8, kind: FewKinds)
+  | need(child: u8, kind: FewKinds, number: Needed)
 
 fn months_on(months: Int) -> Date { today.plus_months(months) else panic("out of range") }
 
@@ -87,6 +89,12 @@ fn take_step(edit register: Register, step: Step) {
     })
     :turn_down(at, kind) =>
       register.save_child(Child { ..children[Int(at) % children.size], unwanted: [Kind.all[kind]] })
+    :need(at, kind, number) => {
+      var needy = copy children[Int(at) % children.size]
+      if not needy.needs.has(Kind.all[kind]) { needy.needs.push(Kind.all[kind]) }
+      needy.numbers[Kind.all[kind]] = number
+      register.save_child(needy)
+    }
     :gather(months, absent) => register.save_gathering(
       party(
         register.gatherings.size,
@@ -101,4 +109,26 @@ pub fn family_after(steps: [Step]) -> Register {
   var register = small_family()
   for step in steps { take_step(edit register, step) }
   register
+}
+
+// Generated steps seldom have several children short of one kind. These do, with twins among them.
+pub fn crowded_steps(seed: Int) -> List<Step> {
+  var dice = random.new(seed), steps = List<Step>()
+  for _ in 0..4 {
+    steps.push(:add_child(Few(dice.below(3)), Months(12 + dice.below(6) * 3)))
+  }
+
+  for _ in 0..8 {
+    (kind, size, owner) = (FewKinds(1 + dice.below(2)), Few(dice.below(2)), Few(dice.below(3)))
+    season = if dice.below(2) == 0 { Season.winter } else { Season.all_year }
+    steps.push(:add_item(kind, size, season, owner, none, dice.below(6) == 0))
+  }
+
+  for _ in 0..9 {
+    steps.push(:need(u8(dice.below(7)), FewKinds(1 + dice.below(2)), Needed(1 + dice.below(3))))
+  }
+
+  steps.push(:hand_over(u8(dice.below(9)), u8(dice.below(7))))
+  steps.push(:promise(u8(dice.below(9)), u8(dice.below(7))))
+  steps
 }

@@ -1,7 +1,7 @@
 // A slow, plain planner that follows "What the brief left open" in README.md, one month at a time.
 // It shares only the growth curve and the seasons with the real one, and has to stay that way.
-import ./clothes { Item, ItemId, Place }
-import ./families { Step, family_after }
+import ./clothes { Item, ItemId, Kind, Place }
+import ./families { Step, crowded_steps, family_after }
 import ./family { Child, HouseholdId }
 import ./helpers { month_text, today }
 import ./months { Month, month_of }
@@ -11,7 +11,7 @@ import ./register { Register }
 // The months in a row in which a child could wear an item, and that aren't promised to another.
 data Stretch { item: Item, place: Place, child: Child, months: List<Month>, promised_at: Int? }
 
-data Worn { item: Item, child: Child, month: Month }
+data Worn { item: Item, child: Child, month: Month, is_spare: Bool = false }
 
 fn in_runs(months: [Month]) -> List<List<Month>> {
   var runs = List<List<Month>>()
@@ -112,16 +112,112 @@ fn precedence(stretch: Stretch, now: Month) -> (Int, Int) {
   if is_in_house and fits_now { (4, 0) } else { (5, 0) }
 }
 
-fn is_in_the_way(worn: Worn, stretch: Stretch, month: Month) -> Bool {
-  if is_too_close(worn, stretch.item, stretch.child, month) { return true }
+fn comes_before_need(stretch: Stretch, now: Month) -> Bool {
+  rank = precedence(stretch, now).0
+  rank <= 2 or (rank == 3 and stretch.item.terms is :loan(_))
+}
+
+fn number_needed(child: Child, kind: Kind) -> Int {
+  if child.needs.has(kind) { child.numbers.get(kind) else 1 } else { 0 }
+}
+
+fn number_had(stretch: Stretch, month: Month, granted: [Worn]) -> Int {
+  granted.count(
+    it => it.month == month
+      and it.child.id == stretch.child.id
+      and it.item.kind == stretch.item.kind
+  )
+}
+
+fn is_free(stretch: Stretch, month: Month, granted: [Worn]) -> Bool {
+  not granted.any(it => is_too_close(it, stretch.item, stretch.child, month))
+}
+
+fn has_enough(stretch: Stretch, month: Month, granted: [Worn]) -> Bool {
   stretch.promised_at is none
     and stretch.item.kind is :snowsuit | :coat | :raincoat | :swimsuit
-    and (worn.child.id, worn.item.kind, worn.month) == (stretch.child.id, stretch.item.kind, month)
+    and number_had(stretch, month, granted)
+      >= max(1, number_needed(stretch.child, stretch.item.kind))
+}
+
+fn is_short(stretch: Stretch, month: Month, granted: [Worn], register: Register) -> Bool {
+  (kind, climate) = (stretch.item.kind, register.households[stretch.child.household].climate)
+  (kind.usual_season.is_on(climate, month) or (kind is :raincoat and climate is :tropical))
+    and number_had(stretch, month, granted) < number_needed(stretch.child, kind)
 }
 
 fn house_before(month: Month, stretch: Stretch, granted: [Worn]) -> HouseholdId {
   earlier = granted.filter(it => it.item.id == stretch.item.id and it.month < month)
   earlier.max_by(it => it.month)?.child.household else stretch.place.household
+}
+
+fn is_worth_it(stretch: Stretch, granted: [Worn], now: Month, fills_gaps: Bool) -> Bool {
+  first = stretch.months[0]
+  adds_to_a_turn = granted.any(
+    it => (it.item.id, it.child.id, (it.month - first).abs())
+      == (stretch.item.id, stretch.child.id, 1)
+  )
+  is_at_hand = house_before(first, stretch, granted) == stretch.child.household
+  stretch.months.size >= 2
+    or stretch.promised_at is not none
+    or adds_to_a_turn
+    or (is_at_hand and (fills_gaps or first == now))
+}
+
+fn give(stretch: Stretch, edit granted: List<Worn>, is_spare: Bool) {
+  for month in stretch.months {
+    granted.push(Worn { item: stretch.item, child: stretch.child, month, is_spare })
+  }
+}
+
+fn give_in_order(stretches: [Stretch], edit granted: List<Worn>, now: Month, fills_gaps: Bool) {
+  for stretch in stretches {
+    free = stretch.months.filter(
+      month => is_free(stretch, month, granted) and not has_enough(stretch, month, granted)
+    )
+    for months in in_runs(free) {
+      part = Stretch { ..stretch, months }
+      if is_worth_it(part, granted, now, fills_gaps) {
+        give(part, edit granted, not comes_before_need(stretch, now))
+      }
+    }
+  }
+}
+
+// It looks at everything again after each choice.
+fn give_by_need(
+  stretches: [Stretch],
+  edit granted: List<Worn>,
+  register: Register,
+  now: Month,
+  fills_gaps: Bool,
+) {
+  for round in 1..=12 {
+    loop {
+      open = stretches.flat_map(stretch => {
+        months = stretch.months.filter(month => {
+          is_short(stretch, month, granted, register)
+            and number_had(stretch, month, granted) < round
+            and is_free(stretch, month, granted)
+        })
+
+        in_runs(months).map(run => Stretch { ..stretch, months: run })
+      })
+
+      best = open.filter(it => is_worth_it(it, granted, now, fills_gaps)).min_by(it => {
+        is_in_house = it.child.household == it.place.household
+        (
+          (not (is_in_house and it.months[0] == now), -it.months.size),
+          (it.child.household != it.item.owner, it.months[0], not is_in_house),
+          it.child.born.day_number(),
+          register.children.position(it.child.id) else panic("the child is in the register"),
+          register.items.position(it.item.id) else panic("the item is in the register"),
+        )
+      })
+
+      give(best else break, edit granted, false)
+    }
+  }
 }
 
 fn plain_plan(register: Register, now: Month) -> List<Worn> {
@@ -136,20 +232,10 @@ fn plain_plan(register: Register, now: Month) -> List<Worn> {
 
   var granted = List<Worn>()
   for fills_gaps in [false, true] {
-    for stretch in stretches {
-      free =
-        stretch.months.filter(month => not granted.any(it => is_in_the_way(it, stretch, month)))
-      for months in in_runs(free) {
-        is_at_hand = house_before(months[0], stretch, granted) == stretch.child.household
-        if months.size >= 2
-            or stretch.promised_at is not none
-            or (is_at_hand and (fills_gaps or months[0] == now)) {
-          for month in months {
-            granted.push(Worn { item: stretch.item, child: stretch.child, month })
-          }
-        }
-      }
-    }
+    give_in_order(stretches.filter(it => comes_before_need(it, now)), edit granted, now, fills_gaps)
+    needed = stretches.filter(it => it.child.needs.has(it.item.kind))
+    give_by_need(needed, edit granted, register, now, fills_gaps)
+    give_in_order(stretches, edit granted, now, fills_gaps)
   }
 
   granted
@@ -161,9 +247,7 @@ fn line(item: ItemId, month: Month, child: Str) -> Text {
 
 type Wait = Int where 0 <= it <= 14
 
-test "the planner agrees with the plain one" (steps: List<Step>, months_later: Wait) {
-  set_time_limit(120s)
-  register = family_after(steps)
+fn expect_agreement(register: Register, months_later: Int) {
   plan = plan_for(register, today.plus_months(months_later) else panic("out of range"))
   var planned = List<Text>()
   for journey in plan.journeys {
@@ -174,6 +258,29 @@ test "the planner agrees with the plain one" (steps: List<Step>, months_later: W
     }
   }
 
-  expect planned.sorted()
-    == plain_plan(register, plan.now).map(it => line(it.item.id, it.month, it.child.name)).sorted()
+  plain = plain_plan(register, plan.now)
+  expect planned.sorted() == plain.map(it => line(it.item.id, it.month, it.child.name)).sorted()
+
+  // With the spares taken out, no child who's short could have another for two months running.
+  no_spares = plain.filter(it => not it.is_spare)
+  for stretch in stretches_in(register, plan.now) {
+    open = stretch.months.filter(
+      month => is_short(stretch, month, no_spares, register) and is_free(stretch, month, no_spares)
+    )
+    expect not open.any(month => open.has(month + 1))
+  }
+}
+
+test "the planner agrees with the plain one, and spares never come before need" (
+  steps: List<Step>,
+  months_later: Wait,
+) {
+  set_time_limit(120s)
+  expect_agreement(family_after(steps), months_later)
+}
+
+test "so it does where many children need the same few things" {
+  set_time_limit(120s)
+  seed = each(0..60)
+  expect_agreement(family_after(crowded_steps(seed)), seed % 12)
 }

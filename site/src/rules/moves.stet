@@ -59,9 +59,8 @@ pub spec fn follow_on(moves: [Move], holder: HouseholdId) -> Bool {
 // Each turn is over before the item is ready to leave, or else is one that the move leads to.
 pub spec fn Move.waits_for(self, turn: Turn) -> Bool {
   turn.months.last < @ready or match @purpose {
-    :wear(next) =>
-      (turn.wearer == next.wearer and turn.months.first == next.months.first)
-        or next.months.last < turn.months.first
+    :wear(next) => (turn.wearer == next.wearer and turn.months.first == next.months.first)
+      or next.months.last < turn.months.first
     :go_home => turn.wearer.household == @item.owner
     :give_away => false
   }
@@ -78,7 +77,13 @@ pub spec fn is_outgrown(item: Item, children: [Wearer], from: Month) -> Bool {
 
 // `takers` are the children who haven't turned the item down, and `packed` has the months on its
 // line, if that's held.
-pub fn moves_along(route: Route, holder: HouseholdId, takers: [Wearer], now: Month, packed: Span?) -> List<Move> {
+pub fn moves_along(
+  route: Route,
+  holder: HouseholdId,
+  takers: [Wearer],
+  now: Month,
+  packed: Span?,
+) -> List<Move> {
   claim every move in result { move.item == route.item and move.to() != move.from }
   claim follow_on(result, holder)
   claim every move in result {
@@ -126,7 +131,12 @@ pub fn moves_along(route: Route, holder: HouseholdId, takers: [Wearer], now: Mon
     }
 
     if turn.wearer.household != from {
-      moves.push(Move { item, from, ready, purpose: purpose_of_trip(item, as_packed(turn, packed)) })
+      moves.push(Move {
+        item,
+        from,
+        ready,
+        purpose: purpose_of_trip(item, as_packed(turn, packed)),
+      })
     }
 
     (from, ready) = (turn.wearer.household, turn.months.last + 1)

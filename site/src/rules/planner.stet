@@ -1,5 +1,6 @@
 // Lines up the wearers of every item. It lists each stretch in which some child could wear some
-// item, and grants the most deserving ones first.
+// item, and grants them in three steps: to those with a right to it, then by need, and then as
+// spares.
 import ./checklists { Line }
 import ./clothes { Item, ItemId, Kind, Place }
 import ./family { ChildId, HouseholdId }
@@ -18,9 +19,12 @@ type Reason =
   | wearing_it
   | promised
   | was_handed_it
+  | lenders_child
   | owners_child
   | lives_with_it
   | cousin
+
+fn Reason.is_a_right(self) -> Bool { Int(self) <= Int(Reason.lenders_child) }
 
 data Offer {
   item: ItemId,
@@ -28,9 +32,14 @@ data Offer {
   wearer: Wearer,
   months: Span,
   reason: Reason,
-  is_firm: Bool,    // It's granted even if it's short, or the child has another of the kind.
+  is_firm: Bool,    // It's granted even if it's short, or the child has enough of the kind.
   earliest: Month,  // No month before this is granted.
+  needed: Int,      // How many of the kind the child needs.
+  seniority: Int,   // The lowest is the elder child's, and then that of whatever was entered first.
 }
+
+// Months of the offer at this position that were still open when they were last looked at.
+data Stretch { at: Int, months: Span, rank: (Bool, Int, Bool, Month, Bool, Int) }
 
 // The months in which each child has been given something of each kind.
 data Provided { months: Map<(ChildId, Kind), List<Span>> = Map() }
@@ -55,11 +64,22 @@ pub fn line_up(register: Register, now: Month, packed: [Line] = []) -> Map<ItemI
   offers = offers_in_order(register, now, packed)
   var provided = Provided {}
 
-  // Short turns are left for a second round, so that they can't get in the way of a long one.
-  for is_second_round in [false, true] {
+  // Single months are left for a second pass, so that they can't get in the way of a longer turn.
+  for is_second_pass in [false, true] {
     for offer in offers {
-      edit route = routes.get(offer.item) else panic("only items in the family are offered")
-      grant(offer, edit route, edit provided, now, is_second_round)
+      if offer.reason.is_a_right() {
+        grant_open(offer, edit routes, edit provided, now, is_second_pass)
+      }
+    }
+
+    for round in 1..=(offers.map(offer => offer.needed).max() else 0) {
+      meet_needs(round, offers, edit routes, edit provided, now, is_second_pass)
+    }
+
+    for offer in offers {
+      if not offer.reason.is_a_right() {
+        grant_open(offer, edit routes, edit provided, now, is_second_pass)
+      }
     }
   }
 
@@ -67,39 +87,127 @@ pub fn line_up(register: Register, now: Month, packed: [Line] = []) -> Map<ItemI
 }
 
 // Gives the child whatever is still open of the offer.
+fn grant_open(
+  offer: Offer,
+  edit routes: Map<ItemId, Route>,
+  edit provided: Provided,
+  now: Month,
+  is_second_pass: Bool,
+) {
+  edit route = routes[offer.item]
+  kind = route.item.kind
+  open_runs = runs_where(max(offer.months.first, offer.earliest), offer.months.last, month => {
+    route.is_free(offer.wearer.household, Span { first: month, last: month })
+      and (offer.is_firm
+        or not kind.is_number_enough
+        or provided.count(offer.wearer.id, kind, month) < max(offer.needed, 1))
+  })
+
+  for months in open_runs {
+    grant(offer, months, edit route, edit provided, now, is_second_pass)
+  }
+}
+
+// Brings as many children as it can up to this round's number of each kind that they need.
+fn meet_needs(
+  round: Int,
+  offers: [Offer],
+  edit routes: Map<ItemId, Route>,
+  edit provided: Provided,
+  now: Month,
+  is_second_pass: Bool,
+) {
+  var open = Heap<Stretch>()
+  for at, offer in offers {
+    if offer.needed < round or offer.reason.is_a_right() { continue }
+    route = routes[offer.item]
+    for months in short_runs(offer, offer.months, round, route, provided) {
+      open.push(Stretch { at, months, rank: rank_of(offer, months, route.item, now) }, goes_before)
+    }
+  }
+
+  // A stretch that has lost months can only fall in rank, so one that's on top and whole is the
+  // best.
+  while open.pop(goes_before) is some(best) {
+    offer = offers[best.at]
+    edit route = routes[offer.item]
+    for months in short_runs(offer, best.months, round, route, provided) {
+      if months == best.months {
+        grant(offer, months, edit route, edit provided, now, is_second_pass)
+      } else {
+        open.push(
+          Stretch { ..best, months, rank: rank_of(offer, months, route.item, now) },
+          goes_before,
+        )
+      }
+    }
+  }
+}
+
+// The parts of `within` in which the item is free, and the child has fewer than the round's number.
+fn short_runs(
+  offer: Offer,
+  within: Span,
+  round: Int,
+  route: Route,
+  provided: Provided,
+) -> List<Span> {
+  (wearer, kind) = (offer.wearer, route.item.kind)
+  runs_where(max(within.first, offer.earliest), within.last, month => {
+    route.is_free(wearer.household, Span { first: month, last: month })
+      and wearer.is_in_season(kind, month)
+      and provided.count(wearer.id, kind, month) < round
+  })
+}
+
+// The lowest goes first.
+fn rank_of(
+  offer: Offer,
+  months: Span,
+  item: Item,
+  now: Month,
+) -> (Bool, Int, Bool, Month, Bool, Int) {
+  is_elsewhere = offer.wearer.household != offer.holder
+  (
+    is_elsewhere or months.first != now,
+    -months.length(),
+    offer.wearer.household != item.owner,
+    months.first,
+    is_elsewhere,
+    offer.seniority,
+  )
+}
+
+fn goes_before(one: Stretch, other: Stretch) -> Bool { one.rank < other.rank }
+
+// Gives the child these months, unless they're too few to be worth it.
 fn grant(
   offer: Offer,
+  months: Span,
   edit route: Route,
   edit provided: Provided,
   now: Month,
-  is_second_round: Bool,
+  is_second_pass: Bool,
 ) {
   claim route.item == old route.item
   claim every turn in route.turns {
     turn.wearer == offer.wearer or (old route.turns).any(it => it.wearer == turn.wearer)
   }
 
-  (wearer, kind, is_firm) = (offer.wearer, route.item.kind, offer.is_firm)
-  open_runs = runs_where(max(offer.months.first, offer.earliest), offer.months.last, month => {
-    route.is_free(wearer.household, Span { first: month, last: month })
-      and (is_firm or not provided.has_enough(wearer.id, kind, month))
-  })
-
-  for months in open_runs {
-    needs_no_trip = household_before(route, months.first, offer.holder) == wearer.household
-    is_worthwhile = is_firm
-      or months.length() >= months_worth_a_trip
-      or (needs_no_trip and (is_second_round or months.first == now))
-    if is_worthwhile and route.add(Turn { wearer, months }) {
-      provided.months.get_or_insert((wearer.id, kind), []).push(months)
-    }
+  turn = Turn { wearer: offer.wearer, months }
+  needs_no_trip = household_before(route, months.first, offer.holder) == turn.wearer.household
+  is_worthwhile = offer.is_firm
+    or months.length() >= months_worth_a_trip
+    or route.turns.any(other => other.leads_to(turn) or turn.leads_to(other))
+    or (needs_no_trip and (is_second_pass or months.first == now))
+  if is_worthwhile and route.add(turn) {
+    provided.months.get_or_insert((offer.wearer.id, route.item.kind), []).push(months)
   }
 }
 
-fn Provided.has_enough(self, child: ChildId, kind: Kind, month: Month) -> Bool {
-  kind.is_one_enough
-    and @months.get((child, kind)) is some(spans)
-    and spans.any(it => it.has(month))
+fn Provided.count(self, child: ChildId, kind: Kind, month: Month) -> Int {
+  spans = @months.get((child, kind)) else return 0
+  spans.count(it => it.has(month))
 }
 
 fn household_before(route: Route, month: Month, holder: HouseholdId) -> HouseholdId {
@@ -115,6 +223,7 @@ fn offers_in_order(register: Register, now: Month, packed: [Line]) -> List<Offer
   lines = Map.of(packed, line => (line.item, line))
   var offers = List<Offer>()
   for wearer in wearers {
+    child = register.children[wearer.id]
     windows = Map.of(sizes.all_sizes, size => (size, wearer.months_in_size(size, now)))
     for id, item in register.items {
       :place(place) = places[id] else continue
@@ -142,6 +251,8 @@ fn offers_in_order(register: Register, now: Month, packed: [Line]) -> List<Offer
           reason,
           is_firm: is_promised,
           earliest,
+          needed: child.number_of(item.kind),
+          seniority: offers.size,
         })
       }
     }
@@ -174,7 +285,17 @@ fn packed_offer(
     :in_a_bag
   }
 
-  Offer { item, holder, wearer, months, reason, is_firm: true, earliest: months.first }
+  Offer {
+    item,
+    holder,
+    wearer,
+    months,
+    reason,
+    is_firm: true,
+    earliest: months.first,
+    needed: 0,
+    seniority: 0,
+  }
 }
 
 // The first month that a packed item's line leaves for this child. A loan that's going home with no
@@ -190,7 +311,10 @@ fn reason_for(wearer: Wearer, item: Item, place: Place, is_promised: Bool, is_no
   if was_handed_it and is_now { return :wearing_it }
   if is_promised { return :promised }
   if was_handed_it { return :was_handed_it }
-  if wearer.household == item.owner { return :owners_child }
+  if wearer.household == item.owner {
+    return if item.is_wanted_back() { :lenders_child } else { :owners_child }
+  }
+
   if is_there and is_now { :lives_with_it } else { :cousin }
 }
 

@@ -86,7 +86,7 @@ pub fn Wearer.months_to_wear(self, item: Item, fitting: Span) -> List<Span> {
 pub data Turn { wearer: Wearer, months: Span }
 
 // Whether the same child's `next` turn begins as soon as this one is over.
-fn Turn.leads_to(self, next: Turn) -> Bool {
+pub fn Turn.leads_to(self, next: Turn) -> Bool {
   @months.last + 1 == next.months.first and @wearer == next.wearer
 }
 

@@ -94,7 +94,9 @@ pub view ItemForm(saved: Item?, first_owner: HouseholdId, on.close) {
         "Name" <input id="item-name" autofocus placeholder="Red snowsuit" value={edit @name}/>
       </label>
       if saved is none {
-        <label class="how-many">"How many" <input inputmode="numeric" value={edit @how_many}/></label>
+        <label class="how-many">
+          "How many" <input inputmode="numeric" value={edit @how_many}/>
+        </label>
       }
     </div>
     <KindPicker kind={edit @kind} color={edit @color} on.change={@season = @kind.usual_season}/>
