@@ -5,7 +5,7 @@ import ./rules/checklists { Checklist, Line }
 import ./rules/clothes { Item, ItemId, Place }
 import ./rules/cousins { ann, ben, cousins, gift, meal, needing, place_of, york }
 import ./rules/family { GatheringId }
-import ./rules/helpers { day, leeds, month }
+import ./rules/helpers { day, leeds, month, oslo }
 import ./rules/months { Span }
 import ./rules/plan { promise }
 import ./rules/register { Register }
@@ -50,22 +50,32 @@ test "checking off one sweater leaves the other's line as it was"
   expect lines(tab).is_empty()
 }
 
-// Ann keeps Red until she has been handed Blue, and then it's spare.
-fn one_coat_for_ann() -> Register {
-  cousins(
-    [ann(born: "2024-03-01"), ben(born: "2023-09-01", home: york)],
-    [gift(1, "Red", :coat, 110, leeds), gift(2, "Blue", :coat, 104, york)],
-    lunch: "2027-10-16",
-  )
+// Green is in Ben's house, and he needs it until he has Blue.
+fn one_sweater_for_ben() -> Register {
+  var register = two_sweaters_for_ben()
+  register.save_item(Item { ..register.items[ItemId(3)], first_place: Place { household: oslo } })
+  register
 }
 
+const green_errand = "Green With Oslo, for Ann, Nov 2027–Mar 2028"
+
 test "checking off a line adds no other" with Clock = clock_on("2027-10-16") {
-  tab = open_at("/gatherings/1", register: one_coat_for_ann())
-  expect lines(tab) == ["Blue for Ann, Nov–Dec 2027"]
+  tab = open_at("/gatherings/1", register: one_sweater_for_ben())
+  expect lines(tab) == [blue_line]
   tab.click("Check off Blue")
   expect lines(tab).is_empty()
   tab.click("Plan")
-  expect errands(tab) == ["Red With Leeds, for Ben, Nov 2027–Mar 2028"]
+  expect errands(tab) == [green_errand]
+}
+
+test "a spare counts toward the child's number once its line is held"
+    with Clock = clock_on("2027-10-16") {
+  tab = open_at("/", register: one_sweater_for_ben())
+  expect errands(tab).is_empty()
+  next_day = come_back(tab, "2027-10-17", "/")
+  expect errands(next_day) == [green_errand]
+  next_day.visit("/gatherings/1")
+  expect lines(next_day) == [blue_line]
 }
 
 fn loan_worn_until_march() -> Register {
@@ -155,13 +165,13 @@ test "a new height redraws the lines, and saving an unchanged form doesn't"
 }
 
 test "a further trip goes by a later gathering" with Clock = clock_on("2027-10-16") {
-  var register = one_coat_for_ann()
+  var register = one_sweater_for_ben()
   register.save_gathering(meal(2, "Supper", "2027-10-23"))
   tab = open_at("/gatherings/1", register: register)
   tab.click("Check off Blue")
   expect lines(tab).is_empty()
   tab.visit("/gatherings/2")
-  expect lines(tab) == ["Red for Ben, Nov 2027–Mar 2028"]
+  expect lines(tab) == [redrawn_line]
 }
 
 // Ann's turn is over on April 1, but the snowsuit was brought for her.

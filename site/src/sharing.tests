@@ -1,6 +1,6 @@
 // Who gets what, by how many each child needs.
 import test_tabs { BrowserTab, css }
-import ./page_helpers { clock_on, open_at }
+import ./page_helpers { clock_on, come_back, open_at }
 import ./rules/clothes { Item, Place }
 import ./rules/cousins { ann, ben, cousins, gift, needing, needing_nothing, place_of, york }
 import ./rules/family { Child, ChildId }
@@ -127,12 +127,12 @@ test "two coats are enough for a child who needs two, and the third is kept" {
 fn young_ben() -> Child { needing(1, :top, ben(born: "2024-02-01")) }
 
 // Ben has a top until May, and the next size up is in York.
-fn open_next_top(children: [Child]) -> BrowserTab {
+fn open_next_top(children: [Child], lunch: Str? = none) -> BrowserTab {
   tops = [
     Item { ..gift(1, "Small", :top, 98, oslo), first_place: place_of(young_ben()) },
     Item { ..gift(2, "Big", :top, 104, leeds), first_place: Place { household: york } },
   ]
-  open_at("/", register: cousins(children, tops))
+  open_at("/", register: cousins(children, tops, lunch: lunch))
 }
 
 test "a spare runs up to a cousin's need" {
@@ -150,4 +150,39 @@ test "a spare that runs up to the child's own need is one turn, on every screen"
   expect outlook(tab, young_ben()).0 == ["Small Jan–May 2027", "Big Mar 2027–Mar 2028"]
   tab.visit("/clothes")
   expect tab.is_visible("Ben, Mar 2027–Mar 2028")
+}
+
+test "a spare that's checked off for the spring doesn't cost a cousin the summer" {
+  tab = open_next_top([needing_nothing(ann()), young_ben()])
+  tab.click("Check off Big")
+  tab.reload()
+  expect stays(tab, 2) == ["Ann Jan–Apr 2027", "Ben Jun 2027–Mar 2028"]
+  expect tab.is_visible("Now with Ann (Leeds)")
+
+  // A promise lifts the limit, for as long as it stands.
+  tab.click("Promise it to Ann")
+  expect stays(tab, 2) == ["Ann Jan–Jul 2027 Promised", "Ben Sep 2027–Mar 2028"]
+  tab.click("Promise it to Ann")
+  expect stays(tab, 2) == ["Ann Jan–Apr 2027", "Ben Jun 2027–Mar 2028"]
+
+  // By May she has no right to it, and nothing keeps it from him that month.
+  expect stays(come_back(tab, "2027-05-09", "/"), 2) == ["Ben May 2027–Mar 2028"]
+}
+
+test "a gathering's line counts until its last month too, and then she may keep it as a spare" {
+  tab = open_next_top([needing_nothing(ann()), young_ben()], lunch: "2027-01-09")
+  tab.visit("/gatherings/1")
+  tab.click("Check off Big")
+  expect stays(tab, 2) == ["Ann Jan–Apr 2027", "Ben Jun 2027–Mar 2028"]
+  tab.click("Skip Ben")
+  expect stays(tab, 2) == ["Ann Jan–Jul 2027"]
+}
+
+test "a handover that's recorded by hand has no last month" {
+  tab = open_next_top([needing_nothing(ann()), young_ben()])
+  tab.visit("/clothes/2")
+  tab.click("Record a handover")
+  tab.click("Record")
+  expect stays(tab, 2) == ["Ann Jan–Jul 2027", "Ben Sep 2027–Mar 2028"]
+  expect outlook(tab, young_ben()).1 == ["Top, size 104, Jun–Aug 2027"]
 }

@@ -6,6 +6,7 @@ import ./clothes { Item, ItemId }
 import ./family { Child, ChildId, FormerHome, Gathering, GatheringId, Household, HouseholdId }
 import ./growth { Height }
 import ./handovers { Destination }
+import ./months { Month }
 import ./plan
 import ./register { Refusal, Register, Wish }
 
@@ -25,7 +26,7 @@ pub type Change =
   | promise(item: ItemId, child: ChildId)
   | decline(item: ItemId, child: ChildId)
   | withdraw(item: ItemId, child: ChildId)
-  | hand_over(item: ItemId, to: Destination, gathering: GatheringId?)
+  | hand_over(item: ItemId, to: Destination, gathering: GatheringId?, until: Month?)
 
 spec fn ends(change: Change, wish: Wish) -> Bool {
   match change {
@@ -53,15 +54,15 @@ pub fn apply(edit register: Register, change: Change, today: Date) fails Refusal
   claim if fails { identical(register, old register) }
 
   // A handover is added at the end, with today's date, and nothing else touches the handovers.
-  claim if change is :hand_over(item, to, _) and succeeds {
+  claim if change is :hand_over(item, to, _, until) and succeeds {
     register.handovers.last() is some(added)
       and identical(register.handovers, old register.handovers + [added])
-      and (added.item, added.to, added.on) == (item, to, today)
+      and (added.item, added.to, added.on, added.until) == (item, to, today, until)
   } else {
     identical(register.handovers, old register.handovers)
   }
 
-  claim if change is :hand_over(id, :given_away, _) and succeeds {
+  claim if change is :hand_over(id, :given_away, _, _) and succeeds {
     register.items.get(id)?.terms == :gift
   }
 
@@ -126,10 +127,11 @@ pub fn apply(edit register: Register, change: Change, today: Date) fails Refusal
     :promise(item, child) => plan.promise(edit register, item, child, today)
     :decline(item, child) => register.set_answer(item, child, :declined)
     :withdraw(item, child) => register.set_answer(item, child, none)
-    :hand_over(item, to, gathering) => register.hand_over(item, to, today, gathering: gathering)
+    :hand_over(item, to, gathering, until) =>
+      register.hand_over(item, to, today, gathering: gathering, until: until)
   }
 
-  if change is :hand_over(item, to, some(at))
+  if change is :hand_over(item, to, some(at), _)
       and checklists.left_after(item, to, at, before, today) is some(lists) {
     register.hold_lists(lists)
   } else if register != before {

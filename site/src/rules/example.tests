@@ -17,7 +17,7 @@ test "checking off a gathering's lists on the day leaves nothing to bring" {
   for _ in 0..40 {
     move = copy (carried_at(party, plan_for(register, party.on)).first() else return)
     expect register.history(move.item.id).all(handover => handover.on != party.on)
-    register.hand_over(move.item.id, move.destination(), party.on)
+    register.hand_over(move.item.id, move.destination(), party.on, until: move.until())
   }
 
   panic("the lists never emptied")

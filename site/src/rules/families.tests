@@ -5,6 +5,7 @@ import ./clothes { Item, ItemId, Kind, Place }
 import ./family { Child, ChildId, Household, Needed }
 import ./growth { Height }
 import ./helpers { child, dunedin, leeds, oslo, party, red_snowsuit, small_family, today }
+import ./months { month_of }
 import ./plan
 import ./register { Answer, Register }
 import ./seasons { Climate, Season }
@@ -27,6 +28,7 @@ pub type Step =
   | move_child(child: u8, household: Few)
   | turn_down(child: u8, kind: FewKinds)
   | need(child: u8, kind: FewKinds, number: Needed)
+  | check_off(item: u8, child: u8, months_to_go: Months)
 
 fn months_on(months: Int) -> Date { today.plus_months(months) else panic("out of range") }
 
@@ -61,13 +63,14 @@ fn take_step(edit register: Register, step: Step) {
       children[Int(at) % children.size].id,
       answer,
     )
-    :hand_over(item, at) => {
+    :hand_over(item, at) | :check_off(item, at, _) => {
       taker = children[Int(at) % children.size]
       place = Place { household: taker.household, child: taker.id }
       register.hand_over(
         items[Int(item) % items.size],
         :place(place),
         today,
+        until: if step is :check_off(_, _, months) { some(month_of(today) + months) } else { none },
       ) catch :already_there {}
     }
     :promise(item, at) => plan.promise(
@@ -129,6 +132,10 @@ pub fn crowded_steps(seed: Int) -> List<Step> {
   }
 
   steps.push(:hand_over(u8(dice.below(9)), u8(dice.below(7))))
+  for _ in 0..2 {
+    steps.push(:check_off(u8(dice.below(9)), u8(dice.below(7)), Months(dice.below(12))))
+  }
+
   steps.push(:promise(u8(dice.below(9)), u8(dice.below(7))))
   steps
 }

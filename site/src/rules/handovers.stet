@@ -2,6 +2,7 @@
 import time { Date }
 import ./clothes { ItemId, Place }
 import ./family { GatheringId }
+import ./months { Month }
 
 pub type Destination = place(Place) | given_away | worn_out
 
@@ -11,6 +12,8 @@ pub data Handover {
   item: ItemId,
   to: Destination,
   gathering: GatheringId?,
+  // The last month of the child's turn, if a line or an errand was checked off.
+  until: Month? = none,
   item_name: Text,
   from_name: Text,
   to_name: Text,

@@ -9,7 +9,14 @@ import ./plan { plan_for }
 import ./register { Register }
 
 // The months in a row in which a child could wear an item, and that aren't promised to another.
-data Stretch { item: Item, place: Place, child: Child, months: List<Month>, promised_at: Int? }
+data Stretch {
+  item: Item,
+  place: Place,
+  child: Child,
+  months: List<Month>,
+  promised_at: Int?,
+  was_handed_it: Bool,
+}
 
 data Worn { item: Item, child: Child, month: Month, is_spare: Bool = false }
 
@@ -91,8 +98,14 @@ fn stretches_in(register: Register, now: Month) -> List<Stretch> {
         not promised.any(it => it.child.id != child.id and is_too_close(it, item, child, month))
       })
 
-      for months in in_runs(open) {
-        stretches.push(Stretch { item, place, child, months, promised_at: at })
+      // The child who has it is first in line for some months, and like any other for all of them.
+      has_it = place.household == child.household and place.child == child.id
+      until = register.history(item.id).last()?.until
+      handed = open.filter(month => has_it and (at is not none or month <= (until else month)))
+      for (was_handed_it, some_months) in [(true, handed), (false, open)] {
+        for months in in_runs(some_months) {
+          stretches.push(Stretch { item, place, child, months, promised_at: at, was_handed_it })
+        }
       }
     }
   }
@@ -103,11 +116,10 @@ fn stretches_in(register: Register, now: Month) -> List<Stretch> {
 // The lowest comes first.
 fn precedence(stretch: Stretch, now: Month) -> (Int, Int) {
   is_in_house = stretch.place.household == stretch.child.household
-  was_handed_it = is_in_house and stretch.place.child == stretch.child.id
   fits_now = stretch.months.has(now)
-  if was_handed_it and fits_now { return (0, 0) }
+  if stretch.was_handed_it and fits_now { return (0, 0) }
   if stretch.promised_at is some(at) { return (1, at) }
-  if was_handed_it { return (2, 0) }
+  if stretch.was_handed_it { return (2, 0) }
   if stretch.child.household == stretch.item.owner { return (3, 0) }
   if is_in_house and fits_now { (4, 0) } else { (5, 0) }
 }

@@ -45,6 +45,11 @@ pub fn Move.destination(self) -> Destination {
   }
 }
 
+// The last month of the turn that it's for, which is recorded with it.
+pub fn Move.until(self) -> Month? {
+  if @purpose is :wear(turn) { turn.months.last } else { none }
+}
+
 // Each move begins where the one before it ended, once the child whom that was for has finished.
 pub spec fn follow_on(moves: [Move], holder: HouseholdId) -> Bool {
   (moves.is_empty() or moves[0].from == holder)

@@ -89,7 +89,7 @@ fn check_off_all(take family: Register, on: Date) -> List<Text> {
     expect not made.has(line)
     expect register.whereabouts(move.item).as_place()?.household == move.from
     made.push(line)
-    register.hand_over(move.item.id, move.destination(), on)
+    register.hand_over(move.item.id, move.destination(), on, until: move.until())
   }
 
   made
@@ -144,7 +144,7 @@ test "a family that does as the lists say has every loan home by its date" (step
   for months_later in 0..30 {
     on = today.plus_months(months_later) else panic("out of range")
     while next_to_check_off(register, on) is some(move) {
-      register.hand_over(move.item.id, move.destination(), on)
+      register.hand_over(move.item.id, move.destination(), on, until: move.until())
     }
 
     // One that was overdue to begin with may wait for a gathering in the second month.

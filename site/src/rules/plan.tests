@@ -239,9 +239,14 @@ test "a promise is accepted if the child could wear the item in a month that nob
   // Whoever has the item comes before the promises, and may be refused for taking months from one.
   if journey.place.child == wearer.id { return }
 
-  taken = journey.route.turns.filter(turn => {
-    register.answer(item.id, turn.wearer.id) is some(:promised)
-      or (journey.place.child == turn.wearer.id and turn.months.has(plan.now))
+  taken = journey.route.turns.filter_map(turn => {
+    if register.answer(item.id, turn.wearer.id) is some(:promised) { return some(turn) }
+    last = min(turn.months.last, register.history(item.id).last()?.until else turn.months.last)
+    if journey.place.child != turn.wearer.id or not turn.months.first <= plan.now <= last {
+      return none
+    }
+
+    some(Turn { ..turn, months: Span { ..turn.months, last } })
   })
 
   var has_room = false

@@ -241,19 +241,39 @@ fn offers_in_order(register: Register, now: Month, packed: [Line]) -> List<Offer
       is_promised = register.answer(id, wearer.id) is some(:promised)
       var stretches = wearer.months_to_wear(item, window)
       if reservations.get(id) is some(reserved) { stretches = reserved.left_for(wearer, stretches) }
+      was_handed_it = place == wearer.place()
+      until = if was_handed_it and not is_promised { register.handed_until(id) } else { none }
       for months in stretches {
-        reason = reason_for(wearer, item, place, is_promised, months.has(now))
-        offers.push(Offer {
+        offer = Offer {
           item: id,
           holder: place.household,
           wearer,
           months,
-          reason,
+          reason: reason_for(
+            wearer,
+            item,
+            place,
+            was_handed_it and until is none,
+            is_promised,
+            months.has(now),
+          ),
           is_firm: is_promised,
           earliest,
           needed: child.number_of(item.kind),
           seniority: offers.size,
-        })
+        }
+
+        // A check-off gives a right to the months up to its last. For the rest, the child has the
+        // same offer as any other in that house.
+        if until is some(last) and months.first <= last {
+          offers.push(Offer {
+            ..offer,
+            months: Span { ..months, last: min(months.last, last) },
+            reason: if months.has(now) { :wearing_it } else { :was_handed_it },
+          })
+        }
+
+        offers.push(offer)
       }
     }
   }
@@ -305,9 +325,14 @@ fn first_month_after(line: Line, item: Item, wearer: Wearer) -> Month? {
   months.last + 1 + months_of_travel(line.to.household, wearer.household)
 }
 
-fn reason_for(wearer: Wearer, item: Item, place: Place, is_promised: Bool, is_now: Bool) -> Reason {
-  is_there = place.household == wearer.household
-  was_handed_it = is_there and place.child == wearer.id
+fn reason_for(
+  wearer: Wearer,
+  item: Item,
+  place: Place,
+  was_handed_it: Bool,
+  is_promised: Bool,
+  is_now: Bool,
+) -> Reason {
   if was_handed_it and is_now { return :wearing_it }
   if is_promised { return :promised }
   if was_handed_it { return :was_handed_it }
@@ -315,7 +340,7 @@ fn reason_for(wearer: Wearer, item: Item, place: Place, is_promised: Bool, is_no
     return if item.is_wanted_back() { :lenders_child } else { :owners_child }
   }
 
-  if is_there and is_now { :lives_with_it } else { :cousin }
+  if place.household == wearer.household and is_now { :lives_with_it } else { :cousin }
 }
 
 // Of two promises that clash, the one that was made first is kept.

@@ -3,7 +3,8 @@ import time { Date }
 import ./changes { Change, apply }
 import ./clothes { ItemId, Place }
 import ./families { Few, Step, family_after }
-import ./family { Child, ChildId }
+import ./cousins { needing }
+import ./family { Child, ChildId, Needed }
 import ./growth { Height }
 import ./helpers { today }
 import ./months { Month, Span, is_in, month_of }
@@ -11,7 +12,15 @@ import ./packing { errands_in }
 import ./plan { plan_for }
 import ./register { Register }
 
-type Event = next_month | run_errands | measure(u8, u8) | promise(u8) | withdraw(u8) | hand_to(u8)
+type Event =
+  | next_month
+  | run_errands
+  | measure(u8, u8)
+  | promise(u8)
+  | withdraw(u8)
+  | hand_to(u8)
+  | need(u8, Needed)
+
 type Events = List<Event> where it.size <= 12
 
 fn months_given(register: Register, item: ItemId, child: ChildId, on: Date) -> List<Month> {
@@ -41,7 +50,7 @@ test "a promise keeps its months, whatever happens to the other children" (
       :next_month => on = on.plus_months(1) else panic("out of range")
       :run_errands => for move in errands_in(plan_for(register, on)) {
         if move.ready <= month_of(on) {
-          changes.push(:hand_over(move.item.id, move.destination(), none))
+          changes.push(:hand_over(move.item.id, move.destination(), none, move.until()))
         }
       }
       :measure(at, millimeters) => {
@@ -51,10 +60,14 @@ test "a promise keeps its months, whatever happens to the other children" (
           changes.push(:measure(other, Height { on, millimeters: 780 + Int(millimeters) }))
         }
       }
+      :need(at, number) => {
+        was = register.children[others[Int(at) % others.size].id]
+        changes.push(:save_child(needing(number, register.items[item].kind, was), was))
+      }
       :promise(at) => changes.push(:promise(item, others[Int(at) % others.size].id))
       :withdraw(at) => changes.push(:withdraw(item, others[Int(at) % others.size].id))
       :hand_to(at) => if not promised.has(month_of(on)) {
-        changes.push(:hand_over(item, :place(others[Int(at) % others.size].place()), none))
+        changes.push(:hand_over(item, :place(others[Int(at) % others.size].place()), none, none))
       }
     }
 
@@ -104,12 +117,12 @@ test "a promise is called broken just when it has run out without being kept" (
         taker = copy register.children[children[Int(at) % children.size]]
         to = Place { household: taker.household, child: taker.id }
         if to == place { continue }
-        apply(edit register, :hand_over(item.id, :place(to), none), on)
+        apply(edit register, :hand_over(item.id, :place(to), none, none), on)
         if taker.id == child { is_kept = true } else if turn is some(span) { ended.push(span) }
       }
       :store_in(at) => apply(
         edit register,
-        :hand_over(item.id, :place(Place { household: homes[at].id }), none),
+        :hand_over(item.id, :place(Place { household: homes[at].id }), none, none),
         on,
       ) catch :already_there {}
 

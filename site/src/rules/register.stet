@@ -289,6 +289,13 @@ pub fn Register.whereabouts(self, item: Item) -> Destination {
   @handovers.last_where(handover => handover.item == item.id)?.to else :place(item.first_place)
 }
 
+// The last month for which the item was handed to the child who has it, if there's one.
+pub fn Register.handed_until(self, item: ItemId) -> Month? {
+  claim result == @history(item).last()?.until
+
+  @handovers.last_where(handover => handover.item == item)?.until
+}
+
 pub fn Register.describe(self, destination: Destination) -> Text {
   match destination {
     :place(place) => {
@@ -311,6 +318,7 @@ pub fn Register.hand_over(
   to: Destination,
   on: Date,
   gathering: GatheringId? = none,
+  until: Month? = none,
 ) {
   claim if fails { identical(self, old self) }
   claim if succeeds {
@@ -319,6 +327,7 @@ pub fn Register.hand_over(
       and added.item == id
       and added.to == to
       and added.on == on
+      and added.until == until
   }
 
   claim if to is :given_away and (old @items).get(id) is some(lent) and lent.terms is :loan(_) {
@@ -337,6 +346,7 @@ pub fn Register.hand_over(
     item: id,
     to,
     gathering,
+    until,
     item_name: item.name,
     from_name,
     to_name,

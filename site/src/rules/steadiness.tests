@@ -3,7 +3,7 @@ import json
 import time { Date }
 import ./changes { Change, apply }
 import ./clothes { ItemId }
-import ./families { Few, FewKinds, Months, Step, family_after }
+import ./families { Few, FewKinds, Months, Step, crowded_steps, family_after }
 import ./family { Gathering, HouseholdId }
 import ./growth { Height }
 import ./handovers { Destination }
@@ -69,8 +69,9 @@ fn expect_steady(
     match event {
       :check_off(at) => if not expected.is_empty() {
         line = expected.remove(Int(at) % expected.size)
-        apply(edit register, :hand_over(line.item, line.to, line.at.id), on)
-        facts.hand_over(line.item, line.to, on, gathering: line.at.id)
+        until = line.months?.last
+        apply(edit register, :hand_over(line.item, line.to, line.at.id, until), on)
+        facts.hand_over(line.item, line.to, on, gathering: line.at.id, until: until)
       }
       :next_day => {
         on = days_after(on, 1)
@@ -116,9 +117,14 @@ test "an item that's still in one gathering's bag isn't packed for the next" {
   expect_steady([:promise(0, 0), :hand_over(0, 2)], 2, 0, 2, [:next_day, :next_day])
 }
 
-test "holding a gathering's lines changes nobody's turn" (steps: List<Step>, months_ahead: Months) {
+// A held line counts toward the child's number, so one for a spare or a second can free another
+// item.
+test "holding a gathering's lines changes nobody's turn, if all that's needed is one snowsuit" (
+  steps: List<Step>,
+  months_ahead: Months,
+) {
   on = today.plus_months(months_ahead) else panic("out of range")
-  var register = family_after(steps)
+  var register = family_after(steps.filter(step => step is not :need(_, _, _)))
   register.save_gathering(party(-1, "{on}", [oslo, leeds, dunedin]))
   next_day = plan_for(register, days_after(on, 1))
   expect not next_day.held.is_empty() and next_day.changes_since(plan_for(register, on)) == 0
@@ -135,4 +141,16 @@ test "a crowded family's bags stay steady" {
   events =
     List.filled_by(10, i => if i % 4 == 3 { Event.next_day } else { Event.check_off(u8(i * 7)) })
   expect_steady(children + items, each(0..12), 0, 1, events)
+}
+
+test "no need takes a packed line, where many children need the same few things" {
+  set_time_limit(120s)
+  seed = each(0..24)
+  events = List.filled_by(8, i => if i % 3 == 2 {
+    Event.next_day
+  } else {
+    Event.check_off(u8(seed + i * 7))
+  })
+
+  expect_steady(crowded_steps(seed), seed % 12, seed % 2, 1, events)
 }

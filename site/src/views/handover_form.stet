@@ -2,12 +2,13 @@ import widgets/toasts
 import ../rules/clothes { Item, Place }
 import ../rules/family { GatheringId }
 import ../rules/handovers { Destination }
+import ../rules/months { Month }
 import ../state
 import ./form_dialog { FormDialog, PlaceField, Problem }
 
 // Records a handover as of today.
-pub fn record(item: Item, to: Destination, gathering: GatheringId? = none) {
-  state.change(:hand_over(item.id, to, gathering))
+pub fn record(item: Item, to: Destination, gathering: GatheringId? = none, until: Month? = none) {
+  state.change(:hand_over(item.id, to, gathering, until))
   toasts.show("{item.name} → {state.register.describe(to)}", kind: :success)
 }
 

@@ -7,6 +7,10 @@ import ./parts { ItemLabel, explain }
 
 // A line of a packing list or of the errands, with a button to tick it off once the item is free.
 pub view MoveRow(move: Move, gathering: GatheringId?, children: view()) {
+  fn check_off() {
+    record(move.item, move.destination(), gathering: gathering, until: move.until())
+  }
+
   <li class="move">
     <ItemLabel item={move.item}>children()</ItemLabel>
     if state.plan.journey(move.item.id)?.place.household != move.from {
@@ -15,9 +19,7 @@ pub view MoveRow(move: Move, gathering: GatheringId?, children: view()) {
       <button
         class="small screen-only"
         aria-label="Check off {move.item.name}"
-        on.click={record(move.item, move.destination(), gathering: gathering) catch refusal {
-          explain(refusal)
-        }}
+        on.click={check_off() catch refusal { explain(refusal) }}
       >
         "Check off"
       </button>
