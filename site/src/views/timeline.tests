@@ -1,7 +1,7 @@
 import test_tabs { css }
 import ../page_helpers { open_at }
 import ../rules/clothes { Item, ItemId }
-import ../rules/helpers { red_snowsuit, small_family }
+import ../rules/helpers { ada, ben, child, cleo, oslo, red_snowsuit, small_family }
 
 with test_tabs
 
@@ -45,4 +45,34 @@ test "only a turn that's promised has a pin" {
   tab.click("Promise it to Ben")
   tab.click("Plan")
   expect tab.count(css(".turn svg")) == 1 and tab.count(css(`.turn[aria-label^="Ben"] svg`)) == 1
+}
+
+// The calendar shows just one month of each child's turn, and the last is at its very end.
+test "a turn that's too short for its name has the whole name below it, on a phone too" {
+  var register = small_family()
+  register.save_child(child(ada, "Astrid", "2024-01-15", oslo))
+  register.save_child(child(ben, "Arlo", "2024-07-15", oslo))
+  register.save_child(child(cleo, "Alexandrina", "2027-09-15", oslo))
+  tab = open_at("/", register: register)
+  tab.resize(each(360, 1280), 800)
+  expect tab.texts(css(".name-tag")) == ["Astrid", "Arlo", "Alexandrina"]
+  (bars, tags) = (tab.bounding_boxes(css(".turn")), tab.bounding_boxes(css(".name-tag")))
+  for at, tag in tags {
+    bar = bars[at]
+    gap = if at == 2 { tag.x + tag.width - bar.x - bar.width } else { tag.x - bar.x }
+    expect gap.abs() < 1.0 and (tag.y - bar.y - bar.height).abs() < 1.0
+    expect tag.width > 20.0 and tag.height < 20.0
+  }
+
+  expect not tab.overflows_horizontally(css("html"))
+}
+
+test "a name that fits its bar only on a wide screen has a tag only on a narrow one" {
+  tab = open_at("/clothes/1")
+  tab.resize(1280, 800)
+  tab.click("Promise it to Cleo")
+  tab.click("Plan")
+  expect tab.texts(css(".name-tag")) == ["Ada"]
+  tab.resize(360, 800)
+  expect tab.texts(css(".name-tag")) == ["Ada", "Cleo"]
 }
