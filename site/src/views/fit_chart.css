@@ -1,5 +1,5 @@
 .chart { padding: 0.5rem 1rem }
-.fit { display: grid; grid-template-columns: 12rem 1fr 10.5rem; column-gap: 1rem; border-bottom: 1px solid var(--thread) }
+.fit { display: grid; grid-template-columns: 12rem 1fr 11rem; column-gap: 1rem; border-bottom: 1px solid var(--thread) }
 .who { display: grid; gap: 0.2rem; padding-block: 0.6rem }
 .answers { --gap: 0.3rem; flex-wrap: nowrap; justify-content: end }
 .answers [aria-pressed=true] { background: var(--primary); color: var(--primary-foreground) }

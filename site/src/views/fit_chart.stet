@@ -102,7 +102,8 @@ view Answers(item: Item, wearer: Wearer, can_wear: Bool) {
       disabled={not can_wear and @given is not some(:promised)}
       on.click={toggle(:promised)}
     >
-      <Icon name={icons.pin}/>"Promise"
+      <Icon name={icons.pin}/>
+      if @given is some(:promised) { "Promised" } else { "Promise" }
     </button>
     <button
       class="small"

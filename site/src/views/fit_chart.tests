@@ -64,3 +64,12 @@ test "each child's bars cover the months that they fit, and those of their turn"
     ) == expected
   }
 }
+
+test "a Promise button says Promised while it's lit" {
+  tab = open_at("/clothes/1")
+  buttons = css(".answers button:first-child")
+  tab.click("Promise it to Cleo")
+  expect tab.texts(buttons) == ["Promise", "Promised", "Promise"]
+  tab.click("Promise it to Cleo")
+  expect tab.texts(buttons) == ["Promise", "Promise", "Promise"]
+}
