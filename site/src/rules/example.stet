@@ -1,7 +1,7 @@
 // A made-up family for the first visit. Its dates are counted from today, so it never grows up.
 import time { Date }
 import ./clothes { Color, Item, ItemId, Kind, Place, Terms, usual_needs }
-import ./family { Child, ChildId, Gathering, GatheringId, Household, HouseholdId }
+import ./family { Child, ChildId, Gathering, GatheringId, Household, HouseholdId, Needed }
 import ./growth { Growth, Height, Millimeters }
 import ./register { Register }
 import ./seasons { Climate }
@@ -97,6 +97,15 @@ fn Home.id(self) -> HouseholdId { HouseholdId(Int(self) + 1) }
 fn Cousin.id(self) -> ChildId { ChildId(Int(self) + 1) }
 fn Thing.id(self) -> ItemId { ItemId(Int(self) + 1) }
 
+fn Cousin.everyday_needs(self) -> List<(Kind, Needed)> {
+  match self {
+    :finn => [(:top, 3)]
+    :mia | :emil => [(:sweater, 2)]
+    :arlo => [(:sweater, 2), (:pants, 3)]
+    else => []
+  }
+}
+
 fn Cousin.as_child(self, today: Date) -> Child {
   born = months_from(today, -@months_old).with_day(3 + Int(self) * 4)
 
@@ -109,9 +118,16 @@ fn Cousin.as_child(self, today: Date) -> Child {
       Height { on, millimeters: Millimeters(usual * (@build + stray) / 500 * 5) }
     })
 
-  needs: List<Kind> = if @months_old < 60 { [:snowsuit, :raincoat, :swimsuit] } else { usual_needs }
+  outerwear: List<Kind> = if @months_old < 60 {
+    [:snowsuit, :raincoat, :swimsuit]
+  } else {
+    usual_needs
+  }
+
+  numbers = Map.of_pairs(@everyday_needs())
+  needs = Kind.all.filter(kind => outerwear.has(kind) or numbers.has(kind))
   unwanted: List<Kind> = if self is :finn | :emil { [:dress] } else { [] }
-  Child { id: @id(), name: @label, born, household: @home.id(), needs, unwanted, heights }
+  Child { id: @id(), name: @label, born, household: @home.id(), needs, numbers, unwanted, heights }
 }
 
 fn Thing.as_item(self) -> Item {

@@ -9,6 +9,7 @@ test "the example has something to show in any month" {
   expect plan.journeys.count(journey => journey.route.turns.size >= 2) >= 10
   packing = packing_for(register.gatherings[GatheringId(1)], plan, register)
   expect packing.bags.sum(bag => bag.moves.size) >= 4
+  expect packing.outlooks.any(it => it.lacks.any(lack => lack.missing > 1))
 }
 
 test "checking off a gathering's lists on the day leaves nothing to bring" {
