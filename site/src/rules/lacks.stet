@@ -17,8 +17,8 @@ spec fn has_reached(journey: Journey, child: ChildId, month: Month) -> Bool {
   }
 }
 
-spec fn number_reached(plan: Plan, child: ChildId, kind: Kind, month: Month) -> Int {
-  plan.journeys.count(it => it.route.item.kind == kind and has_reached(it, child, month))
+spec fn number_reached(journeys: [Journey], child: ChildId, kind: Kind, month: Month) -> Int {
+  journeys.count(it => it.route.item.kind == kind and has_reached(it, child, month))
 }
 
 fn number_worn(wardrobe: [Garment], kind: Kind, month: Month) -> Int {
@@ -54,13 +54,32 @@ pub fn wardrobe_of(plan: Plan, child: ChildId) -> List<Garment> {
 
   claim every kind: Kind {
     every month: Month {
-      number_worn(result, kind, month) == number_reached(plan, child, kind, month)
+      number_worn(result, kind, month) == number_reached(plan.journeys, child, kind, month)
     }
   }
 
   var garments = List<Garment>()
-  for journey in plan.journeys {
-    for turn in journey.route.turns {
+  for done, journey in plan.journeys {
+    invariant every kind: Kind {
+      every month: Month {
+        number_worn(garments, kind, month)
+          == number_reached(plan.journeys[..done], child, kind, month)
+      }
+    }
+
+    spec earlier = garments
+    for at, turn in journey.route.turns {
+      invariant every kind: Kind {
+        every month: Month {
+          number_worn(garments, kind, month)
+            == number_worn(earlier, kind, month) + Int(
+              journey.route.item.kind == kind and any it in journey.route.turns[..at] {
+                it.wearer.id == child and it.months.has(month) and journey.has_arrived(it, month)
+              }
+            )
+        }
+      }
+
       if turn.wearer.id == child {
         garments.push(Garment {
           item: journey.route.item,
@@ -98,7 +117,7 @@ spec fn is_called_for(kind: Kind, wearer: Wearer, month: Month) -> Bool {
 // The child's number less what has reached them, if that's any.
 spec fn shortfall(plan: Plan, wearer: Wearer, child: Child, kind: Kind, month: Month) -> Int {
   if not is_called_for(kind, wearer, month) { return 0 }
-  max(0, child.number_of(kind) - number_reached(plan, wearer.id, kind, month))
+  max(0, child.number_of(kind) - number_reached(plan.journeys, wearer.id, kind, month))
 }
 
 // Two lines don't share a month, and only follow straight on if their numbers differ.
@@ -146,18 +165,90 @@ pub fn lacks_of(plan: Plan, wearer: Wearer, child: Child, period: Span) -> List<
 
   wardrobe = wardrobe_of(plan, wearer.id)
   var lacks = List<Lack>()
-  for kind in Kind.all {
-    number = child.number_of(kind)
-    for missing in 1..=number {
-      gaps = runs_where(period.first, period.last, month => {
-        wearer.is_in_season(kind, month) and number - number_worn(wardrobe, kind, month) == missing
-      })
-
-      lacks.append(gaps.map(months => lack_of(kind, missing, wearer, months)))
+  for done, kind in Kind.all {
+    invariant are_apart(lacks) and every lack in lacks { Int(lack.kind) < done }
+    invariant every lack in lacks {
+      lack.missing > 0 and every month in lack.months.first..=lack.months.last {
+        period.has(month) and lack.missing == shortfall(plan, wearer, child, lack.kind, month)
+      }
     }
+
+    invariant every listed: Kind {
+      every month in period.first..=period.last {
+        if Int(listed) < done and shortfall(plan, wearer, child, listed, month) > 0 {
+          any lack in lacks { lack.kind == listed and lack.months.has(month) }
+        }
+      }
+    }
+
+    lacks.append(lacks_of_kind(kind, child.number_of(kind), wardrobe, wearer, period))
   }
 
   lacks.sort_by(lack => lack.months.first)
+  lacks
+}
+
+fn lacks_of_kind(
+  kind: Kind,
+  number: Int,
+  wardrobe: [Garment],
+  wearer: Wearer,
+  period: Span,
+) -> List<Lack> {
+  claim are_apart(result)
+  claim every lack in result {
+    lack.kind == kind and lack.missing > 0 and every month in lack.months.first..=lack.months.last {
+      period.has(month)
+        and is_called_for(kind, wearer, month)
+        and lack.missing == number - number_worn(wardrobe, kind, month)
+    }
+  }
+
+  claim every month in period.first..=period.last {
+    if is_called_for(kind, wearer, month) and number_worn(wardrobe, kind, month) < number {
+      any lack in result { lack.months.has(month) }
+    }
+  }
+
+  var lacks = List<Lack>()
+  for missing in 1..=number {
+    invariant are_apart(lacks) and every lack in lacks { lack.missing < missing }
+    invariant every lack in lacks {
+      number - number_worn(wardrobe, kind, lack.months.first) == lack.missing
+        and every month in lack.months.first..=lack.months.last {
+          number - number_worn(wardrobe, kind, month) == lack.missing
+        }
+    }
+
+    invariant every month in period.first..=period.last {
+      if is_called_for(kind, wearer, month)
+          and 0 < number - number_worn(wardrobe, kind, month) < missing {
+        any lack in lacks { lack.months.has(month) }
+      }
+    }
+
+    gaps = runs_where(period.first, period.last, month => {
+      wearer.is_in_season(kind, month) and number - number_worn(wardrobe, kind, month) == missing
+    })
+
+    found = gaps.map(months => lack_of(kind, missing, wearer, months))
+    prove are_apart(found)
+    prove every lack in found {
+      number - number_worn(wardrobe, kind, lack.months.first) == missing
+        and every month in lack.months.first..=lack.months.last {
+          number - number_worn(wardrobe, kind, month) == missing
+        }
+    }
+
+    prove every one in lacks {
+      every other in found {
+        not other.months.has(one.months.first) and not one.months.has(other.months.first)
+      }
+    }
+
+    lacks.append(found)
+  }
+
   lacks
 }
 

@@ -96,12 +96,17 @@ pub fn without(spans: [Span], taken: Span) -> List<Span> {
 pub fn runs_where(first: Month, last: Month, passes: fn(Month) -> Bool) -> List<Span> {
   claim every run in result { first <= run.first and run.last <= last }
   claim every month in first..=last { is_in(result, month) == passes(month) }
+  claim every later in 0..result.size {
+    every earlier in 0..later { result[earlier].last + 1 < result[later].first }
+  }
 
   var runs = List<Span>()
   var month = first
   while month <= last {
-    invariant first <= month
-      and every run in runs { first <= run.first and run.last < month and run.last <= last }
+    invariant first <= month and every run in runs {
+      first <= run.first and run.last + 1 < month and run.last <= last
+    }
+
     invariant every done in first..min(month, last + 1) { is_in(runs, done) == passes(done) }
 
     start = month

@@ -65,18 +65,27 @@ pub fn line_up(register: Register, now: Month, packed: [Line] = []) -> Map<ItemI
   var provided = Provided {}
 
   // Single months are left for a second pass, so that they can't get in the way of a longer turn.
+  spec empty = routes
   for is_second_pass in [false, true] {
+    invariant builds_on(routes, empty, offers)
+
     for offer in offers {
+      invariant builds_on(routes, empty, offers)
+
       if offer.reason.is_a_right() {
         grant_open(offer, edit routes, edit provided, now, is_second_pass)
       }
     }
 
     for round in 1..=(offers.map(offer => offer.needed).max() else 0) {
+      invariant builds_on(routes, empty, offers)
+
       meet_needs(round, offers, edit routes, edit provided, now, is_second_pass)
     }
 
     for offer in offers {
+      invariant builds_on(routes, empty, offers)
+
       if not offer.reason.is_a_right() {
         grant_open(offer, edit routes, edit provided, now, is_second_pass)
       }
@@ -84,6 +93,28 @@ pub fn line_up(register: Register, now: Month, packed: [Line] = []) -> Map<ItemI
   }
 
   routes
+}
+
+// The same items have routes, no child has lost a month, and any new wearer is one with an offer.
+spec fn builds_on(
+  routes: Map<ItemId, Route>,
+  earlier: Map<ItemId, Route>,
+  offers: [Offer],
+) -> Bool {
+  (every id, _ in earlier { routes.has(id) })
+    and every id, route in routes { earlier.get(id) is some(was) and adds_to(route, was, offers) }
+}
+
+spec fn adds_to(route: Route, was: Route, offers: [Offer]) -> Bool {
+  route.item == was.item
+    and (every wearer: Wearer {
+      every month: Month {
+        if was.gives(wearer, month) { route.gives(wearer, month) }
+      }
+    })
+    and every turn in route.turns {
+      offers.any(it => it.wearer == turn.wearer) or was.turns.any(it => it.wearer == turn.wearer)
+    }
 }
 
 // Gives the child whatever is still open of the offer.
@@ -94,6 +125,8 @@ fn grant_open(
   now: Month,
   is_second_pass: Bool,
 ) {
+  claim builds_on(routes, old routes, [offer])
+
   edit route = routes[offer.item]
   kind = route.item.kind
   open_runs = runs_where(max(offer.months.first, offer.earliest), offer.months.last, month => {
@@ -117,6 +150,9 @@ fn meet_needs(
   now: Month,
   is_second_pass: Bool,
 ) {
+  // No need takes a month that's been granted, as those of a promise or a packed line have.
+  claim builds_on(routes, old routes, offers)
+
   var open = Heap<Stretch>()
   for at, offer in offers {
     if offer.needed < round or offer.reason.is_a_right() { continue }
@@ -129,9 +165,14 @@ fn meet_needs(
   // A stretch that has lost months can only fall in rank, so one that's on top and whole is the
   // best.
   while open.pop(goes_before) is some(best) {
+    invariant builds_on(routes, old routes, offers)
+
     offer = offers[best.at]
     edit route = routes[offer.item]
+    spec was = route
     for months in short_runs(offer, best.months, round, route, provided) {
+      invariant adds_to(route, was, offers)
+
       if months == best.months {
         grant(offer, months, edit route, edit provided, now, is_second_pass)
       } else {
@@ -189,10 +230,7 @@ fn grant(
   now: Month,
   is_second_pass: Bool,
 ) {
-  claim route.item == old route.item
-  claim every turn in route.turns {
-    turn.wearer == offer.wearer or (old route.turns).any(it => it.wearer == turn.wearer)
-  }
+  claim adds_to(route, old route, [offer])
 
   turn = Turn { wearer: offer.wearer, months }
   needs_no_trip = household_before(route, months.first, offer.holder) == turn.wearer.household
