@@ -44,6 +44,37 @@ data Stretch { at: Int, months: Span, rank: (Bool, Int, Bool, Month, Bool, Int) 
 // The months in which each child has been given something of each kind.
 data Provided { months: Map<(ChildId, Kind), List<Span>> = Map() }
 
+// A month on the item's packed line is that line's child's. Any other isn't promised to someone
+// else.
+spec fn is_left_for(
+  wearer: Wearer,
+  item: ItemId,
+  month: Month,
+  register: Register,
+  now: Month,
+  packed: [Line],
+) -> Bool {
+  if lines_by_item(packed).get(item) is some(line)
+      and line.months is some(months)
+      and months.has(month) {
+    line.to == wearer.place()
+  } else if reservations_in(register, wearers_in(register), now).get(item) is some(reserved) {
+    every turn in reserved.turns { turn.wearer.id == wearer.id or not turn.months.has(month) }
+  } else {
+    true
+  }
+}
+
+fn lines_by_item(packed: [Line]) -> Map<ItemId, Line> { Map.of(packed, line => (line.item, line)) }
+
+spec fn Offer.has(self, month: Month) -> Bool { @months.has(month) and month >= @earliest }
+
+spec fn Offer.is_fair(self, register: Register, now: Month, packed: [Line]) -> Bool {
+  every month in max(@months.first, @earliest)..=@months.last {
+    is_left_for(@wearer, @item, month, register, now, packed)
+  }
+}
+
 // Returns a route for each item that's still in the family. One that's among the `packed` lines
 // begins as its line says.
 pub fn line_up(register: Register, now: Month, packed: [Line] = []) -> Map<ItemId, Route> {
@@ -54,6 +85,16 @@ pub fn line_up(register: Register, now: Month, packed: [Line] = []) -> Map<ItemI
   claim every id, route in result { register.items.get(id) == route.item }
   claim every _, route in result {
     every turn in route.turns { turn.wearer.is_true_to(register) }
+  }
+
+  // Neither a need nor anything else takes a packed line's month, or a promised one, from its
+  // child.
+  claim every id, route in result {
+    every wearer: Wearer {
+      every month: Month {
+        if route.gives(wearer, month) { is_left_for(wearer, id, month, register, now, packed) }
+      }
+    }
   }
 
   var routes = Map<ItemId, Route>()
@@ -92,29 +133,36 @@ pub fn line_up(register: Register, now: Month, packed: [Line] = []) -> Map<ItemI
     }
   }
 
+  prove every _, route in routes {
+    every turn in route.turns { route.gives(turn.wearer, turn.months.first) }
+  }
+
   routes
 }
 
-// The same items have routes, no child has lost a month, and any new wearer is one with an offer.
+// The same items have routes, no child has lost a month, and each month that's new was on offer.
 spec fn builds_on(
   routes: Map<ItemId, Route>,
   earlier: Map<ItemId, Route>,
   offers: [Offer],
 ) -> Bool {
-  (every id, _ in earlier { routes.has(id) })
-    and every id, route in routes { earlier.get(id) is some(was) and adds_to(route, was, offers) }
+  (every id, _ in earlier { routes.has(id) }) and every id, route in routes {
+    earlier.get(id) is some(was) and adds_to(id, route, was, offers)
+  }
 }
 
-spec fn adds_to(route: Route, was: Route, offers: [Offer]) -> Bool {
-  route.item == was.item
-    and (every wearer: Wearer {
-      every month: Month {
-        if was.gives(wearer, month) { route.gives(wearer, month) }
+spec fn adds_to(item: ItemId, route: Route, was: Route, offers: [Offer]) -> Bool {
+  route.item == was.item and every wearer: Wearer {
+    every month: Month {
+      if was.gives(wearer, month) {
+        route.gives(wearer, month)
+      } else if route.gives(wearer, month) {
+        offers.any(it => it.item == item and it.wearer == wearer and it.has(month))
+      } else {
+        true
       }
-    })
-    and every turn in route.turns {
-      offers.any(it => it.wearer == turn.wearer) or was.turns.any(it => it.wearer == turn.wearer)
     }
+  }
 }
 
 // Gives the child whatever is still open of the offer.
@@ -166,12 +214,17 @@ fn meet_needs(
   // best.
   while open.pop(goes_before) is some(best) {
     invariant builds_on(routes, old routes, offers)
+    invariant every it in open.items() {
+      0 <= it.at < offers.size
+        and offers[it.at].has(it.months.first)
+        and offers[it.at].has(it.months.last)
+    }
 
     offer = offers[best.at]
     edit route = routes[offer.item]
     spec was = route
     for months in short_runs(offer, best.months, round, route, provided) {
-      invariant adds_to(route, was, offers)
+      invariant adds_to(offer.item, route, was, offers)
 
       if months == best.months {
         grant(offer, months, edit route, edit provided, now, is_second_pass)
@@ -230,7 +283,8 @@ fn grant(
   now: Month,
   is_second_pass: Bool,
 ) {
-  claim adds_to(route, old route, [offer])
+  proved require offer.has(months.first) and offer.has(months.last)
+  claim adds_to(offer.item, route, old route, [offer])
 
   turn = Turn { wearer: offer.wearer, months }
   needs_no_trip = household_before(route, months.first, offer.holder) == turn.wearer.household
@@ -254,16 +308,21 @@ fn household_before(route: Route, month: Month, holder: HouseholdId) -> Househol
 
 fn offers_in_order(register: Register, now: Month, packed: [Line]) -> List<Offer> {
   claim every offer in result { offer.wearer.is_true_to(register) }
+  claim every offer in result { offer.is_fair(register, now, packed) }
 
   places = Map.of(register.items.values(), item => (item.id, register.whereabouts(item)))
   wearers = wearers_in(register)
   reservations = reservations_in(register, wearers, now)
-  lines = Map.of(packed, line => (line.item, line))
+  lines = lines_by_item(packed)
   var offers = List<Offer>()
   for wearer in wearers {
+    invariant every offer in offers { offer.is_fair(register, now, packed) }
+
     child = register.children[wearer.id]
     windows = Map.of(sizes.all_sizes, size => (size, wearer.months_in_size(size, now)))
     for id, item in register.items {
+      invariant every offer in offers { offer.is_fair(register, now, packed) }
+
       :place(place) = places[id] else continue
       var earliest = now
       if lines.get(id) is some(line) {
@@ -282,6 +341,8 @@ fn offers_in_order(register: Register, now: Month, packed: [Line]) -> List<Offer
       was_handed_it = place == wearer.place()
       until = if was_handed_it and not is_promised { register.handed_until(id) } else { none }
       for months in stretches {
+        invariant every offer in offers { offer.is_fair(register, now, packed) }
+
         offer = Offer {
           item: id,
           holder: place.household,
@@ -300,6 +361,8 @@ fn offers_in_order(register: Register, now: Month, packed: [Line]) -> List<Offer
           needed: child.number_of(item.kind),
           seniority: offers.size,
         }
+
+        prove offer.is_fair(register, now, packed)
 
         // A check-off gives a right to the months up to its last. For the rest, the child has the
         // same offer as any other in that house.

@@ -132,6 +132,12 @@ pub fn Route.is_free(self, household: HouseholdId, months: Span) -> Bool {
 
 // Returns the parts of `spans` that no other child's turn is in the way of.
 pub fn Route.left_for(self, wearer: Wearer, spans: [Span]) -> List<Span> {
+  claim every span in result {
+    every month in span.first..=span.last {
+      every turn in @turns { turn.wearer.id == wearer.id or not turn.months.has(month) }
+    }
+  }
+
   others = @turns.filter(turn => turn.wearer.id != wearer.id)
   spans.flat_map(span => runs_where(span.first, span.last, month => {
     others.all(turn => turn.is_clear_of(wearer.household, Span { first: month, last: month }))
