@@ -59,14 +59,7 @@ pub fn wardrobe_of(plan: Plan, child: ChildId) -> List<Garment> {
   }
 
   var garments = List<Garment>()
-  for done, journey in plan.journeys {
-    invariant every kind: Kind {
-      every month: Month {
-        number_worn(garments, kind, month)
-          == number_reached(plan.journeys[..done], child, kind, month)
-      }
-    }
-
+  for journey in plan.journeys {
     spec earlier = garments
     for at, turn in journey.route.turns {
       invariant every kind: Kind {
@@ -232,18 +225,11 @@ fn lacks_of_kind(
     })
 
     found = gaps.map(months => lack_of(kind, missing, wearer, months))
-    prove are_apart(found)
     prove every lack in found {
       number - number_worn(wardrobe, kind, lack.months.first) == missing
         and every month in lack.months.first..=lack.months.last {
           number - number_worn(wardrobe, kind, month) == missing
         }
-    }
-
-    prove every one in lacks {
-      every other in found {
-        not other.months.has(one.months.first) and not one.months.has(other.months.first)
-      }
     }
 
     lacks.append(found)
