@@ -1,3 +1,4 @@
+import ./cousins { ann, cousins, gift, needing, needing_nothing, place_of, york }
 import ./family { Child }
 import ./growth { Height }
 import ./helpers { ada, ben, child, cleo, day, dunedin, leeds, month, oslo }
@@ -125,4 +126,31 @@ test "a tie goes to the twin and the item that were entered first, even after a 
   register.remove_item(snowsuit)
   expect wearers(register, item: ItemId(9)) == ["Eve 2027-01 to 2027-03"]
   expect wearers(register, item: ItemId(8)) == ["Fay 2027-01 to 2027-03"]
+}
+
+// Ann fits size 104 until July, and Ben until August.
+test "a need that begins this month where the item is goes before a longer one" {
+  children = [ann(), cousins.ben()].map(it => needing(1, :top, it))
+  (house, turn) = each((leeds, "Ann 2027-01 to 2027-07"), (york, "Ben 2027-01 to 2027-08"))
+  top = Item { ..gift(1, "Top", :top, 104, leeds), first_place: Place { household: house } }
+  expect wearers(cousins(children, [top])) == [turn]
+}
+
+test "a need for a single month is met if it adds to the child's turn, though it's in another house" {
+  sister = needing(2, :top, ann(born: "2024-03-01"))
+  small = Item { ..gift(2, "Small", :top, 98, leeds), first_place: place_of(sister) }
+  register = cousins([sister], [gift(1, "Big", :top, 104, york), small])
+  expect wearers(register, item: small.id, now: "2027-06") == ["Ann 2027-06 to 2027-06"]
+  expect wearers(register, now: "2027-06") == ["Ann 2027-06 to 2028-04"]
+}
+
+// Dan fits size 98 until November, and Ben all that winter.
+test "a need for a single month to come waits for the longer turns, even spares" {
+  children = [
+    child(dan, "Dan", "2024-07-15", leeds),
+    needing_nothing(cousins.ben(born: "2025-04-15")),
+  ]
+  register = cousins(children, [gift(1, "Snowsuit", :snowsuit, 98, leeds)])
+  expect wearers(register, now: "2027-10") == ["Ben 2027-11 to 2028-03"]
+  expect wearers(register, now: "2027-11") == ["Dan 2027-11 to 2027-11", "Ben 2028-01 to 2028-03"]
 }
