@@ -154,3 +154,13 @@ test "a need for a single month to come waits for the longer turns, even spares"
   expect wearers(register, now: "2027-10") == ["Ben 2027-11 to 2028-03"]
   expect wearers(register, now: "2027-11") == ["Dan 2027-11 to 2027-11", "Ben 2028-01 to 2028-03"]
 }
+
+test "a check-off's last month doesn't count while the item is promised to that child" {
+  top = gift(1, "Top", :top, 104, york)
+  var register = cousins([ann(), cousins.ben()], [top])
+  register.set_answer(top.id, cousins.ben().id, :promised)
+  register.hand_over(top.id, :place(place_of(ann())), today, until: month("2027-02"))
+  expect wearers(register) == ["Ann 2027-01 to 2027-02", "Ben 2027-04 to 2027-08"]
+  register.set_answer(top.id, ann().id, :promised)
+  expect wearers(register) == ["Ann 2027-01 to 2027-07"]
+}
