@@ -177,6 +177,7 @@ pub fn Register.save_item(edit self, item: Item) {
 // Adds them all, or none.
 pub fn Register.add_items(edit self, items: [Item]) {
   claim if fails { identical(self, old self) } else { items.all(item => @items.has(item.id)) }
+  claim identical(self, Register { ..old self, items: @items })
 
   var trial = copy self
   for item in items { trial.save_item(item) }
