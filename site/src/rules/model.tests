@@ -172,7 +172,7 @@ fn is_worth_it(stretch: Stretch, granted: [Worn], now: Month, fills_gaps: Bool) 
   is_at_hand = house_before(first, stretch, granted) == stretch.child.household
   stretch.months.size >= 2
     or stretch.promised_at is not none
-    or adds_to_a_turn
+    or (adds_to_a_turn and fills_gaps)
     or (is_at_hand and (fills_gaps or first == now))
 }
 

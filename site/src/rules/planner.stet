@@ -287,11 +287,13 @@ fn grant(
   claim adds_to(offer.item, route, old route, [offer])
 
   turn = Turn { wearer: offer.wearer, months }
+
+  // A month just before the child's own turn is worth it, since the item is to be sent anyway.
   needs_no_trip = household_before(route, months.first, offer.holder) == turn.wearer.household
   is_worthwhile = offer.is_firm
     or months.length() >= months_worth_a_trip
-    or route.turns.any(other => other.leads_to(turn) or turn.leads_to(other))
     or (needs_no_trip and (is_second_pass or months.first == now))
+    or (is_second_pass and route.turns.any(other => turn.leads_to(other)))
   if is_worthwhile and route.add(turn) {
     provided.months.get_or_insert((offer.wearer.id, route.item.kind), []).push(months)
   }

@@ -117,17 +117,36 @@ test "an item that's still in one gathering's bag isn't packed for the next" {
   expect_steady([:promise(0, 0), :hand_over(0, 2)], 2, 0, 2, [:next_day, :next_day])
 }
 
+fn expect_same_turns(steps: [Step], months_ahead: Int) {
+  on = today.plus_months(months_ahead) else panic("out of range")
+  var register = family_after(steps)
+  register.save_gathering(party(-1, "{on}", [oslo, leeds, dunedin]))
+  next_day = plan_for(register, days_after(on, 1))
+  expect not next_day.held.is_empty() and next_day.changes_since(plan_for(register, on)) == 0
+}
+
 // A held line counts toward the child's number, so one for a spare or a second can free another
 // item.
 test "holding a gathering's lines changes nobody's turn, if all that's needed is one snowsuit" (
   steps: List<Step>,
   months_ahead: Months,
 ) {
-  on = today.plus_months(months_ahead) else panic("out of range")
-  var register = family_after(steps.filter(step => step is not :need(_, _, _)))
-  register.save_gathering(party(-1, "{on}", [oslo, leeds, dunedin]))
-  next_day = plan_for(register, days_after(on, 1))
-  expect not next_day.held.is_empty() and next_day.changes_since(plan_for(register, on)) == 0
+  expect_same_turns(steps.filter(step => step is not :need(_, _, _)), months_ahead)
+}
+
+// Ben's line ends in October, and he needs the snowsuit in November, when it travels to Ada.
+test "a single month after a held line still waits for the longer turns" {
+  expect_same_turns(
+    [
+      :answer(0, 2, :promised),
+      :move_child(0, 2),
+      :add_item(0, 0, :winter, 0, none, false),
+      :measure(0, 4),
+      :add_item(0, 0, :all_year, 0, none, false),
+      :move_child(2, 0),
+    ],
+    0,
+  )
 }
 
 // Generated families are small, so this has one whose bags are full.
