@@ -1,5 +1,5 @@
 // How many of a thing each child needs, who gets what because of it, and what's still lacking.
-import test_tabs { BrowserTab, css, open_blank_tab }
+import test_tabs { BrowserTab, css, open_blank_tab, role }
 import ./page_helpers { clock_on, open_at }
 import ./rules/cousins { ann, cousins, gift, needing, needing_nothing, york }
 import ./rules/helpers { leeds }
@@ -57,6 +57,11 @@ test "a need that isn't a whole number from 1 to 12 can't be saved" {
   tab.type("Top: number needed", each("0", "13", "1.5", ""))
   tab.click("Save")
   expect tab.stored(:local, "register") == saved and tab.is_visible("Edit child")
+  expect tab.texts(role(:alert)) == ["Top: give a whole number from 1 to 12."]
+
+  tab.type("Top: number needed", "12")
+  tab.click("Save")
+  expect lacks(tab, "/family/1") == ["Top ×12, sizes 104–110, Jan–Dec 2027"]
 }
 
 test "saving a child's form unchanged isn't an edit" {

@@ -6,7 +6,9 @@ import ../rules/family { Child, ChildId, HouseholdId, Needed }
 import ../rules/growth { Growth }
 import ../rules/months { month_of }
 import ../state
-import ./form_dialog { FormDialog, HouseholdField, Problem, RemoveButton, required_name }
+import ./form_dialog {
+  FormDialog, HouseholdField, Problem, RemoveButton, required_name, whole_number,
+}
 import ./garment { Garment }
 
 const months_of_pregnancy = 10
@@ -28,6 +30,8 @@ fn interest_in(kind: Kind, saved: Child?) -> Interest {
   }
 }
 
+fn needed_from(typed: Str) -> Needed? { Needed.of(try whole_number(typed)) }
+
 fn checked_birth(typed: Date?, today: Date) -> Date {
   born = typed else fail Problem { message: "Give a date of birth, or a due date." }
   if month_of(born) > month_of(today) + months_of_pregnancy {
@@ -43,7 +47,7 @@ pub view ChildForm(saved: Child?, home: HouseholdId, on.close) {
   var born: Date? = saved?.born
   var household = home
   var interests = Kind.all.map(kind => interest_in(kind, saved))
-  var numbers: List<Needed?> = Kind.all.map(kind => some(saved?.numbers.get(kind) else 1))
+  var numbers: List<Text> = Kind.all.map(kind => "{saved?.numbers.get(kind) else 1}")
   var problem: Text? = none
   var when_opened: Child? = saved
 
@@ -54,7 +58,7 @@ pub view ChildForm(saved: Child?, home: HouseholdId, on.close) {
   fn numbers_above_one() -> Map<Kind, Needed> {
     var above_one = Map<Kind, Needed>()
     for kind in kinds(:needed) {
-      number = @numbers[Int(kind)]
+      number = needed_from(@numbers[Int(kind)])
         else fail Problem { message: "{kind.label}: give a whole number from 1 to 12." }
       if number > 1 { above_one[kind] = number }
     }

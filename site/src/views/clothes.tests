@@ -105,4 +105,5 @@ test "how many has to be a whole number from 1 to 20" {
   tab = begin_vests(each("0", "21", "1.5", ""))
   tab.click(each("Save", "Save and add another"))
   expect tab.texts(css(".item-name")) == ["Red snowsuit"] and tab.value("Name") == "Vest"
+  expect tab.texts(role(:alert)) == ["How many? Give a whole number from 1 to 20."]
 }

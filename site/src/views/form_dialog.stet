@@ -86,3 +86,14 @@ pub fn required_name(typed: Str, whose: Str) -> Text {
   if name.is_empty() { fail Problem { message: "Give the {whose} a name." } }
   name
 }
+
+// Reads a whole number in any language's digits. Its field is tied to text, since one that's tied
+// to a number stops the form with only "This isn't valid."
+pub fn whole_number(typed: Str) -> Int? {
+  var plain = ""
+  for char in unicode.trim(typed).chars { plain.add("{try unicode.digit_value(char)}") }
+  plain.to_int()
+}
+
+expect whole_number(" 12 ") == 12 and whole_number("١٢") == 12
+expect whole_number(each("", "1.5", "1 2", "-1", "ten", "9".repeat(30))) is none

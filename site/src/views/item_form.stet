@@ -8,16 +8,18 @@ import ../rules/sizes { ClothesSize, all_sizes }
 import ../state
 import ../words
 import ./form_dialog {
-  FormDialog, HouseholdField, PlaceField, Problem, RemoveButton, required_name,
+  FormDialog, HouseholdField, PlaceField, Problem, RemoveButton, required_name, whole_number,
 }
 import ./garment { Garment }
 
 type HowMany = Int where 1 <= it <= 20, "Give a whole number from 1 to 20."
 
+fn how_many_from(typed: Str) -> HowMany? { HowMany.of(try whole_number(typed)) }
+
 // Edits an item, or adds some if `saved` is none.
 pub view ItemForm(saved: Item?, first_owner: HouseholdId, on.close) {
   var name: Text = saved?.name else ""
-  var how_many: HowMany? = 1
+  var how_many = "1"
   var kind = saved?.kind else Kind.snowsuit
   var color = saved?.color else Color.red
   var size: ClothesSize? = saved?.size
@@ -52,12 +54,13 @@ pub view ItemForm(saved: Item?, first_owner: HouseholdId, on.close) {
 
     if @when_opened is some(was) { state.change(:save_item(item, was)) } else { add(item) }
     if not adds_another { return on.close() }
-    (@name, @how_many, @problem) = ("", 1, none)
+    (@name, @how_many, @problem) = ("", "1", none)
     Window.focus("item-name")
   }
 
   fn add(item: Item) {
-    count = @how_many else fail Problem { message: "How many? Give a whole number from 1 to 20." }
+    count = how_many_from(@how_many)
+      else fail Problem { message: "How many? Give a whole number from 1 to 20." }
     items = item.copies(List.filled_by(count, _ => ItemId(state.new_id())))
     state.change(:add_items(items))
     added: Text = if count == 1 { item.name } else { "{items[0].name} to {items[count - 1].name}" }
