@@ -172,8 +172,8 @@ fn purpose_of_trip(item: Item, turn: Turn) -> Purpose {
   if is_due_first and turn.wearer.household == item.owner { :go_home } else { :wear(turn) }
 }
 
-fn could_be_worn(item: Item, takers: [Wearer], from: Month) -> Bool {
-  claim result or is_outgrown(item, takers, from)
+pub fn could_be_worn(item: Item, takers: [Wearer], from: Month) -> Bool {
+  claim result == not is_outgrown(item, takers, from)
 
   for taker in takers {
     for month in max(from, taker.growth.first_month())..=taker.growth.last_month() {

@@ -1,0 +1,113 @@
+import time { Date }
+import ./clothes { Place }
+import ./cousins { ann, ben, cousins, gift, needing_nothing, place_of }
+import ./families { Months, Step, crowded_steps, family_after }
+import ./helpers { day, dunedin, leeds, month_text, oslo, today }
+import ./months { month_of }
+import ./plan { plan_for }
+
+fn listed(
+  register: Register,
+  years: Years,
+  household: HouseholdId = leeds,
+  on: Date = today,
+) -> List<Text> {
+  surplus_in(household, years, plan_for(register, on), register).map(line => {
+    turn = line.next else return line.item.name
+    "{line.item.name}: {turn.wearer.name}, {month_text(turn.months.first)}"
+  })
+}
+
+test "a tie goes to the item that was entered first, whatever its name or id" {
+  register = cousins(
+    [needing_nothing(ann())],
+    [
+      gift(9, "Jeans", :pants, 140, leeds),
+      gift(8, "Vest", :top, 62, leeds),
+      gift(1, "Cords", :pants, 140, leeds),
+      gift(2, "Bib", :top, 56, leeds),
+    ],
+  )
+  expect listed(register, 3) == ["Vest", "Bib", "Jeans: Ann, 2032-05", "Cords: Ann, 2032-05"]
+}
+
+test "a loan is on no list, even at its owner's" {
+  vest = Item { ..gift(1, "Vest", :top, each(62, 140), leeds), owner: each(leeds, oslo) }
+  expect listed(cousins([needing_nothing(ann())], [vest]), 1).size == 1
+  loan = Item { ..vest, terms: :loan(each(none, some(day("2026-12-01")), some(day("2040-01-01")))) }
+  expect listed(cousins([needing_nothing(ann())], [loan]), 1).is_empty()
+}
+
+test "what a child has and will still fit isn't listed until they're skipped for it" {
+  jeans = Item { ..gift(1, "Jeans", :pants, 140, leeds), first_place: place_of(ann()) }
+  var register = cousins([needing_nothing(ann())], [jeans])
+  expect listed(register, 1).is_empty()
+  register.set_answer(jeans.id, ann().id, :declined)
+  expect listed(register, 1) == ["Jeans"]
+}
+
+test "what a child has outgrown is listed, though a cousin will fit it later" {
+  dungarees = Item { ..gift(1, "Dungarees", :pants, 92, leeds), first_place: place_of(ann()) }
+  register =
+    cousins([needing_nothing(ann()), needing_nothing(ben(born: "2026-07-01"))], [dungarees])
+  expect listed(register, 1) == ["Dungarees: Ben, 2028-04"]
+}
+
+test "a packed line whose month is over isn't the next turn" {
+  var register = cousins([ben()], [gift(1, "Snowsuit", :snowsuit, 104, leeds)], lunch: "2027-03-31")
+  register.set_answer(ItemId(1), ben().id, :promised)
+  expect listed(register, 1, on: day("2027-03-31")).is_empty()
+  expect plan_for(register, day("2027-04-01")).journeys[0].route.turns.size == 1
+  expect listed(register, 1, on: day("2027-04-01")) == ["Snowsuit"]
+}
+
+// The list as the ticket words it, a month at a time.
+fn plain_list(register: Register, years: Years, household: HouseholdId, on: Date) -> List<Text> {
+  (planned, now) = (plan_for(register, on), month_of(on))
+  far_off = 12 * 20
+  var nobody_next = List<Text>(), by_wait = List.filled(far_off, List<Text>())
+  for id, item in register.items {
+    :place(place) = register.whereabouts(item) else continue
+    if place.household != household or item.terms != :gift { continue }
+    route = (planned.journey(id) else panic("it's in the family")).route
+    var wait: Int? = none, is_kept = false
+    for ahead in reverse 0..far_off {
+      if route.turn_in(now + ahead) is not none { wait = ahead }
+      if place.child is some(child) and planned.wearer(child) is some(wearer) {
+        is_kept = is_kept
+          or (register.answer(id, child) != :declined
+            and wearer.fits(item, now + ahead)
+            and item.is_in_season(wearer.climate, now + ahead))
+      }
+    }
+
+    if is_kept { continue }
+    if wait is none { nobody_next.push(item.name) }
+    if wait is some(months) and months / 12 >= years and route.turn_in(now + months) is some(turn) {
+      by_wait[months].push("{item.name}: {turn.wearer.name}, {month_text(now + months)}")
+    }
+  }
+
+  nobody_next + by_wait.reversed().flat_map(lines => lines)
+}
+
+fn check_lists(steps: [Step], years: Years, months_later: Months) {
+  var register = family_after(steps)
+  for item in register.items.values() {
+    register.save_item(Item { ..item, name: "Item {Int(item.id)}" })
+  }
+
+  on = today.plus_months(months_later - 15) else panic("out of range")
+  for household in [oslo, leeds, dunedin] {
+    expect listed(register, years, household: household, on: on)
+      == plain_list(register, years, household, on)
+  }
+}
+
+test "the list is the plain one" (steps: List<Step>, years: Years, months_later: Months) {
+  check_lists(steps, years, months_later)
+}
+
+test "the list is the plain one in a crowded family" {
+  check_lists(crowded_steps(each(0..8)), each(1, 2), each(0, 15, 30))
+}
