@@ -2,6 +2,7 @@
 // claims on `apply` cover all of the screens, and any edit that's added later.
 import time { Date }
 import ./checklists
+import ./clear_out { Years, give_away, records_giving }
 import ./clothes { Item, ItemId }
 import ./family { Child, ChildId, FormerHome, Gathering, GatheringId, Household, HouseholdId }
 import ./growth { Height }
@@ -27,6 +28,7 @@ pub type Change =
   | decline(item: ItemId, child: ChildId)
   | withdraw(item: ItemId, child: ChildId)
   | hand_over(item: ItemId, to: Destination, gathering: GatheringId?, until: Month?)
+  | clear_out(items: List<ItemId>, household: HouseholdId, years: Years)
 
 spec fn ends(change: Change, wish: Wish) -> Bool {
   match change {
@@ -58,12 +60,18 @@ pub fn apply(edit register: Register, change: Change, today: Date) fails Refusal
     register.handovers.last() is some(added)
       and identical(register.handovers, old register.handovers + [added])
       and (added.item, added.to, added.on, added.until) == (item, to, today, until)
+  } else if change is :clear_out(items, _, _) and succeeds {
+    records_giving(register.handovers, old register.handovers, items, today)
   } else {
     identical(register.handovers, old register.handovers)
   }
 
   claim if change is :hand_over(id, :given_away, _, _) and succeeds {
     register.items.get(id)?.terms == :gift
+  }
+
+  claim if change is :clear_out(ids, _, _) and succeeds {
+    every id in ids { register.items.get(id)?.terms == :gift }
   }
 
   // There's just one way to make a promise, and it's always checked against the others.
@@ -129,6 +137,7 @@ pub fn apply(edit register: Register, change: Change, today: Date) fails Refusal
     :withdraw(item, child) => register.set_answer(item, child, none)
     :hand_over(item, to, gathering, until) =>
       register.hand_over(item, to, today, gathering: gathering, until: until)
+    :clear_out(items, household, years) => give_away(edit register, items, household, years, today)
   }
 
   if change is :hand_over(item, to, some(at), _)

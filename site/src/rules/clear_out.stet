@@ -1,10 +1,12 @@
 // What a household could do without, if it only keeps what will be worn in the next few years.
+import time { Date }
 import ./clothes { Item, ItemId }
 import ./family { ChildId, HouseholdId }
-import ./months { Month }
+import ./handovers { Handover }
+import ./months { Month, month_of }
 import ./moves { could_be_worn, is_outgrown }
-import ./plan { Journey, Plan }
-import ./register { Register }
+import ./plan { Journey, Plan, plan_for }
+import ./register { Refusal, Register }
 import ./route { Turn }
 
 pub type Years = Int where 1 <= it <= 3
@@ -89,4 +91,53 @@ fn has_to_stay(journey: Journey, plan: Plan, register: Register) -> Bool {
   })
 
   item.is_wanted_back() or could_be_worn(item, keepers, plan.now)
+}
+
+// The handovers are the earlier ones, and then one that gives away each of these items, in order.
+pub spec fn records_giving(
+  handovers: [Handover],
+  earlier: [Handover],
+  items: [ItemId],
+  on: Date,
+) -> Bool {
+  handovers.size == earlier.size + items.size
+    and identical(handovers[..earlier.size], earlier)
+    and every at, added in handovers[earlier.size..] {
+      (added.item, added.to, added.on) == (items[at], :given_away, on)
+        and added.gathering is none
+        and added.until is none
+    }
+}
+
+// Gives them all away, or none. The list is drawn up again, since another tab or a new month may
+// have changed it since it was shown.
+pub fn give_away(
+  edit register: Register,
+  items: [ItemId],
+  household: HouseholdId,
+  years: Years,
+  today: Date,
+) {
+  claim if fails {
+    identical(register, old register)
+  } else {
+    records_giving(register.handovers, old register.handovers, items, today)
+  }
+
+  // Nothing goes that's wanted back, or is in another house, or is to be worn in that time.
+  claim if succeeds {
+    every id in items {
+      (old register.items).get(id) is some(item)
+        and item.terms is :gift
+        and (old register).whereabouts(item).as_place()?.household == household
+        and is_idle(id, plan_for(old register, today), month_of(today) + 12 * years)
+    }
+  }
+
+  listed = surplus_in(household, years, plan_for(register, today), register)
+  if not items.all(id => listed.any(line => line.item.id == id)) { fail Refusal.list_changed }
+
+  var trial = copy register
+  for id in items { trial.hand_over(id, :given_away, today) }
+  register = trial
 }

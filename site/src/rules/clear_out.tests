@@ -1,7 +1,8 @@
 import time { Date }
+import ./changes { apply }
 import ./clothes { Place }
 import ./cousins { ann, ben, cousins, gift, needing_nothing, place_of }
-import ./families { Months, Step, crowded_steps, family_after }
+import ./families { Few, Months, Step, crowded_steps, family_after }
 import ./helpers { day, dunedin, leeds, month_text, oslo, today }
 import ./months { month_of }
 import ./plan { plan_for }
@@ -110,4 +111,43 @@ test "the list is the plain one" (steps: List<Step>, years: Years, months_later:
 
 test "the list is the plain one in a crowded family" {
   check_lists(crowded_steps(each(0..8)), each(1, 2), each(0, 15, 30))
+}
+
+test "nothing is given away if one of the items isn't on the list" {
+  var register = cousins(
+    [needing_nothing(ann())],
+    [
+      gift(1, "Vest", :top, 62, leeds),
+      gift(2, "Tee", :top, 104, leeds),
+      gift(3, "Bib", :top, 62, oslo),
+      Item { ..gift(4, "Gown", :dress, 62, leeds), terms: :loan(none) },
+      gift(5, "Rag", :top, 62, leeds),
+    ],
+  )
+  register.hand_over(ItemId(5), :worn_out, today)
+  before = copy register
+  expect apply(
+    edit register,
+    :clear_out([ItemId(1), ItemId(each(2..=6))], leeds, 1),
+    today,
+  ) fails :list_changed
+  expect register == before
+}
+
+test "any part of a list is given away just as it would be one handover at a time" (
+  steps: List<Step>,
+  years: Years,
+  left_out: List<Few>,
+) {
+  var at_once = family_after(steps)
+  var one_by_one = copy at_once
+  ticked = surplus_in(oslo, years, plan_for(at_once, today), at_once)
+    .map(line => line.item.id)
+    .filter(id => not left_out.any(it => it == Int(id)))
+  apply(edit at_once, :clear_out(ticked, oslo, years), today)
+  for id in ticked {
+    apply(edit one_by_one, :hand_over(id, :given_away, none, none), today)
+  }
+
+  expect at_once == one_by_one
 }

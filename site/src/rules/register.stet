@@ -20,6 +20,7 @@ pub type Refusal =
   | already_there
   | wanted_back
   | already_spoken_for
+  | list_changed
 
 pub Refusal is Shown {
   fn text(self) -> Text { explanation(self) }
@@ -35,6 +36,7 @@ table explanation(refusal: Refusal) -> Text {
   :already_there         => "That’s where it is already."
   :wanted_back           => "Its owner wants it back, so it can’t be given away."
   :already_spoken_for    => "Another child is wearing it then, or has been promised it."
+  :list_changed          => "The list has changed, so nothing was given away. Look it over again."
 }
 
 // The family's say in who gets an item.
