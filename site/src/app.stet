@@ -8,6 +8,7 @@ import widgets/tooltips
 import ./state
 import ./views/backup { BackupMenu, Notice }
 import ./views/child
+import ./views/clear_out
 import ./views/clothes
 import ./views/family
 import ./views/garment { Garment }

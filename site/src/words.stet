@@ -7,6 +7,7 @@ import ./rules/months { Month, Span, month_in_year, year_of }
 import ./rules/moves { Move }
 import ./rules/plan { Journey, Trip }
 import ./rules/register { Register }
+import ./rules/route { Turn }
 import ./rules/sizes { ClothesSize, age_label }
 
 const month_names: List<Text> = [
@@ -114,6 +115,11 @@ pub fn fate(journey: Journey) -> Text {
     some(:go_home) => "Back to owner"
     else => if journey.route.item.is_wanted_back() { "Stays with owner" } else { "Keep as a spare" }
   }
+}
+
+pub fn next_turn(next: Turn?) -> Text {
+  turn = next else return "Nobody is next"
+  "Next: {turn.wearer.name}, {month(turn.months.first)}"
 }
 
 // Says where something will come from, and how.

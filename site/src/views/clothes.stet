@@ -58,9 +58,12 @@ view Clothes() at "/clothes" in Layout {
       <h1>"Clothes"</h1>
       <p>"Choose an item to see who fits it, make a promise or record a handover."</p>
     </hgroup>
-    <button class="primary" disabled={first_household is none} on.click={@is_adding = true}>
-      <Icon name={icons.plus}/>"Add an item"
-    </button>
+    <div class="row">
+      <a class="button" href="/clothes/clear-out"><Icon name={icons.package_open}/>"Clear out"</a>
+      <button class="primary" disabled={first_household is none} on.click={@is_adding = true}>
+        <Icon name={icons.plus}/>"Add an item"
+      </button>
+    </div>
   </header>
   if first_household is some(owner) {
     <DataTable table={@table} label="Clothes" empty="Nothing is in the register yet.">

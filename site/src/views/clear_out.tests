@@ -1,0 +1,157 @@
+import test_tabs { BrowserTab, css, role }
+import ../page_helpers { clock_on, open_at }
+import ../rules/clothes { Item, Place }
+import ../rules/cousins { ann, ben, cousins, gift, needing_nothing, place_of, york }
+import ../rules/helpers { leeds, oslo }
+import ../rules/register { Register }
+
+with test_tabs
+with Clock = clock_on("2027-01-09")
+
+fn anns(items: [Item]) -> Register { cousins([needing_nothing(ann())], items) }
+
+fn full_cupboard() -> Register {
+  anns([
+    gift(1, "Tee", :top, 104, leeds),
+    gift(2, "Shorts", :shorts, 116, leeds),
+    gift(3, "Parka", :coat, 122, leeds),
+    gift(4, "Jeans", :pants, 140, leeds),
+    gift(5, "Vest", :top, 62, leeds),
+  ])
+}
+
+const vest = "Vest Size 62 · Nobody is next"
+const jeans = "Jeans Size 140 · Next: Ann, May 2032"
+const parka = "Parka Size 122 · Next: Ann, Mar 2029"
+const shorts = "Shorts Size 116 · Next: Ann, May 2028"
+
+fn open_list(register: Register) -> BrowserTab {
+  tab = open_at("/clothes", register: register)
+  tab.click("Clear out")
+  tab
+}
+
+fn lines(tab: BrowserTab) -> List<Text> { tab.texts(css(".surplus li")) }
+
+fn ticked(tab: BrowserTab) -> List<Text> { tab.texts(css(".surplus li:has(:checked)")) }
+
+fn names_in(tab: BrowserTab, household: Str) -> List<Text> {
+  tab.type("Household", household)
+  tab.texts(css(".surplus strong"))
+}
+
+fn log(tab: BrowserTab) -> List<Text> {
+  tab.click("Handovers")
+  tab.texts(css("tbody tr"))
+}
+
+test "the list has what nobody is next for, and then the longest wait" {
+  tab = open_list(full_cupboard())
+  expect tab.value("Look ahead") == "2" and lines(tab) == [vest, jeans, parka]
+  expect ticked(tab) == lines(tab) and not tab.is_visible("Nothing to clear out.")
+  tab.type("Look ahead", "1 year")
+  expect lines(tab) == [vest, jeans, parka, shorts]
+  tab.type("Look ahead", "3 years")
+  expect lines(tab) == [vest, jeans]
+  expect names_in(tab, "Oslo").is_empty() and tab.is_visible("Nothing to clear out.")
+}
+
+test "a press gives away what's ticked, in the list's order, as one step of Undo" {
+  tab = open_list(full_cupboard())
+  tab.click(jeans)
+  tab.click("Give these away")
+  expect lines(tab) == [jeans] and ticked(tab).is_empty() and tab.is_visible("Gave away 2 items.")
+
+  // The latest is at the top.
+  given: List<Text> = ["Parka Leeds Given away Jan 9, 2027", "Vest Leeds Given away Jan 9, 2027"]
+  expect log(tab) == given
+  tab.click("Plan")
+  expect tab.texts(css(".errands .item-name")).is_empty()
+
+  tab.click("Undo")
+  expect tab.texts(css(".errands .item-name")) == ["Vest"] and tab.is_disabled("Undo")
+  expect log(tab).is_empty()
+  tab.click("Clothes")
+  tab.click("Clear out")
+  expect lines(tab) == [vest, jeans, parka]
+  tab.click("Redo")
+  tab.reload()
+  expect lines(tab) == [jeans] and log(tab) == given
+}
+
+test "nothing can be pressed with nothing ticked, another choice ticks all, and none of it is saved" {
+  tab = open_list(full_cupboard())
+  saved = tab.stored(:local, "register")
+  for line in [vest, jeans, parka] { tab.click(line) }
+  expect tab.is_disabled("Give these away")
+  tab.type("Look ahead", "1 year")
+  expect ticked(tab) == [vest, jeans, parka, shorts] and tab.is_enabled("Give these away")
+
+  for line in [vest, jeans, vest] { tab.click(line) }
+  expect ticked(tab) == [vest, parka, shorts] and tab.is_visible("3 of 4 ticked")
+  tab.type("Household", "Oslo")
+  tab.type("Household", "Leeds")
+  expect ticked(tab) == [vest, jeans, parka, shorts]
+  expect tab.stored(:local, "register") == saved and tab.is_disabled("Undo")
+}
+
+test "a year is this month and the next eleven" {
+  (date, expected) = each(("2027-03-31", 1), ("2027-04-01", 0))
+  with Clock = clock_on(date) {
+    tab = open_list(anns([gift(1, "Shirt", :top, 116, leeds)]))
+    tab.type("Look ahead", "1 year")
+    expect lines(tab) == List.filled(expected, "Shirt Size 116 · Next: Ann, Mar 2028")
+  }
+}
+
+test "an item is listed where it is now, and not at its owner's" {
+  tab = open_list(anns([
+    Item { ..gift(1, "Bib", :top, 62, leeds), first_place: Place { household: oslo } },
+    Item { ..gift(2, "Romper", :sleepsuit, 86, york), first_place: place_of(ann()) },
+  ]))
+  expect names_in(tab, "Oslo") == ["Bib"] and names_in(tab, "York").is_empty()
+  expect names_in(tab, "Leeds") == ["Romper"]
+
+  tab.visit("/clothes/2")
+  tab.click("Record a handover")
+  tab.type("What happened", "It wore out, or was lost")
+  tab.click("Record")
+  tab.visit("/clothes/clear-out")
+  expect names_in(tab, "Leeds").is_empty()
+}
+
+test "twenty vests go at one press, and come back at one Undo" {
+  tab = open_at("/clothes", register: anns([]))
+  tab.click("Add an item")
+  tab.type("Name", "Vest")
+  tab.click("Top")
+  tab.type("Size", "62 (1–3 months)")
+  tab.type("How many", "20")
+  tab.click("Save")
+  tab.click("Clear out")
+  vests = List.filled_by(20, at => "Vest {at + 1}")
+  expect names_in(tab, "Leeds") == vests
+  tab.click("Give these away")
+  expect log(tab).reversed() == vests.map(name => "{name} Leeds Given away Jan 9, 2027")
+
+  tab.click("Undo")
+  expect log(tab).is_empty()
+  tab.visit("/clothes/clear-out")
+  expect names_in(tab, "Leeds") == vests
+}
+
+test "a turn in another household keeps an item off the list too" {
+  tab = open_list(
+    cousins(
+      [needing_nothing(ann()), needing_nothing(ben(born: "2026-07-01"))],
+      [
+        gift(1, "Romper", :sleepsuit, 74, leeds),
+        gift(2, "Dungarees", :pants, 92, leeds),
+        gift(3, "Vest", :top, 56, leeds),
+      ],
+    )
+  )
+  expect names_in(tab, "Oslo").is_empty() and names_in(tab, "Leeds") == ["Vest"]
+  tab.type("Look ahead", "1 year")
+  expect lines(tab) == ["Vest Size 56 · Nobody is next", "Dungarees Size 92 · Next: Ben, Apr 2028"]
+}
