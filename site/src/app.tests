@@ -13,8 +13,8 @@ test "an unknown address leads back to the plan" {
 }
 
 const screens: List<Text> = [
-  "/", "/gatherings", "/gatherings/1", "/clothes", "/clothes/1", "/family", "/family/1",
-  "/handovers",
+  "/", "/gatherings", "/gatherings/1", "/clothes", "/clothes/1", "/clothes/clear-out", "/family",
+  "/family/1", "/handovers",
 ]
 
 test "every screen fits a phone" {

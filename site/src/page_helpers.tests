@@ -24,6 +24,13 @@ pub fn come_back(tab: BrowserTab, on: Str, address: Str) -> BrowserTab {
   open_tab(address)
 }
 
+// A tab that the browser has frozen doesn't hear of another tab's save.
+pub fn save_unheard(tab: BrowserTab, register: Register) -> Text {
+  text = json.encode(Saved { register })
+  tab.store(:local, "register", text, is_heard: false)
+  text
+}
+
 // Everyone meets in April. Leeds has a gown of Oslo's, and a sleepsuit, that nobody fits any more.
 pub fn family_with_party() -> Register {
   var register = small_family()

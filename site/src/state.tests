@@ -1,6 +1,6 @@
 // Two tabs share one register, and each may have a form open while the other saves.
 import test_tabs { BrowserTab, css, open_tab, role, wait }
-import ./page_helpers { family_with_party, open_at }
+import ./page_helpers { family_with_party, open_at, save_unheard }
 import ./rules/clothes { Item, Place }
 import ./rules/family { ChildId }
 import ./rules/helpers { child, leeds, oslo, red_snowsuit, small_family, snowsuit, today }
@@ -114,13 +114,6 @@ test "a height from another tab doesn't stop a child's form, and isn't lost by i
   editing.click("Save")
   expect measuring.texts(css("h1")) == ["Adaline"]
   expect measuring.texts(css(".heights li")) == ["96 cm on Mar 1, 2027"]
-}
-
-// A tab that the browser has frozen doesn't hear of another tab's save.
-fn save_unheard(tab: BrowserTab, register: Register) -> Text {
-  text = json.encode(Saved { register })
-  tab.store(:local, "register", text, is_heard: false)
-  text
 }
 
 test "a tab that slept through a gift becoming a loan doesn't make it a gift again" {

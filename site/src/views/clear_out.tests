@@ -1,9 +1,11 @@
-import test_tabs { BrowserTab, css, role }
-import ../page_helpers { clock_on, open_at }
+import json
+import test_tabs { BrowserTab, css, open_tab, wait }
+import ../page_helpers { clock_on, open_at, save_unheard }
 import ../rules/clothes { Item, Place }
 import ../rules/cousins { ann, ben, cousins, gift, needing_nothing, place_of, york }
-import ../rules/helpers { leeds, oslo }
+import ../rules/helpers { leeds, oslo, today }
 import ../rules/register { Register }
+import ../state { Saved }
 
 with test_tabs
 with Clock = clock_on("2027-01-09")
@@ -154,4 +156,90 @@ test "a turn in another household keeps an item off the list too" {
   expect names_in(tab, "Oslo").is_empty() and names_in(tab, "Leeds") == ["Vest"]
   tab.type("Look ahead", "1 year")
   expect lines(tab) == ["Vest Size 56 · Nobody is next", "Dungarees Size 92 · Next: Ben, Apr 2028"]
+}
+
+const refused = "The list has changed, so nothing was given away. Look it over again."
+
+test "nothing is given away if a tab slept through a ticked item leaving the list" {
+  var register = full_cupboard()
+  tab = open_list(register)
+  item = copy register.items[ItemId(3)]
+  match each("lent", "moved", "worn out", "removed", "worn sooner") {
+    "lent" => register.save_item(Item { ..item, terms: :loan(none) })
+    "moved" => register.hand_over(item.id, :place(Place { household: oslo }), today)
+    "worn out" => register.hand_over(item.id, :worn_out, today)
+    "removed" => register.remove_item(item.id)
+    else => register.save_child(ben(born: "2022-06-01"))
+  }
+
+  saved = save_unheard(tab, register)
+  tab.click("Give these away")
+  expect tab.stored(:local, "register") == saved and tab.is_visible(refused)
+  expect tab.texts(css(".surplus strong")) == ["Vest", "Jeans"] and tab.is_disabled("Undo")
+}
+
+test "a double tap doesn't give away what the first tap brought onto the list" {
+  var register = anns([gift(1, "Vest", :top, 62, leeds)])
+  tab = open_list(register)
+  register.save_item(gift(2, "Bib", :top, 62, leeds))
+  _ = save_unheard(tab, register)
+  tab.double_click("Give these away")
+  expect lines(tab) == ["Bib Size 62 · Nobody is next"]
+  expect log(tab) == ["Vest Leeds Given away Jan 9, 2027"]
+}
+
+test "nothing is given away if a turn has come into the time since midnight" {
+  with Clock = clock_on("2027-03-31") {
+    open_at("/").close()
+    wait(14h + 58m)  // It's two minutes to midnight.
+    tab = open_list(anns([gift(1, "Shirt", :top, 116, leeds), gift(2, "Vest", :top, 62, leeds)]))
+    tab.type("Look ahead", "1 year")
+    wait(3m)
+    expect tab.texts(css(".surplus strong")) == ["Vest", "Shirt"]
+    tab.click("Give these away")
+    expect tab.is_visible(refused) and lines(tab) == [vest] and log(tab).is_empty()
+  }
+}
+
+test "two tabs keep their own ticks, and give each item away once" {
+  first = open_list(full_cupboard())
+  second = open_tab("/clothes/clear-out")
+  for line in [jeans, parka] { first.click(line) }
+  second.click(jeans)
+  first.click("Give these away")
+  expect lines(second) == [jeans, parka] and ticked(second) == [parka]
+  second.click("Give these away")
+  expect log(first) == ["Parka Leeds Given away Jan 9, 2027", "Vest Leeds Given away Jan 9, 2027"]
+}
+
+test "a promise for later is listed as broken once its item has been cleared out" {
+  tab = open_at("/clothes/1", register: anns([gift(1, "Jeans", :pants, 140, leeds)]))
+  tab.click("Promise it to Ann")
+  tab.click("Clothes")
+  tab.click("Clear out")
+  tab.click("Give these away")
+  tab.click("Plan")
+  expect tab.texts(css(".broken .item-label"))
+    == ["Jeans The promise to Ann can’t be kept any more."]
+}
+
+test "the list goes to the first household if its own is removed, and is empty with none" {
+  var register = full_cupboard()
+  tab = open_list(register)
+  expect names_in(tab, "York").is_empty()
+  register.remove_household(york)
+  tab.store(:local, "register", json.encode(Saved { register }))
+  expect lines(tab) == [vest, jeans, parka]
+  tab.store(:local, "register", json.encode(Saved { register: Register() }))
+  expect tab.is_visible("Nothing to clear out.")
+}
+
+test "on a phone, lines and the button are big enough for a thumb, and the button stays in sight" {
+  tab = open_list(anns(List.filled_by(20, at => gift(at, "Vest".repeat(at + 1), :top, 62, leeds))))
+  tab.resize(360, 740)
+  expect not tab.overflows_horizontally(css("html"))
+  expect tab.bounding_boxes(css(".surplus label"))
+    .all(box => box.height >= 44.0 and box.width >= 300.0)
+  button = tab.bounding_box("Give these away")
+  expect button.height >= 44.0 and button.y + button.height <= tab.bounding_box(css("nav")).y
 }
