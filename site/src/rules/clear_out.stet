@@ -17,7 +17,9 @@ pub data Surplus { item: Item, next: Turn? }
 // Whether no child is to have the item from this month until just before `end`.
 spec fn is_idle(item: ItemId, plan: Plan, end: Month) -> Bool {
   every child: ChildId {
-    every month in plan.now..end { not plan.gives(item, child, month) }
+    every month: Month {
+      if plan.now <= month < end { not plan.gives(item, child, month) }
+    }
   }
 }
 
@@ -28,6 +30,19 @@ spec fn is_under_a_child(journey: Journey, plan: Plan, register: Register) -> Bo
       and register.answer(journey.route.item.id, wearer.id) != :declined
       and not is_outgrown(journey.route.item, [wearer], plan.now)
   }
+}
+
+spec fn is_surplus(
+  journey: Journey,
+  household: HouseholdId,
+  years: Years,
+  plan: Plan,
+  register: Register,
+) -> Bool {
+  journey.place.household == household
+    and is_idle(journey.route.item.id, plan, plan.now + 12 * years)
+    and journey.route.item.terms is :gift
+    and not is_under_a_child(journey, plan, register)
 }
 
 // Those with nobody next come first, and then the longest wait. Ties stay as they were entered.
@@ -49,16 +64,14 @@ pub fn surplus_in(
 
   claim every journey in plan.journeys {
     result.any(line => line.item.id == journey.route.item.id)
-      == (journey.place.household == household
-        and is_idle(journey.route.item.id, plan, plan.now + 12 * years)
-        and journey.route.item.terms is :gift
-        and not is_under_a_child(journey, plan, register))
+      == is_surplus(journey, household, years, plan, register)
   }
 
   // A line names the first child who's to have the item, and when, unless nobody is.
   claim every line in result {
     if line.next is some(turn) {
-      plan.gives(line.item.id, turn.wearer.id, turn.months.first)
+      turn.months.first >= plan.now
+        and plan.gives(line.item.id, turn.wearer.id, turn.months.first)
         and is_idle(line.item.id, plan, turn.months.first)
     } else {
       every end: Month { is_idle(line.item.id, plan, end) }
@@ -72,12 +85,21 @@ pub fn surplus_in(
   }
 
   var lines = List<Surplus>()
-  for journey in plan.journeys {
+  for done, journey in plan.journeys {
+    invariant every at, it in plan.journeys {
+      lines.any(line => line.item.id == it.route.item.id)
+        == (at < done and is_surplus(it, household, years, plan, register))
+    }
+
     if journey.place.household != household or has_to_stay(journey, plan, register) { continue }
 
     // A line that's held may be for months that are over.
     next = journey.route.turns.first_where(turn => turn.months.last >= plan.now)
-    if next is some(turn) and turn.months.first < plan.now + 12 * years { continue }
+    if next is some(turn) and turn.months.first < plan.now + 12 * years {
+      prove plan.gives(journey.route.item.id, turn.wearer.id, max(turn.months.first, plan.now))
+      continue
+    }
+
     lines.push(Surplus { item: journey.route.item, next })
   }
 
@@ -85,6 +107,9 @@ pub fn surplus_in(
 }
 
 fn has_to_stay(journey: Journey, plan: Plan, register: Register) -> Bool {
+  claim result
+    == (journey.route.item.terms is not :gift or is_under_a_child(journey, plan, register))
+
   item = journey.route.item
   keepers = plan.wearers.filter(wearer => {
     journey.place.child == wearer.id and register.answer(item.id, wearer.id) != :declined
