@@ -64,6 +64,16 @@ test "a need that isn't a whole number from 1 to 12 can't be saved" {
   expect lacks(tab, "/family/1") == ["Top ×12, sizes 104–110, Jan–Dec 2027"]
 }
 
+test "on a phone, the reason for a refusal is brought into sight" {
+  tab = open_at("/family/1", register: cousins([needing(3, :snowsuit, ann())], []))
+  tab.resize(360, 640)
+  tab.click("Edit")
+  tab.type("Snowsuit: number needed", "13")
+  tab.press("enter")
+  (reason, form) = (tab.bounding_box(role(:alert)), tab.bounding_box(css(".form-dialog")))
+  expect form.y <= reason.y and reason.y + reason.height <= form.y + form.height
+}
+
 test "saving a child's form unchanged isn't an edit" {
   tab = open_at("/family/1", register: cousins([needing(each(1, 3), :top, ann())], []))
   tab.click("Edit")

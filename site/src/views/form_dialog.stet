@@ -17,11 +17,17 @@ pub view FormDialog(
   buttons: view(),
   submit_label: Str = "Save",
 ) {
+  // On a phone, Enter may send a form whose end is out of sight.
+  fn submit() {
+    on.submit()
+    Window.scroll_into_view("form-problem")
+  }
+
   <dialog.AlertDialog class="form-dialog" role="dialog" aria-label={title} on.close={on.close()}>
-    <form on.submit={on.submit()}>
+    <form on.submit={submit()}>
       <h2>{title}</h2>
       children()
-      if problem is some(message) { <p class="alert danger" role="alert">{message}</p> }
+      if problem is some(message) { <p id="form-problem" class="alert danger" role="alert">{message}</p> }
       <footer>
         buttons()
         <button type="button" on.click={on.close()}>"Cancel"</button>
