@@ -27,7 +27,9 @@ pub view FormDialog(
     <form on.submit={submit()}>
       <h2>{title}</h2>
       children()
-      if problem is some(message) { <p id="form-problem" class="alert danger" role="alert">{message}</p> }
+      if problem is some(message) {
+        <p id="form-problem" class="alert danger" role="alert">{message}</p>
+      }
       <footer>
         buttons()
         <button type="button" on.click={on.close()}>"Cancel"</button>
