@@ -80,3 +80,70 @@ I saw each of these. They follow the rules as written, but could hurt someone.
 - **Remove works from an out-of-date form.** It removed a coat that another tab had since made a loan.
 - **Two tabs that save at the same instant lose one handover,** with no message. At 20 ms apart, both
   were kept, so one person is unlikely to meet this.
+
+## 2027-01-09, a second review, at 61501b8
+
+The code is the same as above, so I looked elsewhere, and didn't try those four bugs again. In
+Chromium I tried late check-offs, a frozen tab and Back across midnight, blocked storage, five time
+zones and languages, odd and right-to-left names, mistyped years, old and odd backups, printing a
+70-line bag, and widths from 320 to 1,200. On generated families I tried 130,000 promises, 6,000
+check-offs near a month's end and 6,000 clear-outs. No child was refused a first promise of an item
+that was lined up for them, and I saw no claim fail. The family is as above, unless it says otherwise.
+
+### Bugs, worst first
+
+**1. Checking off a line in the next month takes promised months from another child.**
+
+- Input: on 2027-03-20, Leeds has only Dan (born 2022-10-01) and Eve (born 2023-06-01). York has Tee (a
+  top, 110), and both households come to Lunch on March 30. Promise Tee to Eve, who gets Apr 2027–Jun
+  2028, and then to Dan, who gets Mar 2027. On April 1, while the lists are still open, check off York's
+  line, "Tee, for Dan, Mar 2027".
+- Right: Eve keeps all of her months, as she does if it's checked off on March 31. The family did just
+  what the list said, and README.md says that a listed item goes "for the months that it says".
+- Seen: Dan has Tee for Apr–Oct 2027, marked "Promised", and Eve's turn begins in November. Tee's page
+  says "Eve has lost Apr–Oct 2027, which was promised", and "To do now" says nothing. It's the same
+  on April 5, when the lists have closed. Three of 6,390 generated check-offs changed a promise's lost
+  months, all of them after the month had turned.
+
+**2. Between Arabic or Hebrew names, a handover's arrow points the wrong way.**
+
+- Input: the households are بيروت (Beirut) and عمان (Amman). Record that Beirut's coat went to Amman.
+- Right: under "Where it has been", the arrow points at Amman.
+- Seen: Amman is on the left, then "→", and then Beirut, so the record seems to say the opposite of
+  what happened. Hebrew names do the same. What's saved is right.
+
+**3. On a phone held sideways, or an upright tablet, Undo and the backups menu are off the screen.**
+
+- Input: open any screen at 844 by 390, with touch.
+- Right: the top bar fits, as it does at 768 wide. The ticket asks that "Clear out" be easy on a phone,
+  and Undo is how a slip there is mended.
+- Seen: the page is about 947 wide, so Undo is cut in half, and Redo and Backups are past the edge. In a
+  list of 30 lines, more than half of "Give these away" is below the edge too. The bar overflowed at
+  each width that I tried from 769 to 940, and at 320. That's with emulated touch and this Chromium's
+  fonts, as I had no real phone.
+
+### For the owner to decide
+
+I saw each of these. They follow the rules as written, but could hurt someone.
+
+- **The bags can change on the 1st, after the chat message has gone out,** with no edit and no notice.
+  Ben (born 2024-04-30, in Oslo) needs a raincoat, and Leeds lends a size 104 that its own child (born
+  2023-07-22) fits until September. On 2027-08-30, Leeds is to bring it to Lunch on September 3, and Ben
+  "lacks nothing". On the day, the bag is empty and he lacks one all fall. With six children, 20 items
+  and a gathering on the 3rd, 310 of 1,000 generated families' bags changed in the last four days.
+- **"Clear out" forgets what was unticked.** Untick Vest 2, give the rest away, look at Handovers and go
+  Back. Vest 2 is ticked again, so a keepsake has to be unticked at every visit.
+- **A second height can replace the first with no question.** Record 95 cm for 2026-06-01, and then type
+  today's 101 cm. The form has kept the old date, so Ann's only height is 101 cm on Jun 1.
+- **Two cousins may have one name, and the lists don't tell them apart.** With an Ann in Leeds and one in
+  Oslo, both of York's errands read "With York, for Ann, Jan–Mar 2027", and neither says where to send
+  it. The chat message has "Ann will still lack" twice.
+- **The chat message doesn't say that a loan is one** when it goes to a child. York's coat, wanted back
+  by June 1, is just "Coat (104), for Ann, Jan–Mar 2027". Her parents may never see the page.
+- **A loan that's due on the 1st misses a gathering on the day before.** Ann has York's coat, due on
+  February 1, and they meet on January 31. It's in no bag, and that day "To do now" says that no
+  gathering will take care of it in time.
+- **Editing a child accepts a year that makes them an adult.** With 2003 for 2023, Ann is saved without
+  a question, and the coat that she's wearing is "free to give away".
+- **Clearing out can add to what's lacking within the chosen time,** since the other items are then
+  shared out afresh. That was 4 of 6,235 generated presses.
