@@ -57,6 +57,13 @@ pub fn surplus_in(
     is_idle(line.item.id, plan, plan.now + 12 * years) and line.item.terms is :gift
   }
 
+  // Nor could a baby who's on the way wear it at birth, unless it's been turned down for them.
+  claim every line in result {
+    every baby in plan.wearers {
+      not (register.would_take(baby.id, line.item) and baby.will_wear_at_birth(line.item, plan.now))
+    }
+  }
+
   // Apart from loans and what a child has yet to outgrow, it has just what's idle in that house.
   claim every line in result {
     plan.journeys.any(journey => journey.route.item == line.item)

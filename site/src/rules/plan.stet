@@ -196,6 +196,17 @@ pub fn plan_around(lists: Checklists, register: Register, today: Date) -> Plan {
     }
   }
 
+  // Nor before the birth of a baby who could wear it then, and hasn't turned it down.
+  claim every journey in result.journeys {
+    every trip in journey.trips {
+      every baby in result.wearers {
+        if trip.move.purpose is :give_away and register.would_take(baby.id, trip.move.item) {
+          not baby.will_wear_at_birth(trip.move.item, trip.move.ready)
+        }
+      }
+    }
+  }
+
   held = still_open(lists, register, today)
   now = month_of(today)
   wearers = wearers_in(register)

@@ -53,6 +53,15 @@ pub fn Wearer.fits(self, item: Item, month: Month) -> Bool {
   @growth.height_in(month) is some(height) and sizes.fits(item.size, height)
 }
 
+// Whether the child is born in this month or a later one, and will then fit the item, in season. It
+// goes by the day of birth, and not by what the plan calls fitting.
+pub spec fn Wearer.will_wear_at_birth(self, item: Item, from: Month) -> Bool {
+  born = @growth.born
+  from <= month_of(born)
+    and sizes.fits(item.size, @growth.height_on(born))
+    and item.is_in_season(@climate, month_of(born))
+}
+
 // Whether a child who needs this kind of thing needs it in this month.
 pub fn Wearer.is_in_season(self, kind: Kind, month: Month) -> Bool {
   @growth.first_month() <= month <= @growth.last_month()
