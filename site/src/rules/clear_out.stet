@@ -32,6 +32,13 @@ spec fn is_under_a_child(journey: Journey, plan: Plan, register: Register) -> Bo
   }
 }
 
+// Whether some baby could still wear it as a newborn, and it hasn't been turned down for them.
+spec fn is_for_a_newborn(item: Item, plan: Plan, register: Register) -> Bool {
+  any baby in plan.wearers {
+    baby.could_wear_as_a_newborn(item, plan.now) and not register.is_turned_down(baby.id, item)
+  }
+}
+
 spec fn is_surplus(
   journey: Journey,
   household: HouseholdId,
@@ -43,6 +50,7 @@ spec fn is_surplus(
     and is_idle(journey.route.item.id, plan, plan.now + 12 * years)
     and journey.route.item.terms is :gift
     and not is_under_a_child(journey, plan, register)
+    and not is_for_a_newborn(journey.route.item, plan, register)
 }
 
 // Those with nobody next come first, and then the longest wait. Ties stay as they were entered.
@@ -60,11 +68,13 @@ pub fn surplus_in(
   // Nor could a baby who's on the way wear it at birth, unless it's been turned down for them.
   claim every line in result {
     every baby in plan.wearers {
-      not (register.would_take(baby.id, line.item) and baby.will_wear_at_birth(line.item, plan.now))
+      if baby.will_wear_at_birth(line.item, plan.now) {
+        register.is_turned_down(baby.id, line.item)
+      }
     }
   }
 
-  // Apart from loans and what a child has yet to outgrow, it has just what's idle in that house.
+  // Apart from loans and what's kept for a child, it has just what's idle in that house.
   claim every line in result {
     plan.journeys.any(journey => journey.route.item == line.item)
   }
@@ -115,14 +125,18 @@ pub fn surplus_in(
 
 fn has_to_stay(journey: Journey, plan: Plan, register: Register) -> Bool {
   claim result
-    == (journey.route.item.terms is not :gift or is_under_a_child(journey, plan, register))
+    == (journey.route.item.terms is not :gift
+      or is_under_a_child(journey, plan, register)
+      or is_for_a_newborn(journey.route.item, plan, register))
 
   item = journey.route.item
   keepers = plan.wearers.filter(wearer => {
     journey.place.child == wearer.id and register.answer(item.id, wearer.id) != :declined
   })
 
-  item.is_wanted_back() or could_be_worn(item, keepers, plan.now)
+  item.is_wanted_back() or could_be_worn(item, keepers, plan.now) or plan.wearers.any(baby => {
+    baby.could_wear_as_a_newborn(item, plan.now) and register.would_take(baby.id, item)
+  })
 }
 
 // The handovers are the earlier ones, and then one that gives away each of these items, in order.

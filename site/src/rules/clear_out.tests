@@ -2,7 +2,9 @@ import time { Date }
 import ./changes { apply }
 import ./clothes { Place }
 import ./cousins { ann, ben, cousins, gift, needing_nothing, place_of }
-import ./families { Few, Months, Step, crowded_steps, family_after }
+import ./families {
+  Few, Months, Step, crowded_steps, family_after, family_with_babies, first_week_of,
+}
 import ./helpers { day, dunedin, leeds, month_text, oslo, today }
 import ./months { month_of }
 import ./plan { plan_for }
@@ -82,6 +84,16 @@ fn plain_list(register: Register, years: Years, household: HouseholdId, on: Date
       }
     }
 
+    for _, baby in register.children {
+      climate = register.household(baby.household).climate
+      is_kept = is_kept
+        or (register.would_take(baby.id, item)
+          and item.size * 10 - 80 <= baby.growth().height_on(baby.born) <= item.size * 10
+          and first_week_of(baby)
+            .map(month_of)
+            .any(it => it >= now and item.is_in_season(climate, it)))
+    }
+
     if is_kept { continue }
     if wait is none { nobody_next.push(item.name) }
     if wait is some(months) and months / 12 >= years and route.turn_in(now + months) is some(turn) {
@@ -92,8 +104,8 @@ fn plain_list(register: Register, years: Years, household: HouseholdId, on: Date
   nobody_next + by_wait.reversed().flat_map(lines => lines)
 }
 
-fn check_lists(steps: [Step], years: Years, months_later: Months) {
-  var register = family_after(steps)
+fn check_lists(take family: Register, years: Years, months_later: Months) {
+  var register = family
   for item in register.items.values() {
     register.save_item(Item { ..item, name: "Item {Int(item.id)}" })
   }
@@ -106,11 +118,15 @@ fn check_lists(steps: [Step], years: Years, months_later: Months) {
 }
 
 test "the list is the plain one" (steps: List<Step>, years: Years, months_later: Months) {
-  check_lists(steps, years, months_later)
+  check_lists(family_after(steps), years, months_later)
 }
 
 test "the list is the plain one in a crowded family" {
-  check_lists(crowded_steps(each(0..8)), each(1, 2), each(0, 15, 30))
+  check_lists(family_after(crowded_steps(each(0..8))), each(1, 2), each(0, 15, 30))
+}
+
+test "the list is the plain one where babies are due, or have just been born" {
+  check_lists(family_with_babies(each(0..40)), 1, each(0, 15, 16, 18))
 }
 
 test "nothing is given away if one of the items isn't on the list" {

@@ -3,7 +3,7 @@ import random
 import time { Date }
 import ./clothes { Item, ItemId, Kind, Place }
 import ./family { Child, ChildId, Household, Needed }
-import ./growth { Height }
+import ./growth { Height, Millimeters }
 import ./helpers { child, dunedin, leeds, oslo, party, red_snowsuit, small_family, today }
 import ./months { month_of }
 import ./plan
@@ -138,4 +138,41 @@ pub fn crowded_steps(seed: Int) -> List<Step> {
 
   steps.push(:promise(u8(dice.below(9)), u8(dice.below(7))))
   steps
+}
+
+pub fn first_week_of(child: Child) -> List<Date> {
+  List.filled_by(7, at => child.born.plus_days(at) else panic("out of range"))
+}
+
+// Three babies have just been born, or are due by the spring. The clothes are the smallest.
+pub fn family_with_babies(seed: Int) -> Register {
+  var dice = random.new(seed), register = small_family()
+  homes = [oslo, leeds, dunedin]
+  for id in 4..7 {
+    born = today.plus_days(dice.below(130) - 20) else panic("out of range")
+    baby = child(ChildId(id), "Baby {id}", "{born}", homes[dice.below(3)])
+    register.save_child(Child { ..baby, unwanted: [Kind.all[1 + dice.below(4)]] })
+    if born <= today {
+      height = Height { on: today, millimeters: Millimeters(440 + dice.below(120)) }
+      register.measure(baby.id, height, today)
+    }
+  }
+
+  for id in 2..8 {
+    owner = homes[dice.below(3)]
+    register.save_item(Item {
+      ..red_snowsuit(),
+      id: ItemId(id),
+      name: "Item {id}",
+      kind: Kind.all[dice.below(3)],
+      size: ClothesSize(50 + dice.below(5) / 3 * 6),
+      season: Season.all[dice.below(4)],
+      owner,
+      first_place: Place { household: owner },
+    })
+
+    register.set_answer(ItemId(id), ChildId(1 + dice.below(6)), :declined)
+  }
+
+  register
 }

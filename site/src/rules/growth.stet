@@ -2,6 +2,7 @@
 // to stay 4% above it. That's good enough for passing on a coat, and for nothing medical.
 import time { Date }
 import ./months { Month, month_of }
+import ./sizes { ClothesSize }
 
 pub type Millimeters = Int where 200 <= it <= 2200
 
@@ -9,6 +10,8 @@ pub data Height { on: Date, millimeters: Millimeters }
 
 // Children leave the plan when they turn 18.
 pub const months_of_childhood = 18 * 12
+
+const days_as_a_newborn = 7
 
 // Ages are counted as if every month had 30 days, which keeps them in step with the plan's months.
 const days_a_month = 30
@@ -43,6 +46,12 @@ pub fn Growth.first_month(self) -> Month { month_of(@born) }
 
 pub fn Growth.last_month(self) -> Month { month_of(@born) + months_of_childhood - 1 }
 
+// The last month that has any of the child's first seven days.
+pub fn Growth.last_newborn_month(self) -> Month {
+  last_day = Date.of(@born.year, @born.month, @born.day + days_as_a_newborn - 1)
+  if last_day is none { @first_month() + 1 } else { @first_month() }
+}
+
 pub fn Growth.height_on(self, date: Date) -> Int { @height_at(day_count(date)) }
 
 // Returns the height in the middle of a month, or none outside of childhood.
@@ -51,6 +60,16 @@ pub fn Growth.height_in(self, month: Month) -> Int? {
 
   if not @first_month() <= month <= @last_month() { return none }
   @height_at(month * days_a_month + days_a_month / 2 - 1)
+}
+
+// A baby may outgrow a size before the middle of their first month.
+pub fn Growth.fits(self, size: ClothesSize, month: Month) -> Bool {
+  (@height_in(month) is some(height) and sizes.fits(size, height))
+    or @fits_as_a_newborn(size, month)
+}
+
+pub fn Growth.fits_as_a_newborn(self, size: ClothesSize, month: Month) -> Bool {
+  @first_month() <= month <= @last_newborn_month() and sizes.fits(size, @height_on(@born))
 }
 
 fn Growth.height_at(self, day: Int) -> Int {

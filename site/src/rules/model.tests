@@ -1,7 +1,7 @@
 // A slow, plain planner that follows "What the brief left open" in README.md, one month at a time.
 // It shares only the growth curve and the seasons with the real one, and has to stay that way.
 import ./clothes { Item, ItemId, Kind, Place }
-import ./families { Step, crowded_steps, family_after }
+import ./families { Step, crowded_steps, family_after, family_with_babies, first_week_of }
 import ./family { Child, HouseholdId }
 import ./helpers { month_text, today }
 import ./months { Month, month_of }
@@ -34,10 +34,12 @@ fn wearable_months(register: Register, item: Item, child: Child, now: Month) -> 
   (growth, climate) = (child.growth(), register.households[child.household].climate)
   is_always_worn = climate is :tropical and item.kind is :raincoat and item.season is :mild
   var months = List<Month>()
-  for month in now..now + 18 * 12 {
-    height = growth.height_in(month) else continue
+  first_week = first_week_of(child)
+  for month in now..now + 19 * 12 {
+    var heights: List<Int> = [growth.height_in(month) else continue]
+    if first_week.any(day => month_of(day) == month) { heights.push(growth.height_on(child.born)) }
     is_due_back = item.terms is :loan(some(due)) and month >= month_of(due)
-    if item.size * 10 - 80 <= height <= item.size * 10
+    if heights.any(height => item.size * 10 - 80 <= height <= item.size * 10)
         and (is_always_worn or item.season.is_on(climate, month))
         and (child.household == item.owner or not is_due_back) {
       months.push(month)
@@ -295,4 +297,9 @@ test "so it does where many children need the same few things" {
   set_time_limit(120s)
   seed = each(0..60)
   expect_agreement(family_after(crowded_steps(seed)), seed % 12)
+}
+
+test "so it does where babies are due, or have just been born" {
+  seed = each(0..120)
+  expect_agreement(family_with_babies(seed), seed % 4)
 }

@@ -118,6 +118,12 @@ pub fn moves_along(
     if move.purpose is :give_away { is_outgrown(move.item, takers, move.ready) }
   }
 
+  claim every move in result {
+    every baby in takers {
+      if move.purpose is :give_away { not baby.will_wear_at_birth(move.item, move.ready) }
+    }
+  }
+
   item = route.item
   var moves = List<Move>(), from = holder, ready = now
   for at, turn in route.turns {
@@ -174,6 +180,7 @@ fn purpose_of_trip(item: Item, turn: Turn) -> Purpose {
 
 pub fn could_be_worn(item: Item, takers: [Wearer], from: Month) -> Bool {
   claim result == not is_outgrown(item, takers, from)
+  claim result or every baby in takers { not baby.will_wear_at_birth(item, from) }
 
   for taker in takers {
     for month in max(from, taker.growth.first_month())..=taker.growth.last_month() {

@@ -200,8 +200,9 @@ pub fn plan_around(lists: Checklists, register: Register, today: Date) -> Plan {
   claim every journey in result.journeys {
     every trip in journey.trips {
       every baby in result.wearers {
-        if trip.move.purpose is :give_away and register.would_take(baby.id, trip.move.item) {
-          not baby.will_wear_at_birth(trip.move.item, trip.move.ready)
+        if trip.move.purpose is :give_away
+            and baby.will_wear_at_birth(trip.move.item, trip.move.ready) {
+          register.is_turned_down(baby.id, trip.move.item)
         }
       }
     }

@@ -211,9 +211,20 @@ pub fn Register.answer(self, item: ItemId, child: ChildId) -> Answer? {
   @wishes.first_where(wish => wish.item == item and wish.child == child)?.answer
 }
 
+// The child is skipped for it, or wants none of its kind and neither has it nor is promised it.
+pub spec fn Register.is_turned_down(self, child: ChildId, item: Item) -> Bool {
+  @answer(item.id, child) == :declined
+    or (@answer(item.id, child) is none
+      and @children.get(child) is some(it)
+      and it.unwanted.has(item.kind)
+      and @whereabouts(item).as_place()?.child != child)
+}
+
 // An answer about one item counts for more than what the child thinks of its kind. Turning a kind
 // down doesn't cover one that the child already has.
 pub fn Register.would_take(self, child: ChildId, item: Item) -> Bool {
+  claim result == not @is_turned_down(child, item)
+
   match @answer(item.id, child) {
     some(answer) => answer is :promised
     none =>

@@ -49,9 +49,7 @@ pub fn wearers_in(register: Register) -> List<Wearer> {
 
 pub fn Wearer.place(self) -> Place { Place { household: @household, child: @id } }
 
-pub fn Wearer.fits(self, item: Item, month: Month) -> Bool {
-  @growth.height_in(month) is some(height) and sizes.fits(item.size, height)
-}
+pub fn Wearer.fits(self, item: Item, month: Month) -> Bool { @growth.fits(item.size, month) }
 
 // Whether the child is born in this month or a later one, and will then fit the item, in season. It
 // goes by the day of birth, and not by what the plan calls fitting.
@@ -60,6 +58,19 @@ pub spec fn Wearer.will_wear_at_birth(self, item: Item, from: Month) -> Bool {
   from <= month_of(born)
     and sizes.fits(item.size, @growth.height_on(born))
     and item.is_in_season(@climate, month_of(born))
+}
+
+// Whether it fits the child at birth, and is in season in one of their newborn months that's left.
+pub fn Wearer.could_wear_as_a_newborn(self, item: Item, from: Month) -> Bool {
+  claim result or not @will_wear_at_birth(item, from)
+
+  for month in max(from, @growth.first_month())..=@growth.last_newborn_month() {
+    if @growth.fits_as_a_newborn(item.size, month) and item.is_in_season(@climate, month) {
+      return true
+    }
+  }
+
+  false
 }
 
 // Whether a child who needs this kind of thing needs it in this month.
@@ -78,8 +89,11 @@ pub fn Wearer.months_in_size(self, size: ClothesSize, now: Month) -> Span? {
   var found: Span? = none
   for month in max(now, @growth.first_month())..=@growth.last_month() {
     height = @growth.height_in(month) else panic("the month is within childhood")
-    if height > sizes.tallest_for(size) { break }
-    if sizes.fits(size, height) { found = Span { first: found?.first else month, last: month } }
+    if sizes.fits(size, height) or @growth.fits_as_a_newborn(size, month) {
+      found = Span { first: found?.first else month, last: month }
+    } else if height > sizes.tallest_for(size) {
+      break
+    }
   }
 
   found
@@ -111,8 +125,11 @@ pub type Route { pub readonly item: Item, pub readonly turns: List<Turn> }
   // In each month of a turn the item fits the child, and is in season where that child lives.
   claim every turn in @turns {
     every month in turn.months.first..=turn.months.last {
-      turn.wearer.growth.height_in(month) is some(height)
-        and sizes.fits(@item.size, height)
+      growth = turn.wearer.growth
+      growth.height_in(month) is some(height)
+        and (sizes.fits(@item.size, height)
+          or (month <= growth.last_newborn_month()
+            and sizes.fits(@item.size, growth.height_on(growth.born))))
         and @item.is_in_season(turn.wearer.climate, month)
     }
   }
