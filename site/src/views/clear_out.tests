@@ -1,9 +1,10 @@
 import json
 import test_tabs { BrowserTab, css, open_tab, wait }
-import ../page_helpers { clock_on, open_at, save_unheard }
+import ../page_helpers { clock_on, come_back, open_at, save_unheard }
 import ../rules/clothes { Item, Place }
 import ../rules/cousins { ann, ben, cousins, gift, needing_nothing, place_of, york }
 import ../rules/helpers { leeds, oslo, today }
+import ../rules/plan { promise }
 import ../rules/register { Register }
 import ../state { Saved }
 
@@ -221,6 +222,72 @@ test "a promise for later is listed as broken once its item has been cleared out
   tab.click("Plan")
   expect tab.texts(css(".broken .item-label"))
     == ["Jeans The promise to Ann can’t be kept any more."]
+}
+
+test "what's promised stays off the list, however far off, until the promise is withdrawn" {
+  tab = open_at("/clothes/1", register: anns([
+    gift(1, "Jeans", :pants, 140, leeds),
+    gift(2, "Vest", :top, 62, leeds),
+  ]))
+  tab.click("Promise it to Ann")
+  tab.visit("/clothes/clear-out")
+  for time in ["1 year", "2 years", "3 years"] {
+    tab.type("Look ahead", time)
+    expect lines(tab) == [vest]
+  }
+
+  tab.click("Give these away")
+  tab.visit("/clothes/1")
+  expect tab.texts(css(".stay")) == ["Ann May 2032–Sep 2033 Promised"]
+  tab.click("Promise it to Ann")
+  tab.visit("/clothes/clear-out")
+  expect lines(tab) == [jeans]
+}
+
+test "a promise keeps it off even if that counts as kept, since the child had it at the time" {
+  hers = Item { ..gift(1, "Jeans", :pants, 140, leeds), first_place: place_of(ann()) }
+  tab = open_at("/clothes/1", register: anns([hers]))
+  tab.click("Promise it to Ann")
+  tab.click("Record a handover")
+  tab.type("Who has it now", "Leeds")
+  tab.click("Record")
+  expect tab.is_visible("Now with Leeds")
+  tab.visit("/clothes/clear-out")
+  expect tab.is_visible("Nothing to clear out.")
+}
+
+test "a promise that has no turn left keeps nothing off" {
+  tab = open_at("/clothes/1", register: anns([gift(1, "Tee", :top, 104, leeds)]))
+  tab.click("Promise it to Ann")
+  later = come_back(tab, "2027-08-01", "/clothes/clear-out")
+  expect lines(later) == ["Tee Size 104 · Nobody is next"]
+}
+
+test "what's in a gathering's bag stays off the list, before the day and after it" {
+  with Clock = clock_on("2027-03-20") {
+    lunch = each(none, some("2027-03-18"), some("2027-03-20"), some("2027-12-25"))
+    shirt = gift(1, "Shirt", :top, 116, oslo)
+    tab = open_list(cousins([needing_nothing(ann())], [shirt], lunch: lunch))
+    tab.type("Household", "Oslo")
+    tab.type("Look ahead", "1 year")
+    if lunch is none {
+      expect lines(tab) == ["Shirt Size 116 · Next: Ann, Mar 2028"]
+    } else {
+      expect tab.is_visible("Nothing to clear out.")
+      tab.visit("/gatherings/1")
+      expect tab.texts(css(".bag .item-label")) == ["Shirt for Ann, Mar 2028–Jun 2029"]
+    }
+  }
+}
+
+test "nothing is given away if a tab slept through a ticked item being promised" {
+  var register = full_cupboard()
+  tab = open_list(register)
+  promise(edit register, ItemId(4), ann().id, today)
+  saved = save_unheard(tab, register)
+  tab.click("Give these away")
+  expect tab.stored(:local, "register") == saved and tab.is_visible(refused)
+  expect lines(tab) == [vest, parka]
 }
 
 test "the list goes to the first household if its own is removed, and is empty with none" {
