@@ -39,6 +39,20 @@ spec fn is_for_a_newborn(item: Item, plan: Plan, register: Register) -> Bool {
   }
 }
 
+// Whether it's promised to a child who has a month in it still to come, or any bag has it.
+spec fn is_counted_on(item: ItemId, plan: Plan, register: Register) -> Bool {
+  (any child: ChildId {
+    any month: Month {
+      month >= plan.now
+        and plan.gives(item, child, month)
+        and register.answer(item, child) == :promised
+    }
+  })
+    or any journey in plan.journeys {
+      any trip in journey.trips { trip.move.item.id == item and trip.occasion is not none }
+    }
+}
+
 spec fn is_surplus(
   journey: Journey,
   household: HouseholdId,
@@ -64,6 +78,9 @@ pub fn surplus_in(
   claim every line in result {
     is_idle(line.item.id, plan, plan.now + 12 * years) and line.item.terms is :gift
   }
+
+  // Nor is anyone counting on it for later.
+  claim every line in result { not is_counted_on(line.item.id, plan, register) }
 
   // Nor could a baby who's on the way wear it at birth, unless it's been turned down for them.
   claim every line in result {
@@ -177,6 +194,13 @@ pub fn give_away(
         and item.terms is :gift
         and (old register).whereabouts(item).as_place()?.household == household
         and is_idle(id, plan_for(old register, today), month_of(today) + 12 * years)
+    }
+  }
+
+  // No child loses a promised month, however far off, and nothing is taken out of a bag.
+  claim if succeeds {
+    every id in items {
+      not is_counted_on(id, plan_for(old register, today), old register)
     }
   }
 
