@@ -65,6 +65,7 @@ spec fn is_surplus(
     and journey.route.item.terms is :gift
     and not is_under_a_child(journey, plan, register)
     and not is_for_a_newborn(journey.route.item, plan, register)
+    and not is_counted_on(journey.route.item.id, plan, register)
 }
 
 // Those with nobody next come first, and then the longest wait. Ties stay as they were entered.
@@ -126,6 +127,7 @@ pub fn surplus_in(
     }
 
     if journey.place.household != household or has_to_stay(journey, plan, register) { continue }
+    if is_promised_or_packed(journey, plan, register) { continue }
 
     // A line that's held may be for months that are over.
     next = journey.route.turns.first_where(turn => turn.months.last >= plan.now)
@@ -153,6 +155,20 @@ fn has_to_stay(journey: Journey, plan: Plan, register: Register) -> Bool {
 
   item.is_wanted_back() or could_be_worn(item, keepers, plan.now) or plan.wearers.any(baby => {
     baby.could_wear_as_a_newborn(item, plan.now) and register.would_take(baby.id, item)
+  })
+}
+
+fn is_promised_or_packed(journey: Journey, plan: Plan, register: Register) -> Bool {
+  proved require plan.journeys.has(journey)
+  claim result == is_counted_on(journey.route.item.id, plan, register)
+
+  prove every turn in journey.route.turns {
+    plan.gives(journey.route.item.id, turn.wearer.id, turn.months.last)
+  }
+
+  journey.trips.any(trip => trip.occasion is not none) or journey.route.turns.any(turn => {
+    turn.months.last >= plan.now
+      and register.answer(journey.route.item.id, turn.wearer.id) == :promised
   })
 }
 

@@ -1,12 +1,13 @@
 import time { Date }
 import ./changes { apply }
 import ./clothes { Place }
-import ./cousins { ann, ben, cousins, gift, needing_nothing, place_of }
+import ./cousins { ann, ben, cousins, gift, needing_nothing, place_of, york }
 import ./families {
   Few, Months, Step, crowded_steps, family_after, family_with_babies, first_week_of,
 }
-import ./helpers { day, dunedin, leeds, month_text, oslo, today }
+import ./helpers { day, dunedin, leeds, month_text, oslo, party, today }
 import ./months { month_of }
+import ./packing { carried_at }
 import ./plan { plan_for }
 
 fn listed(
@@ -56,26 +57,43 @@ test "what a child has outgrown is listed, though a cousin will fit it later" {
   expect listed(register, 1) == ["Dungarees: Ben, 2028-04"]
 }
 
-test "a packed line whose month is over isn't the next turn" {
+test "a packed line whose month is over keeps its item off the list until the lists close" {
   var register = cousins([ben()], [gift(1, "Snowsuit", :snowsuit, 104, leeds)], lunch: "2027-03-31")
   register.set_answer(ItemId(1), ben().id, :promised)
   expect listed(register, 1, on: day("2027-03-31")).is_empty()
   expect plan_for(register, day("2027-04-01")).journeys[0].route.turns.size == 1
-  expect listed(register, 1, on: day("2027-04-01")) == ["Snowsuit"]
+  expect listed(register, 1, on: day("2027-04-03")).is_empty()
+  expect listed(register, 1, on: day("2027-04-04")) == ["Snowsuit"]
+}
+
+test "an item is kept off for a bag that it has yet to be sent to" {
+  children = [
+    needing_nothing(ann(home: oslo)),
+    needing_nothing(ben(born: "2025-07-01", home: york)),
+  ]
+  var register = cousins(children, [gift(1, "Shirt", :top, 122, leeds)])
+  expect listed(register, 1) == ["Shirt: Ann, 2029-03"]
+  register.save_gathering(party(1, "2031-01-10", [oslo, york]))
+  expect listed(register, 1).is_empty()
 }
 
 // The list as the ticket words it, a month at a time.
 fn plain_list(register: Register, years: Years, household: HouseholdId, on: Date) -> List<Text> {
   (planned, now) = (plan_for(register, on), month_of(on))
   far_off = 12 * 20
+  packed = register.gatherings.values().flat_map(gathering => carried_at(gathering, planned))
   var nobody_next = List<Text>(), by_wait = List.filled(far_off, List<Text>())
   for id, item in register.items {
     :place(place) = register.whereabouts(item) else continue
     if place.household != household or item.terms != :gift { continue }
     route = (planned.journey(id) else panic("it's in the family")).route
-    var wait: Int? = none, is_kept = false
+    var wait: Int? = none, is_kept = packed.any(move => move.item.id == id)
     for ahead in reverse 0..far_off {
-      if route.turn_in(now + ahead) is not none { wait = ahead }
+      if route.turn_in(now + ahead) is some(turn) {
+        wait = ahead
+        if register.answer(id, turn.wearer.id) == :promised { is_kept = true }
+      }
+
       if place.child is some(child) and planned.wearer(child) is some(wearer) {
         is_kept = is_kept
           or (register.answer(id, child) != :declined

@@ -213,12 +213,12 @@ test "two tabs keep their own ticks, and give each item away once" {
   expect log(first) == ["Parka Leeds Given away Jan 9, 2027", "Vest Leeds Given away Jan 9, 2027"]
 }
 
-test "a promise for later is listed as broken once its item has been cleared out" {
+test "what's promised can still be given away by hand, and the promise is then listed as broken" {
   tab = open_at("/clothes/1", register: anns([gift(1, "Jeans", :pants, 140, leeds)]))
   tab.click("Promise it to Ann")
-  tab.click("Clothes")
-  tab.click("Clear out")
-  tab.click("Give these away")
+  tab.click("Record a handover")
+  tab.type("What happened", "It was given away")
+  tab.click("Record")
   tab.click("Plan")
   expect tab.texts(css(".broken .item-label"))
     == ["Jeans The promise to Ann can’t be kept any more."]
