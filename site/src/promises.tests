@@ -1,10 +1,12 @@
 // What the page says of a promise as the months pass and the children grow.
 import test_tabs { BrowserTab, css }
-import ./page_helpers { clock_on, come_back, open_at }
+import ./page_helpers { clock_on, come_back, open_at, save_unheard }
 import ./rules/clothes { Item, ItemId }
-import ./rules/cousins { ann, ben, cousins, dan, gift, place_of, york }
+import ./rules/cousins { ann, ben, cousins, dan, gift, needing_nothing, place_of, york }
+import ./rules/family { ChildId }
 import ./rules/growth { Height, Millimeters }
-import ./rules/helpers { day, leeds }
+import ./rules/helpers { child, day, leeds }
+import ./rules/plan { promise }
 
 with test_tabs
 with Clock = clock_on("2027-01-09")
@@ -125,4 +127,59 @@ test "a handover from before a promise doesn't end its turn" {
   in_march = come_back(tab, "2027-03-09", "/clothes/1")
   expect stays(in_march) == ["Ben Mar–Aug 2027 Promised", "Ann Oct 2027–Mar 2028"]
   expect losses(in_march).is_empty() and broken(in_march).is_empty()
+}
+
+// Tee is promised to Eve from April, and to her brother for March, when Lunch is to bring it.
+fn promise_to_eve_and_dan() -> BrowserTab {
+  children = [
+    child(ChildId(1), "Dan", "2022-10-01", leeds),
+    child(ChildId(2), "Eve", "2023-06-01", leeds),
+  ]
+  tab = open_at(
+    "/clothes/1",
+    register: cousins(
+      children.map(needing_nothing),
+      [gift(1, "Tee", :top, 110, york)],
+      lunch: "2027-03-30",
+    ),
+  )
+  for name in ["Eve", "Dan"] { tab.click("Promise it to {name}") }
+  expect stays(tab) == ["Dan Mar 2027 Promised", eves_turn]
+  tab
+}
+
+const eves_turn = "Eve Apr 2027–Jun 2028 Promised"
+
+test "a line that's checked off in the next month takes nothing from the next child's promise" {
+  with Clock = clock_on("2027-03-20") {
+    tab = come_back(promise_to_eve_and_dan(), "2027-04-01", "/gatherings/1")
+    expect tab.texts(css(".bag .item-label")) == ["Tee for Dan, Mar 2027"]
+    tab.click("Check off Tee")
+    expect losses(tab).is_empty() and stays(tab) == [eves_turn]
+    expect tab.texts(css(".history li")) == ["York → Dan (Leeds) Apr 1, 2027"]
+
+    later = come_back(tab, "2027-04-05", "/")
+    expect losses(later).is_empty() and stays(later) == [eves_turn] and broken(later).is_empty()
+  }
+}
+
+test "the same handover, recorded by hand, still ends her turn" {
+  with Clock = clock_on("2027-03-20") {
+    tab = come_back(promise_to_eve_and_dan(), "2027-04-01", "/clothes/1")
+    tab.click("Record a handover")
+    tab.type("Who has it now", "Dan (Leeds)")
+    tab.click("Record")
+    expect losses(tab) == ["Eve has lost Apr–Oct 2027, which was promised."]
+  }
+}
+
+test "a tab that slept through a promise can't check the item off as given away" {
+  var register = cousins([ann()], [gift(1, "Vest", :top, 62, york)])
+  tab = open_at("/", register: register)
+  register.save_child(ben(born: "2027-06-01"))
+  promise(edit register, ItemId(1), ben().id, day("2027-01-09"))
+  saved = save_unheard(tab, register)
+  tab.click("Check off Vest")
+  expect tab.stored(:local, "register") == saved
+  expect tab.is_visible("The list has changed, so nothing was given away. Look it over again.")
 }
