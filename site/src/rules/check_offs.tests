@@ -1,9 +1,8 @@
 // Checks off the lines and errands of families whose few clothes are promised several times over.
-import random
 import time { Date }
 import ./changes { apply }
 import ./clothes { ItemId }
-import ./families { Few, Months, Step, family_after }
+import ./families { family_with_promises }
 import ./family { ChildId, Gathering, GatheringId }
 import ./helpers { dunedin, oslo, party, today }
 import ./months { Month, is_in }
@@ -11,30 +10,6 @@ import ./moves { Move }
 import ./packing { carried_at, errands_in }
 import ./plan { plan_for }
 import ./register { Register }
-
-// The heights come among the promises, so some of those have come to clash.
-fn family_with_promises(seed: Int) -> Register {
-  var dice = random.new(seed), steps = List<Step>()
-  for _ in 0..3 {
-    steps.push(:add_child(Few(dice.below(2)), Months(8 + dice.below(20))))
-  }
-
-  for _ in 0..3 {
-    steps.push(:add_item(2, Few(dice.below(2)), :all_year, 2, none, false))
-  }
-
-  for _ in 0..24 {
-    (item, child) = (u8(1 + dice.below(3)), u8(dice.below(6)))
-    steps.push(match dice.below(8) {
-      0 | 1 => :measure(child, u8(40 + dice.below(160)))
-      2 => :hand_over(item, child)
-      3 => :store(item, Few(dice.below(3)))
-      else => :promise(item, child)
-    })
-  }
-
-  family_after(steps)
-}
 
 // The promised months that the plan still gives each child in the item.
 fn promised_in(item: ItemId, register: Register, on: Date) -> List<(ChildId, Month)> {

@@ -176,3 +176,27 @@ pub fn family_with_babies(seed: Int) -> Register {
 
   register
 }
+
+// A few clothes are promised several times over. Heights come in between, so some promises clash.
+pub fn family_with_promises(seed: Int) -> Register {
+  var dice = random.new(seed), steps = List<Step>()
+  for _ in 0..3 {
+    steps.push(:add_child(Few(dice.below(2)), Months(8 + dice.below(20))))
+  }
+
+  for _ in 0..3 {
+    steps.push(:add_item(2, Few(dice.below(2)), :all_year, 2, none, false))
+  }
+
+  for _ in 0..24 {
+    (item, child) = (u8(1 + dice.below(3)), u8(dice.below(6)))
+    steps.push(match dice.below(8) {
+      0 | 1 => :measure(child, u8(40 + dice.below(160)))
+      2 => :hand_over(item, child)
+      3 => :store(item, Few(dice.below(3)))
+      else => :promise(item, child)
+    })
+  }
+
+  family_after(steps)
+}

@@ -1,10 +1,13 @@
 // A slow, plain planner that follows "What the brief left open" in README.md, one month at a time.
 // It shares only the growth curve and the seasons with the real one, and has to stay that way.
 import ./clothes { Item, ItemId, Kind, Place }
-import ./families { Step, crowded_steps, family_after, family_with_babies, first_week_of }
+import ./families {
+  Step, crowded_steps, family_after, family_with_babies, family_with_promises, first_week_of,
+}
 import ./family { Child, HouseholdId }
 import ./helpers { month_text, today }
 import ./months { Month, month_of }
+import ./packing { errands_in }
 import ./plan { plan_for }
 import ./register { Register }
 
@@ -61,6 +64,7 @@ fn promised_months(register: Register, now: Month) -> List<Worn> {
     var handed_to_others = List<Month>()
     for at, handover in register.handovers {
       if handover.item == item.id
+          and handover.until is none
           and (wish.was_unmoved or at > wish.since)
           and handover.to is :place(place)
           and place.child is some(taker)
@@ -103,7 +107,10 @@ fn stretches_in(register: Register, now: Month) -> List<Stretch> {
       // The child who has it is first in line for some months, and like any other for all of them.
       has_it = place.household == child.household and place.child == child.id
       until = register.history(item.id).last()?.until
-      handed = open.filter(month => has_it and (at is not none or month <= (until else month)))
+      others = register.wishes.filter(wish => wish.item == item.id and wish.child != child.id)
+      latest_promised = others.flat_map(wish => wish.months).map(span => span.last).max()
+      is_lifted = at is not none and (latest_promised else 0) <= (until else 0)
+      handed = open.filter(month => has_it and (is_lifted or month <= (until else month)))
       for (was_handed_it, some_months) in [(true, handed), (false, open)] {
         for months in in_runs(some_months) {
           stretches.push(Stretch { item, place, child, months, promised_at: at, was_handed_it })
@@ -297,6 +304,16 @@ test "so it does where many children need the same few things" {
   set_time_limit(120s)
   seed = each(0..60)
   expect_agreement(family_after(crowded_steps(seed)), seed % 12)
+}
+
+test "so it does where a few things are promised several times over, and then checked off" {
+  seed = each(0..60)
+  var register = family_with_promises(seed)
+  for move in errands_in(plan_for(register, today)) {
+    register.hand_over(move.item.id, move.destination(), today, until: move.until())
+  }
+
+  expect_agreement(register, seed % 4)
 }
 
 test "so it does where babies are due, or have just been born" {

@@ -341,7 +341,7 @@ fn offers_in_order(register: Register, now: Month, packed: [Line]) -> List<Offer
       var stretches = wearer.months_to_wear(item, window)
       if reservations.get(id) is some(reserved) { stretches = reserved.left_for(wearer, stretches) }
       was_handed_it = place == wearer.place()
-      until = if was_handed_it and not is_promised { register.handed_until(id) } else { none }
+      until = if was_handed_it { first_in_line_until(id, wearer.id, register) } else { none }
       for months in stretches {
         invariant every offer in offers { offer.is_fair(register, now, packed) }
 
@@ -367,7 +367,7 @@ fn offers_in_order(register: Register, now: Month, packed: [Line]) -> List<Offer
         prove offer.is_fair(register, now, packed)
 
         // A check-off gives a right to the months up to its last. For the rest, the child has the
-        // same offer as any other in that house.
+        // offer that they'd have without it.
         if until is some(last) and months.first <= last {
           offers.push(Offer {
             ..offer,
@@ -392,6 +392,17 @@ fn offers_in_order(register: Register, now: Month, packed: [Line]) -> List<Offer
     )
   )
   offers
+}
+
+// The last month of the line that was checked off for the child who has the item. A promise to them
+// lifts it, unless that would put them ahead of months that were promised to another child.
+fn first_in_line_until(item: ItemId, child: ChildId, register: Register) -> Month? {
+  last = try register.handed_until(item)
+  is_awaited = register.wishes.any(wish => {
+    wish.item == item and wish.child != child and wish.months.any(span => span.last > last)
+  })
+
+  if register.answer(item, child) == :promised and not is_awaited { none } else { last }
 }
 
 // A promised turn keeps a promise's rank, so that it displaces nothing that the child is wearing.

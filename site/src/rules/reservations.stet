@@ -54,10 +54,12 @@ pub fn was_kept_at_home(register: Register, wish: Wish, wearers: [Wearer], now: 
 }
 
 // The plan never asks for an item to be handed to another child in the middle of a promised turn.
-// A family that does so has ended that turn.
+// A family that does so has ended that turn. A check-off, which has a last month, only does what
+// the plan asked for, however late it's recorded.
 fn was_overruled(register: Register, wish: Wish, months: Span) -> Bool {
   register.handovers_after(wish).any(handover => {
-    months.has(month_of(handover.on))
+    handover.until is none
+      and months.has(month_of(handover.on))
       and handover.to.as_place()?.child is some(child)
       and child != wish.child
   })
