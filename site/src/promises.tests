@@ -1,5 +1,5 @@
 // What the page says of a promise as the months pass and the children grow.
-import test_tabs { BrowserTab, css }
+import test_tabs { BrowserTab, css, open_tab, wait }
 import ./page_helpers { clock_on, come_back, open_at, save_unheard }
 import ./rules/clothes { Item, ItemId }
 import ./rules/cousins { ann, ben, cousins, dan, gift, needing_nothing, place_of, york }
@@ -130,7 +130,7 @@ test "a handover from before a promise doesn't end its turn" {
 }
 
 // Tee is promised to Eve from April, and to her brother for March, when Lunch is to bring it.
-fn promise_to_eve_and_dan() -> BrowserTab {
+fn promise_to_eve_and_dan(lunch: Str? = "2027-03-30") -> BrowserTab {
   children = [
     child(ChildId(1), "Dan", "2022-10-01", leeds),
     child(ChildId(2), "Eve", "2023-06-01", leeds),
@@ -140,7 +140,7 @@ fn promise_to_eve_and_dan() -> BrowserTab {
     register: cousins(
       children.map(needing_nothing),
       [gift(1, "Tee", :top, 110, york)],
-      lunch: "2027-03-30",
+      lunch: lunch,
     ),
   )
   for name in ["Eve", "Dan"] { tab.click("Promise it to {name}") }
@@ -163,6 +163,19 @@ test "a line that's checked off in the next month takes nothing from the next ch
   }
 }
 
+test "nor does an errand that's checked off just after midnight, before the page has noticed" {
+  with Clock = clock_on("2027-03-31") {
+    promise_to_eve_and_dan(lunch: none).close()
+    wait(14h + 58m)  // It's two minutes to midnight.
+    tab = open_tab("/")
+    wait(3m)
+    expect tab.texts(css(".errands .item-label")) == ["Tee With York, for Dan, Mar 2027"]
+    tab.click("Check off Tee")
+    expect losses(tab).is_empty() and stays(tab) == [eves_turn]
+    expect tab.texts(css(".history li")) == ["York → Dan (Leeds) Apr 1, 2027"]
+  }
+}
+
 test "the same handover, recorded by hand, still ends her turn" {
   with Clock = clock_on("2027-03-20") {
     tab = come_back(promise_to_eve_and_dan(), "2027-04-01", "/clothes/1")
@@ -181,5 +194,7 @@ test "a tab that slept through a promise can't check the item off as given away"
   saved = save_unheard(tab, register)
   tab.click("Check off Vest")
   expect tab.stored(:local, "register") == saved
-  expect tab.is_visible("The list has changed, so nothing was given away. Look it over again.")
+  expect tab.is_visible(
+    "That would break a promise, so nothing was checked off. Look it over again."
+  )
 }

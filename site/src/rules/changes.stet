@@ -27,7 +27,8 @@ pub type Change =
   | promise(item: ItemId, child: ChildId)
   | decline(item: ItemId, child: ChildId)
   | withdraw(item: ItemId, child: ChildId)
-  | hand_over(item: ItemId, to: Destination, gathering: GatheringId?, until: Month?)
+  | hand_over(item: ItemId, to: Destination)
+  | check_off(item: ItemId, to: Destination, gathering: GatheringId?, until: Month?)
   | clear_out(items: List<ItemId>, household: HouseholdId, years: Years)
 
 spec fn ends(change: Change, wish: Wish) -> Bool {
@@ -56,17 +57,18 @@ pub fn apply(edit register: Register, change: Change, today: Date) fails Refusal
   claim if fails { identical(register, old register) }
 
   // A handover is added at the end, with today's date, and nothing else touches the handovers.
-  claim if change is :hand_over(item, to, _, until) and succeeds {
+  claim if change is :hand_over(item, to) | :check_off(item, to, _, _) and succeeds {
     register.handovers.last() is some(added)
       and identical(register.handovers, old register.handovers + [added])
-      and (added.item, added.to, added.on, added.until) == (item, to, today, until)
+      and (added.item, added.to, added.on) == (item, to, today)
+      and added.until == if change is :check_off(_, _, _, until) { until } else { none }
   } else if change is :clear_out(items, _, _) and succeeds {
     records_giving(register.handovers, old register.handovers, items, today)
   } else {
     identical(register.handovers, old register.handovers)
   }
 
-  claim if change is :hand_over(id, :given_away, _, _) and succeeds {
+  claim if change is :hand_over(id, :given_away) | :check_off(id, :given_away, _, _) and succeeds {
     register.items.get(id)?.terms == :gift
   }
 
@@ -83,6 +85,10 @@ pub fn apply(edit register: Register, change: Change, today: Date) fails Refusal
 
   claim if change is :promise(item, child) and succeeds {
     plan.is_fair_promise(old register, register, item, child, today)
+  }
+
+  claim if change is :check_off(item, _, _, _) and succeeds {
+    plan.costs_no_promised_month(old register, register, item, today)
   }
 
   // Nor does a promise lapse, except by a change that's about that child or that item.
@@ -135,15 +141,23 @@ pub fn apply(edit register: Register, change: Change, today: Date) fails Refusal
     :promise(item, child) => plan.promise(edit register, item, child, today)
     :decline(item, child) => register.set_answer(item, child, :declined)
     :withdraw(item, child) => register.set_answer(item, child, none)
-    :hand_over(item, to, gathering, until) =>
+    :hand_over(item, to) => register.hand_over(item, to, today)
+    :check_off(item, to, gathering, until) =>
       register.hand_over(item, to, today, gathering: gathering, until: until)
     :clear_out(items, household, years) => give_away(edit register, items, household, years, today)
   }
 
-  if change is :hand_over(item, to, some(at), _)
+  if change is :check_off(item, to, some(at), _)
       and checklists.left_after(item, to, at, before, today) is some(lists) {
     register.hold_lists(lists)
   } else if register != before {
     register.revise_lists(today)
+  }
+
+  // The line may have been drawn before another tab's promise, or before midnight.
+  if change is :check_off(item, _, _, _)
+      and not plan.keeps_promises(before, register, item, today) {
+    register = before
+    fail Refusal.promised_away
   }
 }

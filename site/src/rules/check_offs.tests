@@ -32,7 +32,7 @@ fn expect_no_loss(register: Register, lunch: Gathering, on: Date) {
   for (move, at) in lines {
     if move.ready > planned.now { continue }
     var after = copy register
-    apply(edit after, :hand_over(move.item.id, move.destination(), at, move.until()), on)
+    apply(edit after, :check_off(move.item.id, move.destination(), at, move.until()), on)
     kept = promised_in(move.item.id, after, on)
     expect promised_in(move.item.id, register, on).filter(it => not kept.has(it)).is_empty()
   }

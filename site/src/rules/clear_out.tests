@@ -179,9 +179,7 @@ test "any part of a list is given away just as it would be one handover at a tim
     .map(line => line.item.id)
     .filter(id => not left_out.any(it => it == Int(id)))
   apply(edit at_once, :clear_out(ticked, oslo, years), today)
-  for id in ticked {
-    apply(edit one_by_one, :hand_over(id, :given_away, none, none), today)
-  }
+  for id in ticked { apply(edit one_by_one, :hand_over(id, :given_away), today) }
 
   expect at_once == one_by_one
 }

@@ -435,3 +435,34 @@ pub fn promise(edit register: Register, item: ItemId, child: ChildId, today: Dat
 
   register = trial
 }
+
+// Each child still has every month to come that's promised to them in the item, and that they had.
+pub spec fn costs_no_promised_month(
+  was: Register,
+  now: Register,
+  item: ItemId,
+  today: Date,
+) -> Bool {
+  every wish in was.wishes {
+    every month: Month {
+      if wish.item == item
+          and month >= month_of(today)
+          and is_in(wish.months, month)
+          and plan_for(was, today).gives(item, wish.child, month) {
+        plan_for(now, today).gives(item, wish.child, month)
+      }
+    }
+  }
+}
+
+pub fn keeps_promises(was: Register, now: Register, item: ItemId, today: Date) -> Bool {
+  claim result == costs_no_promised_month(was, now, item, today)
+
+  // Most items aren't promised, and then it takes no plan to tell.
+  promises = was.wishes.filter(
+    wish => wish.item == item and wish.months.any(it => it.last >= month_of(today))
+  )
+  if promises.is_empty() { return true }
+  (before, after) = (plan_for(was, today), plan_for(now, today))
+  promises.all(wish => covers(before.lost_months(wish), after.lost_months(wish)))
+}

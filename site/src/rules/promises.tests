@@ -50,7 +50,7 @@ test "a promise keeps its months, whatever happens to the other children" (
       :next_month => on = on.plus_months(1) else panic("out of range")
       :run_errands => for move in errands_in(plan_for(register, on)) {
         if move.ready <= month_of(on) {
-          changes.push(:hand_over(move.item.id, move.destination(), none, move.until()))
+          changes.push(:check_off(move.item.id, move.destination(), none, move.until()))
         }
       }
       :measure(at, millimeters) => {
@@ -67,7 +67,7 @@ test "a promise keeps its months, whatever happens to the other children" (
       :promise(at) => changes.push(:promise(item, others[Int(at) % others.size].id))
       :withdraw(at) => changes.push(:withdraw(item, others[Int(at) % others.size].id))
       :hand_to(at) => if not promised.has(month_of(on)) {
-        changes.push(:hand_over(item, :place(others[Int(at) % others.size].place()), none, none))
+        changes.push(:hand_over(item, :place(others[Int(at) % others.size].place())))
       }
     }
 
@@ -117,12 +117,12 @@ test "a promise is called broken just when it has run out without being kept" (
         taker = copy register.children[children[Int(at) % children.size]]
         to = Place { household: taker.household, child: taker.id }
         if to == place { continue }
-        apply(edit register, :hand_over(item.id, :place(to), none, none), on)
+        apply(edit register, :hand_over(item.id, :place(to)), on)
         if taker.id == child { is_kept = true } else if turn is some(span) { ended.push(span) }
       }
       :store_in(at) => apply(
         edit register,
-        :hand_over(item.id, :place(Place { household: homes[at].id }), none, none),
+        :hand_over(item.id, :place(Place { household: homes[at].id })),
         on,
       ) catch :already_there {}
 

@@ -21,6 +21,7 @@ pub type Refusal =
   | wanted_back
   | already_spoken_for
   | list_changed
+  | promised_away
 
 pub Refusal is Shown {
   fn text(self) -> Text { explanation(self) }
@@ -37,6 +38,7 @@ table explanation(refusal: Refusal) -> Text {
   :wanted_back           => "Its owner wants it back, so it can’t be given away."
   :already_spoken_for    => "Another child is wearing it then, or has been promised it."
   :list_changed          => "The list has changed, so nothing was given away. Look it over again."
+  :promised_away         => "That would break a promise, so nothing was checked off. Look it over again."
 }
 
 // The family's say in who gets an item.

@@ -70,7 +70,7 @@ fn expect_steady(
       :check_off(at) => if not expected.is_empty() {
         line = expected.remove(Int(at) % expected.size)
         until = line.months?.last
-        apply(edit register, :hand_over(line.item, line.to, line.at.id, until), on)
+        apply(edit register, :check_off(line.item, line.to, line.at.id, until), on)
         facts.hand_over(line.item, line.to, on, gathering: line.at.id, until: until)
       }
       :next_day => {

@@ -1,14 +1,10 @@
 import widgets/toasts
 import ../rules/clothes { Item, Place }
-import ../rules/family { GatheringId }
 import ../rules/handovers { Destination }
-import ../rules/months { Month }
 import ../state
 import ./form_dialog { FormDialog, PlaceField, Problem }
 
-// Records a handover as of today.
-pub fn record(item: Item, to: Destination, gathering: GatheringId? = none, until: Month? = none) {
-  state.change(:hand_over(item.id, to, gathering, until))
+pub fn announce(item: Item, to: Destination) {
   toasts.show("{item.name} → {state.register.describe(to)}", kind: :success)
 }
 
@@ -26,7 +22,8 @@ pub view HandoverForm(item: Item, suggested: Place?, on.close) {
       :worn_out => :worn_out
     }
 
-    record(item, to)
+    state.change(:hand_over(item.id, to))
+    announce(item, to)
     on.close()
   }
 

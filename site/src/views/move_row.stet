@@ -2,13 +2,15 @@ import ../rules/family { GatheringId }
 import ../rules/moves { Move }
 import ../state
 import ../words
-import ./handover_form { record }
+import ./handover_form { announce }
 import ./parts { ItemLabel, explain }
 
 // A line of a packing list or of the errands, with a button to tick it off once the item is free.
 pub view MoveRow(move: Move, gathering: GatheringId?, children: view()) {
   fn check_off() {
-    record(move.item, move.destination(), gathering: gathering, until: move.until())
+    (item, to) = (copy move.item, move.destination())
+    state.change(:check_off(item.id, to, gathering, move.until()))
+    announce(item, to)
   }
 
   <li class="move">
