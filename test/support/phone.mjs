@@ -100,15 +100,27 @@ function phoneFor(send, origin) {
     await settle()
   }
 
+  // The page isn't told.
+  const store = register => run(
+    text => localStorage.setItem("register", text),
+    JSON.stringify({ register }),
+  )
+
   return {
-    send, run, slowDown, settle,
+    run, slowDown, store,
 
     async open(address, register) {
       await slowDown(1)
       await visit("/nowhere")
-      await run(text => localStorage.setItem("register", text), JSON.stringify({ register }))
+      await store(register)
       await visit(address)
     },
+
+    // Has the page take this many milliseconds longer over the next press, on any machine.
+    stall: time => run(time => addEventListener("click", () => {
+      const end = performance.now() + time
+      while (performance.now() < end);
+    }, { once: true }), time),
 
     saved: async () => JSON.parse(await run(() => localStorage.getItem("register"))).register,
 
