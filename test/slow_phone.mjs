@@ -84,6 +84,17 @@ async function doubleTap(phone, label) {
   await phone.tap([button, 0], [button, 200])
 }
 
+// On a tablet the errands scroll, so the lines above the last one come down when it goes.
+async function doubleTapTheLastLine(phone) {
+  await phone.resize(1000, 700)
+  await phone.open("/", bigFamily({ tops: 30 }))
+  const label = (await labelsOf(phone, ".move button")).at(-1)
+  await sleep(1000)  // By now none of the lines is new.
+  await doubleTap(phone, label)
+  expect("The last line", await handedOver(phone), [itemOf(label)])
+  await phone.resize(375, 700)
+}
+
 // Each of these presses also puts another button in its own place.
 async function doubleTapElsewhere(phone) {
   const measured = bigFamily({ tops: 30 })
@@ -119,5 +130,6 @@ await withPhone(today, async phone => {
   await doubleTapAmongHundreds(phone)
   await tapTwiceInOnePlace(phone)
   await tapTwoLines(phone)
+  await doubleTapTheLastLine(phone)
   await doubleTapElsewhere(phone)
 })

@@ -58,9 +58,6 @@ export async function withPhone(day, use) {
     const { sessionId } = await command("Target.attachToTarget", { targetId, flatten: true })
     const send = (method, params) => command(method, params, sessionId)
     await send("Page.enable")
-    await send("Emulation.setDeviceMetricsOverride", {
-      width: 375, height: 700, deviceScaleFactor: 1, mobile: true,
-    })
     await send("Emulation.setTouchEmulationEnabled", { enabled: true })
     await send("Page.addScriptToEvaluateOnNewDocument", {
       source: `{
@@ -68,7 +65,9 @@ export async function withPhone(day, use) {
         Date.now = () => now() + ahead
       }`,
     })
-    await use(phoneFor(send, `http://127.0.0.1:${server.address().port}`))
+    const phone = phoneFor(send, `http://127.0.0.1:${server.address().port}`)
+    await phone.resize(375, 700)
+    await use(phone)
   } finally {
     void command("Browser.close")
     await exited
@@ -108,6 +107,10 @@ function phoneFor(send, origin) {
 
   return {
     run, slowDown, store,
+
+    resize: (width, height) => send("Emulation.setDeviceMetricsOverride", {
+      width, height, deviceScaleFactor: 1, mobile: true,
+    }),
 
     async open(address, register) {
       await slowDown(1)

@@ -8,6 +8,7 @@ import ../state
 import ../words
 import ./form_dialog { HouseholdField }
 import ./garment { Garment }
+import ./guarded_button { GuardedButton }
 import ./parts { explain, households }
 
 // It's a screen and not a dialog, so that Undo is within reach.
@@ -98,14 +99,14 @@ view TickList(household: HouseholdId, years: Years) {
     <div class="give spread">
       <span class="muted" role="status">"{@ticked.size} of {@lines.size} ticked"</span>
       // The key makes the page drop the rest of a double tap, if its first half changed the list.
-      <button
+      <GuardedButton
         key={@ticked}
         class="primary"
         disabled={@ticked.is_empty()}
-        on.click={give_away() catch refusal { explain(refusal) }}
+        on.press={give_away() catch refusal { explain(refusal) }}
       >
         "Give these away"
-      </button>
+      </GuardedButton>
     </div>
   }
 }

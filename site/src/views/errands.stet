@@ -3,6 +3,7 @@ import ../rules/packing { errands_in }
 import ../rules/register { Wish }
 import ../state
 import ../words
+import ./guarded_button { GuardedButton }
 import ./move_row { MoveRow }
 import ./parts { ItemLabel, explain }
 
@@ -18,9 +19,11 @@ pub view Errands() {
       <p class="muted">"No gathering will take care of these in time."</p>
     }
     <ul class="list" tabindex="-1">
-      for wish in @broken key (wish.item, wish.child) { <BrokenPromise wish={wish}/> }
-      for move in @moves key move.item.id {
-        <MoveRow move={move} gathering={none}>
+      for at, wish in @broken key (wish.item, wish.child) {
+        <BrokenPromise wish={wish} position={at}/>
+      }
+      for at, move in @moves key move.item.id {
+        <MoveRow move={move} gathering={none} position={@broken.size + at}>
           "With {state.register.household(move.from).name}, {words.errand(move, state.register)}"
         </MoveRow>
       }
@@ -28,7 +31,7 @@ pub view Errands() {
   </article>
 }
 
-view BrokenPromise(wish: Wish) {
+view BrokenPromise(wish: Wish, position: Int) {
   fn withdraw() { state.change(:withdraw(wish.item, wish.child)) }
 
   item = state.register.items.get(wish.item) else return
@@ -38,12 +41,13 @@ view BrokenPromise(wish: Wish) {
     <ItemLabel item={item}>
       <span class="warning">"The promise to {child.name} can’t be kept any more."</span>
     </ItemLabel>
-    <button
+    <GuardedButton
+      position={position}
       class="small"
       aria-label="Withdraw the promise of {item.name} to {child.name}"
-      on.click={withdraw() catch refusal { explain(refusal) }}
+      on.press={withdraw() catch refusal { explain(refusal) }}
     >
       "Withdraw"
-    </button>
+    </GuardedButton>
   </li>
 }

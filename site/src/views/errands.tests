@@ -1,6 +1,10 @@
 import test_tabs { BrowserTab, css, open_tab, wait }
-import ../page_helpers { family_with_party, open_at }
+import ../page_helpers { clock_on, family_with_party, open_at }
+import ../rules/clothes { ItemId }
+import ../rules/cousins { ann, cousins, gift, york }
 import ../rules/family { GatheringId }
+import ../rules/helpers { day }
+import ../rules/plan { promise }
 
 with test_tabs
 
@@ -53,4 +57,25 @@ test "every promise of something that wore out is pointed out" {
     "Red snowsuit The promise to Cleo can’t be kept any more.",
     "Red snowsuit The promise to Ben can’t be kept any more.",
   ]
+}
+
+// By the time that it's checked off, Ann's turn is over.
+test "a double click doesn't also check off the item's next errand"
+    with Clock = clock_on("2027-03-31") {
+  var register = cousins([ann()], [gift(1, "Snowsuit", :snowsuit, 104, york)])
+  promise(edit register, ItemId(1), ann().id, day("2027-03-31"))
+  open_at("/", register: register).close()
+  wait(14h + 58m)  // It's two minutes to midnight.
+  tab = open_tab("/")
+  wait(3m)
+  tab.double_click("Check off Snowsuit")
+  expect errands(tab) == ["Snowsuit With Leeds, free to give away"]
+}
+
+test "keys check off one line after another, however quickly" {
+  var register = family_with_party()
+  register.remove_gathering(GatheringId(1))
+  tab = open_at("/", register: register)
+  for name in ["Gown", "Sleepsuit"] { tab.press_in("Check off {name}", "enter") }
+  expect errands(tab).is_empty()
 }

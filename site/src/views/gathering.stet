@@ -62,8 +62,9 @@ view Lists(gathering: Gathering) {
     <section>
       <h2>"What to bring"</h2>
       <div class="wall">
-        for bag in @packing.bags key bag.household.id {
-          <BagCard bag={bag} gathering={gathering.id}/>
+        for at, bag in @packing.bags key bag.household.id {
+          lines_before = @packing.bags[..at].sum(it => it.moves.size)
+          <BagCard bag={bag} gathering={gathering.id} lines_before={lines_before}/>
         }
       </div>
     </section>
@@ -72,13 +73,15 @@ view Lists(gathering: Gathering) {
   if not @is_over { <Outlooks packing={@packing}/> }
 }
 
-view BagCard(bag: Bag, gathering: GatheringId) {
+view BagCard(bag: Bag, gathering: GatheringId, lines_before: Int) {
   <article class="bag card">
     <h3>{bag.household.name}</h3>
     if bag.moves.is_empty() { <p class="muted">"Nothing to bring."</p> }
     <ul class="list" tabindex="-1">
-      for move in bag.moves key move.item.id {
-        <MoveRow move={move} gathering={gathering}>{words.errand(move, state.register)}</MoveRow>
+      for at, move in bag.moves key move.item.id {
+        <MoveRow move={move} gathering={gathering} position={lines_before + at}>
+          {words.errand(move, state.register)}
+        </MoveRow>
       }
     </ul>
   </article>

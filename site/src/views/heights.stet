@@ -8,6 +8,7 @@ import ../rules/growth { Height, Millimeters, is_surprising }
 import ../state
 import ../words
 import ./form_dialog { Problem }
+import ./guarded_button { GuardedButton }
 
 table Unit    | label: Str | millimeters: F64 {
   centimeters | "cm"       | 10.0
@@ -89,20 +90,21 @@ pub view Heights(child: Child) {
       </p>
     }
     <ul class="heights list" tabindex="-1">
-      for height in child.heights.reversed() key height.on {
+      for at, height in child.heights.reversed() key height.on {
         <li>
           <div>
             <span>
               <strong>{words.centimeters(height.millimeters)}</strong>" on {words.date(height.on)}"
             </span>
           </div>
-          <button
+          <GuardedButton
+            position={at}
             class="ghost icon small"
             aria-label="Remove the height from {words.date(height.on)}"
-            on.click={forget(height.on) catch error { @problem = "{error}" }}
+            on.press={forget(height.on) catch error { @problem = "{error}" }}
           >
             <Icon name={icons.x}/>
-          </button>
+          </GuardedButton>
         </li>
       }
     </ul>

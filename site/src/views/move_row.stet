@@ -2,11 +2,12 @@ import ../rules/family { GatheringId }
 import ../rules/moves { Move }
 import ../state
 import ../words
+import ./guarded_button { GuardedButton }
 import ./handover_form { announce }
 import ./parts { ItemLabel, explain }
 
 // A line of a packing list or of the errands, with a button to tick it off once the item is free.
-pub view MoveRow(move: Move, gathering: GatheringId?, children: view()) {
+pub view MoveRow(move: Move, gathering: GatheringId?, position: Int, children: view()) {
   fn check_off() {
     (item, to) = (copy move.item, move.destination())
     state.change(:check_off(item.id, to, gathering, move.until()))
@@ -18,13 +19,16 @@ pub view MoveRow(move: Move, gathering: GatheringId?, children: view()) {
     if state.plan.journey(move.item.id)?.place.household != move.from {
       <small class="muted">"Hasn’t got there yet"</small>
     } else if move.ready <= state.plan.now {
-      <button
+      // The item's next trip may take this one's place.
+      <GuardedButton
+        key={(move.from, move.to())}
+        position={position}
         class="small screen-only"
         aria-label="Check off {move.item.name}"
-        on.click={check_off() catch refusal { explain(refusal) }}
+        on.press={check_off() catch refusal { explain(refusal) }}
       >
         "Check off"
-      </button>
+      </GuardedButton>
     } else {
       <small class="muted">"In use until {words.month(move.ready - 1)}"</small>
     }

@@ -1,0 +1,69 @@
+// A button that may come to stand where another stood, as when the line above it is checked off.
+// Stet drops the rest of a double tap for half a second, but a slow phone can take longer than that
+// to answer the first. So this goes by when a press was made, and not by when it's heard.
+import widgets/toasts
+
+// A finger that was already on its way can't stop at once.
+const milliseconds_to_notice = 400.0
+
+// Taps that are this many pixels apart, or fewer, are in the same place.
+const finger_width = 24.0
+
+// `finger` is where it was, unless it was made by a mouse or a key.
+data Counted { finger: (F64, F64)?, answered_at: F64? = none }
+
+// The latest press that counted, on any of these buttons.
+var latest: Counted? = none
+
+// The first frame draws the latest change, but its time may be from before the page got busy.
+fn time_when_drawn() -> F64 {
+  _ = await Window.next_frame()
+  await Window.next_frame()
+}
+
+action remember(finger: (F64, F64)?) {
+  restart if running
+
+  @latest = Counted { finger }
+  @latest = Counted { finger, answered_at: await time_when_drawn() }
+}
+
+fn is_before(press: PointerEvent, time: F64?, delay: F64 = 0.0) -> Bool {
+  time is not some(at) or press.time_stamp < at + delay
+}
+
+fn is_a_repeat(press: PointerEvent) -> Bool {
+  earlier = @latest else return false
+  is_in_same_place = press.click_count > 1
+    or (press.touch
+      and earlier.finger is some((x, y))
+      and max((press.client_x - x).abs(), (press.client_y - y).abs()) <= finger_width)
+  is_in_same_place and is_before(press, earlier.answered_at, delay: milliseconds_to_notice)
+}
+
+// It takes a press only if it could be seen in its place. `position` counts the lines before it.
+pub view GuardedButton(on.press, children: view(), position: Int = 0, ...button) {
+  var shown_at: F64? = none
+
+  task note_when_shown {
+    restart on position
+
+    @shown_at = none
+    @shown_at = await time_when_drawn()
+  }
+
+  fn hear(press: PointerEvent) {
+    if is_a_repeat(press) { return }
+
+    // A key presses whatever has the focus, wherever that is.
+    if press.click_count > 0 and is_before(press, @shown_at) {
+      toasts.show("The list was changing, so that didn’t count. Press again.", kind: :warning)
+      return
+    }
+
+    remember(if press.touch { some((press.client_x, press.client_y)) } else { none })
+    on.press()
+  }
+
+  <button ... on.click={hear(event)}>children()</button>
+}
