@@ -1,6 +1,9 @@
 import test_tabs { BrowserTab, css, open_tab, wait }
+import time { Date }
 import ../page_helpers { clock_on, open_at }
 import ../rules/cousins { ann, cousins }
+import ../rules/families { Few }
+import ../rules/helpers { day }
 
 with test_tabs
 with Clock = clock_on("2027-01-09")
@@ -61,4 +64,59 @@ test "a picked date stays through a refusal, a second thought and a night" {
   wait(24h)
   record(tab, "100")
   expect heights(tab) == ["100 cm on Jan 8, 2027"]
+}
+
+type DaysAgo = Int where -1 <= it <= 3
+type Step = pick(DaysAgo) | clear_date | enter(Few) | mistype | press_record | midnight | hours_pass
+type Steps = List<Step> where it.size <= 12
+
+// The test keeps its own note of what was entered, and never reads the form.
+test "each height is saved under the date that was picked for it, or else the day when it's recorded" (
+  steps: Steps,
+) {
+  set_time_limit(120s)
+  open_ann().close()
+  wait(5m)
+  tab = open_tab("/family/1")
+  var today = day("2027-01-09")
+  var is_picked = false, picked: Date? = none, typed: Int? = none, saved = Map<Date, Int>()
+  for step in steps + [Step.enter(0), :press_record] {
+    match step {
+      :pick(days_ago) => {
+        date = today.plus_days(-days_ago) else panic("out of range")
+        (is_picked, picked) = (true, some(date))
+        tab.type("Measured on", "{date}")
+      }
+      :clear_date => {
+        (is_picked, picked) = (true, none)
+        tab.type("Measured on", "")
+      }
+      :enter(more) => {
+        typed = 100 + more
+        tab.type("Height", "{100 + more}")
+      }
+      :mistype => {
+        typed = none
+        tab.type("Height", "1000")
+      }
+      :press_record => {
+        tab.click("Record")
+        on = if is_picked { picked } else { some(today) }
+        if typed is some(centimeters) and on is some(date) and date <= today {
+          saved[date] = centimeters
+          (is_picked, typed) = (false, none)
+        }
+      }
+
+      // The page looks at the clock every ten minutes, so it hasn't yet seen the new day.
+      :midnight => {
+        today = today.plus_days(1) else panic("out of range")
+        wait(today.start_of_day() - Clock.now())
+      }
+      :hours_pass => wait(1h)
+    }
+  }
+
+  dates = saved.keys().sorted().reversed()
+  expect heights(tab) == dates.map(date => "{saved[date]} cm on Jan {date.day}, 2027")
 }
