@@ -30,10 +30,13 @@ fn read_height(amount: F64?, in_unit: Unit, on: Date?) -> Height {
 pub view Heights(child: Child) {
   var amount: F64? = none
   var measured_on: Date? = state.today
+  var is_date_picked = false
   var problem: Text? = none
 
-  // A second height for a day replaces the first, so a page that's left open mustn't keep its date.
+  // A second height for a day replaces the first, so the date is today's unless it was picked for
+  // this height.
   task follow_the_date {
+    run while not @is_date_picked
     restart on state.today
 
     @measured_on = state.today
@@ -42,7 +45,8 @@ pub view Heights(child: Child) {
   fn record() {
     @problem = none
     id = child.id
-    height = read_height(@amount, @unit, @measured_on)
+    state.check_the_date()
+    height = read_height(@amount, @unit, if @is_date_picked { @measured_on } else { state.today })
     if child.born <= height.on <= state.today and is_surprising(child.born, height) {
       question = "Is {child.name} really {words.centimeters(height.millimeters)}?"
       if not await dialog.confirm(
@@ -57,6 +61,7 @@ pub view Heights(child: Child) {
     earlier = copy state.plan
     state.change(:measure(id, height))
     @amount = none
+    @is_date_picked = false
     toasts.show(
       match state.plan.changes_since(earlier) {
         0 => "Recorded. The plan is unchanged."
@@ -79,7 +84,18 @@ pub view Heights(child: Child) {
         <select aria-label="Unit" value={edit @unit}>
           for choice in Unit.all { <option value={choice.name}>{choice.label}</option> }
         </select>
-        <label class="day">"Measured on" <input type="date" value={edit @measured_on}/></label>
+        <label class="day">
+          "Measured on"
+
+          // A picker reports nothing if the date that it opened with is chosen, so that has to be
+          // today's.
+          <input
+            type="date"
+            value={edit @measured_on}
+            on.pointerdown={state.check_the_date()}
+            on.input={@is_date_picked = true}
+          />
+        </label>
         <button class="primary">"Record"</button>
       </div>
       if @problem is some(message) { <p class="alert danger" role="alert">{message}</p> }

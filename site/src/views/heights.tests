@@ -1,3 +1,4 @@
+import random
 import test_tabs { BrowserTab, css, open_tab, wait }
 import time { Date }
 import ../page_helpers { clock_on, open_at }
@@ -54,6 +55,12 @@ test "a date that hasn't been touched follows the new day, whenever the height w
   expect heights(tab) == ["100 cm on Jan 10, 2027"]
 }
 
+test "the date is brought up to date before its picker opens" {
+  tab = open_overnight()
+  tab.click("Measured on")
+  expect tab.value("Measured on") == "2027-01-10"
+}
+
 test "a picked date stays through a refusal, a second thought and a night" {
   tab = open_ann()
   tab.type("Measured on", "2027-01-08")
@@ -68,13 +75,9 @@ test "a picked date stays through a refusal, a second thought and a night" {
 
 type DaysAgo = Int where -1 <= it <= 3
 type Step = pick(DaysAgo) | clear_date | enter(Few) | mistype | press_record | midnight | hours_pass
-type Steps = List<Step> where it.size <= 12
 
-// The test keeps its own note of what was entered, and never reads the form.
-test "each height is saved under the date that was picked for it, or else the day when it's recorded" (
-  steps: Steps,
-) {
-  set_time_limit(120s)
+// It keeps its own note of what was entered, and never reads the form.
+fn expect_saved_as_entered(steps: List<Step>) {
   open_ann().close()
   wait(5m)
   tab = open_tab("/family/1")
@@ -119,4 +122,26 @@ test "each height is saved under the date that was picked for it, or else the da
 
   dates = saved.keys().sorted().reversed()
   expect heights(tab) == dates.map(date => "{saved[date]} cm on Jan {date.day}, 2027")
+}
+
+fn drawn_steps(seed: Int) -> List<Step> {
+  var dice = random.new(seed)
+  List.filled_by(12, _ => match dice.below(11) {
+    0 | 1 => Step.pick(DaysAgo(dice.below(5) - 1))
+    2 => :clear_date
+    3 | 4 => :enter(Few(dice.below(3)))
+    5 => :mistype
+    6 | 7 | 8 => :press_record
+    9 => :midnight
+    else => :hours_pass
+  })
+}
+
+test "each height is saved under the date that was picked for it, or else the day when it's recorded" {
+  set_time_limit(5m)
+  expect_saved_as_entered(drawn_steps(each(0..30)))
+}
+
+test "a date that was cleared isn't filled in overnight" {
+  expect_saved_as_entered([:clear_date, :midnight])
 }
