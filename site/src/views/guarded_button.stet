@@ -9,28 +9,35 @@ const milliseconds_to_notice = 400.0
 // Taps that are this many pixels apart, or fewer, are in the same place.
 const finger_width = 24.0
 
+// When each batch of changes reached the screen. The buttons share this, since it's slow for
+// thousands of them each to wait for a frame.
+var drawn_at: List<F64> = []
+var changes = 0
+
+// Returns the number of the batch that will show what has just changed.
+fn next_batch() -> Int {
+  @changes += 1
+  @drawn_at.size
+}
+
+task note_when_drawn {
+  restart on @changes
+
+  // The first frame draws them, but its time may be from before the page got busy.
+  _ = await Window.next_frame()
+  time = await Window.next_frame()
+  @drawn_at.push(time)
+}
+
+fn is_before(press: PointerEvent, batch: Int, delay: F64 = 0.0) -> Bool {
+  @drawn_at.get(batch) is not some(time) or press.time_stamp < time + delay
+}
+
 // `finger` is where it was, unless it was made by a mouse or a key.
-data Counted { finger: (F64, F64)?, answered_at: F64? = none }
+data Counted { finger: (F64, F64)?, answered_in: Int }
 
 // The latest press that counted, on any of these buttons.
 var latest: Counted? = none
-
-// The first frame draws the latest change, but its time may be from before the page got busy.
-fn time_when_drawn() -> F64 {
-  _ = await Window.next_frame()
-  await Window.next_frame()
-}
-
-action remember(finger: (F64, F64)?) {
-  restart if running
-
-  @latest = Counted { finger }
-  @latest = Counted { finger, answered_at: await time_when_drawn() }
-}
-
-fn is_before(press: PointerEvent, time: F64?, delay: F64 = 0.0) -> Bool {
-  time is not some(at) or press.time_stamp < at + delay
-}
 
 fn is_a_repeat(press: PointerEvent) -> Bool {
   earlier = @latest else return false
@@ -38,30 +45,30 @@ fn is_a_repeat(press: PointerEvent) -> Bool {
     or (press.touch
       and earlier.finger is some((x, y))
       and max((press.client_x - x).abs(), (press.client_y - y).abs()) <= finger_width)
-  is_in_same_place and is_before(press, earlier.answered_at, delay: milliseconds_to_notice)
+  is_in_same_place and is_before(press, earlier.answered_in, delay: milliseconds_to_notice)
 }
 
 // It takes a press only if it could be seen in its place. `position` counts the lines before it.
 pub view GuardedButton(on.press, children: view(), position: Int = 0, ...button) {
-  var shown_at: F64? = none
+  var shown_in = @drawn_at.size
 
-  task note_when_shown {
+  task note_the_move {
     restart on position
 
-    @shown_at = none
-    @shown_at = await time_when_drawn()
+    @shown_in = next_batch()
   }
 
   fn hear(press: PointerEvent) {
     if is_a_repeat(press) { return }
 
     // A key presses whatever has the focus, wherever that is.
-    if press.click_count > 0 and is_before(press, @shown_at) {
+    if press.click_count > 0 and is_before(press, @shown_in) {
       toasts.show("The list was changing, so that didn’t count. Press again.", kind: :warning)
       return
     }
 
-    remember(if press.touch { some((press.client_x, press.client_y)) } else { none })
+    finger = if press.touch { some((press.client_x, press.client_y)) } else { none }
+    @latest = Counted { finger, answered_in: next_batch() }
     on.press()
   }
 
