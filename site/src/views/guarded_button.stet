@@ -63,7 +63,7 @@ pub view GuardedButton(on.press, children: view(), position: Int = 0, ...button)
 
     // A key presses whatever has the focus, wherever that is.
     if press.click_count > 0 and is_before(press, @shown_in) {
-      toasts.show("The list was changing, so that didn’t count. Press again.", kind: :warning)
+      toasts.show("The list was changing, so that press didn’t count.", kind: :warning)
       return
     }
 
