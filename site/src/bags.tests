@@ -3,7 +3,7 @@ import test_tabs { BrowserTab, css, open_tab }
 import ./page_helpers { clock_on, come_back, open_at }
 import ./rules/checklists { Checklist, Line }
 import ./rules/clothes { Item, ItemId, Place }
-import ./rules/cousins { ann, ben, cousins, gift, meal, needing, place_of, york }
+import ./rules/cousins { ann, ben, cousins, gift, meal, needing, needing_nothing, place_of, york }
 import ./rules/family { GatheringId }
 import ./rules/helpers { day, leeds, month, oslo }
 import ./rules/months { Span }
@@ -228,4 +228,40 @@ test "a new number redraws the lines" with Clock = clock_on("2027-10-16") {
     tab.visit("/gatherings/1")
     expect lines(tab) == [line]
   }
+}
+
+test "checking off an errand redraws the lines, and Undo holds them again"
+    with Clock = clock_on("2027-10-16") {
+  var register = two_sweaters_for_ben()
+  register.save_item(gift(1, "Vest", :top, 62, leeds))
+  tab = open_at("/gatherings/1", register: register)
+  tab.click("Check off Blue")
+  expect lines(tab) == [green_line]
+  tab.click("Plan")
+  tab.click("Check off Vest")
+  tab.click("Lists for Lunch")
+  expect lines(tab) == [redrawn_line]
+  tab.click("Undo")
+  expect lines(tab) == [green_line]
+}
+
+test "removing a gathering leaves its handovers, and Undo brings back the lines that were left"
+    with Clock = clock_on("2027-01-09") {
+  items = [gift(1, "Coat", :coat, 104, york), gift(2, "Snowsuit", :snowsuit, 104, york)]
+  register = cousins([needing_nothing(ann())], items, lunch: "2027-01-09")
+  tab = open_at("/gatherings/1", register: register)
+  tab.click("Check off Coat")
+  tab.click("Edit")
+  tab.click("Remove")
+  expect tab.address() == "/gatherings" and tab.is_visible("Removed Lunch.")
+  old_address = open_tab("/gatherings/1")
+  expect old_address.is_visible("No such gathering")
+  tab.click("Handovers")
+  expect tab.texts(css("tbody tr")) == ["Coat York Ann (Leeds) Jan 9, 2027"]
+  tab.click("Plan")
+  expect errands(tab) == ["Snowsuit With York, for Ann, Jan–Mar 2027"]
+
+  tab.click("Undo")
+  tab.click("Lists for Lunch")
+  expect lines(tab) == ["Snowsuit for Ann, Jan–Mar 2027"]
 }

@@ -1,7 +1,8 @@
 // Follows a loan through everything that the family reads.
 import test_tabs { BrowserTab, css, open_tab }
-import ./page_helpers { open_at }
+import ./page_helpers { clock_on, open_at }
 import ./rules/clothes { Item, Place, Terms }
+import ./rules/cousins { ann, cousins, gift, needing_nothing, york }
 import ./rules/helpers { day, dunedin, leeds, oslo, party, red_snowsuit, small_family }
 import ./rules/register { Register }
 
@@ -82,4 +83,25 @@ test "another tab stops suggesting a gift as soon as its owner wants it back" {
   second.click("The owner wants it back")
   second.click("Save")
   expect errands(first) == ["Red snowsuit With Leeds, back to Oslo"]
+}
+
+fn open_coat_due_on(due: Str) -> BrowserTab {
+  coat = Item { ..gift(1, "Coat", :coat, 104, york), terms: :loan(day(due)) }
+  open_at("/clothes/1", register: cousins([needing_nothing(ann())], [coat]))
+}
+
+test "a loan that's due this month can't be promised" with Clock = clock_on("2027-01-09") {
+  tab = open_coat_due_on("2027-01-31")
+  expect tab.is_visible("Nobody is lined up for it.")
+  expect tab.texts(css(".who")) == ["Ann Fits Jan–Jul 2027, but it’s due back"]
+  expect tab.is_disabled("Promise it to Ann")
+}
+
+test "a loan that's due next month is sent for this one only if it's promised"
+    with Clock = clock_on("2027-01-09") {
+  tab = open_coat_due_on("2027-02-01")
+  expect tab.is_visible("Nobody is lined up for it.")
+  expect tab.texts(css(".who")) == ["Ann Fits Jan–Jul 2027"]
+  tab.click("Promise it to Ann")
+  expect tab.texts(css(".stay")) == ["Ann Jan 2027 Promised"]
 }

@@ -186,3 +186,14 @@ test "a handover that's recorded by hand has no last month" {
   expect stays(tab, 2) == ["Ann Jan–Jul 2027", "Ben Sep 2027–Mar 2028"]
   expect outlook(tab, young_ben()).1 == ["Top, size 104, Jun–Aug 2027"]
 }
+
+test "twins who each need twelve tops take turns through all twelve rounds" {
+  twins = [ann(), bea()].map(twin => needing(12, :top, twin))
+  tops = List.filled_by(24, at => gift(at + 1, "Top {at + 1}", :top, 104, leeds))
+  tab = open_at("/", register: cousins(twins, tops))
+  for (twin, first) in [(ann(), 1), (bea(), 2)] {
+    (lined_up, lacks) = outlook(tab, twin)
+    expect lined_up == List.filled_by(12, at => "Top {first + 2 * at} Jan–Jul 2027")
+    expect lacks == ["Top ×12, size 110, Aug–Dec 2027"]
+  }
+}

@@ -1,7 +1,8 @@
 // Two tabs share one register, and each may have a form open while the other saves.
 import test_tabs { BrowserTab, css, open_tab, role, wait }
-import ./page_helpers { family_with_party, open_at, save_unheard }
+import ./page_helpers { clock_on, family_with_party, open_at, save_unheard }
 import ./rules/clothes { Item, Place }
+import ./rules/cousins { ann, cousins, gift, needing_nothing }
 import ./rules/family { ChildId }
 import ./rules/helpers { child, leeds, oslo, red_snowsuit, small_family, snowsuit, today }
 
@@ -208,4 +209,16 @@ test "a height on a page that was left open doesn't replace an earlier day's" {
   tab.type("Height", "97")
   tab.click("Record")
   expect tab.texts(css(".heights li")) == ["97 cm on Mar 2, 2027", "96 cm on Mar 1, 2027"]
+}
+
+test "Undo goes back fifty steps, and no further" with Clock = clock_on("2027-01-09") {
+  family = cousins([needing_nothing(ann())], [gift(1, "Coat", :coat, 104, leeds)])
+  tab = open_at("/clothes/1", register: family)
+  for _ in 0..51 { tab.click("Skip Ann") }
+  for _ in 0..50 {
+    expect tab.is_enabled("Undo")
+    tab.click("Undo")
+  }
+
+  expect tab.is_disabled("Undo") and tab.attribute("Skip Ann", "aria-pressed") == "true"
 }

@@ -1,5 +1,6 @@
 import test_tabs { BrowserTab, css, open_blank_tab, open_tab }
-import ../page_helpers { open_at }
+import ../page_helpers { clock_on, open_at }
+import ../rules/cousins { ann, cousins, needing_nothing }
 
 with test_tabs
 
@@ -76,4 +77,23 @@ test "saved text that can't be read isn't replaced by an edit, but only after a 
   tab.click("Start an empty register")
   tab.click("Start over")
   expect children(tab).is_empty() and not tab.is_visible("Download what was saved")
+}
+
+test "the example replaces a family only after a yes, and one Undo brings the family back"
+    with Clock = clock_on("2027-01-09") {
+  made_up = "This family is made up, so try anything."
+  tab = open_at("/", register: cousins([needing_nothing(ann())], []))
+  saved = tab.stored(:local, "register")
+  for answer in ["Cancel", "Show the example"] {
+    expect children(tab) == ["Ann"] and tab.stored(:local, "register") == saved
+    tab.click("Backups")
+    tab.click("Show the example family")
+    expect tab.is_visible("Replace this register?")
+    tab.click(answer)
+  }
+
+  expect children(tab).sorted() == ["Arlo", "Astrid", "Emil", "Finn", "Ivy", "Mia", "Nora"]
+  expect tab.has_text(css("main"), made_up)
+  tab.click("Undo")
+  expect children(tab) == ["Ann"] and not tab.has_text(css("main"), made_up)
 }

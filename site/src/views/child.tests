@@ -1,6 +1,9 @@
 import test_tabs { BrowserTab, css, role }
-import ../page_helpers { open_at }
-import ../rules/helpers { dunedin, oslo, party, small_family }
+import ../page_helpers { clock_on, open_at }
+import ../rules/cousins { ann, cousins, needing_nothing }
+import ../rules/family { Child }
+import ../rules/growth { Height }
+import ../rules/helpers { day, dunedin, oslo, party, small_family }
 
 with test_tabs
 
@@ -115,4 +118,17 @@ test "a height can be dated to an earlier day" {
   tab.type("Height", "95")
   tab.click("Record")
   expect tab.texts(css(".heights li")) == ["95 cm on Jan 20, 2027"]
+}
+
+test "a date of birth can't be moved past a height, and the form keeps what was typed"
+    with Clock = clock_on("2027-01-09") {
+  heights = [Height { on: day("2026-06-01"), millimeters: 950 }]
+  tab = open_at("/family/1", register: cousins([Child { ..needing_nothing(ann()), heights }], []))
+  saved = tab.stored(:local, "register")
+  tab.click("Edit")
+  tab.type("Name", "Annie")
+  tab.type("Born or due", "2026-06-02")
+  tab.click("Save")
+  expect tab.texts(role(:alert)) == ["That would put a measurement before the date of birth."]
+  expect tab.value("Name") == "Annie" and tab.stored(:local, "register") == saved
 }

@@ -1,7 +1,8 @@
 import test_tabs { BrowserTab, css, role }
-import ../page_helpers { family_with_party, open_at }
+import ../page_helpers { clock_on, family_with_party, open_at }
 import ../rules/clothes { Item, ItemId }
-import ../rules/family { Child }
+import ../rules/cousins { ann, cousins, meal, needing_nothing, york }
+import ../rules/family { Child, Gathering }
 import ../rules/helpers { ada, dunedin, leeds, oslo, party }
 
 with test_tabs
@@ -115,4 +116,40 @@ test "a gathering that's over has no lists, and isn't coming up" {
   expect tab.texts(css(".count")) == ["2 things to bring"]
   tab.click("Party 2")
   expect tab.is_visible("This gathering is over.") and tab.count(css(".bag")) == 0
+}
+
+fn open_lunch_without_children() -> BrowserTab {
+  var register = cousins([needing_nothing(ann())], [])
+  register.save_gathering(Gathering { ..meal(1, "Lunch", "2027-01-16"), guests: [oslo, york] })
+  open_at("/gatherings/1", register: register)
+}
+
+test "a gathering with no children and no clothes says so, on the page and in the chat"
+    with Clock = clock_on("2027-01-09") {
+  tab = open_lunch_without_children()
+  expect tab.is_visible("No children are coming.")
+  tab.click("Copy for the chat")
+  expect tab.copied() == "Hand-me-downs for Lunch, Jan 16, 2027\n\nNobody needs to bring anything."
+}
+
+test "a gathering that's over can be renamed, but not moved to another day that has passed"
+    with Clock = clock_on("2027-01-09") {
+  register = cousins([needing_nothing(ann())], [], lunch: "2026-12-25")
+  tab = open_at("/gatherings/1", register: register)
+  saved = tab.stored(:local, "register")
+  tab.click("Edit")
+  tab.type("Name", "Christmas")
+  for (date, problem) in [
+    ("", "Give the gathering a date."),
+    ("2026-12-26", "That date has passed."),
+  ] {
+    tab.type("Date", date)
+    tab.click("Save")
+    expect tab.texts(role(:alert)) == [problem] and tab.stored(:local, "register") == saved
+  }
+
+  tab.type("Date", "2026-12-25")
+  tab.click("Save")
+  tab.reload()
+  expect tab.texts(css("hgroup")) == ["Christmas Dec 25, 2026 · Leeds, Oslo, and York"]
 }
