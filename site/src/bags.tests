@@ -7,7 +7,7 @@ import ./rules/cousins { ann, ben, cousins, gift, meal, needing, needing_nothing
 import ./rules/family { GatheringId }
 import ./rules/helpers { day, leeds, month, oslo }
 import ./rules/months { Span }
-import ./rules/plan { promise }
+import ./rules/promises { promise }
 import ./rules/register { Register }
 
 with test_tabs

@@ -6,7 +6,7 @@ import ./rules/cousins { ann, ben, cousins, dan, gift, needing_nothing, place_of
 import ./rules/family { ChildId }
 import ./rules/growth { Height, Millimeters }
 import ./rules/helpers { child, day, leeds }
-import ./rules/plan { promise }
+import ./rules/promises { promise }
 
 with test_tabs
 with Clock = clock_on("2027-01-09")

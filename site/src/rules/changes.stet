@@ -8,7 +8,7 @@ import ./family { Child, ChildId, FormerHome, Gathering, GatheringId, Household,
 import ./growth { Height }
 import ./handovers { Destination }
 import ./months { Month }
-import ./plan
+import ./promises
 import ./register { Refusal, Register, Wish }
 
 // `was` is the record as its form first showed it, or none for a new one.
@@ -84,11 +84,11 @@ pub fn apply(edit register: Register, change: Change, today: Date) fails Refusal
   }
 
   claim if change is :promise(item, child) and succeeds {
-    plan.is_fair_promise(old register, register, item, child, today)
+    promises.is_fair_promise(old register, register, item, child, today)
   }
 
   claim if change is :check_off(item, _, _, _) and succeeds {
-    plan.costs_no_promised_month(old register, register, item, today)
+    promises.costs_no_promised_month(old register, register, item, today)
   }
 
   // Nor does a promise lapse, except by a change that's about that child or that item.
@@ -138,7 +138,7 @@ pub fn apply(edit register: Register, change: Change, today: Date) fails Refusal
     :remove_item(id) => register.remove_item(id)
     :save_gathering(gathering, _) => register.save_gathering(gathering)
     :remove_gathering(id) => register.remove_gathering(id)
-    :promise(item, child) => plan.promise(edit register, item, child, today)
+    :promise(item, child) => promises.promise(edit register, item, child, today)
     :decline(item, child) => register.set_answer(item, child, :declined)
     :withdraw(item, child) => register.set_answer(item, child, none)
     :hand_over(item, to) => register.hand_over(item, to, today)
@@ -156,7 +156,7 @@ pub fn apply(edit register: Register, change: Change, today: Date) fails Refusal
 
   // The line may have been drawn before another tab's promise, or before midnight.
   if change is :check_off(item, _, _, _)
-      and not plan.keeps_promises(before, register, item, today) {
+      and not promises.loses_no_promised_month(before, register, item, today) {
     register = before
     fail Refusal.promised_away
   }

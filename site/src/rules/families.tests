@@ -6,7 +6,7 @@ import ./family { Child, ChildId, Household, Needed }
 import ./growth { Height, Millimeters }
 import ./helpers { child, dunedin, leeds, oslo, party, red_snowsuit, small_family, today }
 import ./months { month_of }
-import ./plan
+import ./promises
 import ./register { Answer, Register }
 import ./seasons { Climate, Season }
 import ./sizes { ClothesSize }
@@ -73,7 +73,7 @@ fn take_step(edit register: Register, step: Step) {
         until: if step is :check_off(_, _, months) { some(month_of(today) + months) } else { none },
       ) catch :already_there {}
     }
-    :promise(item, at) => plan.promise(
+    :promise(item, at) => promises.promise(
       edit register,
       items[Int(item) % items.size],
       children[Int(at) % children.size].id,

@@ -3,11 +3,10 @@ import time { Date }
 import ./checklists { Checklists, are_drawn_by, held_on, line_for, packed_on, still_open }
 import ./clothes { Item, ItemId, Place }
 import ./family { ChildId, Gathering }
-import ./months { Month, Span, covers, from_month, is_in, month_of, overlap_from, without }
+import ./months { Month, Span, is_in, month_of }
 import ./moves { Move, follow_on, is_outgrown, moves_along }
 import ./planner
-import ./register { Refusal, Register, Wish }
-import ./reservations { was_kept_at_home }
+import ./register { Register }
 import ./route { Route, Turn, Wearer, wearers_in }
 
 // `occasion` is the gathering that carries the move, if any does.
@@ -296,63 +295,6 @@ fn Journey.schedule(self) -> List<(ChildId, Span)> {
   @route.turns.map(turn => (turn.wearer.id, turn.months))
 }
 
-// Whether the month is a promised one that's still to come. Any will do for a promise that was
-// saved without its months.
-spec fn counts_toward(wish: Wish, month: Month, now: Month) -> Bool {
-  wish.months.is_empty() or (month >= now and is_in(wish.months, month))
-}
-
-// The promises that have none of their months left, as after a growth spurt, and weren't kept.
-pub fn Plan.broken_promises(self, register: Register) -> List<Wish> {
-  claim every wish in result { register.wishes.has(wish) }
-  claim every wish in register.wishes {
-    result.has(wish)
-      == (wish.answer is :promised
-        and not register.was_handed_over(wish)
-        and not was_kept_at_home(register, wish, @wearers, @now)
-        and every month: Month {
-          not (@gives(wish.item, wish.child, month) and counts_toward(wish, month, @now))
-        })
-  }
-
-  register.wishes.filter(wish => {
-    wish.answer is :promised
-      and not register.was_handed_over(wish)
-      and not @has_months_left(wish)
-      and not was_kept_at_home(register, wish, @wearers, @now)
-  })
-}
-
-fn Plan.has_months_left(self, wish: Wish) -> Bool {
-  claim result == any month: Month {
-    @gives(wish.item, wish.child, month) and counts_toward(wish, month, @now)
-  }
-
-  if wish.months.is_empty() { return @has_turn(wish.item, wish.child) }
-  overlap_from(@now, @months_of(wish.item, wish.child), wish.months)
-}
-
-// Returns the promised months, from this one on, in which the child is no longer to have the item.
-pub fn Plan.lost_months(self, wish: Wish) -> List<Span> {
-  claim every month: Month {
-    is_in(result, month)
-      == (month >= @now and is_in(wish.months, month) and not @gives(wish.item, wish.child, month))
-  }
-
-  given = @months_of(wish.item, wish.child)
-  var lost = from_month(wish.months, @now)
-  for done, span in given {
-    invariant every month: Month {
-      is_in(lost, month)
-        == (month >= @now and is_in(wish.months, month) and not is_in(given[..done], month))
-    }
-
-    lost = without(lost, span)
-  }
-
-  lost
-}
-
 pub fn Plan.has_turn(self, item: ItemId, child: ChildId) -> Bool {
   claim result == any month: Month { @gives(item, child, month) }
 
@@ -364,105 +306,9 @@ pub fn Plan.has_turn(self, item: ItemId, child: ChildId) -> Bool {
   not spans.is_empty()
 }
 
-fn Plan.months_of(self, item: ItemId, child: ChildId) -> List<Span> {
+pub fn Plan.months_of(self, item: ItemId, child: ChildId) -> List<Span> {
   claim every month: Month { is_in(result, month) == @gives(item, child, month) }
 
   journey = @journey(item) else return []
   journey.route.turns.filter(turn => turn.wearer.id == child).map(turn => turn.months)
-}
-
-// Whether a later plan leaves a child every month to come that this one gives them in an item. A
-// line that's held may begin with a month that's over.
-fn Plan.is_kept_by(self, later: Plan, item: ItemId, child: ChildId) -> Bool {
-  claim result == every month: Month {
-    if month >= @now and @gives(item, child, month) { later.gives(item, child, month) }
-  }
-
-  covers(later.months_of(item, child), from_month(@months_of(item, child), @now))
-}
-
-// A promise is fair if the plan has a turn for it, and takes no month from any earlier promise.
-pub spec fn is_fair_promise(
-  was: Register,
-  now: Register,
-  item: ItemId,
-  child: ChildId,
-  today: Date,
-) -> Bool {
-  now.answer(item, child) == :promised
-    and plan_for(now, today).has_turn(item, child)
-    and every wish in was.wishes {
-      every month: Month {
-        if wish.answer is :promised
-            and month >= month_of(today)
-            and plan_for(was, today).gives(wish.item, wish.child, month) {
-          plan_for(now, today).gives(wish.item, wish.child, month)
-        }
-      }
-    }
-}
-
-// Promises the child whichever months the plan can give them, unless there are none or an earlier
-// promise would lose by it.
-pub fn promise(edit register: Register, item: ItemId, child: ChildId, today: Date) {
-  claim if fails {
-    identical(register, old register)
-  } else {
-    is_fair_promise(old register, register, item, child, today)
-  }
-
-  // It adds this promise, in place of any earlier answer, and touches no other.
-  claim every wish in old register.wishes {
-    register.wishes.has(wish) or (wish.item == item and wish.child == child)
-  }
-
-  var trial = copy register
-  trial.revise_lists(today)
-  trial.set_answer(item, child, :promised)
-  offered = plan_for(trial, today).months_of(item, child)
-  trial.set_answer(item, child, :promised, months: offered)
-  after = plan_for(trial, today)
-  if not after.has_turn(item, child) { fail Refusal.already_spoken_for }
-
-  // A child who has the item comes before a promise, even if they had been skipped until now.
-  earlier = register.wishes.filter(wish => wish.answer is :promised)
-  if not earlier.is_empty() {
-    before = plan_for(register, today)
-    if not earlier.all(wish => before.is_kept_by(after, wish.item, wish.child)) {
-      fail Refusal.already_spoken_for
-    }
-  }
-
-  register = trial
-}
-
-// Each child still has every month to come that's promised to them in the item, and that they had.
-pub spec fn costs_no_promised_month(
-  was: Register,
-  now: Register,
-  item: ItemId,
-  today: Date,
-) -> Bool {
-  every wish in was.wishes {
-    every month: Month {
-      if wish.item == item
-          and month >= month_of(today)
-          and is_in(wish.months, month)
-          and plan_for(was, today).gives(item, wish.child, month) {
-        plan_for(now, today).gives(item, wish.child, month)
-      }
-    }
-  }
-}
-
-pub fn keeps_promises(was: Register, now: Register, item: ItemId, today: Date) -> Bool {
-  claim result == costs_no_promised_month(was, now, item, today)
-
-  // Most items aren't promised, and then it takes no plan to tell.
-  promises = was.wishes.filter(
-    wish => wish.item == item and wish.months.any(it => it.last >= month_of(today))
-  )
-  if promises.is_empty() { return true }
-  (before, after) = (plan_for(was, today), plan_for(now, today))
-  promises.all(wish => covers(before.lost_months(wish), after.lost_months(wish)))
 }

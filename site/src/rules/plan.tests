@@ -1,9 +1,6 @@
 import ./clothes { Item, Terms }
-import ./cousins
 import ./families { Step, family_after }
 import ./family { HouseholdId }
-import ./growth { Height }
-import ./handovers { Destination }
 import ./helpers { ada, ben, child, cleo, day, dunedin, leeds, month_text, oslo, party }
 import ./helpers { red_snowsuit, small_family, snowsuit, today }
 import ./lacks
@@ -110,74 +107,6 @@ test "the first gathering within a year of the turn carries it" {
   expect trips(register).first() == "Leeds to Ada from 2027-01 on 2028-11-01"
 }
 
-test "a promise that a growth spurt breaks is reported, and one that was kept isn't" {
-  var register = small_family()
-  register.set_answer(snowsuit, ben, :promised)
-  expect plan_for(register, today).broken_promises(register).is_empty()
-  register.measure(ben, Height { on: today, millimeters: 960 }, today)
-  expect plan_for(register, day("2027-06-01")).broken_promises(register).map(it => it.child)
-    == [ben]
-  register.hand_over(snowsuit, :place(Place { household: leeds, child: ben }), today)
-  expect plan_for(register, day("2027-06-01")).broken_promises(register).is_empty()
-}
-
-// Ben is promised the snowsuit, and then turns out to be too tall for it.
-fn promise_and_outgrow(edit register: Register) {
-  promise(edit register, snowsuit, ben, today)
-  register.measure(ben, Height { on: today, millimeters: 990 }, today)
-}
-
-fn let_down(register: Register) -> List<ChildId> {
-  plan_for(register, today).broken_promises(register).map(wish => wish.child)
-}
-
-test "a promise isn't kept by a handover to anyone else, or of anything else" {
-  var register = small_family()
-  register.save_item(Item { ..red_snowsuit(), id: ItemId(2), kind: :sweater })
-  promise_and_outgrow(edit register)
-  for (item, to) in [
-    (snowsuit, Destination.place(Place { household: dunedin, child: cleo })),
-    (snowsuit, Destination.place(Place { household: leeds })),
-    (ItemId(2), Destination.place(Place { household: leeds, child: ben })),
-    (snowsuit, Destination.worn_out),
-  ] {
-    register.hand_over(item, to, today)
-    expect let_down(register) == [ben]
-  }
-}
-
-test "a promise isn't kept by a handover from before the item last changed hands" {
-  var register = small_family()
-  register.hand_over(snowsuit, :place(Place { household: leeds, child: ben }), today)
-  var while_his = copy register
-  promise_and_outgrow(edit while_his)
-  expect let_down(while_his).is_empty()
-
-  register.hand_over(snowsuit, :place(Place { household: oslo, child: ada }), today)
-  promise_and_outgrow(edit register)
-  expect let_down(register) == [ben]
-
-  // Once he has had it again, it stays kept when the item moves on.
-  register.hand_over(snowsuit, :place(Place { household: leeds, child: ben }), today)
-  register.hand_over(snowsuit, :place(Place { household: dunedin, child: cleo }), today)
-  expect let_down(register).is_empty()
-}
-
-test "a child who was skipped can't be promised what has been promised to a cousin since" {
-  var register = small_family()
-  dan = ChildId(4)
-  register.save_child(child(dan, "Dan", "2024-01-20", leeds))
-  register.hand_over(snowsuit, :place(Place { household: oslo, child: ada }), today)
-  register.set_answer(snowsuit, ada, :declined)
-  promise(edit register, snowsuit, dan, today)
-  expect promise(edit register, snowsuit, ada, today) fails :already_spoken_for
-  expect plan_for(register, today).broken_promises(register).is_empty()
-
-  // Other winters can still be promised.
-  promise(edit register, snowsuit, cleo, today)
-  promise(edit register, snowsuit, ben, today)
-}
-
 test "an item's trips bring it to each wearer, and never take it from one" (steps: List<Step>) {
   plan = plan_for(family_after(steps), today)
   for journey in plan.journeys {
@@ -222,136 +151,4 @@ test "nothing sits idle for two months while a child who has none could wear it"
       }
     }
   }
-}
-
-// The proof says only that a promise which is accepted is fair, so this says that one is accepted.
-test "a promise is accepted if the child could wear the item in a month that nobody has a right to" (
-  steps: List<Step>,
-  item_at: u8,
-  child_at: u8,
-) {
-  var register = family_after(steps)
-  plan = plan_for(register, today)
-  journey = plan.journeys[Int(item_at) % plan.journeys.size]
-  (item, wearer) = (journey.route.item, plan.wearers[Int(child_at) % plan.wearers.size])
-  if register.answer(item.id, wearer.id) is some(:promised) { return }
-
-  // Whoever has the item comes before the promises, and may be refused for taking months from one.
-  if journey.place.child == wearer.id { return }
-
-  taken = journey.route.turns.filter_map(turn => {
-    if register.answer(item.id, turn.wearer.id) is some(:promised) { return some(turn) }
-    last = min(turn.months.last, register.history(item.id).last()?.until else turn.months.last)
-    if journey.place.child != turn.wearer.id or not turn.months.first <= plan.now <= last {
-      return none
-    }
-
-    some(Turn { ..turn, months: Span { ..turn.months, last } })
-  })
-
-  var has_room = false
-  for month in plan.now..plan.now + 12 * 18 {
-    has_room = has_room
-      or (wearer.fits(item, month)
-        and item.is_in_season(wearer.climate, month)
-        and wearer.may_have(item, month)
-        and taken.all(turn => {
-          travel = if turn.wearer.household == wearer.household { 0 } else { 1 }
-          month < turn.months.first - travel or month > turn.months.last + travel
-        }))
-  }
-
-  if has_room {
-    expect promise(edit register, item.id, wearer.id, today) succeeds
-  } else {
-    expect promise(edit register, item.id, wearer.id, today) fails :already_spoken_for
-  }
-}
-
-fn months_given(register: Register, id: ChildId, on: Str) -> List<Text> {
-  plan_for(register, day(on)).months_of(snowsuit, id).map(span => helpers.span_text(span))
-}
-
-test "running the plan's own errand takes no month from a promise" {
-  var register = small_family()
-  register.remove_child(ada)
-  register.save_item(Item { ..red_snowsuit(), kind: :top, season: :all_year })
-  promise(edit register, snowsuit, ben, today)
-  register.hand_over(snowsuit, :place(Place { household: dunedin, child: cleo }), day("2027-03-01"))
-  expect months_given(register, cleo, "2027-03-01") == ["2027-03 to 2027-07"]
-  expect months_given(register, ben, "2027-03-01") == ["2027-09 to 2028-08"]
-}
-
-test "a promise still stands when winter comes for the child who was last handed the item" {
-  var register = small_family()
-  dan = ChildId(4)
-  register.save_child(child(dan, "Dan", "2025-03-15", oslo))
-  register.hand_over(snowsuit, :place(Place { household: leeds, child: ben }), today)
-  promise(edit register, snowsuit, dan, today)
-  for on in ["2027-10-31", "2027-11-01"] {
-    expect months_given(register, dan, on) == ["2027-11 to 2028-03"]
-  }
-}
-
-test "handing an item to another child in the middle of a promised turn ends that turn" {
-  var register = small_family()
-  dan = ChildId(4)
-  register.save_child(child(dan, "Dan", "2025-03-15", oslo))
-  promise(edit register, snowsuit, ben, today)
-  register.hand_over(snowsuit, :place(Place { household: leeds, child: ben }), day("2027-11-01"))
-  register.hand_over(snowsuit, :place(Place { household: oslo, child: dan }), day("2028-01-10"))
-  expect months_given(register, dan, "2028-01-10") == ["2028-01 to 2028-03"]
-  expect months_given(register, ben, "2028-01-10").is_empty()
-}
-
-test "a promise holds no month that the child has outgrown" {
-  var register = small_family()
-  dan = ChildId(4)
-  register.save_child(child(dan, "Dan", "2025-03-15", oslo))
-  promise_and_outgrow(edit register)
-  expect months_given(register, dan, "2027-01-08") == ["2027-11 to 2028-03"]
-}
-
-test "a promise to the child who had the item when it was entered isn't broken when spring comes" {
-  var register = small_family()
-  register.save_item(Item { ..red_snowsuit(), first_place: Place { household: oslo, child: ada } })
-  promise(edit register, snowsuit, ada, today)
-  april = day("2027-04-01")
-  expect plan_for(register, april).broken_promises(register).is_empty()
-  register.hand_over(snowsuit, :place(Place { household: dunedin, child: cleo }), april)
-  expect plan_for(register, april).broken_promises(register).is_empty()
-
-  // Once it has left her, a new promise has to be kept afresh.
-  register.set_answer(snowsuit, ada, :promised)
-  expect plan_for(register, april).broken_promises(register).map(wish => wish.child) == [ada]
-}
-
-// Ann is promised her brother's snowsuit for January to March.
-fn promised_at_home() -> Register {
-  var register = cousins.cousins(
-    [cousins.ann(), cousins.dan()],
-    [cousins.gift(1, "Snowsuit", :snowsuit, 104, leeds)],
-  )
-  promise(edit register, snowsuit, cousins.ann().id, today)
-  register
-}
-
-fn is_broken_in_april(register: Register) -> Bool {
-  not plan_for(register, day("2027-04-09")).broken_promises(register).is_empty()
-}
-
-test "a promise is kept at home only if a month ends before it goes to a brother or leaves the house" {
-  to = each(cousins.place_of(cousins.dan()), Place { household: oslo })
-  on = each("2027-01-31", "2027-02-01")
-  var register = promised_at_home()
-  register.hand_over(snowsuit, :place(to), day(on))
-  expect is_broken_in_april(register) == (on == "2027-01-31")
-}
-
-test "a brother who's handed it before his sister fits it doesn't stop her promise being kept" {
-  var register = promised_at_home()
-  register.measure(cousins.ann().id, Height { on: today, millimeters: 950 }, today)
-  register.hand_over(snowsuit, :place(cousins.place_of(cousins.dan())), today)
-  expect months_given(register, cousins.ann().id, "2027-01-08").first() == "2027-03 to 2027-03"
-  expect plan_for(register, day("2029-01-01")).broken_promises(register).is_empty()
 }

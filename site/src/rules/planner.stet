@@ -5,8 +5,8 @@ import ./checklists { Line }
 import ./clothes { Item, ItemId, Kind, Place }
 import ./family { ChildId, HouseholdId }
 import ./months { Month, Span, month_of, runs_where }
+import ./promises { lifts_last_month, promise_order, reservations_in }
 import ./register { Register }
-import ./reservations { reservations_in }
 import ./route { Route, Turn, Wearer, months_of_travel, wearers_in }
 import ./sizes
 
@@ -385,7 +385,11 @@ fn offers_in_order(register: Register, now: Month, packed: [Line]) -> List<Offer
   offers.sort_by(
     offer => (
       Int(offer.reason),
-      promise_order(offer, register),
+      if offer.reason is :promised {
+        promise_order(register, offer.item, offer.wearer.id)
+      } else {
+        0
+      },
       -offer.months.length(),
       offer.months.first,
       offer.wearer.household != offer.holder,
@@ -394,15 +398,10 @@ fn offers_in_order(register: Register, now: Month, packed: [Line]) -> List<Offer
   offers
 }
 
-// The last month of the line that was checked off for the child who has the item. A promise to them
-// lifts it, unless that would put them ahead of months that were promised to another child.
+// The last month of the line that was checked off for the child who has the item.
 fn first_in_line_until(item: ItemId, child: ChildId, register: Register) -> Month? {
   last = try register.handed_until(item)
-  is_awaited = register.wishes.any(wish => {
-    wish.item == item and wish.child != child and wish.months.any(span => span.last > last)
-  })
-
-  if register.answer(item, child) == :promised and not is_awaited { none } else { last }
+  if lifts_last_month(register, item, child, last) { none } else { last }
 }
 
 // A promised turn keeps a promise's rank, so that it displaces nothing that the child is wearing.
@@ -455,11 +454,4 @@ fn reason_for(
   }
 
   if place.household == wearer.household and is_now { :lives_with_it } else { :cousin }
-}
-
-// Of two promises that clash, the one that was made first is kept.
-fn promise_order(offer: Offer, register: Register) -> Int {
-  if offer.reason is not :promised { return 0 }
-  register.wishes.find_where(wish => wish.item == offer.item and wish.child == offer.wearer.id)
-    else panic("a promised offer has a wish")
 }

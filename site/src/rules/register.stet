@@ -9,6 +9,7 @@ import ./family { Child, ChildId, FormerHome, Gathering, GatheringId, Household,
 import ./growth { Height }
 import ./handovers { Destination, Handover }
 import ./months { Month, Span, month_of }
+import ./promises { was_kept_by_handover }
 
 pub type Refusal =
   | missing  // Something that the change names has been removed, perhaps in another tab.
@@ -249,7 +250,7 @@ pub fn Register.set_answer(
   // A new promise has been kept already just if this child has the item.
   claim every wish in @wishes {
     if succeeds and wish.item == item and wish.child == child {
-      @was_handed_over(wish) == (@whereabouts(@items[item]).as_place()?.child == child)
+      was_kept_by_handover(self, wish) == (@whereabouts(@items[item]).as_place()?.child == child)
     }
   }
 
@@ -276,22 +277,6 @@ pub fn Register.set_answer(
 pub fn Register.handovers_after(self, wish: Wish) -> List<Handover> {
   first = if wish.was_unmoved { 0 } else { min(wish.since + 1, @handovers.size) }
   @handovers[first..].filter(handover => handover.item == wish.item)
-}
-
-// Whether the child had the item when the wish was made, or has been handed it since.
-pub fn Register.was_handed_over(self, wish: Wish) -> Bool {
-  spec had_it_first = @items.get(wish.item) is some(item) and item.first_place.child == wish.child
-  claim result
-    == ((wish.was_unmoved and had_it_first) or any at in wish.since..@handovers.size {
-      @handovers[at].item == wish.item
-        and @handovers[at].to is :place(place)
-        and place.child == wish.child
-    })
-
-  if wish.was_unmoved and @items.get(wish.item)?.first_place.child == wish.child { return true }
-  @handovers[min(wish.since, @handovers.size)..].any(
-    it => it.item == wish.item and it.to.as_place()?.child == wish.child
-  )
 }
 
 pub fn Register.history(self, item: ItemId) -> List<Handover> {

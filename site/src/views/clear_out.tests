@@ -4,7 +4,7 @@ import ../page_helpers { clock_on, come_back, open_at, save_unheard }
 import ../rules/clothes { Item, Place }
 import ../rules/cousins { ann, ben, cousins, gift, needing_nothing, place_of, york }
 import ../rules/helpers { leeds, oslo, today }
-import ../rules/plan { promise }
+import ../rules/promises { promise }
 import ../rules/register { Register }
 import ../state { Saved }
 

@@ -1,5 +1,6 @@
 // What needs doing now, and can't wait for a gathering.
 import ../rules/packing { errands_in }
+import ../rules/promises { broken_promises }
 import ../rules/register { Wish }
 import ../state
 import ../words
@@ -9,7 +10,7 @@ import ./parts { ItemLabel, explain }
 
 pub view Errands() {
   live moves = errands_in(state.plan)
-  live broken = state.plan.broken_promises(state.register)
+  live broken = broken_promises(state.plan, state.register)
 
   <article class="errands card">
     <h3>"To do now"</h3>

@@ -4,7 +4,7 @@ import ../rules/clothes { ItemId }
 import ../rules/cousins { ann, cousins, gift, york }
 import ../rules/family { GatheringId }
 import ../rules/helpers { day }
-import ../rules/plan { promise }
+import ../rules/promises { promise }
 
 with test_tabs
 

@@ -4,6 +4,7 @@ import locale
 import ../app { Layout }
 import ../rules/clothes { Item, ItemId }
 import ../rules/plan { Journey }
+import ../rules/promises { lost_months }
 import ../rules/register { Wish }
 import ../state
 import ../words
@@ -98,7 +99,7 @@ view Stops(journey: Journey) {
 
 // It stands apart from the stops, since the child may have no turn left among them.
 view LostMonths(wish: Wish) {
-  live lost = state.plan.lost_months(wish).map(months => words.span(months))
+  live lost = lost_months(state.plan, wish).map(months => words.span(months))
 
   if not @lost.is_empty() and state.plan.wearer(wish.child) is some(wearer) {
     <p class="lost warning">
