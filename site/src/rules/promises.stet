@@ -2,8 +2,9 @@
 // stores them. A promise is *kept* once the child has had the item, and a month of it is *lost* if
 // the plan no longer gives it to them, so a promise that was kept can still lose months.
 import time { Date }
-import ./clothes { Item, ItemId }
+import ./clothes { Item, ItemId, Place }
 import ./family { ChildId }
+import ./handovers { Handover }
 import ./months {
   Month, Span, covers, from_month, is_in, month_of, overlap_from, runs_where, without,
 }
@@ -110,7 +111,7 @@ fn still_suitable(promised: Span, item: Item, wearer: Wearer) -> List<Span> {
 // A family that does so has ended that turn. A check-off, which has a last month, only does what
 // the plan asked for, however late it's recorded.
 fn was_overruled(register: Register, wish: Wish, months: Span) -> Bool {
-  register.handovers_after(wish).any(handover => {
+  handovers_after(register, wish).any(handover => {
     handover.until is none
       and months.has(month_of(handover.on))
       and handover.to.as_place()?.child is some(child)
@@ -226,20 +227,28 @@ fn has_months_left(plan: Plan, wish: Wish) -> Bool {
 pub fn was_kept_by_handover(register: Register, wish: Wish) -> Bool {
   spec had_it_first =
     register.items.get(wish.item) is some(item) and item.first_place.child == wish.child
+  spec first = if wish.was_unmoved { 0 } else { wish.since }
   claim result
-    == ((wish.was_unmoved and had_it_first) or any at in wish.since..register.handovers.size {
+    == ((wish.was_unmoved and had_it_first) or any at in first..register.handovers.size {
       register.handovers[at].item == wish.item
         and register.handovers[at].to is :place(place)
         and place.child == wish.child
     })
 
-  if wish.was_unmoved and register.items.get(wish.item)?.first_place.child == wish.child {
-    return true
-  }
+  place_when_made(register, wish)?.child == wish.child
+    or handovers_after(register, wish).any(it => it.to.as_place()?.child == wish.child)
+}
 
-  register.handovers[min(wish.since, register.handovers.size)..].any(
-    it => it.item == wish.item and it.to.as_place()?.child == wish.child
-  )
+fn place_when_made(register: Register, wish: Wish) -> Place? {
+  at = wish.latest_handover() else return register.items.get(wish.item)?.first_place
+  latest = try register.handovers.get(at)
+  if latest.item == wish.item { latest.to.as_place() } else { none }
+}
+
+// The item's handovers that were recorded after the promise was made.
+pub fn handovers_after(register: Register, wish: Wish) -> List<Handover> {
+  first = if wish.latest_handover() is some(at) { min(at + 1, register.handovers.size) } else { 0 }
+  register.handovers[first..].filter(handover => handover.item == wish.item)
 }
 
 // The plan asks for no handover within a house. So a promise has been kept once one of its months

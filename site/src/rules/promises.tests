@@ -1,5 +1,4 @@
 import ./changes { Change, apply }
-import ./clothes { Place }
 import ./cousins { needing }
 import ./families { Few, Step, family_after }
 import ./family { Child, Needed }
@@ -60,6 +59,16 @@ test "a promise isn't kept by a handover from before the item last changed hands
   register.hand_over(snowsuit, :place(Place { household: leeds, child: ben }), today)
   register.hand_over(snowsuit, :place(Place { household: dunedin, child: cleo }), today)
   expect let_down(register).is_empty()
+}
+
+test "a promise that was saved without a position is kept only by a handover of its own item" {
+  var register = small_family()
+  sweater = ItemId(2)
+  register.save_item(Item { ..red_snowsuit(), id: sweater, kind: :sweater })
+  register.hand_over(sweater, :place(Place { household: leeds, child: ben }), today)
+  item = each(snowsuit, sweater)
+  expect was_kept_by_handover(register, Wish { item, child: ben, answer: :promised })
+    == (item == sweater)
 }
 
 test "a child who was skipped can't be promised what has been promised to a cousin since" {

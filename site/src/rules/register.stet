@@ -9,7 +9,7 @@ import ./family { Child, ChildId, FormerHome, Gathering, GatheringId, Household,
 import ./growth { Height }
 import ./handovers { Destination, Handover }
 import ./months { Month, Span, month_of }
-import ./promises { was_kept_by_handover }
+import ./promises { handovers_after, was_kept_by_handover }
 
 pub type Refusal =
   | missing  // Something that the change names has been removed, perhaps in another tab.
@@ -45,8 +45,8 @@ table explanation(refusal: Refusal) -> Text {
 // The family's say in who gets an item.
 pub type Answer = promised | declined
 
-// `since` is the position of the item's latest handover when the answer was given, unless it had
-// had none and `was_unmoved`. Those before it are history, and don't keep a promise.
+// `since` and `was_unmoved` are how `latest_handover` is saved. They stay two fields, so that every
+// register and backup reads as it did.
 pub data Wish {
   item: ItemId,
   child: ChildId,
@@ -54,6 +54,12 @@ pub data Wish {
   since: Size = 0,
   was_unmoved: Bool = false,
   months: List<Span> = [],  // What the plan gave the child when the promise was made.
+}
+
+// The position of the item's latest handover when the answer was given, if it had had any. Those
+// before it are history. The oldest saved answers have 0, which may be another item's handover.
+pub fn Wish.latest_handover(self) -> Size? {
+  if @was_unmoved { none } else { @since }
 }
 
 // Children and items stay in the order that they were entered, which settles the plan's last ties.
@@ -256,7 +262,9 @@ pub fn Register.set_answer(
 
   // No handover that was recorded before it can end its turn.
   claim every wish in @wishes {
-    if succeeds and wish.item == item and wish.child == child { @handovers_after(wish).is_empty() }
+    if succeeds and wish.item == item and wish.child == child {
+      handovers_after(self, wish).is_empty()
+    }
   }
 
   if not @items.has(item) or not @children.has(child) { fail Refusal.missing }
@@ -271,12 +279,6 @@ pub fn Register.set_answer(
     was_unmoved: latest is none,
     months,
   })
-}
-
-// The item's handovers that were recorded after the wish was made.
-pub fn Register.handovers_after(self, wish: Wish) -> List<Handover> {
-  first = if wish.was_unmoved { 0 } else { min(wish.since + 1, @handovers.size) }
-  @handovers[first..].filter(handover => handover.item == wish.item)
 }
 
 pub fn Register.history(self, item: ItemId) -> List<Handover> {
