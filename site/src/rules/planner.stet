@@ -1,79 +1,21 @@
-// Lines up the wearers of every item. It lists each stretch in which some child could wear some
-// item, and grants them in three steps: to those with a right to it, then by need, and then as
-// spares.
+// Lines up the wearers of every item. It grants the offers in three steps: to those with a right to
+// the item, then by need, and then as spares.
 import ./checklists { Line }
-import ./clothes { Item, ItemId, Kind, Place }
+import ./clothes { Item, ItemId, Kind }
 import ./family { ChildId, HouseholdId }
-import ./months { Month, Span, month_of, runs_where }
-import ./promises { lifts_last_month, promise_order, reservations_in }
+import ./months { Month, Span, runs_where }
+import ./offers { Offer, is_left_for, offers_in_order }
 import ./register { Register }
-import ./route { Route, Turn, Wearer, months_of_travel, wearers_in }
-import ./sizes
+import ./route { Route, Turn, Wearer }
 
 // It isn't worth sending something to another household for fewer months than this.
 const months_worth_a_trip = 2
 
-// Why a child might get an item, from the strongest reason to the weakest.
-type Reason =
-  | in_a_bag
-  | wearing_it
-  | promised
-  | was_handed_it
-  | lenders_child
-  | owners_child
-  | lives_with_it
-  | cousin
-
-fn Reason.is_a_right(self) -> Bool { Int(self) <= Int(Reason.lenders_child) }
-
-data Offer {
-  item: ItemId,
-  holder: HouseholdId,
-  wearer: Wearer,
-  months: Span,
-  reason: Reason,
-  is_firm: Bool,    // It's granted even if it's short, or the child has enough of the kind.
-  earliest: Month,  // No month before this is granted.
-  needed: Int,      // How many of the kind the child needs.
-  seniority: Int,   // The lowest is the elder child's, and then that of whatever was entered first.
-}
-
 // Months of the offer at this position that were still open when they were last looked at.
-data Stretch { at: Int, months: Span, rank: (Bool, Int, Bool, Month, Bool, Int) }
+data Stretch { at: Int, months: Span, rank: Rank }
 
 // The months in which each child has been given something of each kind.
 data Provided { months: Map<(ChildId, Kind), List<Span>> = Map() }
-
-// A month on the item's packed line is that line's child's. Any other isn't promised to someone
-// else.
-spec fn is_left_for(
-  wearer: Wearer,
-  item: ItemId,
-  month: Month,
-  register: Register,
-  now: Month,
-  packed: [Line],
-) -> Bool {
-  if lines_by_item(packed).get(item) is some(line)
-      and line.months is some(months)
-      and months.has(month) {
-    line.to == wearer.place()
-  } else if reservations_in(register, wearers_in(register), now).get(item) is some(reserved) {
-    every turn in reserved.turns { turn.wearer.id == wearer.id or not turn.months.has(month) }
-  } else {
-    true
-  }
-}
-
-fn lines_by_item(packed: [Line]) -> Map<ItemId, Line> { Map.of(packed, line => (line.item, line)) }
-
-spec fn Offer.has(self, month: Month) -> Bool { @months.has(month) and month >= @earliest }
-
-spec fn Offer.is_fair(self, register: Register, now: Month, packed: [Line]) -> Bool {
-  every month in max(@months.first, @earliest)..=@months.last {
-    is_left_for(@wearer, @item, month, register, now, packed)
-  }
-}
 
 // Returns a route for each item that's still in the family. One that's among the `packed` lines
 // begins as its line says.
@@ -254,22 +196,29 @@ fn short_runs(
   })
 }
 
-// The lowest goes first.
-fn rank_of(
-  offer: Offer,
-  months: Span,
-  item: Item,
-  now: Month,
-) -> (Bool, Int, Bool, Month, Bool, Int) {
+// Who comes first by need. The fields count from the top, and the lowest goes first, so false comes
+// before true.
+data Rank {
+  has_to_wait: Bool,  // It doesn't begin this month in the house where the item is.
+  shortness: Int,
+  is_not_the_owners: Bool,
+  first_month: Month,
+  is_elsewhere: Bool,
+  seniority: Int,
+}
+
+Rank is Ordered
+
+fn rank_of(offer: Offer, months: Span, item: Item, now: Month) -> Rank {
   is_elsewhere = offer.wearer.household != offer.holder
-  (
-    is_elsewhere or months.first != now,
-    -months.length(),
-    offer.wearer.household != item.owner,
-    months.first,
+  Rank {
+    has_to_wait: is_elsewhere or months.first != now,
+    shortness: -months.length(),
+    is_not_the_owners: offer.wearer.household != item.owner,
+    first_month: months.first,
     is_elsewhere,
-    offer.seniority,
-  )
+    seniority: offer.seniority,
+  }
 }
 
 fn goes_before(one: Stretch, other: Stretch) -> Bool { one.rank < other.rank }
@@ -306,152 +255,4 @@ fn Provided.count(self, child: ChildId, kind: Kind, month: Month) -> Int {
 
 fn household_before(route: Route, month: Month, holder: HouseholdId) -> HouseholdId {
   route.turns.last_where(turn => turn.months.last < month)?.wearer.household else holder
-}
-
-fn offers_in_order(register: Register, now: Month, packed: [Line]) -> List<Offer> {
-  claim every offer in result { offer.wearer.is_true_to(register) }
-  claim every offer in result { offer.is_fair(register, now, packed) }
-
-  places = Map.of(register.items.values(), item => (item.id, register.whereabouts(item)))
-  wearers = wearers_in(register)
-  reservations = reservations_in(register, wearers, now)
-  lines = lines_by_item(packed)
-  var offers = List<Offer>()
-  for wearer in wearers {
-    invariant every offer in offers { offer.is_fair(register, now, packed) }
-
-    child = register.children[wearer.id]
-    windows = Map.of(sizes.all_sizes, size => (size, wearer.months_in_size(size, now)))
-    for id, item in register.items {
-      invariant every offer in offers { offer.is_fair(register, now, packed) }
-
-      :place(place) = places[id] else continue
-      var earliest = now
-      if lines.get(id) is some(line) {
-        if line.to == wearer.place() and line.months is some(months) {
-          offers.push(packed_offer(id, place.household, wearer, months, register))
-        }
-
-        earliest = first_month_after(line, item, wearer) else continue
-      }
-
-      window = windows[item.size] else continue
-      if not register.would_take(wearer.id, item) { continue }
-      is_promised = register.answer(id, wearer.id) is some(:promised)
-      var stretches = wearer.months_to_wear(item, window)
-      if reservations.get(id) is some(reserved) { stretches = reserved.left_for(wearer, stretches) }
-      was_handed_it = place == wearer.place()
-      until = if was_handed_it { first_in_line_until(id, wearer.id, register) } else { none }
-      for months in stretches {
-        invariant every offer in offers { offer.is_fair(register, now, packed) }
-
-        offer = Offer {
-          item: id,
-          holder: place.household,
-          wearer,
-          months,
-          reason: reason_for(
-            wearer,
-            item,
-            place,
-            was_handed_it and until is none,
-            is_promised,
-            months.has(now),
-          ),
-          is_firm: is_promised,
-          earliest,
-          needed: child.number_of(item.kind),
-          seniority: offers.size,
-        }
-
-        prove offer.is_fair(register, now, packed)
-
-        // A check-off gives a right to the months up to its last. For the rest, the child has the
-        // offer that they'd have without it.
-        if until is some(last) and months.first <= last {
-          offers.push(Offer {
-            ..offer,
-            months: Span { ..months, last: min(months.last, last) },
-            reason: if months.has(now) { :wearing_it } else { :was_handed_it },
-          })
-        }
-
-        offers.push(offer)
-      }
-    }
-  }
-
-  // The sort is stable, so a tie goes to the elder child.
-  offers.sort_by(
-    offer => (
-      Int(offer.reason),
-      if offer.reason is :promised {
-        promise_order(register, offer.item, offer.wearer.id)
-      } else {
-        0
-      },
-      -offer.months.length(),
-      offer.months.first,
-      offer.wearer.household != offer.holder,
-    )
-  )
-  offers
-}
-
-// The last month of the line that was checked off for the child who has the item.
-fn first_in_line_until(item: ItemId, child: ChildId, register: Register) -> Month? {
-  last = try register.handed_until(item)
-  if lifts_last_month(register, item, child, last) { none } else { last }
-}
-
-// A promised turn keeps a promise's rank, so that it displaces nothing that the child is wearing.
-fn packed_offer(
-  item: ItemId,
-  holder: HouseholdId,
-  wearer: Wearer,
-  months: Span,
-  register: Register,
-) -> Offer {
-  reason: Reason = if register.answer(item, wearer.id) is some(:promised) {
-    :promised
-  } else {
-    :in_a_bag
-  }
-
-  Offer {
-    item,
-    holder,
-    wearer,
-    months,
-    reason,
-    is_firm: true,
-    earliest: months.first,
-    needed: 0,
-    seniority: 0,
-  }
-}
-
-// The first month that a packed item's line leaves for this child. A loan that's going home with no
-// date has none, and one with a date has those in which only its owner's children may have it.
-fn first_month_after(line: Line, item: Item, wearer: Wearer) -> Month? {
-  months = line.months else return month_of(try item.back_by()) + 1
-  months.last + 1 + months_of_travel(line.to.household, wearer.household)
-}
-
-fn reason_for(
-  wearer: Wearer,
-  item: Item,
-  place: Place,
-  was_handed_it: Bool,
-  is_promised: Bool,
-  is_now: Bool,
-) -> Reason {
-  if was_handed_it and is_now { return :wearing_it }
-  if is_promised { return :promised }
-  if was_handed_it { return :was_handed_it }
-  if wearer.household == item.owner {
-    return if item.is_wanted_back() { :lenders_child } else { :owners_child }
-  }
-
-  if place.household == wearer.household and is_now { :lives_with_it } else { :cousin }
 }

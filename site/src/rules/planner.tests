@@ -1,3 +1,4 @@
+import ./clothes { Place }
 import ./cousins { ann, cousins, gift, needing, needing_nothing, place_of, york }
 import ./family { Child }
 import ./growth { Height }
