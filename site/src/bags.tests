@@ -1,6 +1,8 @@
 // Follows a gathering's bags through the days on which they're checked off.
 import test_tabs { BrowserTab, css, open_tab }
-import ./page_helpers { clock_on, come_back, open_at }
+import ./page_helpers {
+  bag_lines, clock_on, come_back, errands, handover_log, open_at, record_height, stays,
+}
 import ./rules/checklists { Checklist, Line }
 import ./rules/clothes { Item, ItemId, Place }
 import ./rules/cousins { ann, ben, cousins, gift, meal, needing, needing_nothing, place_of, york }
@@ -11,10 +13,6 @@ import ./rules/promises { promise }
 import ./rules/register { Register }
 
 with test_tabs
-
-fn lines(tab: BrowserTab) -> List<Text> { tab.texts(css(".bag .item-label")) }
-
-fn errands(tab: BrowserTab) -> List<Text> { tab.texts(css(".errands .item-label")) }
 
 const blue_line = "Blue for Ben, Nov 2027–Mar 2028"
 const green_line = "Green for Ben, Nov 2027–Mar 2028"
@@ -36,10 +34,10 @@ fn two_sweaters_for_ben() -> Register {
 test "checking off one sweater leaves the other's line as it was"
     with Clock = clock_on("2027-10-16") {
   tab = open_at("/gatherings/1", register: two_sweaters_for_ben())
-  expect lines(tab) == [green_line, blue_line]
+  expect bag_lines(tab) == [green_line, blue_line]
   tab.click("Check off Blue")
   tab.reload()
-  expect lines(tab) == [green_line]
+  expect bag_lines(tab) == [green_line]
   tab.visit("/clothes/3")
   expect tab.texts(css(".stops li"))[..3]
     == ["Now with Leeds", "To Oslo at Lunch, Oct 16, 2027", "Ben Nov 2027–Mar 2028"]
@@ -47,7 +45,7 @@ test "checking off one sweater leaves the other's line as it was"
   tab.visit("/gatherings/1")
   tab.click("Check off Green")
   expect tab.texts(css(".handed li")) == ["Blue Leeds → Ben (Oslo)", "Green Leeds → Ben (Oslo)"]
-  expect lines(tab).is_empty()
+  expect bag_lines(tab).is_empty()
 }
 
 // Green is in Ben's house, and he needs it until he has Blue.
@@ -61,9 +59,9 @@ const green_errand = "Green With Oslo, for Ann, Nov 2027–Mar 2028"
 
 test "checking off a line adds no other" with Clock = clock_on("2027-10-16") {
   tab = open_at("/gatherings/1", register: one_sweater_for_ben())
-  expect lines(tab) == [blue_line]
+  expect bag_lines(tab) == [blue_line]
   tab.click("Check off Blue")
-  expect lines(tab).is_empty()
+  expect bag_lines(tab).is_empty()
   tab.click("Plan")
   expect errands(tab) == [green_errand]
 }
@@ -75,7 +73,7 @@ test "a spare counts toward the child's number once its line is held"
   next_day = come_back(tab, "2027-10-17", "/")
   expect errands(next_day) == [green_errand]
   next_day.visit("/gatherings/1")
-  expect lines(next_day) == [blue_line]
+  expect bag_lines(next_day) == [blue_line]
 }
 
 fn loan_worn_until_march() -> Register {
@@ -90,9 +88,9 @@ fn loan_worn_until_march() -> Register {
 
 test "the turn of the month adds no line" with Clock = clock_on("2027-03-30") {
   tab = open_at("/gatherings/1", register: loan_worn_until_march())
-  expect lines(tab).is_empty()
+  expect bag_lines(tab).is_empty()
   later = come_back(tab, "2027-04-01", "/gatherings/1")
-  expect lines(later).is_empty() and later.count(css(".bag")) == 3
+  expect bag_lines(later).is_empty() and later.count(css(".bag")) == 3
   later.click("Plan")
   expect errands(later) == ["Snowsuit With Leeds, back to York"]
 }
@@ -108,7 +106,7 @@ test "no screen sends a listed sweater elsewhere" with Clock = clock_on("2027-10
   ]
 
   tab.visit("/gatherings/2")
-  expect lines(tab).is_empty()
+  expect bag_lines(tab).is_empty()
   tab.click("Plan")
   expect errands(tab).is_empty() and tab.texts(css(".count")) == ["1 thing to bring"]
   tab.visit("/clothes/3")
@@ -122,11 +120,11 @@ test "Undo puts a line back, and Redo leaves the other as it was"
   tab = open_at("/gatherings/1", register: two_sweaters_for_ben())
   for name in ["Blue", "Green"] { tab.click("Check off {name}") }
   tab.click("Undo")
-  expect lines(tab) == [green_line]
+  expect bag_lines(tab) == [green_line]
   tab.click("Undo")
-  expect lines(tab) == [green_line, blue_line]
+  expect bag_lines(tab) == [green_line, blue_line]
   tab.click("Redo")
-  expect lines(tab) == [green_line]
+  expect bag_lines(tab) == [green_line]
 }
 
 test "two tabs that check off a line each record just those two"
@@ -137,14 +135,14 @@ test "two tabs that check off a line each record just those two"
   second.click("Check off Green")
   for tab in [first, second] {
     expect tab.texts(css(".handed li")) == ["Blue Leeds → Ben (Oslo)", "Green Leeds → Ben (Oslo)"]
-    expect lines(tab).is_empty()
+    expect bag_lines(tab).is_empty()
   }
 }
 
 test "before the day, the lines follow the plan" with Clock = clock_on("2027-10-15") {
   tab = open_at("/gatherings/1", register: two_sweaters_for_ben())
   tab.click("Check off Blue")
-  expect lines(tab) == [redrawn_line]
+  expect bag_lines(tab) == [redrawn_line]
 }
 
 test "a new height redraws the lines, and saving an unchanged form doesn't"
@@ -155,13 +153,12 @@ test "a new height redraws the lines, and saving an unchanged form doesn't"
   tab.click("Edit")
   tab.click("Save")
   tab.visit("/gatherings/1")
-  expect lines(tab) == [green_line]
+  expect bag_lines(tab) == [green_line]
 
   tab.visit("/family/1")
-  tab.type("Height", "96")
-  tab.click("Record")
+  record_height(tab, "96")
   tab.visit("/gatherings/1")
-  expect lines(tab) == [redrawn_line]
+  expect bag_lines(tab) == [redrawn_line]
 }
 
 test "a further trip goes by a later gathering" with Clock = clock_on("2027-10-16") {
@@ -169,9 +166,9 @@ test "a further trip goes by a later gathering" with Clock = clock_on("2027-10-1
   register.save_gathering(meal(2, "Supper", "2027-10-23"))
   tab = open_at("/gatherings/1", register: register)
   tab.click("Check off Blue")
-  expect lines(tab).is_empty()
+  expect bag_lines(tab).is_empty()
   tab.visit("/gatherings/2")
-  expect lines(tab) == [redrawn_line]
+  expect bag_lines(tab) == [redrawn_line]
 }
 
 // Ann's turn is over on April 1, but the snowsuit was brought for her.
@@ -182,7 +179,7 @@ test "the turn of the month drops no line, and the lacks move on"
   tab = come_back(open_at("/", register: register), "2027-04-01", "/")
   expect not errands(tab).any(line => line.contains("give away"))
   tab.visit("/gatherings/1")
-  expect lines(tab) == ["Snowsuit for Ann, Mar 2027"]
+  expect bag_lines(tab) == ["Snowsuit for Ann, Mar 2027"]
   expect tab.is_visible("For Apr 2027–Mar 2028, if everything reaches them as planned.")
   tab.click("Check off Snowsuit")
   expect tab.texts(css(".handed li")) == ["Snowsuit York → Ann (Leeds)"]
@@ -199,7 +196,7 @@ test "a promised line whose month is over stops no other promise"
   promise(edit register, ItemId(1), ann().id, day("2027-03-01"))
   tab = open_at("/clothes/2", register: register)
   tab.click("Promise it to Ann")
-  expect tab.texts(css(".stay")) == ["Ann Apr–Jul 2027 Promised"]
+  expect stays(tab) == ["Ann Apr–Jul 2027 Promised"]
 }
 
 test "a turn that outlasts its held line is one turn, and the line stays as it was"
@@ -211,7 +208,7 @@ test "a turn that outlasts its held line is one turn, and the line stays as it w
     (GatheringId(1), Checklist { drawn_on: day("2027-01-09"), lines: held }),
   ]))
   tab = open_at("/gatherings/1", register: register)
-  expect lines(tab) == ["Top for Ann, Jan–Apr 2027"]
+  expect bag_lines(tab) == ["Top for Ann, Jan–Apr 2027"]
   tab.visit("/clothes/1")
   expect tab.texts(css(".stops li"))[1..]
     == ["To Leeds at Lunch, Jan 9, 2027", "Ann Jan–Jul 2027", "Free to give away after Jul 2027"]
@@ -226,7 +223,7 @@ test "a new number redraws the lines" with Clock = clock_on("2027-10-16") {
     tab.type("Sweater: number needed", number)
     tab.click("Save")
     tab.visit("/gatherings/1")
-    expect lines(tab) == [line]
+    expect bag_lines(tab) == [line]
   }
 }
 
@@ -236,13 +233,13 @@ test "checking off an errand redraws the lines, and Undo holds them again"
   register.save_item(gift(1, "Vest", :top, 62, leeds))
   tab = open_at("/gatherings/1", register: register)
   tab.click("Check off Blue")
-  expect lines(tab) == [green_line]
+  expect bag_lines(tab) == [green_line]
   tab.click("Plan")
   tab.click("Check off Vest")
   tab.click("Lists for Lunch")
-  expect lines(tab) == [redrawn_line]
+  expect bag_lines(tab) == [redrawn_line]
   tab.click("Undo")
-  expect lines(tab) == [green_line]
+  expect bag_lines(tab) == [green_line]
 }
 
 test "removing a gathering leaves its handovers, and Undo brings back the lines that were left"
@@ -256,12 +253,11 @@ test "removing a gathering leaves its handovers, and Undo brings back the lines 
   expect tab.address() == "/gatherings" and tab.is_visible("Removed Lunch.")
   old_address = open_tab("/gatherings/1")
   expect old_address.is_visible("No such gathering")
-  tab.click("Handovers")
-  expect tab.texts(css("tbody tr")) == ["Coat York Ann (Leeds) Jan 9, 2027"]
+  expect handover_log(tab) == ["Coat York Ann (Leeds) Jan 9, 2027"]
   tab.click("Plan")
   expect errands(tab) == ["Snowsuit With York, for Ann, Jan–Mar 2027"]
 
   tab.click("Undo")
   tab.click("Lists for Lunch")
-  expect lines(tab) == ["Snowsuit for Ann, Jan–Mar 2027"]
+  expect bag_lines(tab) == ["Snowsuit for Ann, Jan–Mar 2027"]
 }

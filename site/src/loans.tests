@@ -1,6 +1,6 @@
 // Follows a loan through everything that the family reads.
 import test_tabs { BrowserTab, css, open_tab }
-import ./page_helpers { clock_on, open_at }
+import ./page_helpers { bag_lines, clock_on, errands, handover_log, open_at, stays }
 import ./rules/clothes { Item, Place, Terms }
 import ./rules/cousins { ann, cousins, gift, needing_nothing, york }
 import ./rules/helpers { day, dunedin, leeds, oslo, party, red_snowsuit, small_family }
@@ -21,8 +21,6 @@ fn family_with_outgrown(terms: Terms) -> Register {
   register
 }
 
-fn errands(tab: BrowserTab) -> List<Text> { tab.texts(css(".errands .item-label")) }
-
 test "a loan that's due, or overdue, is an errand to its owner" {
   (due, shown) = each(("2027-04-20", "Apr 20, 2027"), ("2026-12-01", "Dec 1, 2026"))
   tab = open_at("/", register: family_with_outgrown(:loan(day(due))))
@@ -34,8 +32,7 @@ test "a loan that's due, or overdue, is an errand to its owner" {
   tab.click("Plan")
   tab.click("Check off Red snowsuit")
   expect errands(tab).is_empty() and tab.texts(css(".after")) == ["Stays with owner"]
-  tab.click("Handovers")
-  expect tab.texts(css("tbody tr")) == ["Red snowsuit Leeds Oslo Mar 1, 2027"]
+  expect handover_log(tab) == ["Red snowsuit Leeds Oslo Mar 1, 2027"]
 }
 
 test "a loan that's due is packed for its owner, on the page and in the chat" {
@@ -55,7 +52,7 @@ test "a loan that goes home for its owner's child still says when it's due" {
   var register = small_family()
   register.save_item(Item { ..red_snowsuit(), owner: leeds, terms: :loan(day("2027-11-15")) })
   register.save_gathering(party(1, "2027-10-10", [dunedin, leeds]))
-  expect open_at("/gatherings/1", register: register).texts(css(".bag .item-label"))
+  expect bag_lines(open_at("/gatherings/1", register: register))
     == ["Red snowsuit for Ben, Nov 2027–Mar 2028, due Nov 15, 2027"]
 }
 
@@ -103,5 +100,5 @@ test "a loan that's due next month is sent for this one only if it's promised"
   expect tab.is_visible("Nobody is lined up for it.")
   expect tab.texts(css(".who")) == ["Ann Fits Jan–Jul 2027"]
   tab.click("Promise it to Ann")
-  expect tab.texts(css(".stay")) == ["Ann Jan 2027 Promised"]
+  expect stays(tab) == ["Ann Jan 2027 Promised"]
 }

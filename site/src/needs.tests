@@ -1,22 +1,22 @@
 // How many of a thing each child needs, who gets what because of it, and what's still lacking.
 import test_tabs { BrowserTab, css, open_blank_tab, role }
-import ./page_helpers { clock_on, open_at }
+import ./page_helpers { clock_on, lacking, open_at, restore_backup, stays_in }
 import ./rules/cousins { ann, cousins, gift, needing, needing_nothing, york }
 import ./rules/helpers { leeds }
 
 with test_tabs
 with Clock = clock_on("2027-01-09")
 
-fn lacks(tab: BrowserTab, address: Str) -> List<Text> {
+fn lacking_at(tab: BrowserTab, address: Str) -> List<Text> {
   tab.visit(address)
-  tab.texts(css(".lacks li"))
+  lacking(tab)
 }
 
 test "a lack says how many are missing, and what a late gathering brings is missing until then" {
   snowsuits = [gift(1, "Red", :snowsuit, 104, leeds), gift(2, "Blue", :snowsuit, 104, york)]
   register = cousins([needing(3, :snowsuit, ann())], snowsuits, lunch: "2027-02-20")
   tab = open_at("/", register: register)
-  expect lacks(tab, "/family/1") == [
+  expect lacking_at(tab, "/family/1") == [
     "Snowsuit ×2, size 104, Jan 2027",
     "Snowsuit, size 104, Feb–Mar 2027",
     "Snowsuit ×3, size 110, Nov–Dec 2027",
@@ -26,7 +26,7 @@ test "a lack says how many are missing, and what a late gathering brings is miss
     "Snowsuit, size 104, Feb–Mar 2027",
     "Snowsuit ×3, size 110, Nov 2027–Jan 2028",
   ]
-  expect lacks(tab, "/gatherings/1") == at_lunch
+  expect lacking_at(tab, "/gatherings/1") == at_lunch
   tab.click("Copy for the chat")
   expect (tab.copied() else "").ends_with("Ann will still lack:\n• {at_lunch[0]}\n• {at_lunch[1]}")
 }
@@ -39,14 +39,14 @@ test "a number is saved, shown again, and counts only while the kind is needed" 
   expect tab.value("Top: number needed") == "1"
   tab.type("Top: number needed", "12")
   tab.click("Save")
-  expect lacks(tab, "/family/1") == ["Top ×12, sizes 104–110, Jan–Dec 2027"]
+  expect lacking_at(tab, "/family/1") == ["Top ×12, sizes 104–110, Jan–Dec 2027"]
 
   tab.click("Edit")
   expect tab.value("Top: number needed") == "12"
   tab.type("Top: number needed", "")
   tab.type("Top", "Welcome")
   tab.click("Save")
-  expect lacks(tab, "/family/1").is_empty()
+  expect lacking_at(tab, "/family/1").is_empty()
 }
 
 test "a need that isn't a whole number from 1 to 12 can't be saved" {
@@ -61,7 +61,7 @@ test "a need that isn't a whole number from 1 to 12 can't be saved" {
 
   tab.type("Top: number needed", "12")
   tab.click("Save")
-  expect lacks(tab, "/family/1") == ["Top ×12, sizes 104–110, Jan–Dec 2027"]
+  expect lacking_at(tab, "/family/1") == ["Top ×12, sizes 104–110, Jan–Dec 2027"]
 }
 
 test "on a phone, the reason for a refusal is brought into sight" {
@@ -97,21 +97,14 @@ const old_backup = [
   `"to_name":"Ann (Leeds)"}],"former_homes":[],"checklists":[],"revised_on":"2027-01-09"}}`,
 ].join("")
 
-fn stays(tab: BrowserTab, item: Int) -> List<Text> {
-  tab.visit("/clothes/{item}")
-  tab.texts(css(".stay"))
-}
-
 test "an older backup has each need at 1, and its promises and handovers as they were" {
   tab = open_blank_tab()
   tab.visit("/")
-  tab.add_file("backup.json", "application/json", old_backup)
-  tab.click("Backups")
-  tab.type(css("input[type=file]"), "backup.json")
-  expect stays(tab, 2) == ["Ann Jan–Mar 2027 Promised", "Ben Nov 2027–Mar 2028"]
-  expect stays(tab, 1) == ["Ann Jan–Jul 2027", "Ben Sep 2027–Mar 2028"]
+  restore_backup(tab, old_backup)
+  expect stays_in(tab, 2) == ["Ann Jan–Mar 2027 Promised", "Ben Nov 2027–Mar 2028"]
+  expect stays_in(tab, 1) == ["Ann Jan–Jul 2027", "Ben Sep 2027–Mar 2028"]
   expect tab.texts(css(".history li")) == ["York → Ann (Leeds) Jan 9, 2027"]
-  expect lacks(tab, "/family/1")
+  expect lacking_at(tab, "/family/1")
     == ["Top, size 110, Aug–Dec 2027", "Winter coat, size 110, Nov–Dec 2027"]
   tab.click("Edit")
   expect tab.value("Top: number needed") == "1" and tab.value("Winter coat: number needed") == "1"

@@ -1,6 +1,6 @@
 // What fits a baby at birth is kept for them, even if they've outgrown it by mid-month.
 import test_tabs { BrowserTab, css }
-import ./page_helpers { clock_on, come_back, open_at }
+import ./page_helpers { clock_on, come_back, lacking, open_at, record_height, stays, stays_in }
 import ./rules/clothes { Item }
 import ./rules/cousins { cousins, gift, needing, needing_nothing, place_of }
 import ./rules/family { Child, ChildId, HouseholdId }
@@ -12,11 +12,6 @@ with Clock = clock_on("2027-01-09")
 fn bo(born: Str) -> Child { needing(1, :sleepsuit, child(ChildId(1), "Bo", born, leeds)) }
 
 fn sleepsuit(owner: HouseholdId = leeds) -> Item { gift(1, "Sleepsuit", :sleepsuit, 50, owner) }
-
-fn stays(tab: BrowserTab) -> List<Text> {
-  tab.visit("/clothes/1")
-  tab.texts(css(".stay"))
-}
 
 // The lists that offer it for giving away.
 fn offered_on(tab: BrowserTab, household: Str = "Leeds") -> List<Text> {
@@ -37,7 +32,7 @@ test "a baby who's due has a turn in size 50, and lacks only the next sizes" {
   expect tab.texts(css(".fit .who")) == ["Bo Fits Mar 2027"]
   expect offered_on(tab).is_empty()
   tab.visit("/family/1")
-  expect tab.texts(css(".lacks li")) == ["Sleepsuit, sizes 56–74, Apr–Dec 2027"]
+  expect lacking(tab) == ["Sleepsuit, sizes 56–74, Apr–Dec 2027"]
 }
 
 test "the turn has each month that has one of the first seven days" {
@@ -50,18 +45,19 @@ test "the turn has each month that has one of the first seven days" {
     ("2027-02-23", "Feb–Mar 2027"),
     ("2027-12-26", "Dec 2027–Jan 2028"),
   )
-  expect stays(open_at("/", register: cousins([bo(due)], [sleepsuit()]))) == ["Bo {months}"]
+  expect stays(open_at("/clothes/1", register: cousins([bo(due)], [sleepsuit()])))
+    == ["Bo {months}"]
 }
 
 test "in another house it's kept with no turn, and can be promised, until the baby is skipped" {
   tab = open_at("/", register: cousins([bo("2027-03-10")], [sleepsuit(owner: oslo)]))
-  expect stays(tab).is_empty() and offered_on(tab, household: "Oslo").is_empty()
+  expect stays_in(tab, 1).is_empty() and offered_on(tab, household: "Oslo").is_empty()
   tab.visit("/family/1")
-  expect tab.texts(css(".lacks li")) == ["Sleepsuit, sizes 56–74, Mar–Dec 2027"]
+  expect lacking(tab) == ["Sleepsuit, sizes 56–74, Mar–Dec 2027"]
 
   tab.visit("/clothes/1")
   tab.click("Promise it to Bo")
-  expect stays(tab) == ["Bo Mar 2027 Promised"]
+  expect stays_in(tab, 1) == ["Bo Mar 2027 Promised"]
   tab.click("Skip Bo")
   expect offered_on(tab, household: "Oslo") == both
 }
@@ -82,26 +78,25 @@ fn measure_bo(born: Str, centimeters: Str) -> BrowserTab {
   baby = needing_nothing(bo(born))
   worn = Item { ..sleepsuit(), first_place: place_of(baby) }
   tab = open_at("/family/1", register: cousins([baby], [worn]))
-  tab.type("Height", centimeters)
-  tab.click("Record")
+  record_height(tab, centimeters)
   expect tab.count(css(".heights li")) == 1
   tab
 }
 
 test "what a day-old baby is wearing is kept until the month is over" {
   tab = measure_bo("2027-01-08", "49.5")
-  expect stays(tab) == ["Bo Jan 2027"] and offered_on(tab).is_empty()
+  expect stays_in(tab, 1) == ["Bo Jan 2027"] and offered_on(tab).is_empty()
   expect offered_on(come_back(tab, "2027-02-01", "/")) == both
 }
 
 test "size 50 isn't kept for a baby who was born too long for it" {
   tab = measure_bo("2027-01-08", "54")
-  expect stays(tab).is_empty() and offered_on(tab) == both
+  expect stays_in(tab, 1).is_empty() and offered_on(tab) == both
 }
 
 test "a baby who's born on a month's last day has it for the next" {
   with Clock = clock_on("2027-04-01") {
     tab = measure_bo("2027-03-31", "49.5")
-    expect stays(tab) == ["Bo Apr 2027"] and offered_on(tab).is_empty()
+    expect stays_in(tab, 1) == ["Bo Apr 2027"] and offered_on(tab).is_empty()
   }
 }

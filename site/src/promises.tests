@@ -1,6 +1,9 @@
 // What the page says of a promise as the months pass and the children grow.
 import test_tabs { BrowserTab, css, open_tab, wait }
-import ./page_helpers { clock_on, come_back, open_at, save_unheard }
+import ./page_helpers {
+  bag_lines, clock_on, come_back, errands, open_at, pass_midnight, record_height, save_unheard,
+  stays, wait_until_nearly_midnight,
+}
 import ./rules/clothes { Item, ItemId }
 import ./rules/cousins { ann, ben, cousins, dan, gift, needing_nothing, place_of, york }
 import ./rules/family { ChildId }
@@ -10,8 +13,6 @@ import ./rules/promises { promise }
 
 with test_tabs
 with Clock = clock_on("2027-01-09")
-
-fn stays(tab: BrowserTab) -> List<Text> { tab.texts(css(".stay")) }
 
 fn broken(tab: BrowserTab) -> List<Text> {
   tab.visit("/")
@@ -63,8 +64,7 @@ fn promise_and_measure(centimeters: Str) -> BrowserTab {
   tab.click("Promise it to Ben")
   expect stays(tab) == ["Ben Jan–Mar 2027 Promised"] and losses(tab).is_empty()
   tab.visit("/family/2")
-  tab.type("Height", centimeters)
-  tab.click("Record")
+  record_height(tab, centimeters)
   tab
 }
 
@@ -153,7 +153,7 @@ const eves_turn = "Eve Apr 2027–Jun 2028 Promised"
 test "a line that's checked off in the next month takes nothing from the next child's promise" {
   with Clock = clock_on("2027-03-20") {
     tab = come_back(promise_to_eve_and_dan(), "2027-04-01", "/gatherings/1")
-    expect tab.texts(css(".bag .item-label")) == ["Tee for Dan, Mar 2027"]
+    expect bag_lines(tab) == ["Tee for Dan, Mar 2027"]
     tab.click("Check off Tee")
     expect losses(tab).is_empty() and stays(tab) == [eves_turn]
     expect tab.texts(css(".history li")) == ["York → Dan (Leeds) Apr 1, 2027"]
@@ -165,11 +165,11 @@ test "a line that's checked off in the next month takes nothing from the next ch
 
 test "nor does an errand that's checked off just after midnight, before the page has noticed" {
   with Clock = clock_on("2027-03-31") {
-    promise_to_eve_and_dan(lunch: none).close()
-    wait(14h + 58m)  // It's two minutes to midnight.
-    tab = open_tab("/")
-    wait(3m)
-    expect tab.texts(css(".errands .item-label")) == ["Tee With York, for Dan, Mar 2027"]
+    tab = promise_to_eve_and_dan(lunch: none)
+    wait_until_nearly_midnight()
+    tab.visit("/")
+    pass_midnight()
+    expect errands(tab) == ["Tee With York, for Dan, Mar 2027"]
     tab.click("Check off Tee")
     expect losses(tab).is_empty() and stays(tab) == [eves_turn]
     expect tab.texts(css(".history li")) == ["York → Dan (Leeds) Apr 1, 2027"]

@@ -1,6 +1,6 @@
 // Who gets what, by how many each child needs.
 import test_tabs { BrowserTab, css }
-import ./page_helpers { clock_on, come_back, open_at }
+import ./page_helpers { clock_on, come_back, errands, lacking, lined_up, open_at, stays_in }
 import ./rules/clothes { Item, Place }
 import ./rules/cousins { ann, ben, cousins, gift, needing, needing_nothing, place_of, york }
 import ./rules/family { Child, ChildId }
@@ -12,12 +12,7 @@ with Clock = clock_on("2027-01-09")
 // Returns what's lined up for a child, and what they lack.
 fn outlook(tab: BrowserTab, child: Child) -> (List<Text>, List<Text>) {
   tab.visit("/family/{Int(child.id)}")
-  (tab.texts(css(".lined-up .item-label")), tab.texts(css(".lacks li")))
-}
-
-fn stays(tab: BrowserTab, item: Int) -> List<Text> {
-  tab.visit("/clothes/{item}")
-  tab.texts(css(".stay"))
+  (lined_up(tab), lacking(tab))
 }
 
 fn leeds_snowsuit() -> Item { gift(1, "Snowsuit", :snowsuit, 104, leeds) }
@@ -27,7 +22,7 @@ fn open_snowsuit(item: Item) -> BrowserTab {
 }
 
 test "a snowsuit goes to the cousin who needs it, and not where it's only welcome" {
-  expect stays(open_snowsuit(leeds_snowsuit()), 1) == ["Ben Jan–Mar 2027"]
+  expect stays_in(open_snowsuit(leeds_snowsuit()), 1) == ["Ben Jan–Mar 2027"]
 }
 
 type Right = loan | has_it | promise
@@ -96,7 +91,7 @@ fn open_tops(second_is_with: Place) -> BrowserTab {
 
 test "everybody's first top comes before anybody's second" {
   tab = open_tops(Place { household: leeds })
-  expect stays(tab, 1) == ["Ann Jan–Jul 2027"] and stays(tab, 2) == ["Ben Jan–Aug 2027"]
+  expect stays_in(tab, 1) == ["Ann Jan–Jul 2027"] and stays_in(tab, 2) == ["Ben Jan–Aug 2027"]
   expect outlook(tab, ann()).1
     == ["Top ×2, size 104, Jan–Jul 2027", "Top ×3, size 110, Aug–Dec 2027"]
   expect outlook(tab, ben()).1 == ["Top, size 110, Sep–Dec 2027"]
@@ -104,15 +99,15 @@ test "everybody's first top comes before anybody's second" {
 
 test "a top that a child has counts toward her number" {
   tab = open_tops(place_of(ann()))
-  expect stays(tab, 1) == ["Ben Jan–Aug 2027"] and stays(tab, 2) == ["Ann Jan–Jul 2027"]
+  expect stays_in(tab, 1) == ["Ben Jan–Aug 2027"] and stays_in(tab, 2) == ["Ann Jan–Jul 2027"]
 }
 
 test "the longest stretch in any coat goes first" with Clock = clock_on("2027-10-16") {
   children = [ann(born: "2024-03-01"), ben(born: "2023-09-01", home: york)]
   coats = [gift(1, "Red", :coat, 110, leeds), gift(2, "Blue", :coat, 104, york)]
   tab = open_at("/", register: cousins(children.map(it => needing(1, :coat, it)), coats))
-  expect stays(tab, 1) == ["Ben Nov 2027–Mar 2028", "Ann Nov 2028–Mar 2029"]
-  expect stays(tab, 2) == ["Ann Nov 2027–Mar 2028"]
+  expect stays_in(tab, 1) == ["Ben Nov 2027–Mar 2028", "Ann Nov 2028–Mar 2029"]
+  expect stays_in(tab, 2) == ["Ann Nov 2027–Mar 2028"]
   for child in children { expect outlook(tab, child).1.is_empty() }
 }
 
@@ -137,16 +132,16 @@ fn open_next_top(children: [Child], lunch: Str? = none) -> BrowserTab {
 
 test "a spare runs up to a cousin's need" {
   tab = open_next_top([needing_nothing(ann()), young_ben()])
-  expect stays(tab, 1) == ["Ben Jan–May 2027"]
-  expect stays(tab, 2) == ["Ann Jan–Apr 2027", "Ben Jun 2027–Mar 2028"]
+  expect stays_in(tab, 1) == ["Ben Jan–May 2027"]
+  expect stays_in(tab, 2) == ["Ann Jan–Apr 2027", "Ben Jun 2027–Mar 2028"]
   expect outlook(tab, young_ben()).1.is_empty()
 }
 
 test "a spare that runs up to the child's own need is one turn, on every screen" {
   tab = open_next_top([young_ben()])
   expect tab.count(css(".turn")) == 2
-  expect tab.texts(css(".errands .item-label")) == ["Big With York, for Ben, Mar 2027–Mar 2028"]
-  expect stays(tab, 2) == ["Ben Mar 2027–Mar 2028"]
+  expect errands(tab) == ["Big With York, for Ben, Mar 2027–Mar 2028"]
+  expect stays_in(tab, 2) == ["Ben Mar 2027–Mar 2028"]
   expect outlook(tab, young_ben()).0 == ["Small Jan–May 2027", "Big Mar 2027–Mar 2028"]
   tab.visit("/clothes")
   expect tab.is_visible("Ben, Mar 2027–Mar 2028")
@@ -156,26 +151,26 @@ test "a spare that's checked off for the spring doesn't cost a cousin the summer
   tab = open_next_top([needing_nothing(ann()), young_ben()])
   tab.click("Check off Big")
   tab.reload()
-  expect stays(tab, 2) == ["Ann Jan–Apr 2027", "Ben Jun 2027–Mar 2028"]
+  expect stays_in(tab, 2) == ["Ann Jan–Apr 2027", "Ben Jun 2027–Mar 2028"]
   expect tab.is_visible("Now with Ann (Leeds)")
 
   // A promise lifts the limit, for as long as it stands.
   tab.click("Promise it to Ann")
-  expect stays(tab, 2) == ["Ann Jan–Jul 2027 Promised", "Ben Sep 2027–Mar 2028"]
+  expect stays_in(tab, 2) == ["Ann Jan–Jul 2027 Promised", "Ben Sep 2027–Mar 2028"]
   tab.click("Promise it to Ann")
-  expect stays(tab, 2) == ["Ann Jan–Apr 2027", "Ben Jun 2027–Mar 2028"]
+  expect stays_in(tab, 2) == ["Ann Jan–Apr 2027", "Ben Jun 2027–Mar 2028"]
 
   // By May she has no right to it, and nothing keeps it from him that month.
-  expect stays(come_back(tab, "2027-05-09", "/"), 2) == ["Ben May 2027–Mar 2028"]
+  expect stays_in(come_back(tab, "2027-05-09", "/"), 2) == ["Ben May 2027–Mar 2028"]
 }
 
 test "a gathering's line counts until its last month too, and then she may keep it as a spare" {
   tab = open_next_top([needing_nothing(ann()), young_ben()], lunch: "2027-01-09")
   tab.visit("/gatherings/1")
   tab.click("Check off Big")
-  expect stays(tab, 2) == ["Ann Jan–Apr 2027", "Ben Jun 2027–Mar 2028"]
+  expect stays_in(tab, 2) == ["Ann Jan–Apr 2027", "Ben Jun 2027–Mar 2028"]
   tab.click("Skip Ben")
-  expect stays(tab, 2) == ["Ann Jan–Jul 2027"]
+  expect stays_in(tab, 2) == ["Ann Jan–Jul 2027"]
 }
 
 test "a handover that's recorded by hand has no last month" {
@@ -183,7 +178,7 @@ test "a handover that's recorded by hand has no last month" {
   tab.visit("/clothes/2")
   tab.click("Record a handover")
   tab.click("Record")
-  expect stays(tab, 2) == ["Ann Jan–Jul 2027", "Ben Sep 2027–Mar 2028"]
+  expect stays_in(tab, 2) == ["Ann Jan–Jul 2027", "Ben Sep 2027–Mar 2028"]
   expect outlook(tab, young_ben()).1 == ["Top, size 104, Jun–Aug 2027"]
 }
 
@@ -192,8 +187,8 @@ test "twins who each need twelve tops take turns through all twelve rounds" {
   tops = List.filled_by(24, at => gift(at + 1, "Top {at + 1}", :top, 104, leeds))
   tab = open_at("/", register: cousins(twins, tops))
   for (twin, first) in [(ann(), 1), (bea(), 2)] {
-    (lined_up, lacks) = outlook(tab, twin)
-    expect lined_up == List.filled_by(12, at => "Top {first + 2 * at} Jan–Jul 2027")
+    (given, lacks) = outlook(tab, twin)
+    expect given == List.filled_by(12, at => "Top {first + 2 * at} Jan–Jul 2027")
     expect lacks == ["Top ×12, size 110, Aug–Dec 2027"]
   }
 }

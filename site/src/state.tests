@@ -1,17 +1,15 @@
 // Two tabs share one register, and each may have a form open while the other saves.
 import test_tabs { BrowserTab, css, open_tab, role, wait }
-import ./page_helpers { clock_on, family_with_party, open_at, save_unheard }
+import ./page_helpers {
+  clock_on, family_with_party, handover_log, open_at, pass_midnight, record_height, save_unheard,
+  stays, wait_until_nearly_midnight,
+}
 import ./rules/clothes { Item, Place }
 import ./rules/cousins { ann, cousins, gift, needing_nothing }
 import ./rules/family { ChildId }
 import ./rules/helpers { child, leeds, oslo, red_snowsuit, small_family, snowsuit, today }
 
 with test_tabs
-
-fn log_in(tab: BrowserTab) -> List<Text> {
-  tab.click("Handovers")
-  tab.texts(css("tbody tr"))
-}
 
 test "two tabs can't promise one winter to two children" {
   var family = small_family()
@@ -22,7 +20,7 @@ test "two tabs can't promise one winter to two children" {
   second.click("Promise it to Dan")
   expect second.is_visible("Another child is wearing it then, or has been promised it.")
   for tab in [first, second] {
-    expect tab.texts(css(".stay")).last() == "Ben Nov 2027–Mar 2028 Promised"
+    expect stays(tab).last() == "Ben Nov 2027–Mar 2028 Promised"
     expect tab.attribute("Promise it to Dan", "aria-pressed") == "false"
   }
 }
@@ -42,7 +40,7 @@ test "a height, or an edit that was begun earlier, doesn't lose another tab's ha
   editing.click("Save")
   expect editing.texts(css(".stops li")).first() == "Now with Cleo (Dunedin)"
   for tab in [measuring, editing, handing] {
-    expect log_in(tab) == ["Red snowsuit Oslo Cleo (Dunedin) Mar 1, 2027"]
+    expect handover_log(tab) == ["Red snowsuit Oslo Cleo (Dunedin) Mar 1, 2027"]
   }
 }
 
@@ -58,7 +56,7 @@ test "a form that was opened on a gift can't give it away once it's wanted back"
   giving.click("Record")
   expect giving.texts(css("dialog [role=alert]"))
     == ["Its owner wants it back, so it can’t be given away."]
-  expect log_in(owner).is_empty()
+  expect handover_log(owner).is_empty()
 }
 
 test "an edit that was begun on a gift doesn't make it a gift again" {
@@ -110,8 +108,7 @@ test "a height from another tab doesn't stop a child's form, and isn't lost by i
   editing.type("Name", "Adaline")
 
   measuring = open_tab("/family/1")
-  measuring.type("Height", "96")
-  measuring.click("Record")
+  record_height(measuring, "96")
   editing.click("Save")
   expect measuring.texts(css("h1")) == ["Adaline"]
   expect measuring.texts(css(".heights li")) == ["96 cm on Mar 1, 2027"]
@@ -133,11 +130,10 @@ test "undoing a height leaves the handover that came before it" {
   tab.click("Record")
   tab.click("Family")
   tab.click("Cleo")
-  tab.type("Height", "92")
-  tab.click("Record")
+  record_height(tab, "92")
   for button in ["Undo", "Redo"] {
     tab.click(button)
-    expect log_in(tab) == ["Red snowsuit Oslo Ada (Oslo) Mar 1, 2027"]
+    expect handover_log(tab) == ["Red snowsuit Oslo Ada (Oslo) Mar 1, 2027"]
   }
 }
 
@@ -188,27 +184,12 @@ test "a backup has the work that a full browser couldn't save" {
 }
 
 test "a handover just after midnight has the new day's date" {
-  open_at("/").close()
-  wait(14h + 58m)  // It's two minutes to midnight.
-  tab = open_tab("/clothes/1")
-  wait(3m)
+  wait_until_nearly_midnight()
+  tab = open_at("/clothes/1")
+  pass_midnight()
   tab.click("Record a handover")
   tab.click("Record")
-  expect log_in(tab) == ["Red snowsuit Oslo Ada (Oslo) Mar 2, 2027"]
-}
-
-test "a height on a page that was left open doesn't replace an earlier day's" {
-  open_at("/").close()
-  wait(14h + 58m)
-  tab = open_tab("/family/1")
-  tab.type("Height", "96")
-  tab.click("Record")
-
-  // The shorter wait ends before the page next looks at the clock by itself.
-  wait(each(3m, 1h))
-  tab.type("Height", "97")
-  tab.click("Record")
-  expect tab.texts(css(".heights li")) == ["97 cm on Mar 2, 2027", "96 cm on Mar 1, 2027"]
+  expect handover_log(tab) == ["Red snowsuit Oslo Ada (Oslo) Mar 2, 2027"]
 }
 
 test "Undo goes back fifty steps, and no further" with Clock = clock_on("2027-01-09") {

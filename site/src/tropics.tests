@@ -1,6 +1,6 @@
 // It rains in the tropics, though there's no spring or fall.
 import test_tabs { BrowserTab, css }
-import ./page_helpers { clock_on, open_at }
+import ./page_helpers { clock_on, errands, lacking, lined_up, open_at, stays }
 import ./rules/clothes { Item }
 import ./rules/cousins { ann, cousins, gift, penang }
 import ./rules/family { Child }
@@ -16,7 +16,7 @@ fn open_anns_page(items: [Item]) -> BrowserTab {
 }
 
 test "a child in the tropics lacks a raincoat all year" {
-  expect open_anns_page([]).texts(css(".lacks li")) == ["Raincoat, sizes 104–110, Jan–Dec 2027"]
+  expect lacking(open_anns_page([])) == ["Raincoat, sizes 104–110, Jan–Dec 2027"]
 }
 
 test "a spring and fall raincoat is in season there all year, and a top isn't" {
@@ -24,15 +24,15 @@ test "a spring and fall raincoat is in season there all year, and a top isn't" {
     gift(1, "Slicker", :raincoat, 104, penang),
     Item { ..gift(2, "Top", :top, 104, penang), season: :mild },
   ])
-  expect tab.texts(css(".lined-up .item-label")) == ["Slicker Jan–Jul 2027"]
-  expect tab.texts(css(".lacks li")) == ["Raincoat, size 110, Aug–Dec 2027"]
+  expect lined_up(tab) == ["Slicker Jan–Jul 2027"]
+  expect lacking(tab) == ["Raincoat, size 110, Aug–Dec 2027"]
   tab.click("Plan")
-  expect tab.texts(css(".errands .item-label")) == ["Top With Penang, free to give away"]
+  expect errands(tab) == ["Top With Penang, free to give away"]
   tab.visit("/clothes/2")
   expect tab.texts(css(".who")) == ["Ann Fits Jan–Jul 2027, never in season"]
 
   tab.visit("/clothes/1")
   expect tab.texts(css(".who")) == ["Ann Fits Jan–Jul 2027"]
   tab.click("Promise it to Ann")
-  expect tab.texts(css(".stay")) == ["Ann Jan–Jul 2027 Promised"]
+  expect stays(tab) == ["Ann Jan–Jul 2027 Promised"]
 }

@@ -1,16 +1,10 @@
 import test_tabs { BrowserTab, css, open_blank_tab, open_tab }
-import ../page_helpers { clock_on, open_at }
+import ../page_helpers { clock_on, open_at, restore_backup }
 import ../rules/cousins { ann, cousins, needing_nothing }
 
 with test_tabs
 
 fn children(tab: BrowserTab) -> List<Text> { tab.texts(css(".sitter .name")) }
-
-fn restore_file(tab: BrowserTab, contents: [u8]) {
-  tab.add_file("backup.json", "application/json", contents)
-  tab.click("Backups")
-  tab.type(css("input[type=file]"), "backup.json")
-}
 
 test "starting one's own register clears the example for good, and says what to do first" {
   tab = open_tab("/")
@@ -29,13 +23,13 @@ test "a backup carries the register to another device" {
   expect file.name == "hand-me-downs-2027-03-01.json"
 
   phone = open_tab("/", browser: "phone")
-  restore_file(phone, file.body)
+  restore_backup(phone, file.body)
   expect children(phone) == ["Cleo", "Ben", "Ada"]
 }
 
 test "a file that isn't a backup changes nothing" {
   tab = open_at("/")
-  restore_file(tab, each(`{}`, `[1, 2]`, "Dear Granny").bytes)
+  restore_backup(tab, each(`{}`, `[1, 2]`, "Dear Granny").bytes)
   expect tab.is_visible("That file isn’t a backup from this page. Nothing was changed.")
   expect children(tab).size == 3
 }

@@ -1,6 +1,9 @@
 import json
 import test_tabs { BrowserTab, css, open_tab, wait }
-import ../page_helpers { clock_on, come_back, open_at, save_unheard }
+import ../page_helpers {
+  bag_lines, clock_on, come_back, handover_log, open_at, pass_midnight, save_unheard, stays,
+  wait_until_nearly_midnight,
+}
 import ../rules/clothes { Item, Place }
 import ../rules/cousins { ann, ben, cousins, gift, needing_nothing, place_of, york }
 import ../rules/helpers { leeds, oslo, today }
@@ -43,11 +46,6 @@ fn names_in(tab: BrowserTab, household: Str) -> List<Text> {
   tab.texts(css(".surplus strong"))
 }
 
-fn log(tab: BrowserTab) -> List<Text> {
-  tab.click("Handovers")
-  tab.texts(css("tbody tr"))
-}
-
 test "the list has what nobody is next for, and then the longest wait" {
   tab = open_list(full_cupboard())
   expect tab.value("Look ahead") == "2" and lines(tab) == [vest, jeans, parka]
@@ -65,21 +63,20 @@ test "a press gives away what's ticked, in the list's order, as one step of Undo
   tab.click("Give these away")
   expect lines(tab) == [jeans] and ticked(tab).is_empty() and tab.is_visible("Gave away 2 items.")
 
-  // The latest is at the top.
   given: List<Text> = ["Parka Leeds Given away Jan 9, 2027", "Vest Leeds Given away Jan 9, 2027"]
-  expect log(tab) == given
+  expect handover_log(tab) == given
   tab.click("Plan")
   expect tab.texts(css(".errands .item-name")).is_empty()
 
   tab.click("Undo")
   expect tab.texts(css(".errands .item-name")) == ["Vest"] and tab.is_disabled("Undo")
-  expect log(tab).is_empty()
+  expect handover_log(tab).is_empty()
   tab.click("Clothes")
   tab.click("Clear out")
   expect lines(tab) == [vest, jeans, parka]
   tab.click("Redo")
   tab.reload()
-  expect lines(tab) == [jeans] and log(tab) == given
+  expect lines(tab) == [jeans] and handover_log(tab) == given
 }
 
 test "nothing can be pressed with nothing ticked, another choice ticks all, and none of it is saved" {
@@ -135,10 +132,10 @@ test "twenty vests go at one press, and come back at one Undo" {
   vests = List.filled_by(20, at => "Vest {at + 1}")
   expect names_in(tab, "Leeds") == vests
   tab.click("Give these away")
-  expect log(tab).reversed() == vests.map(name => "{name} Leeds Given away Jan 9, 2027")
+  expect handover_log(tab).reversed() == vests.map(name => "{name} Leeds Given away Jan 9, 2027")
 
   tab.click("Undo")
-  expect log(tab).is_empty()
+  expect handover_log(tab).is_empty()
   tab.visit("/clothes/clear-out")
   expect names_in(tab, "Leeds") == vests
 }
@@ -186,19 +183,18 @@ test "a double tap doesn't give away what the first tap brought onto the list" {
   _ = save_unheard(tab, register)
   tab.double_click("Give these away")
   expect lines(tab) == ["Bib Size 62 · Nobody is next"]
-  expect log(tab) == ["Vest Leeds Given away Jan 9, 2027"]
+  expect handover_log(tab) == ["Vest Leeds Given away Jan 9, 2027"]
 }
 
 test "nothing is given away if a turn has come into the time since midnight" {
   with Clock = clock_on("2027-03-31") {
-    open_at("/").close()
-    wait(14h + 58m)  // It's two minutes to midnight.
+    wait_until_nearly_midnight()
     tab = open_list(anns([gift(1, "Shirt", :top, 116, leeds), gift(2, "Vest", :top, 62, leeds)]))
     tab.type("Look ahead", "1 year")
-    wait(3m)
+    pass_midnight()
     expect tab.texts(css(".surplus strong")) == ["Vest", "Shirt"]
     tab.click("Give these away")
-    expect tab.is_visible(refused) and lines(tab) == [vest] and log(tab).is_empty()
+    expect tab.is_visible(refused) and lines(tab) == [vest] and handover_log(tab).is_empty()
   }
 }
 
@@ -210,7 +206,8 @@ test "two tabs keep their own ticks, and give each item away once" {
   first.click("Give these away")
   expect lines(second) == [jeans, parka] and ticked(second) == [parka]
   second.click("Give these away")
-  expect log(first) == ["Parka Leeds Given away Jan 9, 2027", "Vest Leeds Given away Jan 9, 2027"]
+  expect handover_log(first)
+    == ["Parka Leeds Given away Jan 9, 2027", "Vest Leeds Given away Jan 9, 2027"]
 }
 
 test "what's promised can still be given away by hand, and the promise is then listed as broken" {
@@ -238,7 +235,7 @@ test "what's promised stays off the list, however far off, until the promise is 
 
   tab.click("Give these away")
   tab.visit("/clothes/1")
-  expect tab.texts(css(".stay")) == ["Ann May 2032–Sep 2033 Promised"]
+  expect stays(tab) == ["Ann May 2032–Sep 2033 Promised"]
   tab.click("Promise it to Ann")
   tab.visit("/clothes/clear-out")
   expect lines(tab) == [jeans]
@@ -275,7 +272,7 @@ test "what's in a gathering's bag stays off the list, before the day and after i
     } else {
       expect tab.is_visible("Nothing to clear out.")
       tab.visit("/gatherings/1")
-      expect tab.texts(css(".bag .item-label")) == ["Shirt for Ann, Mar 2028–Jun 2029"]
+      expect bag_lines(tab) == ["Shirt for Ann, Mar 2028–Jun 2029"]
     }
   }
 }

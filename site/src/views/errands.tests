@@ -1,5 +1,8 @@
 import test_tabs { BrowserTab, css, open_tab, wait }
-import ../page_helpers { clock_on, family_with_party, open_at }
+import ../page_helpers {
+  clock_on, errands, family_with_party, open_at, pass_midnight, record_height,
+  wait_until_nearly_midnight,
+}
 import ../rules/clothes { ItemId }
 import ../rules/cousins { ann, cousins, gift, york }
 import ../rules/family { GatheringId }
@@ -7,8 +10,6 @@ import ../rules/helpers { day }
 import ../rules/promises { promise }
 
 with test_tabs
-
-fn errands(tab: BrowserTab) -> List<Text> { tab.texts(css(".errands .item-label")) }
 
 test "of two things that nobody fits, the loan goes back and only the gift is given away" {
   var register = family_with_party()
@@ -23,10 +24,9 @@ test "of two things that nobody fits, the loan goes back and only the gift is gi
     == ["Red snowsuit 98 · with Oslo", "Gown 62 · with Oslo"]
 }
 
-test "a page that's left open notices when something has to be sent" {
-  open_at("/").close()
-  wait(24h * 30)  // It's March 31.
-  tab = open_tab("/")
+test "a page that's left open notices when something has to be sent"
+    with Clock = clock_on("2027-03-31") {
+  tab = open_at("/")
   expect errands(tab).is_empty()
   wait(24h)
   expect errands(tab) == ["Red snowsuit With Oslo, for Cleo, May–Sep 2027"]
@@ -36,8 +36,7 @@ test "a promise that a growth spurt breaks is pointed out" {
   tab = open_at("/clothes/1")
   tab.click("Promise it to Cleo")
   tab.visit("/family/3")
-  tab.type("Height", "99")
-  tab.click("Record")
+  record_height(tab, "99")
   tab.click("Plan")
   expect tab.texts(css(".turn")) == ["Ada", "Ben"]
   expect errands(tab) == ["Red snowsuit The promise to Cleo can’t be kept any more."]
@@ -64,10 +63,9 @@ test "a double click doesn't also check off the item's next errand"
     with Clock = clock_on("2027-03-31") {
   var register = cousins([ann()], [gift(1, "Snowsuit", :snowsuit, 104, york)])
   promise(edit register, ItemId(1), ann().id, day("2027-03-31"))
-  open_at("/", register: register).close()
-  wait(14h + 58m)  // It's two minutes to midnight.
-  tab = open_tab("/")
-  wait(3m)
+  wait_until_nearly_midnight()
+  tab = open_at("/", register: register)
+  pass_midnight()
   tab.double_click("Check off Snowsuit")
   expect errands(tab) == ["Snowsuit With Leeds, free to give away"]
 }

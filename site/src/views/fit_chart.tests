@@ -1,11 +1,9 @@
 import test_tabs { BrowserTab, css }
-import ../page_helpers { open_at }
+import ../page_helpers { open_at, stays }
 import ../rules/family { ChildId, Household, HouseholdId }
 import ../rules/helpers { child, oslo, small_family }
 
 with test_tabs
-
-fn stays(tab: BrowserTab) -> List<Text> { tab.texts(css(".stay")) }
 
 test "the chart says when each child fits, and nothing is promised out of season" {
   var register = small_family()

@@ -1,5 +1,5 @@
 import test_tabs { BrowserTab, css, role }
-import ../page_helpers { clock_on, family_with_party, open_at }
+import ../page_helpers { clock_on, family_with_party, lacking, open_at }
 import ../rules/clothes { Item, ItemId }
 import ../rules/cousins { ann, cousins, meal, needing_nothing, york }
 import ../rules/family { Child, Gathering }
@@ -30,7 +30,7 @@ test "every line of a bag, and all that a child lacks, is on the page and in the
   tab = open_at("/gatherings/1", register: register)
   expect tab.texts(css(".bag"))[1]
     == "Leeds Gown back to Oslo Check off Bonnet back to Oslo Check off"
-  expect tab.texts(css(".lacks li"))
+  expect lacking(tab)
     == ["Swimsuit, size 104, May–Sep 2027", "Snowsuit, sizes 104–110, Nov 2027–Mar 2028"]
   tab.click("Copy for the chat")
   expect (tab.copied() else "").lines().filter(line => line.starts_with("•")) == [

@@ -1,5 +1,5 @@
 import test_tabs { BrowserTab, css, role }
-import ../page_helpers { clock_on, open_at }
+import ../page_helpers { clock_on, errands, open_at, stays }
 import ../rules/clothes { Place }
 import ../rules/cousins { ann, cousins, gift, place_of, york }
 import ../rules/family { Child }
@@ -108,7 +108,7 @@ test "changing an item's season lines it up afresh" {
   tab.click("Save")
 
   // Ben has the northern summer of 2028, and Cleo the southern one before it.
-  expect tab.texts(css(".stay")) == ["Ada May 2027", "Cleo Nov 2027–Feb 2028", "Ben May–Aug 2028"]
+  expect stays(tab) == ["Ada May 2027", "Cleo Nov 2027–Feb 2028", "Ben May–Aug 2028"]
 }
 
 test "\"No thanks\" doesn't give away what a child has, and Skip does"
@@ -125,7 +125,7 @@ test "\"No thanks\" doesn't give away what a child has, and Skip does"
     == ["Now with Ann (Leeds)", "Ann Jan–Mar 2027", "Free to give away after Mar 2027"]
   expect tab.texts(css(".who")) == ["Ann Fits Jan–Jul 2027"]
   tab.click("Plan")
-  expect tab.texts(css(".errands .item-label")) == ["Spare With York, free to give away"]
+  expect errands(tab) == ["Spare With York, free to give away"]
 
   tab.visit("/clothes/1")
   tab.click("Skip Ann")
