@@ -53,7 +53,7 @@ test "a loan that goes home for its owner's child still says when it's due" {
   register.save_item(Item { ..red_snowsuit(), owner: leeds, terms: :loan(day("2027-11-15")) })
   register.save_gathering(party(1, "2027-10-10", [dunedin, leeds]))
   expect bag_lines(open_at("/gatherings/1", register: register))
-    == ["Red snowsuit for Ben, Nov 2027–Mar 2028, due Nov 15, 2027"]
+    == ["Red snowsuit for Bob, Nov 2027–Mar 2028, due Nov 15, 2027"]
 }
 
 test "the screens speak of giving an outgrown thing away just when it's a gift" {

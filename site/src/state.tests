@@ -16,11 +16,11 @@ test "two tabs can't promise one winter to two children" {
   family.save_child(child(ChildId(4), "Dan", "2025-03-15", oslo))
   first = open_at("/clothes/1", register: family)
   second = open_tab("/clothes/1")
-  first.click("Promise it to Ben")
+  first.click("Promise it to Bob")
   second.click("Promise it to Dan")
   expect second.is_visible("Another child is wearing it then, or has been promised it.")
   for tab in [first, second] {
-    expect stays(tab).last() == "Ben Nov 2027–Mar 2028 Promised"
+    expect stays(tab).last() == "Bob Nov 2027–Mar 2028 Promised"
     expect tab.attribute("Promise it to Dan", "aria-pressed") == "false"
   }
 }
@@ -146,7 +146,7 @@ fn with_handover() -> Register {
 test "Undo or Redo in a tab that slept doesn't erase another tab's handover" {
   button = each("Undo", "Redo")
   tab = open_at("/clothes/1")
-  tab.click("Skip Ben")
+  tab.click("Skip Bob")
   if button == "Redo" { tab.click("Undo") }
   saved = save_unheard(tab, with_handover())
   tab.click(button)
@@ -177,7 +177,7 @@ test "a backup from a tab that slept has the other tab's work" {
 test "a backup has the work that a full browser couldn't save" {
   tab = open_at("/clothes/1")
   tab.set_storage_full(true)
-  tab.click("Skip Ben")
+  tab.click("Skip Bob")
   tab.click("Backups")
   tab.click("Download a backup")
   expect tab.downloads()[0].text().contains("declined")

@@ -4,7 +4,7 @@ import ./changes { apply }
 import ./clothes { ItemId }
 import ./families { family_with_promises }
 import ./family { ChildId, Gathering, GatheringId }
-import ./helpers { dunedin, oslo, party, today }
+import ./helpers { days_after, dunedin, months_after, oslo, party, today }
 import ./months { Month, is_in }
 import ./moves { Move }
 import ./packing { carried_at, errands_in }
@@ -42,8 +42,8 @@ fn expect_no_loss(register: Register, lunch: Gathering, on: Date) {
 fn check_off_around_month_ends(seed: Int) {
   var register = family_with_promises(seed)
   for months_ahead in 1..=8 {
-    first = today.with_day(1).plus_months(months_ahead) else panic("out of range")
-    last = first.plus_days(-1) else panic("out of range")
+    first = months_after(today.with_day(1), months_ahead)
+    last = days_after(first, -1)
     lunch = party(1, "{last}", [oslo, dunedin])
     register.save_gathering(lunch)
     for on in [last, first] { expect_no_loss(register, lunch, on) }

@@ -5,7 +5,7 @@ import ./cousins { ann, ben, cousins, gift, needing_nothing, place_of, york }
 import ./families {
   Few, Months, Step, crowded_steps, family_after, family_with_babies, first_week_of,
 }
-import ./helpers { day, dunedin, leeds, month_text, oslo, party, today }
+import ./helpers { day, dunedin, leeds, month_text, months_after, oslo, party, today }
 import ./months { month_of }
 import ./packing { carried_at }
 import ./plan { plan_for }
@@ -128,7 +128,7 @@ fn check_lists(take family: Register, years: Years, months_later: Months) {
     register.save_item(Item { ..item, name: "Item {Int(item.id)}" })
   }
 
-  on = today.plus_months(months_later - 15) else panic("out of range")
+  on = months_after(today, months_later - 15)
   for household in [oslo, leeds, dunedin] {
     expect listed(register, years, household: household, on: on)
       == plain_list(register, years, household, on)

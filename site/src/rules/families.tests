@@ -4,7 +4,9 @@ import time { Date }
 import ./clothes { Item, ItemId, Kind, Place }
 import ./family { Child, ChildId, Household, Needed }
 import ./growth { Height, Millimeters }
-import ./helpers { child, dunedin, leeds, oslo, party, red_snowsuit, small_family, today }
+import ./helpers {
+  child, days_after, dunedin, leeds, months_after, oslo, party, red_snowsuit, small_family, today,
+}
 import ./months { month_of }
 import ./promises
 import ./register { Answer, Register }
@@ -30,8 +32,6 @@ pub type Step =
   | need(child: u8, kind: FewKinds, number: Needed)
   | check_off(item: u8, child: u8, months_to_go: Months)
 
-fn months_on(months: Int) -> Date { today.plus_months(months) else panic("out of range") }
-
 fn take_step(edit register: Register, step: Step) {
   homes = [oslo, leeds, dunedin]
   (children, items) = (register.children.values(), register.items.keys())
@@ -40,7 +40,7 @@ fn take_step(edit register: Register, step: Step) {
       child(
         ChildId(children.size + 1),
         "Child {children.size + 1}",
-        "{months_on(-10 - age)}",
+        "{months_after(today, -10 - age)}",
         homes[household],
       )
     )
@@ -51,7 +51,11 @@ fn take_step(edit register: Register, step: Step) {
       size: ClothesSize(92 + size * 6),
       season,
       owner: homes[owner],
-      terms: if is_loan { :loan(due.map(months => months_on(months - 3))) } else { :gift },
+      terms: if is_loan {
+        :loan(due.map(months => months_after(today, months - 3)))
+      } else {
+        :gift
+      },
     })
     :measure(at, millimeters) => register.measure(
       children[Int(at) % children.size].id,
@@ -101,7 +105,7 @@ fn take_step(edit register: Register, step: Step) {
     :gather(months, absent) => register.save_gathering(
       party(
         register.gatherings.size,
-        "{months_on(months)}",
+        "{months_after(today, months)}",
         homes.filter(home => absent is not some(at) or home != homes[at]),
       )
     )
@@ -141,7 +145,7 @@ pub fn crowded_steps(seed: Int) -> List<Step> {
 }
 
 pub fn first_week_of(child: Child) -> List<Date> {
-  List.filled_by(7, at => child.born.plus_days(at) else panic("out of range"))
+  List.filled_by(7, at => days_after(child.born, at))
 }
 
 // Three babies have just been born, or are due by the spring. The clothes are the smallest.
@@ -149,7 +153,7 @@ pub fn family_with_babies(seed: Int) -> Register {
   var dice = random.new(seed), register = small_family()
   homes = [oslo, leeds, dunedin]
   for id in 4..7 {
-    born = today.plus_days(dice.below(130) - 20) else panic("out of range")
+    born = days_after(today, dice.below(130) - 20)
     baby = child(ChildId(id), "Baby {id}", "{born}", homes[dice.below(3)])
     register.save_child(Child { ..baby, unwanted: [Kind.all[1 + dice.below(4)]] })
     if born <= today {

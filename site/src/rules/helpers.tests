@@ -7,6 +7,12 @@ import ./register { Register }
 
 pub fn day(text: Str) -> Date { Date.parse(text) else panic("{text} isn't a date") }
 
+pub fn days_after(date: Date, days: Int) -> Date { date.plus_days(days) else panic("out of range") }
+
+pub fn months_after(date: Date, months: Int) -> Date {
+  date.plus_months(months) else panic("out of range")
+}
+
 // Reads a month such as "2027-03".
 pub fn month(text: Str) -> Month { month_of(day("{text}-01")) }
 
@@ -21,7 +27,7 @@ pub const leeds = HouseholdId(2)
 pub const dunedin = HouseholdId(3)
 
 pub const ada = ChildId(1)
-pub const ben = ChildId(2)
+pub const bob = ChildId(2)
 pub const cleo = ChildId(3)
 
 pub const snowsuit = ItemId(1)
@@ -33,7 +39,7 @@ pub fn small_family() -> Register {
   register.save_household(Household { id: leeds, name: "Leeds", climate: :northern })
   register.save_household(Household { id: dunedin, name: "Dunedin", climate: :southern })
   register.save_child(child(ada, "Ada", "2024-01-15", oslo))       // Fits from 2026-06 to 2027-05.
-  register.save_child(child(ben, "Ben", "2025-04-15", leeds))      // Fits from 2027-09 to 2028-08.
+  register.save_child(child(bob, "Bob", "2025-04-15", leeds))      // Fits from 2027-09 to 2028-08.
   register.save_child(child(cleo, "Cleo", "2024-10-15", dunedin))  // Fits from 2027-03 to 2028-02.
   register.save_item(red_snowsuit())
   register

@@ -1,7 +1,7 @@
 import ./family { Child }
 import ./growth { Height }
 import ./helpers {
-  ada, ben, child, cleo, day, dunedin, leeds, oslo, party, small_family, span_text, today,
+  ada, bob, child, cleo, day, dunedin, leeds, oslo, party, small_family, span_text, today,
 }
 import ./plan { plan_for }
 import ./register { Register }
@@ -20,7 +20,7 @@ fn lacks(register: Register, id: ChildId) -> List<Text> {
 
 test "a child lacks a snowsuit in the winter months that the plan doesn't cover" {
   expect lacks(small_family(), ada) == ["snowsuit 104-104 2027-11 to 2027-12"]
-  expect lacks(small_family(), ben) == ["snowsuit 92-92 2027-01 to 2027-03"]
+  expect lacks(small_family(), bob) == ["snowsuit 92-92 2027-01 to 2027-03"]
   expect lacks(small_family(), cleo).is_empty()
 }
 
@@ -39,9 +39,9 @@ test "only what a child needs is lacking, and a snowsuit is no swimsuit" {
 
 test "a teenager who has outgrown the largest size still lacks a snowsuit" {
   var register = small_family()
-  register.save_child(child(ben, "Ben", "2011-01-20", leeds))
-  register.measure(ben, Height { on: today, millimeters: 1780 }, today)
-  expect lacks(register, ben)
+  register.save_child(child(bob, "Bob", "2011-01-20", leeds))
+  register.measure(bob, Height { on: today, millimeters: 1780 }, today)
+  expect lacks(register, bob)
     == ["snowsuit none-none 2027-01 to 2027-03", "snowsuit none-none 2027-11 to 2027-12"]
 }
 

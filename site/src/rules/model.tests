@@ -5,7 +5,7 @@ import ./families {
   Step, crowded_steps, family_after, family_with_babies, family_with_promises, first_week_of,
 }
 import ./family { Child, HouseholdId }
-import ./helpers { month_text, today }
+import ./helpers { month_text, months_after, today }
 import ./months { Month, month_of }
 import ./packing { errands_in }
 import ./plan { plan_for }
@@ -269,7 +269,7 @@ fn line(item: ItemId, month: Month, child: Str) -> Text {
 type Wait = Int where 0 <= it <= 14
 
 fn expect_agreement(register: Register, months_later: Int) {
-  plan = plan_for(register, today.plus_months(months_later) else panic("out of range"))
+  plan = plan_for(register, months_after(today, months_later))
   var planned = List<Text>()
   for journey in plan.journeys {
     for turn in journey.route.turns {

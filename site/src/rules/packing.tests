@@ -1,7 +1,9 @@
 import time { Date }
 import ./clothes { ItemId, Place }
 import ./families { Months, Step, family_after }
-import ./helpers { ada, day, dunedin, leeds, oslo, party, red_snowsuit, small_family, today }
+import ./helpers {
+  ada, day, dunedin, leeds, months_after, oslo, party, red_snowsuit, small_family, today,
+}
 import ./plan { plan_for }
 
 test "a gathering lists what's brought, who gets it, and what has to come another way" {
@@ -13,7 +15,7 @@ test "a gathering lists what's brought, who gets it, and what has to come anothe
     == ["Oslo 1", "Leeds 0", "Dunedin 0"]
   expect packing.outlooks.map(
     it => "{it.wearer.name} {it.receives.size} {it.counts_on.size} {it.lacks.size}"
-  ) == ["Ada 0 0 1", "Cleo 1 0 0", "Ben 0 1 0"]
+  ) == ["Ada 0 0 1", "Cleo 1 0 0", "Bob 0 1 0"]
 }
 
 test "a household that a backup lists twice among the guests has one bag" {
@@ -27,7 +29,7 @@ test "a household that a backup lists twice among the guests has one bag" {
 test "children who stay at home aren't listed" {
   register = small_family()
   packing = packing_for(party(1, "2027-04-10", [leeds]), plan_for(register, today), register)
-  expect packing.outlooks.map(it => it.wearer.name) == ["Ben"]
+  expect packing.outlooks.map(it => it.wearer.name) == ["Bob"]
 }
 
 test "a trip is an errand once the item is free, unless a gathering will carry it" {
@@ -63,12 +65,12 @@ fn counting_on_it(on: Str) -> List<Text> {
   packing.outlooks.filter(it => not it.counts_on.is_empty()).map(it => it.wearer.name)
 }
 
-// Cleo's turn is from May to September 2027, and Ben's begins in November.
+// Cleo's turn is from May to September 2027, and Bob's begins in November.
 test "a child counts on what they'll wear in the year from the gathering" {
   expect counting_on_it("2026-11-30") == ["Cleo"]
-  expect counting_on_it("2026-12-01") == ["Cleo", "Ben"]
-  expect counting_on_it("2027-09-30") == ["Cleo", "Ben"]
-  expect counting_on_it("2027-10-01") == ["Ben"]
+  expect counting_on_it("2026-12-01") == ["Cleo", "Bob"]
+  expect counting_on_it("2027-09-30") == ["Cleo", "Bob"]
+  expect counting_on_it("2027-10-01") == ["Bob"]
 }
 
 test "a loan that's due on the first of a month is an errand in the month before" {
@@ -99,7 +101,7 @@ test "checking off a gathering's lists empties them, and sends nothing round in 
   steps: List<Step>,
   months_ahead: Months,
 ) {
-  on = today.plus_months(months_ahead) else panic("out of range")
+  on = months_after(today, months_ahead)
   _ = check_off_all(family_after(steps), on)
 }
 
@@ -111,7 +113,7 @@ test "a child who's handed two coats at a gathering is asked to pass the spare o
     :add_item(1, 1, :all_year, 0, none, false),
   ])
   expect check_off_all(register, today)
-    == ["1 to Cleo (Dunedin)", "2 to Cleo (Dunedin)", "3 to Cleo (Dunedin)", "2 to Ben (Leeds)"]
+    == ["1 to Cleo (Dunedin)", "2 to Cleo (Dunedin)", "3 to Cleo (Dunedin)", "2 to Bob (Leeds)"]
 }
 
 test "a loan that's away and due by next month is in a bag or among the errands" (
@@ -119,7 +121,7 @@ test "a loan that's away and due by next month is in a bag or among the errands"
   months_ahead: Months,
 ) {
   register = family_after(steps)
-  plan = plan_for(register, today.plus_months(months_ahead) else panic("out of range"))
+  plan = plan_for(register, months_after(today, months_ahead))
   for journey in plan.journeys {
     item = journey.route.item
     if item.back_by() is some(due)
@@ -142,7 +144,7 @@ test "a family that does as the lists say has every loan home by its date" (step
   set_time_limit(120s)
   var register = family_after(steps)
   for months_later in 0..30 {
-    on = today.plus_months(months_later) else panic("out of range")
+    on = months_after(today, months_later)
     while next_to_check_off(register, on) is some(move) {
       register.hand_over(move.item.id, move.destination(), on, until: move.until())
     }

@@ -1,7 +1,7 @@
 import ./clothes { Item, Terms }
 import ./families { Step, family_after }
 import ./family { HouseholdId }
-import ./helpers { ada, ben, child, cleo, day, dunedin, leeds, month_text, oslo, party }
+import ./helpers { ada, bob, child, cleo, day, dunedin, leeds, month_text, oslo, party }
 import ./helpers { red_snowsuit, small_family, snowsuit, today }
 import ./lacks
 
@@ -26,7 +26,7 @@ fn family_with(terms: Terms) -> Register {
 
 test "a gift is given away after its last wearer, and a loan goes home" {
   expect trips(family_with(:gift))
-    == ["Oslo to Cleo from 2027-04", "Dunedin to Ben from 2027-10", "Leeds to away from 2028-04"]
+    == ["Oslo to Cleo from 2027-04", "Dunedin to Bob from 2027-10", "Leeds to away from 2028-04"]
   expect trips(family_with(:loan(none))).last() == "Leeds to home from 2028-04"
 }
 
@@ -44,7 +44,7 @@ test "a spare isn't given away while a child could wear it" {
 
 test "a gift is free to go if the only child who'll fit it doesn't want it" {
   var register = small_family()
-  register.set_answer(snowsuit, ben, :declined)
+  register.set_answer(snowsuit, bob, :declined)
   expect trips(register) == ["Oslo to Cleo from 2027-04", "Dunedin to away from 2027-10"]
 }
 

@@ -1,8 +1,8 @@
 import ./clothes { Place }
-import ./cousins { ann, cousins, gift, needing, needing_nothing, place_of, york }
+import ./cousins { ann, ben, cousins, gift, needing, needing_nothing, place_of, york }
 import ./family { Child }
 import ./growth { Height }
-import ./helpers { ada, ben, child, cleo, day, dunedin, leeds, month, oslo }
+import ./helpers { ada, bob, child, cleo, day, dunedin, leeds, month, oslo }
 import ./helpers { red_snowsuit, small_family, snowsuit, span_text, today }
 
 const dan = ChildId(4)
@@ -11,7 +11,7 @@ fn wearers(register: Register, item: ItemId = snowsuit, now: Str = "2027-01") ->
   line_up(register, month(now))[item].turns.map(it => "{it.wearer.name} {span_text(it.months)}")
 }
 
-// Dan is a month older than Ben, and wants the snowsuit in the same winter.
+// Dan is a month older than Bob, and wants the snowsuit in the same winter.
 fn with_rival(household: HouseholdId) -> Register {
   var register = small_family()
   register.save_child(child(dan, "Dan", "2025-03-15", household))
@@ -20,7 +20,7 @@ fn with_rival(household: HouseholdId) -> Register {
 
 test "a snowsuit has three winters in fifteen months, by way of the southern cousin" {
   expect wearers(small_family())
-    == ["Ada 2027-01 to 2027-03", "Cleo 2027-05 to 2027-09", "Ben 2027-11 to 2028-03"]
+    == ["Ada 2027-01 to 2027-03", "Cleo 2027-05 to 2027-09", "Bob 2027-11 to 2028-03"]
 }
 
 test "a growth spurt changes the proposals, and not the handovers" {
@@ -37,29 +37,29 @@ test "a tie goes to the elder child, unless the other is the owner's" {
 
   var register = with_rival(oslo)
   register.save_item(Item { ..red_snowsuit(), owner: leeds })
-  expect wearers(register).last() == "Ben 2027-11 to 2028-03"
+  expect wearers(register).last() == "Bob 2027-11 to 2028-03"
 }
 
 test "a promise comes before the owner's child, and before a later promise" {
   var register = with_rival(oslo)
-  register.set_answer(snowsuit, ben, :promised)
-  expect wearers(register).last() == "Ben 2027-11 to 2028-03"
+  register.set_answer(snowsuit, bob, :promised)
+  expect wearers(register).last() == "Bob 2027-11 to 2028-03"
   register.set_answer(snowsuit, dan, :promised)
-  expect wearers(register).last() == "Ben 2027-11 to 2028-03"
+  expect wearers(register).last() == "Bob 2027-11 to 2028-03"
 }
 
 test "a promise doesn't take something off the child who's wearing it" {
   var register = with_rival(oslo)
-  register.hand_over(snowsuit, :place(Place { household: leeds, child: ben }), today)
-  expect wearers(register, now: "2027-06").last() == "Ben 2027-11 to 2028-03"
+  register.hand_over(snowsuit, :place(Place { household: leeds, child: bob }), today)
+  expect wearers(register, now: "2027-06").last() == "Bob 2027-11 to 2028-03"
   register.set_answer(snowsuit, dan, :promised)
-  expect wearers(register, now: "2027-12") == ["Ben 2027-12 to 2028-03"]
+  expect wearers(register, now: "2027-12") == ["Bob 2027-12 to 2028-03"]
 }
 
 test "a child who turns something down is passed over" {
   var register = small_family()
   register.set_answer(snowsuit, cleo, :declined)
-  expect wearers(register) == ["Ada 2027-01 to 2027-03", "Ben 2027-11 to 2028-03"]
+  expect wearers(register) == ["Ada 2027-01 to 2027-03", "Bob 2027-11 to 2028-03"]
 }
 
 test "a child isn't offered a kind of thing that they don't want, unless it's promised" {
@@ -74,7 +74,7 @@ test "a second snowsuit goes to the child who has none, but a second sweater nee
   var register = with_rival(oslo)
   register.save_item(Item { ..red_snowsuit(), id: ItemId(2) })
   expect wearers(register).last() == "Dan 2027-11 to 2028-03"
-  expect wearers(register, item: ItemId(2)) == ["Ben 2027-11 to 2028-03"]
+  expect wearers(register, item: ItemId(2)) == ["Bob 2027-11 to 2028-03"]
 
   register.save_item(Item { ..red_snowsuit(), kind: :sweater })
   register.save_item(Item { ..red_snowsuit(), id: ItemId(2), kind: :sweater })
@@ -99,7 +99,7 @@ test "one month is worth a turn only where the item already is" {
   expect wearers(register, now: "2027-03").first() == "Cleo 2027-05 to 2027-09"
 
   // He fits size 98 until November 2027, and it's in his house anyway.
-  register.remove_child(ben)
+  register.remove_child(bob)
   register.remove_child(cleo)
   register.save_child(child(dan, "Dan", "2024-07-15", leeds))
   expect wearers(register, now: "2027-06") == ["Dan 2027-11 to 2027-11"]
@@ -117,7 +117,7 @@ test "a baby who isn't born yet can be lined up, and something that's gone can't
 // The page's ids are random, so they say nothing of the order.
 test "a tie goes to the twin and the item that were entered first, even after a removal" {
   var register = small_family()
-  for id in [ben, cleo] { register.remove_child(id) }
+  for id in [bob, cleo] { register.remove_child(id) }
   for (id, name) in [(9, "Eve"), (8, "Fay")] {
     register.save_child(child(ChildId(id), name, "2024-01-15", oslo))
     register.save_item(Item { ..red_snowsuit(), id: ItemId(id) })
@@ -131,7 +131,7 @@ test "a tie goes to the twin and the item that were entered first, even after a 
 
 // Ann fits size 104 until July, and Ben until August.
 test "a need that begins this month where the item is goes before a longer one" {
-  children = [ann(), cousins.ben()].map(it => needing(1, :top, it))
+  children = [ann(), ben()].map(it => needing(1, :top, it))
   (house, turn) = each((leeds, "Ann 2027-01 to 2027-07"), (york, "Ben 2027-01 to 2027-08"))
   top = Item { ..gift(1, "Top", :top, 104, leeds), first_place: Place { household: house } }
   expect wearers(cousins(children, [top])) == [turn]
@@ -147,10 +147,7 @@ test "a need for a single month is met if it adds to the child's turn, though it
 
 // Dan fits size 98 until November, and Ben all that winter.
 test "a need for a single month to come waits for the longer turns, even spares" {
-  children = [
-    child(dan, "Dan", "2024-07-15", leeds),
-    needing_nothing(cousins.ben(born: "2025-04-15")),
-  ]
+  children = [child(dan, "Dan", "2024-07-15", leeds), needing_nothing(ben(born: "2025-04-15"))]
   register = cousins(children, [gift(1, "Snowsuit", :snowsuit, 98, leeds)])
   expect wearers(register, now: "2027-10") == ["Ben 2027-11 to 2028-03"]
   expect wearers(register, now: "2027-11") == ["Dan 2027-11 to 2027-11", "Ben 2028-01 to 2028-03"]
@@ -158,8 +155,8 @@ test "a need for a single month to come waits for the longer turns, even spares"
 
 test "a check-off's last month doesn't count while the item is promised to that child" {
   top = gift(1, "Top", :top, 104, york)
-  var register = cousins([ann(), cousins.ben()], [top])
-  register.set_answer(top.id, cousins.ben().id, :promised)
+  var register = cousins([ann(), ben()], [top])
+  register.set_answer(top.id, ben().id, :promised)
   register.hand_over(top.id, :place(place_of(ann())), today, until: month("2027-02"))
   expect wearers(register) == ["Ann 2027-01 to 2027-02", "Ben 2027-04 to 2027-08"]
   register.set_answer(top.id, ann().id, :promised)

@@ -4,25 +4,25 @@ import ./families { Few, Step, family_after }
 import ./family { Child, Needed }
 import ./growth { Height }
 import ./handovers { Destination }
-import ./helpers { ada, ben, child, cleo, day, dunedin, leeds, oslo, red_snowsuit }
+import ./helpers { ada, bob, child, cleo, day, dunedin, leeds, months_after, oslo, red_snowsuit }
 import ./helpers { small_family, snowsuit, span_text, today }
 import ./packing { errands_in }
 
 test "a promise that a growth spurt breaks is reported, and one that was kept isn't" {
   var register = small_family()
-  register.set_answer(snowsuit, ben, :promised)
+  register.set_answer(snowsuit, bob, :promised)
   expect broken_promises(plan_for(register, today), register).is_empty()
-  register.measure(ben, Height { on: today, millimeters: 960 }, today)
+  register.measure(bob, Height { on: today, millimeters: 960 }, today)
   expect broken_promises(plan_for(register, day("2027-06-01")), register).map(it => it.child)
-    == [ben]
-  register.hand_over(snowsuit, :place(Place { household: leeds, child: ben }), today)
+    == [bob]
+  register.hand_over(snowsuit, :place(Place { household: leeds, child: bob }), today)
   expect broken_promises(plan_for(register, day("2027-06-01")), register).is_empty()
 }
 
-// Ben is promised the snowsuit, and then turns out to be too tall for it.
+// Bob is promised the snowsuit, and then turns out to be too tall for it.
 fn promise_and_outgrow(edit register: Register) {
-  promise(edit register, snowsuit, ben, today)
-  register.measure(ben, Height { on: today, millimeters: 990 }, today)
+  promise(edit register, snowsuit, bob, today)
+  register.measure(bob, Height { on: today, millimeters: 990 }, today)
 }
 
 fn let_down(register: Register) -> List<ChildId> {
@@ -36,27 +36,27 @@ test "a promise isn't kept by a handover to anyone else, or of anything else" {
   for (item, to) in [
     (snowsuit, Destination.place(Place { household: dunedin, child: cleo })),
     (snowsuit, Destination.place(Place { household: leeds })),
-    (ItemId(2), Destination.place(Place { household: leeds, child: ben })),
+    (ItemId(2), Destination.place(Place { household: leeds, child: bob })),
     (snowsuit, Destination.worn_out),
   ] {
     register.hand_over(item, to, today)
-    expect let_down(register) == [ben]
+    expect let_down(register) == [bob]
   }
 }
 
 test "a promise isn't kept by a handover from before the item last changed hands" {
   var register = small_family()
-  register.hand_over(snowsuit, :place(Place { household: leeds, child: ben }), today)
+  register.hand_over(snowsuit, :place(Place { household: leeds, child: bob }), today)
   var while_his = copy register
   promise_and_outgrow(edit while_his)
   expect let_down(while_his).is_empty()
 
   register.hand_over(snowsuit, :place(Place { household: oslo, child: ada }), today)
   promise_and_outgrow(edit register)
-  expect let_down(register) == [ben]
+  expect let_down(register) == [bob]
 
   // Once he has had it again, it stays kept when the item moves on.
-  register.hand_over(snowsuit, :place(Place { household: leeds, child: ben }), today)
+  register.hand_over(snowsuit, :place(Place { household: leeds, child: bob }), today)
   register.hand_over(snowsuit, :place(Place { household: dunedin, child: cleo }), today)
   expect let_down(register).is_empty()
 }
@@ -65,9 +65,9 @@ test "a promise that was saved without a position is kept only by a handover of 
   var register = small_family()
   sweater = ItemId(2)
   register.save_item(Item { ..red_snowsuit(), id: sweater, kind: :sweater })
-  register.hand_over(sweater, :place(Place { household: leeds, child: ben }), today)
+  register.hand_over(sweater, :place(Place { household: leeds, child: bob }), today)
   item = each(snowsuit, sweater)
-  expect was_kept_by_handover(register, Wish { item, child: ben, answer: :promised })
+  expect was_kept_by_handover(register, Wish { item, child: bob, answer: :promised })
     == (item == sweater)
 }
 
@@ -83,7 +83,7 @@ test "a child who was skipped can't be promised what has been promised to a cous
 
   // Other winters can still be promised.
   promise(edit register, snowsuit, cleo, today)
-  promise(edit register, snowsuit, ben, today)
+  promise(edit register, snowsuit, bob, today)
 }
 
 // The proof says only that a promise which is accepted is fair, so this says that one is accepted.
@@ -138,17 +138,17 @@ test "running the plan's own errand takes no month from a promise" {
   var register = small_family()
   register.remove_child(ada)
   register.save_item(Item { ..red_snowsuit(), kind: :top, season: :all_year })
-  promise(edit register, snowsuit, ben, today)
+  promise(edit register, snowsuit, bob, today)
   register.hand_over(snowsuit, :place(Place { household: dunedin, child: cleo }), day("2027-03-01"))
   expect turns_given(register, cleo, "2027-03-01") == ["2027-03 to 2027-07"]
-  expect turns_given(register, ben, "2027-03-01") == ["2027-09 to 2028-08"]
+  expect turns_given(register, bob, "2027-03-01") == ["2027-09 to 2028-08"]
 }
 
 test "a promise still stands when winter comes for the child who was last handed the item" {
   var register = small_family()
   dan = ChildId(4)
   register.save_child(child(dan, "Dan", "2025-03-15", oslo))
-  register.hand_over(snowsuit, :place(Place { household: leeds, child: ben }), today)
+  register.hand_over(snowsuit, :place(Place { household: leeds, child: bob }), today)
   promise(edit register, snowsuit, dan, today)
   for on in ["2027-10-31", "2027-11-01"] {
     expect turns_given(register, dan, on) == ["2027-11 to 2028-03"]
@@ -159,11 +159,11 @@ test "handing an item to another child in the middle of a promised turn ends tha
   var register = small_family()
   dan = ChildId(4)
   register.save_child(child(dan, "Dan", "2025-03-15", oslo))
-  promise(edit register, snowsuit, ben, today)
-  register.hand_over(snowsuit, :place(Place { household: leeds, child: ben }), day("2027-11-01"))
+  promise(edit register, snowsuit, bob, today)
+  register.hand_over(snowsuit, :place(Place { household: leeds, child: bob }), day("2027-11-01"))
   register.hand_over(snowsuit, :place(Place { household: oslo, child: dan }), day("2028-01-10"))
   expect turns_given(register, dan, "2028-01-10") == ["2028-01 to 2028-03"]
-  expect turns_given(register, ben, "2028-01-10").is_empty()
+  expect turns_given(register, bob, "2028-01-10").is_empty()
 }
 
 test "a promise holds no month that the child has outgrown" {
@@ -254,7 +254,7 @@ test "a promise loses no month, whatever happens to the other children" (
   for event in events {
     var changes = List<Change>()
     match event {
-      :next_month => on = on.plus_months(1) else panic("out of range")
+      :next_month => on = months_after(on, 1)
       :run_errands => for move in errands_in(plan_for(register, on)) {
         if move.ready <= month_of(on) {
           changes.push(:check_off(move.item.id, move.destination(), none, move.until()))
@@ -318,7 +318,7 @@ test "a promise is called broken just when it has run out without being kept" (
           is_kept = true
         }
 
-        on = on.plus_months(1) else panic("out of range")
+        on = months_after(on, 1)
       }
       :hand_to(at) => {
         taker = copy register.children[children[Int(at) % children.size]]

@@ -1,4 +1,4 @@
-import ./helpers { ada, ben, child, day, leeds, oslo, red_snowsuit, small_family, snowsuit, today }
+import ./helpers { ada, bob, child, day, leeds, oslo, red_snowsuit, small_family, snowsuit, today }
 
 fn height(on: Str, millimeters: growth.Millimeters) -> Height {
   Height { on: day(on), millimeters }
@@ -34,7 +34,7 @@ test "renaming a child keeps their heights" {
 test "a household can be removed only when it has no children and no clothes" {
   var register = small_family()
   expect register.remove_household(leeds) fails :household_in_use
-  register.remove_child(ben)
+  register.remove_child(bob)
   register.remove_household(leeds)
   expect register.save_item(Item { ..red_snowsuit(), owner: leeds }) fails :missing
 
@@ -48,14 +48,14 @@ test "a register reads back from JSON, unless it names a household that isn't th
   expect json.try_decode<Register>(text.replace(`"owner":1`, `"owner":9`)) is none
 }
 
-const to_ben = Destination.place(Place { household: leeds, child: ben })
+const to_bob = Destination.place(Place { household: leeds, child: bob })
 
 test "a handover moves an item, and can't be recorded twice" {
   var register = small_family()
-  register.hand_over(snowsuit, to_ben, today)
-  expect register.whereabouts(red_snowsuit()) == to_ben
-  expect register.hand_over(snowsuit, to_ben, today) fails :already_there
-  expect register.handovers.map(it => (it.from_name, it.to_name)) == [("Oslo", "Ben (Leeds)")]
+  register.hand_over(snowsuit, to_bob, today)
+  expect register.whereabouts(red_snowsuit()) == to_bob
+  expect register.hand_over(snowsuit, to_bob, today) fails :already_there
+  expect register.handovers.map(it => (it.from_name, it.to_name)) == [("Oslo", "Bob (Leeds)")]
 }
 
 test "a loan can wear out, but can't be given away" {
@@ -68,9 +68,9 @@ test "a loan can wear out, but can't be given away" {
 
 test "a handover outlasts the child and the item, and holds on to its household" {
   var register = small_family()
-  register.hand_over(snowsuit, to_ben, today)
+  register.hand_over(snowsuit, to_bob, today)
   recorded = copy register.handovers
-  register.remove_child(ben)
+  register.remove_child(bob)
   expect register.describe(register.whereabouts(red_snowsuit())) == "Leeds"
   register.remove_item(snowsuit)
   expect register.remove_household(leeds) fails :household_in_use
@@ -79,17 +79,17 @@ test "a handover outlasts the child and the item, and holds on to its household"
 
 test "a new answer replaces the last, and taking an item ends a refusal of it" {
   var register = small_family()
-  register.set_answer(snowsuit, ben, :promised)
-  register.set_answer(snowsuit, ben, :declined)
-  expect register.answer(snowsuit, ben) == :declined and register.answer(snowsuit, ada) is none
-  register.hand_over(snowsuit, to_ben, today)
-  expect register.answer(snowsuit, ben) is none
+  register.set_answer(snowsuit, bob, :promised)
+  register.set_answer(snowsuit, bob, :declined)
+  expect register.answer(snowsuit, bob) == :declined and register.answer(snowsuit, ada) is none
+  register.hand_over(snowsuit, to_bob, today)
+  expect register.answer(snowsuit, bob) is none
 }
 
 test "an answer that was saved before answers had a `since` or months still reads" {
   var register = small_family()
-  register.hand_over(snowsuit, to_ben, today)
-  register.set_answer(snowsuit, ben, :promised)
+  register.hand_over(snowsuit, to_bob, today)
+  register.set_answer(snowsuit, bob, :promised)
   (text, newer_fields) = (json.encode(register), `,"since":0,"was_unmoved":false,"months":[]`)
   expect text.contains(newer_fields)
   expect json.try_decode<Register>(text.replace(newer_fields, "")) == register

@@ -1,4 +1,4 @@
-import ./helpers { ada, ben, cleo, day, leeds, month, red_snowsuit, small_family, span_text }
+import ./helpers { ada, bob, cleo, day, leeds, month, red_snowsuit, small_family, span_text }
 
 fn turn(id: ChildId, first: Str, last: Str) -> Turn {
   wearer = wearers_in(small_family()).first_where(it => it.id == id) else panic("no such child")
@@ -7,17 +7,17 @@ fn turn(id: ChildId, first: Str, last: Str) -> Turn {
 
 test "turns are kept in order, however they're added" {
   var route = Route(red_snowsuit())
-  expect route.add(turn(ben, "2027-11", "2028-03"))
+  expect route.add(turn(bob, "2027-11", "2028-03"))
   expect route.add(turn(ada, "2027-01", "2027-03"))
   expect route.add(turn(cleo, "2027-05", "2027-09"))
-  expect route.turns.map(it => it.wearer.name) == ["Ada", "Cleo", "Ben"]
+  expect route.turns.map(it => it.wearer.name) == ["Ada", "Cleo", "Bob"]
   expect route.turn_in(month("2027-09"))?.wearer.name == "Cleo"
   expect route.turn_in(month("2027-10")) is none
 }
 
 test "a turn is refused for the wrong size or the wrong season" {
   var route = Route(red_snowsuit())
-  expect not route.add(turn(ben, "2027-01", "2027-03"))   // He's too small.
+  expect not route.add(turn(bob, "2027-01", "2027-03"))   // He's too small.
   expect not route.add(turn(ada, "2027-11", "2027-12"))   // She's too tall.
   expect not route.add(turn(cleo, "2027-11", "2027-12"))  // It's her summer.
   expect not route.add(turn(ada, "2027-01", "2027-04"))   // It runs into the spring.
@@ -35,15 +35,15 @@ test "a loan that's due back is left for its owner's children" {
   var route = Route(Item { ..red_snowsuit(), owner: leeds, terms: :loan(day("2027-09-30")) })
   expect not route.add(turn(cleo, "2027-05", "2027-09"))
   expect route.add(turn(cleo, "2027-05", "2027-08"))
-  expect route.add(turn(ben, "2027-11", "2028-03"))
+  expect route.add(turn(bob, "2027-11", "2028-03"))
 }
 
 test "a child's consecutive months are one turn, in whatever order they're added" {
   months = ["2027-11", "2027-12", "2028-01"]
   var route = Route(red_snowsuit())
-  expect route.add(turn(ben, "2028-03", "2028-03"))
+  expect route.add(turn(bob, "2028-03", "2028-03"))
   for at in each([0, 1, 2], [2, 1, 0], [0, 2, 1]) {
-    expect route.add(turn(ben, months[at], months[at]))
+    expect route.add(turn(bob, months[at], months[at]))
   }
 
   expect route.turns.map(it => span_text(it.months)) == ["2027-11 to 2028-01", "2028-03 to 2028-03"]

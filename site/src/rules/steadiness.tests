@@ -7,7 +7,7 @@ import ./families { Few, FewKinds, Months, Step, crowded_steps, family_after }
 import ./family { Gathering, HouseholdId }
 import ./growth { Height }
 import ./handovers { Destination }
-import ./helpers { dunedin, leeds, oslo, party, today }
+import ./helpers { days_after, dunedin, leeds, months_after, oslo, party, today }
 import ./months { Span }
 import ./moves { Move, is_open }
 import ./packing { carried_at, errands_in }
@@ -20,8 +20,6 @@ type Events = List<Event> where it.size <= 10
 
 // All that the family reads on one line of a bag.
 data Shown { at: Gathering, item: ItemId, from: HouseholdId, to: Destination, months: Span? }
-
-fn days_after(date: Date, days: Int) -> Date { date.plus_days(days) else panic("out of range") }
 
 fn shown(at: Gathering, move: Move) -> Shown {
   months = if move.purpose is :wear(turn) { some(turn.months) } else { none }
@@ -53,7 +51,7 @@ fn expect_steady(
   days_apart: Int,
   events: List<Event>,
 ) {
-  next_month = today.with_day(1).plus_months(months_ahead + 1) else panic("out of range")
+  next_month = months_after(today.with_day(1), months_ahead + 1)
   var on = days_after(next_month, -1 - days_left), register = family_after(steps)
   parties = [
     party(-2, "{on}", [oslo, dunedin]),
@@ -118,7 +116,7 @@ test "an item that's still in one gathering's bag isn't packed for the next" {
 }
 
 fn expect_same_turns(steps: [Step], months_ahead: Int) {
-  on = today.plus_months(months_ahead) else panic("out of range")
+  on = months_after(today, months_ahead)
   var register = family_after(steps)
   register.save_gathering(party(-1, "{on}", [oslo, leeds, dunedin]))
   next_day = plan_for(register, days_after(on, 1))
@@ -134,7 +132,7 @@ test "holding a gathering's lines changes nobody's turn, if all that's needed is
   expect_same_turns(steps.filter(step => step is not :need(_, _, _)), months_ahead)
 }
 
-// Ben's line ends in October, and he needs the snowsuit in November, when it travels to Ada.
+// Bob's line ends in October, and he needs the snowsuit in November, when it travels to Ada.
 test "a single month after a held line still waits for the longer turns" {
   expect_same_turns(
     [

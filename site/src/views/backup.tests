@@ -24,7 +24,7 @@ test "a backup carries the register to another device" {
 
   phone = open_tab("/", browser: "phone")
   restore_backup(phone, file.body)
-  expect children(phone) == ["Cleo", "Ben", "Ada"]
+  expect children(phone) == ["Cleo", "Bob", "Ada"]
 }
 
 test "a file that isn't a backup changes nothing" {

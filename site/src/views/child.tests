@@ -49,7 +49,7 @@ test "moving south changes a child's winter" {
   tab.type("Snowsuit", "Welcome")
   tab.click("Save")
   expect lined_up(tab) == ["Red snowsuit May–Aug 2028"]
-  expect tab.is_visible("Nothing that Ben needs is missing from the plan.")
+  expect tab.is_visible("Nothing that Bob needs is missing from the plan.")
 
   tab.click("Edit")
   tab.click("Remove")

@@ -14,12 +14,12 @@ test "a new item is listed with who has it and who's first in line" {
   expect tab.value("Season") == "summer"
   tab.type("Size", "92 (18–24 months)")
   tab.type("Owner", "Oslo")
-  tab.type("Who has it now", "Ben (Leeds)")
+  tab.type("Who has it now", "Bob (Leeds)")
   tab.click("The owner wants it back")
   tab.type("Back by", "2027-08-20")
   tab.click("Save")
   expect rows(tab) == [
-    "Whale trunks Swimsuit 92 Summer Oslo Ben (Leeds) Ben, May–Jul 2027",
+    "Whale trunks Swimsuit 92 Summer Oslo Bob (Leeds) Bob, May–Jul 2027",
     "Red snowsuit Snowsuit 98 Winter Oslo Oslo Ada, Mar 2027",
   ]
   expect tab.name_of(css(".loan")) == "Wanted back by Aug 20, 2027"

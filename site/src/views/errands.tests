@@ -38,7 +38,7 @@ test "a promise that a growth spurt breaks is pointed out" {
   tab.visit("/family/3")
   record_height(tab, "99")
   tab.click("Plan")
-  expect tab.texts(css(".turn")) == ["Ada", "Ben"]
+  expect tab.texts(css(".turn")) == ["Ada", "Bob"]
   expect errands(tab) == ["Red snowsuit The promise to Cleo can’t be kept any more."]
   tab.click("Withdraw the promise of Red snowsuit to Cleo")
   expect errands(tab).is_empty()
@@ -46,7 +46,7 @@ test "a promise that a growth spurt breaks is pointed out" {
 
 test "every promise of something that wore out is pointed out" {
   tab = open_at("/clothes/1")
-  for name in ["Cleo", "Ben"] { tab.click("Promise it to {name}") }
+  for name in ["Cleo", "Bob"] { tab.click("Promise it to {name}") }
   tab.click("Record a handover")
   tab.type("What happened", "It wore out, or was lost")
   tab.click("Record")
@@ -54,7 +54,7 @@ test "every promise of something that wore out is pointed out" {
   tab.click("Plan")
   expect errands(tab) == [
     "Red snowsuit The promise to Cleo can’t be kept any more.",
-    "Red snowsuit The promise to Ben can’t be kept any more.",
+    "Red snowsuit The promise to Bob can’t be kept any more.",
   ]
 }
 

@@ -13,10 +13,10 @@ test "the chart says when each child fits, and nothing is promised out of season
   expect tab.texts(css(".who")) == [
     "Ada Fits Mar–May 2027",
     "Cleo Fits Mar 2027–Feb 2028",
-    "Ben Fits Sep 2027–Aug 2028",
+    "Bob Fits Sep 2027–Aug 2028",
     "Dan Fits Jun 2028–May 2029, never in season",
   ]
-  expect tab.is_disabled("Promise it to Dan") and tab.is_enabled("Promise it to Ben")
+  expect tab.is_disabled("Promise it to Dan") and tab.is_enabled("Promise it to Bob")
   expect tab.count(css(".track .seasonal")) == 3 and tab.count(css(".track .granted")) == 3
 }
 
@@ -25,21 +25,21 @@ test "one winter can't be promised to two children" {
   register.save_child(child(ChildId(4), "Dan", "2025-03-15", oslo))
   tab = open_at("/clothes/1", register: register)
   expect stays(tab).last() == "Dan Nov 2027–Mar 2028"
-  tab.click("Promise it to Ben")
-  expect stays(tab).last() == "Ben Nov 2027–Mar 2028 Promised"
+  tab.click("Promise it to Bob")
+  expect stays(tab).last() == "Bob Nov 2027–Mar 2028 Promised"
 
   tab.click("Promise it to Dan")
   expect tab.is_visible("Another child is wearing it then, or has been promised it.")
   expect tab.attribute("Promise it to Dan", "aria-pressed") == "false"
 
-  tab.click("Promise it to Ben")
+  tab.click("Promise it to Bob")
   expect stays(tab).last() == "Dan Nov 2027–Mar 2028"
 }
 
 test "a child who's skipped leaves the line, until that's taken back" {
   tab = open_at("/clothes/1")
   tab.click("Skip Cleo")
-  expect stays(tab) == ["Ada Mar 2027", "Ben Nov 2027–Mar 2028"]
+  expect stays(tab) == ["Ada Mar 2027", "Bob Nov 2027–Mar 2028"]
   expect tab.is_visible("Fits Mar 2027–Feb 2028, but doesn’t want it")
   tab.click("Skip Cleo")
   expect stays(tab).size == 3

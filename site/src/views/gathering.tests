@@ -19,7 +19,7 @@ test "a gathering lists what each household brings, and what each child will sti
   expect tab.texts(css(".outlook")) == [
     "Ada Snowsuit, sizes 104–110, Nov 2027–Mar 2028",
     "Cleo Lacks nothing. Goes home with Red snowsuit Size 98",
-    "Ben Lacks nothing. Still has to get Red snowsuit from Dunedin by mail or by hand, for Nov 2027",
+    "Bob Lacks nothing. Still has to get Red snowsuit from Dunedin by mail or by hand, for Nov 2027",
   ]
 }
 
@@ -49,7 +49,7 @@ test "a later gathering has the next trip, and not the earlier one's handovers" 
   tab.click("Check off Gown")
   tab.visit("/gatherings/2")
   expect tab.texts(css(".bag")) == [
-    "Dunedin Red snowsuit for Ben, Nov 2027–Mar 2028 Hasn’t got there yet",
+    "Dunedin Red snowsuit for Bob, Nov 2027–Mar 2028 Hasn’t got there yet",
     "Leeds Nothing to bring.",
   ]
   expect tab.count(css(".handed li")) == 0
@@ -70,7 +70,7 @@ test "when a household drops out, what it was to take home leaves the lists" {
   tab.click(role(:checkbox, "Dunedin"))
   tab.click("Save")
   expect tab.texts(css(".bag")) == ["Leeds Gown back to Oslo Check off", "Oslo Nothing to bring."]
-  expect tab.texts(css(".outlook h3")) == ["Ada", "Ben"]
+  expect tab.texts(css(".outlook h3")) == ["Ada", "Bob"]
 }
 
 test "a new gathering needs a date to come and two households, and then shows its lists" {

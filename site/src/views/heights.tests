@@ -7,7 +7,7 @@ import ../page_helpers {
 }
 import ../rules/cousins { ann, cousins }
 import ../rules/families { Few }
-import ../rules/helpers { day }
+import ../rules/helpers { day, days_after }
 
 with test_tabs
 with Clock = clock_on("2027-01-09")
@@ -131,7 +131,7 @@ fn expect_saved_as_entered(steps: List<Step>) {
   for step in steps + [Step.enter(0), :press_record] {
     match step {
       :pick(days_ago) => {
-        date = today.plus_days(-days_ago) else panic("out of range")
+        date = days_after(today, -days_ago)
         (is_picked, picked) = (true, some(date))
         tab.type("Measured on", "{date}")
       }
@@ -158,7 +158,7 @@ fn expect_saved_as_entered(steps: List<Step>) {
 
       // The page looks at the clock every ten minutes, so it hasn't yet seen the new day.
       :midnight => {
-        today = today.plus_days(1) else panic("out of range")
+        today = days_after(today, 1)
         wait(today.start_of_day() - Clock.now())
       }
       :hours_pass => wait(1h)

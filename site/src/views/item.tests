@@ -18,7 +18,7 @@ test "an item's page follows it from child to child" {
     "To Dunedin at Party 1, Apr 10, 2027",
     "Cleo May–Sep 2027",
     "To Leeds by mail or by hand after Sep 2027",
-    "Ben Nov 2027–Mar 2028",
+    "Bob Nov 2027–Mar 2028",
     "Free to give away after Mar 2028",
   ]
 }
@@ -107,8 +107,8 @@ test "changing an item's season lines it up afresh" {
   tab.type("Season", "Summer")
   tab.click("Save")
 
-  // Ben has the northern summer of 2028, and Cleo the southern one before it.
-  expect stays(tab) == ["Ada May 2027", "Cleo Nov 2027–Feb 2028", "Ben May–Aug 2028"]
+  // Bob has the northern summer of 2028, and Cleo the southern one before it.
+  expect stays(tab) == ["Ada May 2027", "Cleo Nov 2027–Feb 2028", "Bob May–Aug 2028"]
 }
 
 test "\"No thanks\" doesn't give away what a child has, and Skip does"

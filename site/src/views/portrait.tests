@@ -8,7 +8,7 @@ test "the slider moves the family through the seasons, and the snowsuit with the
   tab = open_at("/")
   expect tab.texts(css(".home header")) == ["Dunedin Summer", "Leeds Winter", "Oslo Winter"]
   expect tab.texts(css(".sitter"))
-    == ["Cleo 2 years · 91 cm", "Ben 23 months · 86 cm", "Ada 3 years · 97 cm"]
+    == ["Cleo 2 years · 91 cm", "Bob 23 months · 86 cm", "Ada 3 years · 97 cm"]
   expect tab.name_of(css(".wearing a")) == "Ada has Red snowsuit"
 
   tab.type("Months from now", "4")
@@ -26,7 +26,7 @@ test "the dolls are drawn to one scale" {
   heads = open_at("/").bounding_boxes(css(".doll .head"))
   expect heads.size == 3
 
-  // Cleo, Ben and Ada are 90.6, 86.1 and 96.8 cm tall.
+  // Cleo, Bob and Ada are 90.6, 86.1 and 96.8 cm tall.
   expect ((heads[1].y - heads[2].y) / (heads[1].y - heads[0].y) - 10.7 / 4.5).abs() < 0.1
 }
 

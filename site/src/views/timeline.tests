@@ -1,14 +1,14 @@
 import test_tabs { css }
 import ../page_helpers { open_at }
 import ../rules/clothes { Item, ItemId }
-import ../rules/helpers { ada, ben, child, cleo, oslo, red_snowsuit, small_family }
+import ../rules/helpers { ada, bob, child, cleo, oslo, red_snowsuit, small_family }
 
 with test_tabs
 
 test "each turn is drawn over its own months" {
   tab = open_at("/")
-  expect tab.texts(css(".turn")) == ["Ada", "Cleo", "Ben"]
-  expect tab.name_of(css(".turn", text: "Ben")) == "Ben, Nov 2027–Mar 2028"
+  expect tab.texts(css(".turn")) == ["Ada", "Cleo", "Bob"]
+  expect tab.name_of(css(".turn", text: "Bob")) == "Bob, Nov 2027–Mar 2028"
 
   // The track begins in March, so Cleo's May to September are its third to seventh months of 36.
   (track, bar) = (tab.bounding_box(css(".track")), tab.bounding_box(css(".turn", text: "Cleo")))
@@ -35,23 +35,23 @@ test "the search says who has something" {
 
 test "the slider's month is marked on the timeline" {
   tab = open_at("/")
-  tab.type("Months from now", "8")  // Ben's turn begins in November.
-  expect (tab.bounding_box(css(".marked")).x - tab.bounding_box(css(".turn", text: "Ben")).x).abs()
+  tab.type("Months from now", "8")  // Bob's turn begins in November.
+  expect (tab.bounding_box(css(".marked")).x - tab.bounding_box(css(".turn", text: "Bob")).x).abs()
     < 1.0
 }
 
 test "only a turn that's promised has a pin" {
   tab = open_at("/clothes/1")
-  tab.click("Promise it to Ben")
+  tab.click("Promise it to Bob")
   tab.click("Plan")
-  expect tab.count(css(".turn svg")) == 1 and tab.count(css(`.turn[aria-label^="Ben"] svg`)) == 1
+  expect tab.count(css(".turn svg")) == 1 and tab.count(css(`.turn[aria-label^="Bob"] svg`)) == 1
 }
 
 // The calendar shows just one month of each child's turn, and the last is at its very end.
 test "a turn that's too short for its name has the whole name below it, on a phone too" {
   var register = small_family()
   register.save_child(child(ada, "Astrid", "2024-01-15", oslo))
-  register.save_child(child(ben, "Arlo", "2024-07-15", oslo))
+  register.save_child(child(bob, "Arlo", "2024-07-15", oslo))
   register.save_child(child(cleo, "Alexandrina", "2027-09-15", oslo))
   tab = open_at("/", register: register)
   tab.resize(each(360, 1280), 800)
