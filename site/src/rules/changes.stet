@@ -1,13 +1,14 @@
 // Every edit that the page can make to the register. A screen can only name one of these, so the
 // claims on `apply` cover all of the screens, and any edit that's added later.
 import time { Date }
-import ./checklists
+import ./check_offs { check_off }
 import ./clear_out { Years, give_away, records_giving }
 import ./clothes { Item, ItemId }
 import ./family { Child, ChildId, FormerHome, Gathering, GatheringId, Household, HouseholdId }
 import ./growth { Height }
 import ./handovers { Destination }
 import ./months { Month }
+import ./moves { Move }
 import ./promises
 import ./register { Refusal, Register, Wish }
 
@@ -30,6 +31,11 @@ pub type Change =
   | hand_over(item: ItemId, to: Destination)
   | check_off(item: ItemId, to: Destination, gathering: GatheringId?, until: Month?)
   | clear_out(items: List<ItemId>, household: HouseholdId, years: Years)
+
+// What "Check off" on this move's line asks for. An errand has no gathering.
+pub fn check_off_of(move: Move, gathering: GatheringId?) -> Change {
+  :check_off(move.item.id, move.destination(), gathering, move.until())
+}
 
 spec fn ends(change: Change, wish: Wish) -> Bool {
   match change {
@@ -142,22 +148,12 @@ pub fn apply(edit register: Register, change: Change, today: Date) fails Refusal
     :decline(item, child) => register.set_answer(item, child, :declined)
     :withdraw(item, child) => register.set_answer(item, child, none)
     :hand_over(item, to) => register.hand_over(item, to, today)
-    :check_off(item, to, gathering, until) =>
-      register.hand_over(item, to, today, gathering: gathering, until: until)
     :clear_out(items, household, years) => give_away(edit register, items, household, years, today)
+
+    // This is the only edit that may leave the bags' lines held.
+    :check_off(item, to, gathering, until) =>
+      return check_off(edit register, item, to, gathering, until, today)
   }
 
-  if change is :check_off(item, to, some(at), _)
-      and checklists.left_after(item, to, at, before, today) is some(lists) {
-    register.hold_lists(lists)
-  } else if register != before {
-    register.revise_lists(today)
-  }
-
-  // The line may have been drawn before another tab's promise, or before midnight.
-  if change is :check_off(item, _, _, _)
-      and not promises.loses_no_promised_month(before, register, item, today) {
-    register = before
-    fail Refusal.promised_away
-  }
+  if register != before { register.revise_lists(today) }
 }

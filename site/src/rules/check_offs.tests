@@ -1,6 +1,6 @@
 // Checks off the lines and errands of families whose few clothes are promised several times over.
 import time { Date }
-import ./changes { apply }
+import ./changes { apply, check_off_of }
 import ./clothes { ItemId }
 import ./families { family_with_promises }
 import ./family { ChildId, Gathering, GatheringId }
@@ -32,7 +32,7 @@ fn expect_no_loss(register: Register, lunch: Gathering, on: Date) {
   for (move, at) in lines {
     if move.ready > planned.now { continue }
     var after = copy register
-    apply(edit after, :check_off(move.item.id, move.destination(), at, move.until()), on)
+    apply(edit after, check_off_of(move, at), on)
     kept = promised_in(move.item.id, after, on)
     expect promised_in(move.item.id, register, on).filter(it => not kept.has(it)).is_empty()
   }

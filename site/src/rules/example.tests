@@ -1,3 +1,4 @@
+import ./changes { apply, check_off_of }
 import ./helpers { today }
 import ./packing { carried_at, packing_for }
 import ./plan { plan_for }
@@ -13,12 +14,14 @@ test "the example has something to show in any month" {
 }
 
 test "checking off a gathering's lists on the day leaves nothing to bring" {
+  is_redrawn = each(false, true)
   var register = example_family(months_from(today, each(0..12)))
   party = copy register.gatherings[GatheringId(1)]
   for _ in 0..40 {
     move = copy (carried_at(party, plan_for(register, party.on)).first() else return)
     expect register.history(move.item.id).all(handover => handover.on != party.on)
-    register.hand_over(move.item.id, move.destination(), party.on, until: move.until())
+    apply(edit register, check_off_of(move, party.id), party.on)
+    if is_redrawn { register.revise_lists(party.on) }  // As any other edit would.
   }
 
   panic("the lists never emptied")

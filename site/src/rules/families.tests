@@ -30,7 +30,9 @@ pub type Step =
   | move_child(child: u8, household: Few)
   | turn_down(child: u8, kind: FewKinds)
   | need(child: u8, kind: FewKinds, number: Needed)
-  | check_off(item: u8, child: u8, months_to_go: Months)
+  // It has a last month, as a check-off does, but may be for any child and months. So it isn't
+  // checked off as on the page, which could refuse it.
+  | hand_over_until(item: u8, child: u8, months_to_go: Months)
 
 fn take_step(edit register: Register, step: Step) {
   homes = [oslo, leeds, dunedin]
@@ -67,14 +69,18 @@ fn take_step(edit register: Register, step: Step) {
       children[Int(at) % children.size].id,
       answer,
     )
-    :hand_over(item, at) | :check_off(item, at, _) => {
+    :hand_over(item, at) | :hand_over_until(item, at, _) => {
       taker = children[Int(at) % children.size]
       place = Place { household: taker.household, child: taker.id }
       register.hand_over(
         items[Int(item) % items.size],
         :place(place),
         today,
-        until: if step is :check_off(_, _, months) { some(month_of(today) + months) } else { none },
+        until: if step is :hand_over_until(_, _, months) {
+          some(month_of(today) + months)
+        } else {
+          none
+        },
       ) catch :already_there {}
     }
     :promise(item, at) => promises.promise(
@@ -137,7 +143,7 @@ pub fn crowded_steps(seed: Int) -> List<Step> {
 
   steps.push(:hand_over(u8(dice.below(9)), u8(dice.below(7))))
   for _ in 0..2 {
-    steps.push(:check_off(u8(dice.below(9)), u8(dice.below(7)), Months(dice.below(12))))
+    steps.push(:hand_over_until(u8(dice.below(9)), u8(dice.below(7)), Months(dice.below(12))))
   }
 
   steps.push(:promise(u8(dice.below(9)), u8(dice.below(7))))

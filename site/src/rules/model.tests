@@ -1,5 +1,6 @@
 // A slow, plain planner that follows "What the brief left open" in README.md, one month at a time.
 // It shares only the growth curve and the seasons with the real one, and has to stay that way.
+import ./changes { apply, check_off_of }
 import ./clothes { Item, ItemId, Kind, Place }
 import ./families {
   Step, crowded_steps, family_after, family_with_babies, family_with_promises, first_week_of,
@@ -310,7 +311,7 @@ test "so it does where a few things are promised several times over, and then ch
   seed = each(0..60)
   var register = family_with_promises(seed)
   for move in errands_in(plan_for(register, today)) {
-    register.hand_over(move.item.id, move.destination(), today, until: move.until())
+    apply(edit register, check_off_of(move, none), today)
   }
 
   expect_agreement(register, seed % 4)

@@ -1,6 +1,8 @@
 import time { Date }
+import ./changes { apply, check_off_of }
 import ./clothes { ItemId, Place }
 import ./families { Months, Step, family_after }
+import ./family { GatheringId }
 import ./helpers {
   ada, day, dunedin, leeds, months_after, oslo, party, red_snowsuit, small_family, today,
 }
@@ -80,9 +82,16 @@ test "a loan that's due on the first of a month is an errand in the month before
   expect errands_in(plan_for(register, day("2027-03-01"))).map(move => move.to()) == [some(leeds)]
 }
 
+// Whether some other edit follows each check-off, and so has the bags drawn up afresh.
+type Bags = held | redrawn
+
+fn check_off(edit register: Register, move: Move, at: GatheringId?, on: Date, bags: Bags) {
+  apply(edit register, check_off_of(move, at), on)
+  if bags is :redrawn { register.revise_lists(on) }
+}
+
 // Everyone meets, and checks off the lists until they're empty. Returns the handovers of that day.
-fn check_off_all(take family: Register, on: Date) -> List<Text> {
-  var register = family
+fn check_off_all(edit register: Register, on: Date, bags: Bags) -> List<Text> {
   gathering = party(-1, "{on}", [oslo, leeds, dunedin])
   register.save_gathering(gathering)
   var made = List<Text>()
@@ -91,7 +100,7 @@ fn check_off_all(take family: Register, on: Date) -> List<Text> {
     expect not made.has(line)
     expect register.whereabouts(move.item).as_place()?.household == move.from
     made.push(line)
-    register.hand_over(move.item.id, move.destination(), on, until: move.until())
+    check_off(edit register, move, gathering.id, on, bags)
   }
 
   made
@@ -101,19 +110,37 @@ test "checking off a gathering's lists empties them, and sends nothing round in 
   steps: List<Step>,
   months_ahead: Months,
 ) {
-  on = months_after(today, months_ahead)
-  _ = check_off_all(family_after(steps), on)
+  for bags in Bags.all {
+    var register = family_after(steps)
+    _ = check_off_all(edit register, months_after(today, months_ahead), bags)
+  }
 }
 
-// A handover changes who comes first, so the lists can change while they're being checked off.
-test "a child who's handed two coats at a gathering is asked to pass the spare one on" {
-  register = family_after([
+fn two_coats_for_cleo() -> Register {
+  family_after([
     :add_item(1, 0, :mild, 2, none, false),
     :measure(0, 0),
     :add_item(1, 1, :all_year, 0, none, false),
   ])
-  expect check_off_all(register, today)
-    == ["1 to Cleo (Dunedin)", "2 to Cleo (Dunedin)", "3 to Cleo (Dunedin)", "2 to Bob (Leeds)"]
+}
+
+const cleos_lines: List<Text> = [
+  "1 to Cleo (Dunedin)",
+  "2 to Cleo (Dunedin)",
+  "3 to Cleo (Dunedin)",
+]
+
+test "a child who's handed two coats passes the spare one on by an errand, and not from the bags" {
+  var register = two_coats_for_cleo()
+  expect check_off_all(edit register, today, :held) == cleos_lines
+  expect errands_in(plan_for(register, today))
+      .map(move => "{Int(move.item.id)} to {register.describe(move.destination())}")
+    == ["2 to Bob (Leeds)"]
+}
+
+test "the spare coat joins the bags only if another edit redraws them" {
+  var register = two_coats_for_cleo()
+  expect check_off_all(edit register, today, :redrawn) == cleos_lines + ["2 to Bob (Leeds)"]
 }
 
 test "a loan that's away and due by next month is in a bag or among the errands" (
@@ -134,19 +161,24 @@ test "a loan that's away and due by next month is in a bag or among the errands"
 }
 
 // Returns the first line that can be checked off today, among the errands and today's bags.
-fn next_to_check_off(register: Register, on: Date) -> Move? {
+fn next_to_check_off(register: Register, on: Date) -> (Move, GatheringId?)? {
   plan = plan_for(register, on)
-  bags = register.gatherings.values().filter(it => it.on == on).flat_map(it => carried_at(it, plan))
-  (errands_in(plan) + bags).first_where(move => move.ready <= plan.now)
+  var lines: List<(Move, GatheringId?)> = errands_in(plan).map(move => (move, none))
+  for id, gathering in register.gatherings {
+    if gathering.on == on {
+      lines += carried_at(gathering, plan).map(move => (move, some(id)))
+    }
+  }
+
+  lines.first_where(((move, _)) => move.ready <= plan.now)
 }
 
-test "a family that does as the lists say has every loan home by its date" (steps: List<Step>) {
-  set_time_limit(120s)
+fn expect_loans_home(steps: [Step], bags: Bags) {
   var register = family_after(steps)
   for months_later in 0..30 {
     on = months_after(today, months_later)
-    while next_to_check_off(register, on) is some(move) {
-      register.hand_over(move.item.id, move.destination(), on, until: move.until())
+    while next_to_check_off(register, on) is some((move, at)) {
+      check_off(edit register, move, at, on, bags)
     }
 
     // One that was overdue to begin with may wait for a gathering in the second month.
@@ -156,4 +188,14 @@ test "a family that does as the lists say has every loan home by its date" (step
       }
     }
   }
+}
+
+test "a family that does as the lists say has every loan home by its date" (steps: List<Step>) {
+  set_time_limit(120s)
+  expect_loans_home(steps, :held)
+}
+
+test "so it has if other edits keep redrawing the bags" (steps: List<Step>) {
+  set_time_limit(120s)
+  expect_loans_home(steps, :redrawn)
 }

@@ -153,6 +153,7 @@ test "a need for a single month to come waits for the longer turns, even spares"
   expect wearers(register, now: "2027-11") == ["Dan 2027-11 to 2027-11", "Ben 2028-01 to 2028-03"]
 }
 
+// The handover is recorded directly, since the plan has no such line for the page to check off.
 test "a check-off's last month doesn't count while the item is promised to that child" {
   top = gift(1, "Top", :top, 104, york)
   var register = cousins([ann(), ben()], [top])

@@ -1,4 +1,4 @@
-import ./changes { Change, apply }
+import ./changes { Change, apply, check_off_of }
 import ./cousins { needing }
 import ./families { Few, Step, family_after }
 import ./family { Child, Needed }
@@ -134,7 +134,7 @@ fn turns_given(register: Register, id: ChildId, on: Str) -> List<Text> {
   plan_for(register, day(on)).months_of(snowsuit, id).map(span => span_text(span))
 }
 
-test "running the plan's own errand takes no month from a promise" {
+test "the plan's own trip takes no month from a promise, even if it's recorded by hand" {
   var register = small_family()
   register.remove_child(ada)
   register.save_item(Item { ..red_snowsuit(), kind: :top, season: :all_year })
@@ -256,9 +256,7 @@ test "a promise loses no month, whatever happens to the other children" (
     match event {
       :next_month => on = months_after(on, 1)
       :run_errands => for move in errands_in(plan_for(register, on)) {
-        if move.ready <= month_of(on) {
-          changes.push(:check_off(move.item.id, move.destination(), none, move.until()))
-        }
+        if move.ready <= month_of(on) { changes.push(check_off_of(move, none)) }
       }
       :measure(at, millimeters) => {
         // A child who was promised the same months earlier, and fits them again, does come first.

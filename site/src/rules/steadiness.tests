@@ -59,7 +59,7 @@ fn expect_steady(
   ]
   for gathering in parties { register.save_gathering(gathering) }
 
-  // This has the same facts, but has never heard of a list.
+  // This has the same facts, but has never heard of a list, so its handovers aren't checked off.
   var facts = copy register
   for event in events + [Event.next_day, :next_day, :next_day, :next_day] {
     begun = parties.filter(it => it.on <= on)

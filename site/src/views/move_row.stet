@@ -1,3 +1,4 @@
+import ../rules/changes { check_off_of }
 import ../rules/family { GatheringId }
 import ../rules/moves { Move }
 import ../state
@@ -10,7 +11,7 @@ import ./parts { ItemLabel, explain }
 pub view MoveRow(move: Move, gathering: GatheringId?, position: Int, children: view()) {
   fn check_off() {
     (item, to) = (copy move.item, move.destination())
-    state.change(:check_off(item.id, to, gathering, move.until()))
+    state.change(check_off_of(move, gathering))
     announce(item, to)
   }
 
