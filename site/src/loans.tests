@@ -35,7 +35,7 @@ test "a loan that's due, or overdue, is an errand to its owner" {
   expect handover_log(tab) == ["Red snowsuit Leeds Oslo Mar 1, 2027"]
 }
 
-test "a loan that's due is packed for its owner, on the page and in the chat" {
+test "a loan that's due is in a bag for its owner, on the page and in the chat" {
   var register = family_with_outgrown(:loan(day("2027-04-20")))
   register.save_gathering(party(1, "2027-04-10", [leeds, oslo]))
   tab = open_at("/gatherings/1", register: register)

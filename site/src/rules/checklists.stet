@@ -7,7 +7,7 @@ import ./clothes { ItemId, Place }
 import ./family { Gathering, GatheringId }
 import ./handovers { Destination }
 import ./months { Span }
-import ./moves { Move, is_open }
+import ./moves { Move }
 import ./packing { carried_at }
 import ./plan { Plan, plan_around }
 import ./register { Register }
@@ -26,12 +26,8 @@ pub fn line_for(move: Move) -> Line? {
   Line { item: move.item.id, to: try move.destination().as_place(), months }
 }
 
-fn is_under_way(gathering: Gathering, today: Date) -> Bool {
-  gathering.on <= today and is_open(gathering, today)
-}
-
 fn under_way(register: Register, today: Date) -> List<Gathering> {
-  register.gatherings.values().filter(gathering => is_under_way(gathering, today))
+  register.gatherings.values().filter(gathering => gathering.is_under_way(today))
 }
 
 pub spec fn are_drawn_by(lists: Checklists, today: Date) -> Bool {
@@ -43,7 +39,7 @@ pub fn still_open(lists: Checklists, register: Register, today: Date) -> Checkli
 
   var open = copy lists
   open.retain((id, list) => {
-    register.gatherings.get(id) is some(it) and is_under_way(it, today) and list.drawn_on <= today
+    register.gatherings.get(id) is some(it) and it.is_under_way(today) and list.drawn_on <= today
   })
 
   open
@@ -98,7 +94,8 @@ pub fn left_after(
   register: Register,
   today: Date,
 ) -> Checklists? {
-  if not is_under_way(try register.gatherings.get(at), today) { return none }
+  gathering = try register.gatherings.get(at)
+  if not gathering.is_under_way(today) { return none }
 
   // It only takes a plan to find the lines that are drawn up today.
   var lists = still_open(held_on(register, today), register, today)

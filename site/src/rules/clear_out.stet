@@ -127,7 +127,6 @@ pub fn surplus_in(
     }
 
     if journey.place.household != household or has_to_stay(journey, plan, register) { continue }
-    if is_promised_or_packed(journey, plan, register) { continue }
 
     // A line that's held may be for months that are over.
     next = journey.route.turns.first_where(turn => turn.months.last >= plan.now)
@@ -142,33 +141,41 @@ pub fn surplus_in(
   lines.sorted_by(line => if line.next is some(turn) { (1, -turn.months.first) } else { (0, 0) })
 }
 
+// Whether the item stays off the list however long it has to wait for a turn.
 fn has_to_stay(journey: Journey, plan: Plan, register: Register) -> Bool {
+  proved require plan.journeys.has(journey)
   claim result
     == (journey.route.item.terms is not :gift
       or is_under_a_child(journey, plan, register)
-      or is_for_a_newborn(journey.route.item, plan, register))
+      or is_for_a_newborn(journey.route.item, plan, register)
+      or is_counted_on(journey.route.item.id, plan, register))
+  claim result or every baby in plan.wearers {
+    if baby.will_wear_at_birth(journey.route.item, plan.now) {
+      register.is_turned_down(baby.id, journey.route.item)
+    }
+  }
 
   item = journey.route.item
-  keepers = plan.wearers.filter(wearer => {
+  is_in_a_bag = journey.trips.any(trip => trip.occasion is not none)
+  if item.is_wanted_back() or is_in_a_bag { return true }
+
+  // The child who has it has yet to outgrow it.
+  holders = plan.wearers.filter(wearer => {
     journey.place.child == wearer.id and register.answer(item.id, wearer.id) != :declined
   })
 
-  item.is_wanted_back() or could_be_worn(item, keepers, plan.now) or plan.wearers.any(baby => {
-    baby.could_wear_as_a_newborn(item, plan.now) and register.would_take(baby.id, item)
-  })
-}
+  if could_be_worn(item, holders, plan.now) { return true }
 
-fn is_promised_or_packed(journey: Journey, plan: Plan, register: Register) -> Bool {
-  proved require plan.journeys.has(journey)
-  claim result == is_counted_on(journey.route.item.id, plan, register)
-
-  prove every turn in journey.route.turns {
-    plan.gives(journey.route.item.id, turn.wearer.id, turn.months.last)
+  for baby in plan.wearers {
+    if baby.could_wear_as_a_newborn(item, plan.now) and register.would_take(baby.id, item) {
+      return true
+    }
   }
 
-  journey.trips.any(trip => trip.occasion is not none) or journey.route.turns.any(turn => {
-    turn.months.last >= plan.now
-      and register.answer(journey.route.item.id, turn.wearer.id) == :promised
+  // A promised turn is still to come.
+  prove every turn in journey.route.turns { plan.gives(item.id, turn.wearer.id, turn.months.last) }
+  journey.route.turns.any(turn => {
+    turn.months.last >= plan.now and register.answer(item.id, turn.wearer.id) == :promised
   })
 }
 

@@ -77,25 +77,25 @@ test "an item is kept off for a bag that it has yet to be sent to" {
   expect listed(register, 1).is_empty()
 }
 
-// The list as the ticket words it, a month at a time.
+// The list as README.md words it, a month at a time.
 fn plain_list(register: Register, years: Years, household: HouseholdId, on: Date) -> List<Text> {
   (planned, now) = (plan_for(register, on), month_of(on))
   far_off = 12 * 20
-  packed = register.gatherings.values().flat_map(gathering => carried_at(gathering, planned))
+  in_bags = register.gatherings.values().flat_map(gathering => carried_at(gathering, planned))
   var nobody_next = List<Text>(), by_wait = List.filled(far_off, List<Text>())
   for id, item in register.items {
     :place(place) = register.whereabouts(item) else continue
     if place.household != household or item.terms != :gift { continue }
     route = (planned.journey(id) else panic("it's in the family")).route
-    var wait: Int? = none, is_kept = packed.any(move => move.item.id == id)
+    var wait: Int? = none, stays_off = in_bags.any(move => move.item.id == id)
     for ahead in reverse 0..far_off {
       if route.turn_in(now + ahead) is some(turn) {
         wait = ahead
-        if register.answer(id, turn.wearer.id) == :promised { is_kept = true }
+        if register.answer(id, turn.wearer.id) == :promised { stays_off = true }
       }
 
       if place.child is some(child) and planned.wearer(child) is some(wearer) {
-        is_kept = is_kept
+        stays_off = stays_off
           or (register.answer(id, child) != :declined
             and wearer.fits(item, now + ahead)
             and item.is_in_season(wearer.climate, now + ahead))
@@ -104,7 +104,7 @@ fn plain_list(register: Register, years: Years, household: HouseholdId, on: Date
 
     for _, baby in register.children {
       climate = register.household(baby.household).climate
-      is_kept = is_kept
+      stays_off = stays_off
         or (register.would_take(baby.id, item)
           and item.size * 10 - 80 <= baby.growth().height_on(baby.born) <= item.size * 10
           and first_week_of(baby)
@@ -112,7 +112,7 @@ fn plain_list(register: Register, years: Years, household: HouseholdId, on: Date
             .any(it => it >= now and item.is_in_season(climate, it)))
     }
 
-    if is_kept { continue }
+    if stays_off { continue }
     if wait is none { nobody_next.push(item.name) }
     if wait is some(months) and months / 12 >= years and route.turn_in(now + months) is some(turn) {
       by_wait[months].push("{item.name}: {turn.wearer.name}, {month_text(now + months)}")

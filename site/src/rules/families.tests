@@ -26,7 +26,7 @@ pub type Step =
   | gather(months_ahead: Months, absent: Few?)
   | promise(item: u8, child: u8)
   | store(item: u8, household: Few)
-  | move_house(household: Few, climate: Climate)
+  | change_climate(household: Few, climate: Climate)
   | move_child(child: u8, household: Few)
   | turn_down(child: u8, kind: FewKinds)
   | need(child: u8, kind: FewKinds, number: Needed)
@@ -94,7 +94,7 @@ fn take_step(edit register: Register, step: Step) {
       :place(Place { household: homes[household] }),
       today,
     ) catch :already_there {}
-    :move_house(household, climate) =>
+    :change_climate(household, climate) =>
       register.save_household(Household { ..register.household(homes[household]), climate })
     :move_child(at, household) => register.save_child(Child {
       ..children[Int(at) % children.size],

@@ -48,3 +48,12 @@ pub fn Child.unmeasured(self) -> Child { Child { ..self, heights: [] } }
 pub data FormerHome { child: ChildId, household: HouseholdId, left_on: Date }
 
 pub data Gathering { key id: GatheringId, name: Text, on: Date, guests: List<HouseholdId> }
+
+// A gathering's lists stay open for a few days after it, to be ticked off.
+const days_to_tick_off = 3
+
+pub fn Gathering.is_open(self, today: Date) -> Bool {
+  @on.day_number() + days_to_tick_off >= today.day_number()
+}
+
+pub fn Gathering.is_under_way(self, today: Date) -> Bool { @on <= today and @is_open(today) }

@@ -68,6 +68,10 @@ pub fn Growth.fits(self, size: ClothesSize, month: Month) -> Bool {
     or @fits_as_a_newborn(size, month)
 }
 
+pub fn Growth.has_outgrown(self, size: ClothesSize, month: Month) -> Bool {
+  @height_in(month) is some(height) and height > sizes.tallest_for(size) and not @fits(size, month)
+}
+
 pub fn Growth.fits_as_a_newborn(self, size: ClothesSize, month: Month) -> Bool {
   @first_month() <= month <= @last_newborn_month() and sizes.fits(size, @height_on(@born))
 }

@@ -9,9 +9,6 @@ import ./route { Route, Turn, Wearer }
 // Nobody wants to store a coat for more than a year before it fits.
 const months_ahead = 12
 
-// A gathering's lists stay open for a few days after it, to be ticked off.
-const days_to_tick_off = 3
-
 pub type Purpose = wear(Turn) | go_home | give_away
 
 // `ready` is the first month in which nobody at `from` is still wearing the item.
@@ -196,10 +193,6 @@ pub fn Move.deadline(self) -> Date? {
   if @to() == @item.owner { @item.back_by() } else { none }
 }
 
-pub fn is_open(gathering: Gathering, today: Date) -> Bool {
-  gathering.on.day_number() + days_to_tick_off >= today.day_number()
-}
-
 // Both households are coming, the item is free by then, and the turn that it's for isn't over.
 pub spec fn Move.suits(self, gathering: Gathering, now: Month) -> Bool {
   month = max(month_of(gathering.on), now)
@@ -214,7 +207,7 @@ pub spec fn Move.suits(self, gathering: Gathering, now: Month) -> Bool {
 // sent some other way.
 pub fn Move.occasion(self, gatherings: [Gathering], today: Date) -> Gathering? {
   claim if result is some(gathering) {
-    gatherings.has(gathering) and @suits(gathering, month_of(today)) and is_open(gathering, today)
+    gatherings.has(gathering) and @suits(gathering, month_of(today)) and gathering.is_open(today)
   }
 
   // A loan isn't kept for a gathering that comes after it's due, unless it's overdue already.
@@ -228,7 +221,7 @@ pub fn Move.occasion(self, gatherings: [Gathering], today: Date) -> Gathering? {
 fn Move.can_happen_at(self, gathering: Gathering, today: Date) -> Bool {
   to = @to() else return false
   month = max(month_of(gathering.on), month_of(today))
-  if not is_open(gathering, today) or month < @ready { return false }
+  if not gathering.is_open(today) or month < @ready { return false }
   if not gathering.guests.has(@from) or not gathering.guests.has(to) { return false }
   if @deadline() is some(due) and not is_soon_enough(gathering.on, due, today) { return false }
   :wear(turn) = @purpose else return true

@@ -120,6 +120,7 @@ pub spec fn Plan.gives(self, item: ItemId, child: ChildId, month: Month) -> Bool
   }
 }
 
+// The harm that a route's rules are there to prevent: two families counting on the same snowsuit.
 pub proof fn one_child_at_a_time(
   plan: Plan,
   item: ItemId,
@@ -234,7 +235,7 @@ pub fn plan_around(lists: Checklists, register: Register, today: Date) -> Plan {
   Plan { now, wearers, journeys, held }
 }
 
-// An item that's in a bag has been free to leave since its line was drawn up.
+// An item that's packed has been free to leave since its line was drawn up.
 fn free_from(item: ItemId, held: Checklists, today: Date) -> Month {
   claim if are_drawn_by(held, today) { result <= month_of(today) }
 
@@ -264,7 +265,7 @@ fn occasion_for(move: Move, gatherings: [Gathering], held: Checklists, today: Da
     }
   }
 
-  // While an item is in one bag, its further trips wait for a gathering that hasn't begun.
+  // While an item is packed, its further trips wait for a gathering that hasn't begun.
   is_packed = packed_on(move.item.id, held) is not none
   open = gatherings.filter(it => not held.has(it.id) and not (is_packed and it.on <= today))
   move.occasion(open, today)

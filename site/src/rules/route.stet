@@ -86,12 +86,13 @@ pub fn Wearer.may_have(self, item: Item, month: Month) -> Bool {
 
 // Returns the months, from `now` on, in which a size fits. They're unbroken, since nobody shrinks.
 pub fn Wearer.months_in_size(self, size: ClothesSize, now: Month) -> Span? {
+  first = max(now, @growth.first_month())
+  if @growth.has_outgrown(size, first) { return none }
   var found: Span? = none
-  for month in max(now, @growth.first_month())..=@growth.last_month() {
-    height = @growth.height_in(month) else panic("the month is within childhood")
-    if sizes.fits(size, height) or @growth.fits_as_a_newborn(size, month) {
+  for month in first..=@growth.last_month() {
+    if @growth.fits(size, month) {
       found = Span { first: found?.first else month, last: month }
-    } else if height > sizes.tallest_for(size) {
+    } else if found is not none {
       break
     }
   }
@@ -218,12 +219,4 @@ pub fn Route.add(edit self, turn: Turn) -> Bool {
 
 pub fn Route.turn_in(self, month: Month) -> read Turn? {
   @turns.first_where(turn => turn.months.has(month))
-}
-
-// The harm that the first rule is there to prevent: two families counting on the same snowsuit.
-pub proof fn never_promised_twice(route: Route, month: Month, one: Size, other: Size) {
-  require one < route.turns.size and other < route.turns.size
-  claim if route.turns[one].months.has(month) and route.turns[other].months.has(month) {
-    one == other
-  }
 }

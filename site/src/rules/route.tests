@@ -1,3 +1,5 @@
+import time { Date }
+import ./growth { Height }
 import ./helpers { ada, bob, cleo, day, leeds, month, red_snowsuit, small_family, span_text }
 
 fn turn(id: ChildId, first: Str, last: Str) -> Turn {
@@ -47,4 +49,18 @@ test "a child's consecutive months are one turn, in whatever order they're added
   }
 
   expect route.turns.map(it => span_text(it.months)) == ["2027-11 to 2028-01", "2028-03 to 2028-03"]
+}
+
+test "the months in a size are just those in which it fits" (
+  born: Date,
+  latest: Height?,
+  months_old: i8,
+) {
+  growth = Growth { born, latest }
+  wearer = Wearer { id: ada, name: "Ada", household: leeds, climate: :northern, growth }
+  now = growth.first_month() + months_old
+  for size in sizes.all_sizes {
+    fitting = runs_where(now, growth.last_month(), it => growth.fits(size, it))
+    expect fitting.size <= 1 and wearer.months_in_size(size, now) == fitting.first()
+  }
 }

@@ -9,7 +9,7 @@ import ./growth { Height }
 import ./handovers { Destination }
 import ./helpers { days_after, dunedin, leeds, months_after, oslo, party, today }
 import ./months { Span }
-import ./moves { Move, is_open }
+import ./moves { Move }
 import ./packing { carried_at, errands_in }
 import ./plan { plan_for }
 import ./register { Register }
@@ -73,7 +73,7 @@ fn expect_steady(
       }
       :next_day => {
         on = days_after(on, 1)
-        expected.retain(line => is_open(line.at, on))
+        expected.retain(line => line.at.is_open(on))
       }
       :reload => register = json.decode<Register>(json.encode(register))
       :measure(who, millimeters) => {
@@ -85,7 +85,7 @@ fn expect_steady(
 
         // The lines are those that the same gatherings would have if they began today.
         var afresh = copy facts
-        open = begun.filter(it => is_open(it, on))
+        open = begun.filter(it => it.is_open(on))
         for gathering in open { afresh.save_gathering(Gathering { ..gathering, on }) }
         expected = open.flat_map(
           at => lines_of([Gathering { ..at, on }], afresh, on).map(line => Shown { ..line, at })

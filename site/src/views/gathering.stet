@@ -4,7 +4,6 @@ import widgets/toasts
 import ../app { Layout }
 import ../chat
 import ../rules/family { Gathering, GatheringId }
-import ../rules/moves { is_open }
 import ../rules/packing { Bag, Outlook, Packing, packing_for }
 import ../state
 import ../words
@@ -25,7 +24,7 @@ view Lists(gathering: Gathering) {
   var is_editing = false
 
   live packing = packing_for(gathering, state.plan, state.register)
-  live is_over = not is_open(gathering, state.today)
+  live is_over = not gathering.is_open(state.today)
 
   fn copy_for_chat() {
     if await Clipboard.write(chat.message(gathering, @packing, state.register)) {

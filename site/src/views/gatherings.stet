@@ -3,14 +3,13 @@ import icons { Icon }
 import locale
 import ../app { Layout }
 import ../rules/family { Gathering }
-import ../rules/moves { is_open }
 import ../rules/packing { carried_at }
 import ../state
 import ../words
 import ./garment { Garment }
 import ./gathering_form { GatheringForm }
 
-pub live upcoming = by_date().filter(gathering => is_open(gathering, state.today))
+pub live upcoming = by_date().filter(gathering => gathering.is_open(state.today))
 
 fn by_date() -> List<Gathering> {
   state.register.gatherings.values().sorted_by(it => (it.on.day_number(), Int(it.id)))
@@ -24,7 +23,7 @@ pub fn when_and_who(gathering: Gathering) -> Text {
 view Gatherings() at "/gatherings" in Layout {
   var is_adding = false
 
-  live past = by_date().filter(gathering => not is_open(gathering, state.today)).reversed()
+  live past = by_date().filter(gathering => not gathering.is_open(state.today)).reversed()
 
   <title>"Gatherings · Hand-Me-Downs"</title>
   <header>
