@@ -10,7 +10,9 @@ pub type GatheringId = distinct Int
 
 pub data Household { key id: HouseholdId, name: Text, climate: Climate }
 
-pub type Needed = Int where 1 <= it <= 12, "Give a whole number from 1 to 12."
+pub const most_needed = 12
+
+pub type Needed = Int where 1 <= it <= most_needed
 
 pub data Child {
   key id: ChildId,

@@ -2,14 +2,14 @@ import router
 import time { Date }
 import widgets/toasts
 import ../rules/clothes { Kind, usual_needs }
-import ../rules/family { Child, ChildId, HouseholdId, Needed }
+import ../rules/family { Child, ChildId, HouseholdId, Needed, most_needed }
 import ../rules/growth { Growth }
 import ../rules/months { month_of }
 import ../state
-import ./form_dialog {
-  FormDialog, HouseholdField, Problem, RemoveButton, required_name, whole_number,
-}
+import ./entries { Problem, problem_note, required_name, whole_number }
+import ./form_dialog { FormDialog, RemoveButton, as_first_shown }
 import ./garment { Garment }
+import ./pickers { HouseholdField }
 
 const months_of_pregnancy = 10
 
@@ -48,8 +48,9 @@ pub view ChildForm(saved: Child?, home: HouseholdId, on.close) {
   var household = home
   var interests = Kind.all.map(kind => interest_in(kind, saved))
   var numbers: List<Text> = Kind.all.map(kind => "{saved?.numbers.get(kind) else 1}")
-  var problem: Text? = none
-  var when_opened: Child? = saved
+
+  live problem = problem_note()
+  live when_opened = as_first_shown(saved)
 
   fn kinds(interest: Interest) -> List<Kind> {
     Kind.all.filter(kind => @interests[Int(kind)] == interest)
@@ -59,7 +60,7 @@ pub view ChildForm(saved: Child?, home: HouseholdId, on.close) {
     var above_one = Map<Kind, Needed>()
     for kind in kinds(:needed) {
       number = needed_from(@numbers[Int(kind)])
-        else fail Problem { message: "{kind.label}: give a whole number from 1 to 12." }
+        else fail Problem { message: "{kind.label}: give a whole number from 1 to {most_needed}." }
       if number > 1 { above_one[kind] = number }
     }
 
@@ -81,7 +82,7 @@ pub view ChildForm(saved: Child?, home: HouseholdId, on.close) {
       fail Problem { message: "The plan is for children under 18. Is the year right?" }
     }
 
-    state.change(:save_child(child, @when_opened))
+    state.change(:save_child(child, @when_opened.record))
     on.close()
   }
 
@@ -93,13 +94,13 @@ pub view ChildForm(saved: Child?, home: HouseholdId, on.close) {
 
   <FormDialog
     title={if saved is none { "Add a child" } else { "Edit child" }}
-    problem={@problem}
-    on.submit={save() catch error { @problem = "{error}" }}
+    problem={@problem.message}
+    on.submit={@problem.attempt(save)}
     on.close={on.close()}
   >
     view buttons() {
       if saved is some(child) {
-        <RemoveButton on.click={remove(child) catch error { @problem = "{error}" }}/>
+        <RemoveButton on.click={@problem.attempt(() => remove(child))}/>
       }
     }
     <label>"Name" <input autofocus value={edit @name}/></label>

@@ -6,10 +6,10 @@ import ../rules/clothes { ItemId }
 import ../rules/family { HouseholdId }
 import ../state
 import ../words
-import ./form_dialog { HouseholdField }
 import ./garment { Garment }
 import ./guarded_button { GuardedButton }
 import ./parts { explain, households }
+import ./pickers { HouseholdField }
 
 // It's a screen and not a dialog, so that Undo is within reach.
 view ClearOut() at "/clothes/clear-out" in Layout {

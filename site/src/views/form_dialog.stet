@@ -1,11 +1,6 @@
 // The frame that the forms share.
 import icons { Icon }
-import unicode
 import widgets/dialog
-import ../rules/clothes { Place }
-import ../rules/family { HouseholdId }
-import ../state
-import ./parts { households }
 
 // A click outside doesn't close it, since that would lose what has been typed.
 pub view FormDialog(
@@ -45,63 +40,8 @@ pub view RemoveButton(on.click) {
   </button>
 }
 
-pub view HouseholdField(label: Str, edit chosen: HouseholdId) {
-  <label>
-    {label}
-    <select value={Int(@chosen)} on.change={@chosen = HouseholdId(value)}>
-      for household in households() {
-        <option value="{Int(household.id)}">{household.name}</option>
-      }
-    </select>
-  </label>
+// A form's `saved` record follows the register, even when another tab changes it. A save has to
+// name the one that the form opened with, so that it's refused if it would overwrite that change.
+pub helper as_first_shown<T: Copy + Owned>(saved: T?) {
+  pub var record: T? = saved
 }
-
-// Picks a household, or one of its children. `blank` is what the choice of neither is called.
-pub view PlaceField(label: Str, blank: Str, edit chosen: Place?) {
-  live places = households().flat_map(household => {
-    children = state.plan.wearers.filter(wearer => wearer.household == household.id)
-    [Place { household: household.id }]
-      + children.map(it => Place { household: household.id, child: it.id })
-  })
-
-  <label>
-    {label}
-    <select
-      value={@chosen.map(place => option_for(place)) else ""}
-      on.change={@chosen = @places.first_where(place => option_for(place) == value)}
-    >
-      <option value="">{blank}</option>
-      for place in @places key option_for(place) {
-        <option value={option_for(place)}>{state.register.describe(:place(place))}</option>
-      }
-    </select>
-  </label>
-}
-
-fn option_for(place: Place) -> Text {
-  if place.child is some(child) { "child {Int(child)}" } else { "household {Int(place.household)}" }
-}
-
-// What's wrong with a form, in words for the person who's filling it in.
-pub data Problem { message: Text }
-
-pub Problem is Shown {
-  fn text(self) -> Text { @message }
-}
-
-pub fn required_name(typed: Str, whose: Str) -> Text {
-  name = unicode.trim(typed)
-  if name.is_empty() { fail Problem { message: "Give the {whose} a name." } }
-  name
-}
-
-// Reads a whole number in any language's digits. Its field is tied to text, since one that's tied
-// to a number stops the form with only "This isn't valid."
-pub fn whole_number(typed: Str) -> Int? {
-  var plain = ""
-  for char in unicode.trim(typed).chars { plain.add("{try unicode.digit_value(char)}") }
-  plain.to_int()
-}
-
-expect whole_number(" 12 ") == 12 and whole_number("١٢") == 12
-expect whole_number(each("", "1.5", "1 2", "-1", "ten", "9".repeat(30))) is none

@@ -3,7 +3,8 @@ import time { Date }
 import widgets/toasts
 import ../rules/family { Gathering, GatheringId, HouseholdId }
 import ../state
-import ./form_dialog { FormDialog, Problem, RemoveButton, required_name }
+import ./entries { Problem, problem_note, required_name }
+import ./form_dialog { FormDialog, RemoveButton, as_first_shown }
 import ./parts { households }
 
 // Edits a gathering, or adds one if `saved` is none.
@@ -11,8 +12,9 @@ pub view GatheringForm(saved: Gathering?, on.close) {
   var name: Text = saved?.name else ""
   var day: Date? = saved?.on
   var guests: List<HouseholdId> = saved?.guests else households().map(household => household.id)
-  var problem: Text? = none
-  var when_opened: Gathering? = saved
+
+  live problem = problem_note()
+  live when_opened = as_first_shown(saved)
 
   fn invite(id: HouseholdId, is_coming: Bool) {
     @guests.retain(guest => guest != id)
@@ -35,7 +37,7 @@ pub view GatheringForm(saved: Gathering?, on.close) {
       fail Problem { message: "It takes two households to hand something over." }
     }
 
-    state.change(:save_gathering(gathering, @when_opened))
+    state.change(:save_gathering(gathering, @when_opened.record))
     on.close()
     if saved is none { router.push("/gatherings/{Int(gathering.id)}") }
   }
@@ -48,13 +50,13 @@ pub view GatheringForm(saved: Gathering?, on.close) {
 
   <FormDialog
     title={if saved is none { "Add a gathering" } else { "Edit gathering" }}
-    problem={@problem}
-    on.submit={save() catch error { @problem = "{error}" }}
+    problem={@problem.message}
+    on.submit={@problem.attempt(save)}
     on.close={on.close()}
   >
     view buttons() {
       if saved is some(gathering) {
-        <RemoveButton on.click={remove(gathering) catch error { @problem = "{error}" }}/>
+        <RemoveButton on.click={@problem.attempt(() => remove(gathering))}/>
       }
     }
     <div class="pair">

@@ -1,19 +1,18 @@
-import widgets/toasts
 import ../rules/clothes { Item, Place }
 import ../rules/handovers { Destination }
 import ../state
-import ./form_dialog { FormDialog, PlaceField, Problem }
-
-pub fn announce(item: Item, to: Destination) {
-  toasts.show("{item.name} → {state.register.describe(to)}", kind: :success)
-}
+import ./entries { Problem, problem_note }
+import ./form_dialog { FormDialog }
+import ./parts { announce }
+import ./pickers { PlaceField }
 
 type Outcome = passed_on | given_away | worn_out
 
 pub view HandoverForm(item: Item, suggested: Place?, on.close) {
   var outcome = Outcome.passed_on
   var place: Place? = suggested
-  var problem: Text? = none
+
+  live problem = problem_note()
 
   fn save() {
     to: Destination = match @outcome {
@@ -30,8 +29,8 @@ pub view HandoverForm(item: Item, suggested: Place?, on.close) {
   <FormDialog
     title="Record a handover"
     submit_label="Record"
-    problem={@problem}
-    on.submit={save() catch error { @problem = "{error}" }}
+    problem={@problem.message}
+    on.submit={@problem.attempt(save)}
     on.close={on.close()}
   >
     <label>

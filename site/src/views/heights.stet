@@ -7,7 +7,7 @@ import ../rules/family { Child }
 import ../rules/growth { Height, Millimeters, is_surprising }
 import ../state
 import ../words
-import ./form_dialog { Problem }
+import ./entries { Problem, problem_note }
 import ./guarded_button { GuardedButton }
 
 table Unit    | label: Str | millimeters: F64 {
@@ -31,7 +31,8 @@ pub view Heights(child: Child) {
   var amount: F64? = none
   var measured_on: Date? = state.today
   var is_date_picked = false
-  var problem: Text? = none
+
+  live problem = problem_note()
 
   // A second height for a day replaces the first, so the date is today's unless it was picked for
   // this height.
@@ -43,7 +44,7 @@ pub view Heights(child: Child) {
   }
 
   fn record() {
-    @problem = none
+    @problem.clear()
     id = child.id
     state.check_the_date()
     height = read_height(@amount, @unit, if @is_date_picked { @measured_on } else { state.today })
@@ -77,7 +78,7 @@ pub view Heights(child: Child) {
     <h2>"Heights"</h2>
     <form
       on.input={state.check_the_date()}
-      on.submit={await record() catch error { @problem = "{error}" }}
+      on.submit={await record() catch error { @problem.show(error) }}
     >
       <div class="entry">
         <label>"Height" <input inputmode="decimal" value={edit @amount}/></label>
@@ -98,7 +99,7 @@ pub view Heights(child: Child) {
         </label>
         <button class="primary">"Record"</button>
       </div>
-      if @problem is some(message) { <p class="alert danger" role="alert">{message}</p> }
+      if @problem.message is some(message) { <p class="alert danger" role="alert">{message}</p> }
     </form>
     if child.heights.is_empty() {
       <p class="muted">
@@ -117,7 +118,7 @@ pub view Heights(child: Child) {
             position={at}
             class="ghost icon small"
             aria-label="Remove the height from {words.date(height.on)}"
-            on.press={forget(height.on) catch error { @problem = "{error}" }}
+            on.press={@problem.attempt(() => forget(height.on))}
           >
             <Icon name={icons.x}/>
           </GuardedButton>

@@ -2,14 +2,16 @@ import unicode
 import ../rules/family { Household, HouseholdId }
 import ../rules/seasons { Climate }
 import ../state
-import ./form_dialog { FormDialog, Problem, RemoveButton, required_name }
+import ./entries { Problem, problem_note, required_name }
+import ./form_dialog { FormDialog, RemoveButton, as_first_shown }
 
 // Edits a household, or adds one if `saved` is none.
 pub view HouseholdForm(saved: Household?, on.close) {
   var name: Text = saved?.name else ""
   var climate = saved?.climate else Climate.northern
-  var problem: Text? = none
-  var when_opened: Household? = saved
+
+  live problem = problem_note()
+  live when_opened = as_first_shown(saved)
 
   fn save() {
     id = saved?.id else HouseholdId(state.new_id())
@@ -23,7 +25,7 @@ pub view HouseholdForm(saved: Household?, on.close) {
       fail Problem { message: "There’s already a household with that name." }
     }
 
-    state.change(:save_household(household, @when_opened))
+    state.change(:save_household(household, @when_opened.record))
     on.close()
   }
 
@@ -34,13 +36,13 @@ pub view HouseholdForm(saved: Household?, on.close) {
 
   <FormDialog
     title={if saved is none { "Add a household" } else { "Edit household" }}
-    problem={@problem}
-    on.submit={save() catch error { @problem = "{error}" }}
+    problem={@problem.message}
+    on.submit={@problem.attempt(save)}
     on.close={on.close()}
   >
     view buttons() {
       if saved is some(household) {
-        <RemoveButton on.click={remove(household.id) catch error { @problem = "{error}" }}/>
+        <RemoveButton on.click={@problem.attempt(() => remove(household.id))}/>
       }
     }
     <label>"Name" <input autofocus placeholder="Oslo Bergs" value={edit @name}/></label>

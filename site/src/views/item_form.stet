@@ -7,12 +7,14 @@ import ../rules/seasons { Season }
 import ../rules/sizes { ClothesSize, all_sizes }
 import ../state
 import ../words
-import ./form_dialog {
-  FormDialog, HouseholdField, PlaceField, Problem, RemoveButton, required_name, whole_number,
-}
+import ./entries { Problem, problem_note, required_name, whole_number }
+import ./form_dialog { FormDialog, RemoveButton, as_first_shown }
 import ./garment { Garment }
+import ./pickers { HouseholdField, PlaceField }
 
-type HowMany = Int where 1 <= it <= 20, "Give a whole number from 1 to 20."
+const most_alike = 20
+
+type HowMany = Int where 1 <= it <= most_alike
 
 fn how_many_from(typed: Str) -> HowMany? { HowMany.of(try whole_number(typed)) }
 
@@ -28,8 +30,9 @@ pub view ItemForm(saved: Item?, first_owner: HouseholdId, on.close) {
   var place: Place? = saved?.first_place
   var is_wanted_back = saved?.is_wanted_back() else false
   var back_by: Date? = saved?.back_by()
-  var problem: Text? = none
-  var when_opened: Item? = saved
+
+  live problem = problem_note()
+  live when_opened = as_first_shown(saved)
 
   // After a handover, only another one can move the item.
   live has_moved = saved is some(item) and not state.register.history(item.id).is_empty()
@@ -52,15 +55,16 @@ pub view ItemForm(saved: Item?, first_owner: HouseholdId, on.close) {
       first_place: @place else Place { household: @owner },
     }
 
-    if @when_opened is some(was) { state.change(:save_item(item, was)) } else { add(item) }
+    if @when_opened.record is some(was) { state.change(:save_item(item, was)) } else { add(item) }
     if not adds_another { return on.close() }
-    (@name, @how_many, @problem) = ("", "1", none)
+    (@name, @how_many) = ("", "1")
+    @problem.clear()
     Window.focus("item-name")
   }
 
   fn add(item: Item) {
     count = how_many_from(@how_many)
-      else fail Problem { message: "How many? Give a whole number from 1 to 20." }
+      else fail Problem { message: "How many? Give a whole number from 1 to {most_alike}." }
     items = item.copies(List.filled_by(count, _ => ItemId(state.new_id())))
     state.change(:add_items(items))
     added: Text = if count == 1 { item.name } else { "{items[0].name} to {items[count - 1].name}" }
@@ -75,19 +79,15 @@ pub view ItemForm(saved: Item?, first_owner: HouseholdId, on.close) {
 
   <FormDialog
     title={if saved is none { "Add an item" } else { "Edit item" }}
-    problem={@problem}
-    on.submit={save(false) catch error { @problem = "{error}" }}
+    problem={@problem.message}
+    on.submit={@problem.attempt(() => save(false))}
     on.close={on.close()}
   >
     view buttons() {
       if saved is some(item) {
-        <RemoveButton on.click={remove(item) catch error { @problem = "{error}" }}/>
+        <RemoveButton on.click={@problem.attempt(() => remove(item))}/>
       } else {
-        <button
-          type="button"
-          class="ghost another"
-          on.click={save(true) catch error { @problem = "{error}" }}
-        >
+        <button type="button" class="ghost another" on.click={@problem.attempt(() => save(true))}>
           "Save and add another"
         </button>
       }

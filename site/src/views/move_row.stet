@@ -4,8 +4,7 @@ import ../rules/moves { Move }
 import ../state
 import ../words
 import ./guarded_button { GuardedButton }
-import ./handover_form { announce }
-import ./parts { ItemLabel, explain }
+import ./parts { ItemLabel, announce, explain }
 
 // A line of a packing list or of the errands, with a button to tick it off once the item is free.
 pub view MoveRow(move: Move, gathering: GatheringId?, position: Int, children: view()) {

@@ -4,6 +4,7 @@ import locale
 import widgets/toasts
 import ../rules/clothes { Item }
 import ../rules/family { ChildId, Household }
+import ../rules/handovers { Destination }
 import ../rules/lacks { Lack }
 import ../rules/register { Refusal }
 import ../rules/route { Wearer }
@@ -27,6 +28,11 @@ pub fn households() -> List<Household> {
 
 // Says why an edit was refused, for a button that has no form to say so in.
 pub fn explain(refusal: Refusal) { toasts.show("{refusal}", kind: :warning) }
+
+// Says that a handover has been recorded.
+pub fn announce(item: Item, to: Destination) {
+  toasts.show("{item.name} → {state.register.describe(to)}", kind: :success)
+}
 
 pub view KidName(wearer: Wearer) {
   <a class="kid-name" data-kid="{kid_color(wearer.id)}" href="/family/{Int(wearer.id)}">
