@@ -1,5 +1,5 @@
-// A slow, plain planner that follows "What the brief left open" in README.md, one month at a time.
-// It shares only the growth curve and the seasons with the real one, and has to stay that way.
+// A slow, plain planner that follows "Who gets an item" and "Promises" in README.md, one month at a
+// time. It shares only the growth curve and the seasons with the real one, and has to stay so.
 import ./changes { apply, check_off_of }
 import ./clothes { Item, ItemId, Kind, Place }
 import ./families {
